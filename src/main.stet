@@ -1,0 +1,42 @@
+// The command line. Only this module reads or prints anything.
+import cli
+import io
+import system
+import ./mesh { Mesh }
+import ./obj
+
+const exit_unreadable = 2
+const exit_output_lost = 3
+
+// Inspects a scanned fossil's triangle surface.
+data Options {
+  file: cli.FileOrDash,  // an OBJ file of points and triangles, or - for standard input
+}
+
+Options is cli.Cli { file as "FILE" }
+
+fn read_mesh(file: Path?) -> Mesh {
+  var parser = obj.Parser()
+  io.reader_or_stdin(file).each_line(line => parser.add_line(line))
+  parser.finish()
+}
+
+fn report_error(exit_code: u8, message: Str) -> u8 {
+  io.report(exit_code, "fossilcheck: {system.unquoted_line(message)}")
+}
+
+fn main() -> u8 {
+  options = cli.read<Options>("fossilcheck") catch e { return cli.report(e) }
+  mesh = read_mesh(options.file.path()) catch e {
+    return match e {
+      obj.Invalid(invalid) => report_error(exit_unreadable, invalid.message())
+      io.Error(error) => report_error(exit_unreadable, "{error}")
+    }
+  }
+
+  io.write_stdout("{mesh.points.size} points, {mesh.face_count()} faces\n") catch e {
+    return report_error(exit_output_lost, "the report is incomplete: {e}")
+  }
+
+  0
+}

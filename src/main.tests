@@ -1,0 +1,36 @@
+// These tests run the real main on a simulated machine.
+import server/scenarios { CommandResult, run_command, start_command }
+
+const tetrahedron = "v 0 0 0\nv 6 0 0\nv 0 6 0\nv 0 0 6\nf 1 3 2\nf 1 2 4\nf 1 4 3\nf 2 3 4\n"
+
+fn with_tool(scene: fn()) {
+  scenarios.run(main, autostart: false, files: [("sound.obj", tetrahedron)], scene)
+}
+
+test "reads a file or standard input" with scenarios {
+  with_tool(() => {
+    expect run_command("sound.obj") == CommandResult { stdout: "4 points, 4 faces\n" }
+    expect run_command("-", input: tetrahedron) == run_command("sound.obj")
+  })
+}
+
+test "input that can't be read gets a message and no report" with scenarios {
+  with_tool(() => {
+    expect run_command("x") == refusal("\"x\": no such file or folder")
+    expect run_command("-", input: "") == refusal("there are no triangles to inspect")
+    expect run_command("-", input: "{tetrahedron}f 1 2 x")
+      == refusal("line 9: a corner has to be a point's number")
+  })
+}
+
+fn refusal(message: Str) -> CommandResult {
+  CommandResult { exit_code: 2, stderr: "fossilcheck: {message}\n" }
+}
+
+test "a report that can't be written ends with 3" with scenarios {
+  with_tool(() => {
+    process = start_command("sound.obj")
+    process.close_output()
+    expect process.wait_for_exit(1m) == 3
+  })
+}

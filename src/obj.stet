@@ -1,0 +1,78 @@
+// Reads the points and triangles of a Wavefront OBJ file, a line at a time.
+import vectors { vec3 }
+import ./mesh { Mesh, PointId }
+
+// Measuring an area takes the fourth power of a length, which has to fit in an F64.
+const max_coordinate = 1e60
+
+// These say how to draw or group the faces, and don't change the surface.
+const ignored_keywords: List<Text> = ["vn", "vt", "vp", "g", "o", "s", "usemtl", "mtllib"]
+
+pub table Problem | message: Str {
+  unknown_line    | "expected a point (v X Y Z) or a triangle (f A B C)"
+  bad_point       | "a point needs three numbers, as in: v 1.5 0 -2"
+  out_of_range    | "a coordinate has to be between -1e60 and 1e60"
+  not_a_triangle  | "a face needs exactly three corners, so export the scan as triangles"
+  bad_corner      | "a corner has to be a point's number"
+  no_such_point   | "a corner names a point that isn't listed above it (the first point is 1)"
+}
+
+pub type Invalid = line(number: Int, problem: Problem) | no_triangles
+
+pub fn Invalid.message(self) -> Text {
+  match self {
+    :line(number, problem) => "line {number}: {problem.message}"
+    :no_triangles => "there are no triangles to inspect"
+  }
+}
+
+pub type Parser { mesh: Mesh, line_number: Int }
+
+pub fn Parser.new() -> Parser { Parser { mesh: Mesh {}, line_number: 0 } }
+
+pub fn Parser.add_line(edit self, line: [u8]) {
+  @line_number += 1
+  (statement, _) = line.cut('#')
+  add_statement(edit @mesh, statement.words().list()) catch problem {
+    fail Invalid.line(@line_number, problem)
+  }
+}
+
+pub fn Parser.finish(take self) -> Mesh {
+  if @mesh.triangles.is_empty() { fail Invalid.no_triangles }
+  @mesh
+}
+
+fn add_statement(edit mesh: Mesh, words: [[u8]]) {
+  keyword = words.first() else return
+  values = words[1..]
+  if keyword == "v" {
+    // Scanners often put a color after the coordinates.
+    [x, y, z, ..] = values else fail Problem.bad_point
+    if values[3..].any(word => word.to_float() is none) { fail Problem.bad_point }
+    mesh.points.push(vec3(coordinate(x), coordinate(y), coordinate(z)))
+  } else if keyword == "f" {
+    [a, b, c] = values else fail Problem.not_a_triangle
+    count = mesh.points.size
+    corners = [corner(a, count), corner(b, count), corner(c, count)]
+    mesh.add_face(corners, u32(mesh.face_count() + 1))
+  } else if not ignored_keywords.any(ignored => keyword == ignored.bytes) {
+    fail Problem.unknown_line
+  }
+}
+
+fn coordinate(word: [u8]) -> F64 {
+  value = word.to_float() else fail Problem.bad_point
+  if value.is_nan() or value.abs() > max_coordinate { fail Problem.out_of_range }
+  value
+}
+
+// A corner is written as POINT or POINT/TEXTURE/NORMAL. A negative number counts back from the
+// latest point.
+fn corner(word: [u8], point_count: Size) -> PointId {
+  claim if succeeds { result < point_count }
+
+  number = word.cut('/').0.to_int() else fail Problem.bad_corner
+  if number == 0 or number > point_count or number < -point_count { fail Problem.no_such_point }
+  u32(if number > 0 { number - 1 } else { point_count + number })
+}

@@ -1,0 +1,65 @@
+const three_points = "v 0 0 0\nv 1 0 0\nv 0 1 0\n"
+
+fn parse(text: [u8]) -> Mesh {
+  var parser = Parser()
+  for line in text.split('\n') { parser.add_line(line) }
+  parser.finish()
+}
+
+const exported = """
+  # from a scanner
+  mtllib bone.mtl
+  v 0 0 0 0.5 0.5 0.5
+  v\t1.5e1  -2 +3 # a remark
+  v 0 1 0\r
+
+  vn 0 0 1
+  f 1/1/1 2//1 3/2
+  f -1 -2 -3
+  """
+
+test "reads what scanning software exports" {
+  mesh = parse(exported)
+  expect mesh.points == [vec3(0.0, 0.0, 0.0), vec3(15.0, -2.0, 3.0), vec3(0.0, 1.0, 0.0)]
+  expect mesh.triangles.map(triangle => triangle.corners()) == [[0, 1, 2], [2, 1, 0]]
+}
+
+test "a face that names a point twice is set aside, and keeps its number" {
+  mesh = parse("{three_points}f 1 1 2\nf 1 2 3")
+  expect mesh.collapsed.map(face => face.number) == [1]
+  expect mesh.triangles.map(triangle => triangle.number) == [2]
+}
+
+table BadLine      | text: Str         | problem: Problem {
+  other_format     | "ply"             | :unknown_line
+  short_point      | "v 1 2"           | :bad_point
+  decimal_comma    | "v 1,5 2 3"       | :bad_point
+  joined_lines     | "v 1 2 3 f 1 2 3" | :bad_point
+  huge             | "v 0 -1e61 0"     | :out_of_range
+  short_face       | "f 1 2"           | :not_a_triangle
+  quad             | "f 1 2 3 1"       | :not_a_triangle
+  fraction         | "f 1 2 2.5"       | :bad_corner
+  zero             | "f 0 1 2"         | :no_such_point
+  past_the_end     | "f 1 2 4"         | :no_such_point
+  before_the_start | "f 1 2 -4"        | :no_such_point
+}
+
+test "a bad line is refused with its number" (bad: BadLine) {
+  expect parse("{three_points}{bad.text}\nf 1 2 3") fails Invalid.line(4, bad.problem)
+}
+
+test "a coordinate has to be finite" {
+  expect parse("v 0 0 {each("nan", "inf", "-inf", "1e999")}") fails Invalid.line(1, _)
+}
+
+test "a file without triangles is refused" {
+  expect parse(each("", three_points, "v 0 0 0\nf 1 1 1")) fails Invalid.no_triangles
+}
+
+test "damaged input is refused, or names only points that it has" (position: u16, byte: u8?) {
+  var input = copy exported.bytes
+  index = Int(position) % input.size
+  if byte is some(new) { input[index] = new } else { input.truncate(index) }
+  mesh = parse(input) catch _ { return }
+  expect mesh.triangles.all(triangle => triangle.corners().all(id => id < mesh.points.size))
+}
