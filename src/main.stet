@@ -2,6 +2,7 @@
 import cli
 import io
 import system
+import ./inspection
 import ./mesh { Mesh }
 import ./obj
 
@@ -34,7 +35,9 @@ fn main() -> u8 {
     }
   }
 
-  io.write_stdout("{mesh.points.size} points, {mesh.face_count()} faces\n") catch e {
+  open_count = inspection.inspect(mesh).open_edges.size
+  summary = "{mesh.points.size} points, {mesh.face_count()} faces, {open_count} open edges\n"
+  io.write_stdout(summary) catch e {
     return report_error(exit_output_lost, "the report is incomplete: {e}")
   }
 

@@ -9,7 +9,7 @@ fn with_tool(scene: fn()) {
 
 test "reads a file or standard input" with scenarios {
   with_tool(() => {
-    expect run_command("sound.obj") == CommandResult { stdout: "4 points, 4 faces\n" }
+    expect run_command("sound.obj") == CommandResult { stdout: "4 points, 4 faces, 0 open edges\n" }
     expect run_command("-", input: tetrahedron) == run_command("sound.obj")
   })
 }
