@@ -21,6 +21,11 @@ pub fn Edge.between(a: PointId, b: PointId) -> Edge {
   Edge { low: min(a, b), high: max(a, b) }
 }
 
+pub fn sides(triangle: Triangle) -> [Edge; 3] {
+  [a, b, c] = triangle.corners()
+  [Edge.between(a, b), Edge.between(b, c), Edge.between(c, a)]
+}
+
 // Neighbors that face the same way run along their common edge in opposite directions.
 pub fn Usage.joint(self) -> Joint {
   match Int(@upward) + @downward {

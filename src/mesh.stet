@@ -1,5 +1,7 @@
 // A scan's points and triangles, as its file lists them.
+import math
 import vectors
+import extra/space { Bounds }
 
 pub type Point = vectors.Vec3<F64>
 
@@ -32,3 +34,38 @@ pub fn Mesh.add_face(edit self, corners: [PointId; 3], number: u32) {
 }
 
 pub fn Triangle.corners(self) -> [PointId; 3] { [@a, @b, @c] }
+
+pub fn Mesh.face(self, index: Size) -> Face {
+  triangle = @triangles[index]
+  Face { a: @points[triangle.a], b: @points[triangle.b], c: @points[triangle.c] }
+}
+
+// In these measurements, `members` are indexes into the mesh's triangles.
+pub fn Mesh.area(self, members: [Size]) -> F64 {
+  math.sum_of(members, index => @face(index).area())
+}
+
+pub fn Mesh.bounds(self, members: [Size]) -> Bounds<F64> {
+  var bounds = Bounds.empty<F64>()
+  for index in members { bounds = bounds.union(@face(index).bounds()) }
+  bounds
+}
+
+// The volume of the cone from `apex` to the triangles, which is negative if they face the apex.
+// For a closed surface any apex gives the same answer, but a near one rounds less.
+pub fn Mesh.signed_volume(self, members: [Size], apex: Point) -> F64 {
+  math.sum_of(members, index => {
+    face = @face(index)
+    (face.a - apex).dot(face.normal())
+  }) / 6.0
+}
+
+// A triangle's corners, as positions.
+pub data Face { a: Point, b: Point, c: Point }
+
+pub fn Face.corners(self) -> [Point; 3] { [@a, @b, @c] }
+pub fn Face.bounds(self) -> Bounds<F64> { Bounds.from_points(@corners()) }
+pub fn Face.area(self) -> F64 { @normal().length() / 2.0 }
+
+// Its length is twice the face's area.
+pub fn Face.normal(self) -> Point { (@b - @a).cross(@c - @a) }

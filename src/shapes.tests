@@ -1,7 +1,7 @@
 // Surfaces for the tests, and ways to damage them.
 import math { tau }
 import vectors { vec3 }
-import ./mesh { Mesh, Point, PointId }
+import ./mesh { Mesh, Point, PointId, Triangle }
 
 pub fn add(edit mesh: Mesh, a: PointId, b: PointId, c: PointId) {
   mesh.add_face([a, b, c], u32(mesh.face_count() + 1))
@@ -56,5 +56,29 @@ pub type FewPoints = u32 where it < 6
 pub fn tangle(faces: [[FewPoints; 3]]) -> Mesh {
   var mesh = Mesh { points: List.filled_by(6, i => vec3(F64(i), F64(i * i), F64(i * i * i))) }
   for [a, b, c] in faces { add(edit mesh, a, b, c) }
+  mesh
+}
+
+// Lists several surfaces in one mesh, without joining any of their points.
+pub fn together(parts: [Mesh]) -> Mesh {
+  var mesh = Mesh {}
+  for each in parts {
+    base = u32(mesh.points.size)
+    mesh.points.extend(each.points)
+    for triangle in each.triangles {
+      add(edit mesh, base + triangle.a, base + triangle.b, base + triangle.c)
+    }
+  }
+
+  mesh
+}
+
+pub fn flip(edit mesh: Mesh, index: Size) {
+  before = mesh.triangles[index]
+  mesh.triangles[index] = Triangle { ..before, b: before.c, c: before.b }
+}
+
+pub fn inverted(take mesh: Mesh) -> Mesh {
+  for index in 0..mesh.triangles.size { flip(edit mesh, index) }
   mesh
 }
