@@ -2,8 +2,9 @@
 import ./edges { Edge, user_count }
 import ./mesh { Mesh }
 import ./pieces { Piece }
+import ./rims { Tracing }
 
-pub data Inspection { open_edges: List<Edge>, pieces: List<Piece> }
+pub data Inspection { open_edges: List<Edge>, openings: Tracing, pieces: List<Piece> }
 
 pub fn inspect(mesh: Mesh) -> Inspection {
   // An edge is called open exactly when one triangle uses it.
@@ -11,10 +12,18 @@ pub fn inspect(mesh: Mesh) -> Inspection {
     result.open_edges.has(edge) == (user_count(mesh.triangles, edge) == 1)
   }
 
+  // A hole has a rim, and only one triangle uses each edge of it. Every edge of a tunnel's complete
+  // wall has two, so no hole is reported there, whatever is wrong with the rest of the bone.
+  claim every rim in result.openings.rims {
+    rim.steps.size > 0 and every step in rim.steps { user_count(mesh.triangles, step.edge) == 1 }
+  }
+
   table = edges.tabulate(mesh.triangles)
   by_piece = pieces.split(mesh, table)
+  open_edges = edges.with_joint(table, :open)
   Inspection {
-    open_edges: edges.with_joint(table, :open),
+    open_edges,
+    openings: rims.trace_groups(open_edges, edge => by_piece.group_of[table[edge].first]),
     pieces: by_piece.groups.map(members => pieces.measure(mesh, members)),
   }
 }

@@ -82,3 +82,16 @@ pub fn inverted(take mesh: Mesh) -> Mesh {
   for index in 0..mesh.triangles.size { flip(edit mesh, index) }
   mesh
 }
+
+pub fn without(take mesh: Mesh, indexes: [Int]) -> Mesh {
+  for index in reverse indexes.sorted() { _ = mesh.triangles.remove(index) }
+  mesh
+}
+
+// One triangle sticks out from the edge between points 0 and 1.
+pub fn cube_with_flap() -> Mesh {
+  var mesh = cube(2.0)
+  mesh.points.push(vec3(1.0, -1.0, -1.0))
+  add(edit mesh, 0, 1, 8)
+  mesh
+}
