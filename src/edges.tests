@@ -1,14 +1,14 @@
-import ./shapes
+import ./samples
 
 test "every edge of a closed surface joins two triangles that agree" {
-  mesh = each(shapes.cube(1.0), shapes.torus(5, 4))
+  mesh = each(samples.cube(1.0), samples.torus(5, 4))
   table = tabulate(mesh.triangles)
   expect table.size == mesh.triangles.size * 3 / 2
   expect with_joint(table, :agreeing).size == table.size
 }
 
 test "a missing triangle leaves its three edges open" {
-  var mesh = shapes.cube(1.0)
+  var mesh = samples.cube(1.0)
   gone = mesh.triangles.remove(each(0..12))
   expected = [
     Edge.between(gone.a, gone.b),
@@ -20,13 +20,13 @@ test "a missing triangle leaves its three edges open" {
 
 test "an edge isn't open when its two triangles clash, or when it has three" {
   edge = Edge.between(0, 1)
-  triangles = shapes.tangle([[0, 1, 2], [0, 1, 3], [1, 0, 4]]).triangles
+  triangles = samples.tangle([[0, 1, 2], [0, 1, 3], [1, 0, 4]]).triangles
   expect tabulate(triangles[..2])[edge].joint() == :clashing
   expect tabulate(triangles)[edge].joint() == :branching
 }
 
-test "an edge knows its first and last triangles" (faces: List<[shapes.FewPoints; 3]>) {
-  triangles = shapes.tangle(faces).triangles
+test "an edge knows its first and last triangles" (faces: List<[samples.FewPoints; 3]>) {
+  triangles = samples.tangle(faces).triangles
   for edge, usage in tabulate(triangles) {
     is_user = triangles.map(each => each.corners().has(edge.low) and each.corners().has(edge.high))
     expect is_user.find(true) == Int(usage.first)

@@ -1,10 +1,16 @@
 // Runs every check on a mesh.
 import ./edges { Edge, user_count }
+import ./facing { Facing }
 import ./mesh { Mesh }
 import ./pieces { Piece }
 import ./rims { Tracing }
 
-pub data Inspection { open_edges: List<Edge>, openings: Tracing, pieces: List<Piece> }
+pub data Inspection {
+  open_edges: List<Edge>,
+  openings: Tracing,
+  facing: Facing,
+  pieces: List<Piece>,
+}
 
 pub fn inspect(mesh: Mesh) -> Inspection {
   // An edge is called open exactly when one triangle uses it.
@@ -24,6 +30,7 @@ pub fn inspect(mesh: Mesh) -> Inspection {
   Inspection {
     open_edges,
     openings: rims.trace_groups(open_edges, edge => by_piece.group_of[table[edge].first]),
+    facing: facing.inspect(mesh, table, mesh.box_tree()),
     pieces: by_piece.groups.map(members => pieces.measure(mesh, members)),
   }
 }

@@ -2,6 +2,7 @@
 import math
 import vectors
 import extra/space { Bounds }
+import extra/space/bvh
 
 pub type Point = vectors.Vec3<F64>
 
@@ -40,6 +41,11 @@ pub fn Mesh.face(self, index: Size) -> Face {
   Face { a: @points[triangle.a], b: @points[triangle.b], c: @points[triangle.c] }
 }
 
+// For finding the triangles that are near a box or a ray.
+pub fn Mesh.box_tree(self) -> bvh.Tree {
+  bvh.new(List.filled_by(@triangles.size, index => @face(index).bounds()))
+}
+
 // In these measurements, `members` are indexes into the mesh's triangles.
 pub fn Mesh.area(self, members: [Size]) -> F64 {
   math.sum_of(members, index => @face(index).area())
@@ -65,6 +71,7 @@ pub data Face { a: Point, b: Point, c: Point }
 
 pub fn Face.corners(self) -> [Point; 3] { [@a, @b, @c] }
 pub fn Face.bounds(self) -> Bounds<F64> { Bounds.from_points(@corners()) }
+pub fn Face.center(self) -> Point { (@a + @b + @c) / 3.0 }
 pub fn Face.area(self) -> F64 { @normal().length() / 2.0 }
 
 // Its length is twice the face's area.

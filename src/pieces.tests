@@ -1,6 +1,6 @@
 import math { pi }
 import vectors { vec3 }
-import ./shapes
+import ./samples
 
 fn pieces_of(mesh: Mesh) -> List<Piece> {
   split(mesh, edges.tabulate(mesh.triangles)).groups.map(members => measure(mesh, members))
@@ -8,21 +8,21 @@ fn pieces_of(mesh: Mesh) -> List<Piece> {
 
 test "a cube has its area and volume, however far it is from the origin" {
   offset = each(0.0, -7.0, 1e12)
-  cube = shapes.cube(2.0, vec3(offset, offset, offset))
+  cube = samples.cube(2.0, vec3(offset, offset, offset))
   expect pieces_of(cube).map(piece => (piece.area, piece.volume)) == [(24.0, some(8.0))]
 }
 
 test "a tunnel isn't counted in the volume" {
-  volume = pieces_of(shapes.torus(80, 60))[0].volume else panic("a torus is closed")
+  volume = pieces_of(samples.torus(80, 60))[0].volume else panic("a torus is closed")
   expect (volume / (2.0 * pi * pi * 10.0 * 3.0 * 3.0)).is_near(1.0, 0.003)
 }
 
 test "a damaged piece loses its volume, and the piece beside it doesn't" {
-  var mesh = shapes.together([shapes.cube(1.0), shapes.cube(3.0, vec3(5.0, 0.0, 0.0))])
+  var mesh = samples.together([samples.cube(1.0), samples.cube(3.0, vec3(5.0, 0.0, 0.0))])
   index = each(0..12)
   match each(0..3) {
     0 => _ = mesh.triangles.remove(index)
-    1 => shapes.flip(edit mesh, index)
+    1 => samples.flip(edit mesh, index)
     else => mesh.triangles.push(mesh.triangles[index])
   }
 
@@ -30,10 +30,10 @@ test "a damaged piece loses its volume, and the piece beside it doesn't" {
 }
 
 test "a piece that's wholly inside-out is still consistent" {
-  expect pieces_of(shapes.inverted(shapes.cube(2.0)))[0].volume == 8.0
+  expect pieces_of(samples.inverted(samples.cube(2.0)))[0].volume == 8.0
 }
 
 test "an edge joins triangles, however many use it, and a corner doesn't" {
-  mesh = shapes.tangle([[0, 1, 2], [0, 1, 3], [0, 1, 4], [2, 3, 5]])
+  mesh = samples.tangle([[0, 1, 2], [0, 1, 3], [0, 1, 4], [2, 3, 5]])
   expect pieces_of(mesh).map(piece => piece.triangles.size) == [3, 1]
 }

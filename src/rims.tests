@@ -1,24 +1,24 @@
 import graph
 import ./inspection { inspect }
-import ./shapes
+import ./samples
 
 test "a tunnel with a complete wall isn't a hole, even where the wall is flipped" (
   flips: List<u8>,
 ) {
-  var mesh = shapes.torus(16, 8)
-  for index in flips { shapes.flip(edit mesh, index) }
+  var mesh = samples.torus(16, 8)
+  for index in flips { samples.flip(edit mesh, index) }
   expect inspect(mesh).openings == Tracing {}
 }
 
 test "a gap in a tunnel's wall is one hole, the size of the gap" {
-  torus = shapes.torus(16, 8)
-  [rim] = inspect(shapes.without(torus, [8])).openings.rims else panic("expected one hole")
+  torus = samples.torus(16, 8)
+  [rim] = inspect(samples.without(torus, [8])).openings.rims else panic("expected one hole")
   expect rim.area(torus.points).is_near(torus.face(8).area(), 1e-12)
 }
 
 test "a rim is traced whole, whichever triangle is flipped" {
-  var mesh = shapes.without(shapes.cube(2.0), [2, 3])
-  shapes.flip(edit mesh, each(0..10))
+  var mesh = samples.without(samples.cube(2.0), [2, 3])
+  samples.flip(edit mesh, each(0..10))
   [rim] = inspect(mesh).openings.rims else panic("expected one hole")
   expect rim.steps.map(step => step.from).sorted() == [4, 5, 6, 7]
   expect rim.area(mesh.points) == 4.0
@@ -26,28 +26,28 @@ test "a rim is traced whole, whichever triangle is flipped" {
 }
 
 test "two missing triangles are two holes, unless they shared an edge" {
-  cube = shapes.cube(1.0)
+  cube = samples.cube(1.0)
   first = each(0..12)
   second = (first + each(1..12)) % 12
   common = cube.triangles[first].corners().count(id => cube.triangles[second].corners().has(id))
-  sizes = inspect(shapes.without(cube, [first, second])).openings.rims.map(rim => rim.steps.size)
+  sizes = inspect(samples.without(cube, [first, second])).openings.rims.map(rim => rim.steps.size)
   if common == 2 { expect sizes == [4] } else { expect sizes == [3, 3] }
 }
 
 test "pieces that touch at their corners keep their own rims" {
-  rims = inspect(shapes.tangle([[0, 1, 3], [1, 2, 4], [2, 0, 5]])).openings.rims
+  rims = inspect(samples.tangle([[0, 1, 3], [1, 2, 4], [2, 0, 5]])).openings.rims
   expect rims.map(rim => rim.steps.map(step => step.from).sorted())
     == [[0, 1, 3], [1, 2, 4], [0, 2, 5]]
 }
 
 test "a flap has open edges, but isn't a hole" {
-  openings = inspect(shapes.cube_with_flap()).openings
+  openings = inspect(samples.cube_with_flap()).openings
   expect openings.rims.is_empty()
   expect Set.of(openings.strays) == Set.of([Edge.between(0, 8), Edge.between(1, 8)])
 }
 
 test "each edge is traced once, and each rim is a simple loop" (
-  pairs: List<(shapes.FewPoints, shapes.FewPoints)>,
+  pairs: List<(samples.FewPoints, samples.FewPoints)>,
 ) {
   given = Set.of(pairs.filter(((a, b)) => a != b).map(((a, b)) => Edge.between(a, b)))
   tracing = trace(given.keys())

@@ -95,3 +95,7 @@ pub fn cube_with_flap() -> Mesh {
   add(edit mesh, 0, 1, 8)
   mesh
 }
+
+pub fn mobius_strip() -> Mesh {
+  tangle([[0, 1, 2], [2, 1, 3], [2, 3, 4], [4, 3, 0], [4, 0, 1]])
+}

@@ -1,0 +1,72 @@
+import ./samples
+
+fn facing_of(mesh: Mesh) -> Facing {
+  inspect(mesh, edges.tabulate(mesh.triangles), mesh.box_tree())
+}
+
+test "the flipped triangles are the ones reported, even if they're most of the bone" (
+  flips: List<u8>,
+  is_mostly_flipped: Bool,
+  has_hole: Bool,
+) {
+  sound = samples.without(samples.torus(12, 6), if has_hole { [20, 21] } else { [] })
+  var mesh = if is_mostly_flipped { samples.inverted(sound) } else { copy sound }
+  for index in flips { samples.flip(edit mesh, Int(index) % mesh.triangles.size) }
+
+  facing = facing_of(mesh)
+  for index in facing.flipped.flatten() { samples.flip(edit mesh, index) }
+  expect mesh == sound
+  expect facing.twisted.is_empty() and not facing.lines_cavity.has(true)
+}
+
+test "flipped triangles are one patch if they adjoin" {
+  var mesh = samples.cube(1.0)
+  for index in [0, 1, 3] { samples.flip(edit mesh, index) }
+  expect facing_of(mesh).flipped == [[0, 1], [3]]
+}
+
+test "on a sheet too open to have an inside, the smaller area is the flipped one" {
+  bowl = samples.without(samples.cube(1.0), [2, 3, 6, 7, 10, 11])
+  var mesh = each(bowl, samples.inverted(bowl))
+  expect facing_of(mesh).flipped.is_empty()
+
+  index = each(0..6)
+  samples.flip(edit mesh, index)
+  expect facing_of(mesh).flipped == [[index]]
+}
+
+test "a Möbius strip has a clash that no flip mends" {
+  facing = facing_of(samples.mobius_strip())
+  expect facing.flipped.is_empty() and facing.twisted == [Edge.between(0, 1)]
+}
+
+test "turning the patches over leaves only the twisted edges clashing" (
+  faces: List<[samples.FewPoints; 3]>,
+) {
+  var mesh = samples.tangle(faces)
+  facing = facing_of(mesh)
+  for index in facing.flipped.flatten() { samples.flip(edit mesh, index) }
+  expect Set.of(edges.with_joint(edges.tabulate(mesh.triangles), :clashing))
+    == Set.of(facing.twisted)
+}
+
+test "a shell that faces inward is a cavity inside the bone, even if the bone has a hole" {
+  var void = samples.inverted(samples.cube(1.0, vec3(4.0, 4.0, 4.0)))
+  samples.flip(edit void, 5)
+  cube = samples.cube(9.0)
+  facing = facing_of(samples.together([void, each(cube, samples.without(cube, [each(0..12)]))]))
+  expect facing.flipped == [[5]]
+  expect not facing.lines_cavity[..12].has(false) and not facing.lines_cavity[12..].has(true)
+}
+
+test "a shell that faces inward is inside-out beside the bone, in its tunnel or in a cavity" {
+  speck = samples.inverted(samples.cube(1.0))
+  hollow = samples.together([
+    samples.cube(9.0, vec3(-4.0, -4.0, -4.0)),
+    samples.inverted(samples.cube(5.0, vec3(-2.0, -2.0, -2.0))),
+  ])
+  bone = each(samples.cube(9.0, vec3(2.0, -4.0, -4.0)), samples.torus(12, 6), hollow)
+  facing = facing_of(samples.together([speck, bone]))
+  expect facing.flipped == [List.filled_by(12, index => index)]
+  expect not facing.lines_cavity[0]
+}
