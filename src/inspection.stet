@@ -1,4 +1,5 @@
 // Runs every check on a mesh.
+import ./crossings { Crossings }
 import ./edges { Edge, user_count }
 import ./facing { Facing }
 import ./mesh { Mesh }
@@ -9,6 +10,7 @@ pub data Inspection {
   open_edges: List<Edge>,
   openings: Tracing,
   facing: Facing,
+  crossings: Crossings,
   pieces: List<Piece>,
 }
 
@@ -25,12 +27,14 @@ pub fn inspect(mesh: Mesh) -> Inspection {
   }
 
   table = edges.tabulate(mesh.triangles)
+  tree = mesh.box_tree()
   by_piece = pieces.split(mesh, table)
   open_edges = edges.with_joint(table, :open)
   Inspection {
     open_edges,
     openings: rims.trace_groups(open_edges, edge => by_piece.group_of[table[edge].first]),
-    facing: facing.inspect(mesh, table, mesh.box_tree()),
+    facing: facing.inspect(mesh, table, tree),
+    crossings: crossings.find(mesh, tree),
     pieces: by_piece.groups.map(members => pieces.measure(mesh, members)),
   }
 }

@@ -1,0 +1,66 @@
+// Finds where a surface passes through itself.
+import graph { UnionFind }
+import parallel
+import extra/space/bvh
+import ./contact { Facet }
+import ./mesh { Mesh, PointId }
+
+// A triangle, and one of the triangles that it crosses. Keeping every pair could take memory
+// that grows with the square of the mesh's size.
+pub data Hit { triangle: Size, crossed: Size }
+
+pub data Crossings {
+  // Triangles are in one cluster if a hit pairs them, or if they have hits and share a corner.
+  clusters: List<List<Hit>>,
+  // Triangles whose corners are on one line. They have no area, and so cross nothing.
+  flat: List<Size>,
+}
+
+// There are enough of these to keep the cores evenly busy.
+const batch_count = 256
+
+pub fn find(mesh: Mesh, tree: bvh.Tree) -> Crossings {
+  count = mesh.triangles.size
+  batches = parallel.filled_by(batch_count, batch => {
+    search(mesh, tree, count * batch / batch_count, count * (batch + 1) / batch_count)
+  })
+
+  Crossings {
+    clusters: cluster(mesh, batches.flat_map(batch => batch.hits)),
+    flat: batches.flat_map(batch => batch.flat),
+  }
+}
+
+data Batch { hits: List<Hit> = [], flat: List<Size> = [] }
+
+fn search(mesh: Mesh, tree: bvh.Tree, start: Size, end: Size) -> Batch {
+  var batch = Batch {}, near = List<Int>()
+  for triangle in start..end {
+    face = mesh.face(triangle)
+    facet = Facet.of(face) else {
+      batch.flat.push(triangle)
+      continue
+    }
+
+    tree.query_box(face.bounds(), edit near)
+    crossed = near.first_where(index => {
+      index != triangle and Facet.of(mesh.face(index)) is some(other) and facet.crosses(other)
+    }) else continue
+
+    batch.hits.push(Hit { triangle, crossed })
+  }
+
+  batch
+}
+
+fn cluster(mesh: Mesh, hits: [Hit]) -> List<List<Hit>> {
+  var sets = UnionFind(), first_at = Map<PointId, Size>()
+  for hit in hits {
+    _ = sets.union(hit.triangle, hit.crossed)
+    for corner in mesh.triangles[hit.triangle].corners() {
+      _ = sets.union(hit.triangle, first_at.get_or_insert(corner, hit.triangle))
+    }
+  }
+
+  hits.group_by(hit => sets.find(hit.triangle)).values()
+}
