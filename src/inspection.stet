@@ -1,8 +1,9 @@
 // Runs every check on a mesh.
 import ./crossings { Crossings }
+import ./doubles
 import ./edges { Edge, user_count }
 import ./facing { Facing }
-import ./mesh { Mesh }
+import ./mesh { Mesh, PointId }
 import ./pieces { Piece }
 import ./rims { Tracing }
 
@@ -11,6 +12,7 @@ pub data Inspection {
   openings: Tracing,
   facing: Facing,
   crossings: Crossings,
+  doubles: List<List<PointId>>,
   pieces: List<Piece>,
 }
 
@@ -35,6 +37,7 @@ pub fn inspect(mesh: Mesh) -> Inspection {
     openings: rims.trace_groups(open_edges, edge => by_piece.group_of[table[edge].first]),
     facing: facing.inspect(mesh, table, tree),
     crossings: crossings.find(mesh, tree),
+    doubles: doubles.find(mesh),
     pieces: by_piece.groups.map(members => pieces.measure(mesh, members)),
   }
 }

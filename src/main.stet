@@ -2,6 +2,7 @@
 import cli
 import io
 import system
+import ./doubles
 import ./inspection
 import ./mesh { Mesh }
 import ./obj
@@ -12,14 +13,20 @@ const exit_output_lost = 3
 // Inspects a scanned fossil's triangle surface.
 data Options {
   file: cli.FileOrDash,  // an OBJ file of points and triangles, or - for standard input
+  weld: Bool,            // treat points with exactly the same coordinates as one
 }
 
 Options is cli.Cli { file as "FILE" }
 
-fn read_mesh(file: Path?) -> Mesh {
+fn read_mesh(file: Path?, should_weld: Bool) -> Mesh {
   var parser = obj.Parser()
   io.reader_or_stdin(file).each_line(line => parser.add_line(line))
-  parser.finish()
+  var mesh = parser.finish()
+  if should_weld { doubles.weld(edit mesh) }
+
+  // Welding may have collapsed the last of them.
+  if mesh.triangles.is_empty() { fail obj.Invalid.no_triangles }
+  mesh
 }
 
 fn report_error(exit_code: u8, message: Str) -> u8 {
@@ -28,7 +35,7 @@ fn report_error(exit_code: u8, message: Str) -> u8 {
 
 fn main() -> u8 {
   options = cli.read<Options>("fossilcheck") catch e { return cli.report(e) }
-  mesh = read_mesh(options.file.path()) catch e {
+  mesh = read_mesh(options.file.path(), options.weld) catch e {
     return match e {
       obj.Invalid(invalid) => report_error(exit_unreadable, invalid.message())
       io.Error(error) => report_error(exit_unreadable, "{error}")

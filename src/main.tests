@@ -18,6 +18,8 @@ test "input that can't be read gets a message and no report" with scenarios {
   with_tool(() => {
     expect run_command("x") == refusal("\"x\": no such file or folder")
     expect run_command("-", input: "") == refusal("there are no triangles to inspect")
+    expect run_command("--weld -", input: "v 0 0 0\nv 0 0 0\nv 1 0 0\nf 1 2 3")
+      == refusal("there are no triangles to inspect")
     expect run_command("-", input: "{tetrahedron}f 1 2 x")
       == refusal("line 9: a corner has to be a point's number")
   })

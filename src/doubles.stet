@@ -1,0 +1,41 @@
+// Points that are listed more than once, as they are along a seam between two scans.
+import ./mesh { Mesh, PointId }
+
+// Returns each set of points that triangles use and that have exactly the same coordinates.
+pub fn find(mesh: Mesh) -> List<List<PointId>> {
+  var sets = Map<PointId, List<PointId>>()
+  for id, original in originals(mesh) {
+    if original != id { sets.get_or_insert(original, [original]).push(u32(id)) }
+  }
+
+  sets.values()
+}
+
+// Makes the triangles use only the first point of each such set. Nothing is renumbered.
+pub fn weld(edit mesh: Mesh) {
+  original_of = originals(mesh)
+  for triangle in replace(edit mesh.triangles, []) {
+    corners = [original_of[triangle.a], original_of[triangle.b], original_of[triangle.c]]
+    mesh.add_face(corners, triangle.number)
+  }
+}
+
+// For each point in use, the first one in use at its position. Any other point is its own original.
+fn originals(mesh: Mesh) -> List<PointId> {
+  var is_used = List.filled(mesh.points.size, false)
+  for triangle in mesh.triangles {
+    for id in triangle.corners() { is_used[id] = true }
+  }
+
+  var first_at = Map<(u64, u64, u64), PointId>()
+  List.filled_by(mesh.points.size, id => {
+    if not is_used[id] { return u32(id) }
+    point = mesh.points[id]
+    first_at.get_or_insert((key(point.x), key(point.y), key(point.z)), u32(id))
+  })
+}
+
+// 0 and -0 are the same coordinate, but have different bits.
+fn key(coordinate: F64) -> u64 {
+  if coordinate == 0.0 { 0 } else { coordinate.bits() }
+}
