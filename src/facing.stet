@@ -42,6 +42,11 @@ pub fn inspect(mesh: Mesh, table: EdgeTable, tree: bvh.Tree) -> Facing {
   Facing { flipped, twisted, lines_cavity: sheets.group_of.map(sheet => verdicts[sheet].is_cavity) }
 }
 
+// A piece may have several sheets, and is a cavity if most of its area lines one.
+pub fn Facing.is_cavity(self, mesh: Mesh, piece: [Size]) -> Bool {
+  mesh.area(piece.filter(index => @lines_cavity[index])) > mesh.area(piece) / 2.0
+}
+
 // Which camp is true and which is false is arbitrary.
 type Camp = Bool
 

@@ -4,16 +4,21 @@ import ./doubles
 import ./edges { Edge, user_count }
 import ./facing { Facing }
 import ./mesh { Mesh, PointId }
-import ./pieces { Piece }
+import ./partition { Partition }
+import ./pieces { Piece, Role }
 import ./rims { Tracing }
 
 pub data Inspection {
   open_edges: List<Edge>,
+  branching_edges: List<Edge>,
   openings: Tracing,
   facing: Facing,
   crossings: Crossings,
   doubles: List<List<PointId>>,
+  // These three list the pieces in the same order.
+  by_piece: Partition,
   pieces: List<Piece>,
+  roles: List<Role>,
 }
 
 pub fn inspect(mesh: Mesh) -> Inspection {
@@ -32,12 +37,20 @@ pub fn inspect(mesh: Mesh) -> Inspection {
   tree = mesh.box_tree()
   by_piece = pieces.split(mesh, table)
   open_edges = edges.with_joint(table, :open)
+  facings = facing.inspect(mesh, table, tree)
+  measured = by_piece.groups.map(members => pieces.measure(mesh, members))
+  is_cavity = by_piece.groups.map(members => facings.is_cavity(mesh, members))
+  roles = pieces.assign_roles(measured, is_cavity)
+  openings = rims.trace_groups(open_edges, edge => by_piece.group_of[table[edge].first])
   Inspection {
     open_edges,
-    openings: rims.trace_groups(open_edges, edge => by_piece.group_of[table[edge].first]),
-    facing: facing.inspect(mesh, table, tree),
+    branching_edges: edges.with_joint(table, :branching),
+    openings,
+    facing: facings,
     crossings: crossings.find(mesh, tree),
     doubles: doubles.find(mesh),
-    pieces: by_piece.groups.map(members => pieces.measure(mesh, members)),
+    by_piece,
+    pieces: measured,
+    roles,
   }
 }

@@ -14,6 +14,8 @@ pub type Piece {
   // Volume is given for the pieces that are closed and consistently oriented, and for no others.
   claim (@volume is not none) == (is_closed(@triangles) and is_consistent(@triangles))
 
+pub type Role = bone | cavity | fragment
+
 pub spec fn is_closed(triangles: [Triangle]) -> Bool {
   every edge: Edge {
     user_count(triangles, edge) == 0 or user_count(triangles, edge) == 2
@@ -54,4 +56,14 @@ fn is_watertight(triangles: [Triangle]) -> Bool {
   claim result == (is_closed(triangles) and is_consistent(triangles))
 
   edges.tabulate(triangles).all((_, usage) => usage.joint() == :agreeing)
+}
+
+// The bone is the piece with the most area, leaving out cavities, which in spongy bone may have
+// more.
+pub fn assign_roles(pieces: [Piece], is_cavity: [Bool]) -> List<Role> {
+  indexes = List.filled_by(pieces.size, index => index)
+  bone = indexes.find_max_by(index => (not is_cavity[index], pieces[index].area))
+  indexes.map(index => {
+    if bone == index { Role.bone } else if is_cavity[index] { :cavity } else { :fragment }
+  })
 }

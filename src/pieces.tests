@@ -37,3 +37,9 @@ test "an edge joins triangles, however many use it, and a corner doesn't" {
   mesh = samples.tangle([[0, 1, 2], [0, 1, 3], [0, 1, 4], [2, 3, 5]])
   expect pieces_of(mesh).map(piece => piece.triangles.size) == [3, 1]
 }
+
+test "the bone is the largest piece that isn't a cavity, and the first one in a tie" {
+  measured = pieces_of(samples.together([1.0, 3.0, 2.0, 2.0].map(size => samples.cube(size))))
+  expect assign_roles(measured, [false, true, false, false])
+    == [:fragment, :cavity, :bone, :fragment]
+}

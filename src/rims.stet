@@ -1,6 +1,5 @@
 // Chains edges into the loops that they form, such as the rims of holes.
 import vectors { vec3 }
-import extra/space { Bounds }
 import ./edges { Edge }
 import ./mesh { Point, PointId }
 
@@ -90,8 +89,10 @@ fn Untraced.take_one_at(edit self, point: PointId) -> Size? {
   }
 }
 
-pub fn Rim.bounds(self, points: [Point]) -> Bounds<F64> {
-  Bounds.from_points(@steps.map(step => points[step.from]))
+pub fn Rim.center(self, points: [Point]) -> Point {
+  var total = vec3(0.0, 0.0, 0.0)
+  for step in @steps { total += points[step.from] }
+  total / F64(@steps.size)
 }
 
 // The area of the opening, seen from the direction in which it looks largest.

@@ -22,7 +22,7 @@ test "a rim is traced whole, whichever triangle is flipped" {
   [rim] = inspect(mesh).openings.rims else panic("expected one hole")
   expect rim.steps.map(step => step.from).sorted() == [4, 5, 6, 7]
   expect rim.area(mesh.points) == 4.0
-  expect rim.bounds(mesh.points).center() == vec3(1.0, 1.0, 2.0)
+  expect rim.center(mesh.points) == vec3(1.0, 1.0, 2.0)
 }
 
 test "two missing triangles are two holes, unless they shared an edge" {
