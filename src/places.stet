@@ -1,0 +1,69 @@
+// Groups defects into places that a technician can take in at one look.
+//
+// The largest defect that has no place yet starts one, and takes in all such defects within the
+// radius. Linking each defect to its neighbors would chain a badly damaged bone into one place.
+import math
+import extra/space/grid
+import ./defects { Defect }
+import ./mesh { Point }
+
+// `members` are indexes of defects, with the largest first. The place is at that one, and its area
+// is their total.
+pub data Place { at: Point, area: F64, members: List<Int> }
+
+// Returns the places with the most area first, and in a tie those with the most defects.
+pub fn group(defects: [Defect], radius: F64) -> List<Place> {
+  // No defect is lost, and none is counted twice.
+  claim every index in 0..defects.size { times_listed(result, index) == 1 }
+
+  var cells = grid.new(radius), near = List<Int>()
+  cells.rebuild(defects.map(defect => defect.at))
+
+  var places = List<Place>(), is_placed = List.filled(defects.size, false)
+  order = largest_first(defects, List.filled_by(defects.size, index => index))
+  for done, leader in order {
+    invariant is_placed.size == defects.size
+    invariant every index in 0..defects.size {
+      times_listed(places, index) == Int(is_placed[index])
+    }
+
+    invariant every index in 0..defects.size { is_placed[index] or order[done..].has(index) }
+
+    if is_placed[leader] { continue }
+    cells.query_radius(defects[leader].at, radius, edit near)
+    members = take_unplaced([leader] + largest_first(defects, near), edit is_placed)
+    area = math.sum_of(members, index => defects[index].area)
+    places.push(Place { at: defects[leader].at, area, members })
+  }
+
+  places.sort_by(place => (-place.area, -place.members.size))
+  places
+}
+
+spec fn times_listed(places: [Place], index: Int) -> Int {
+  places.sum(place => place.members.count(member => member == index))
+}
+
+fn largest_first(defects: [Defect], indexes: [Int]) -> List<Int> {
+  claim every index in indexes { result.has(index) }
+
+  indexes.sorted_by(index => (-defects[index].area, index))
+}
+
+fn take_unplaced(candidates: [Int], edit is_placed: [Bool]) -> List<Int> {
+  claim every index in 0..is_placed.size {
+    is_placed[index] == ((old is_placed)[index] or candidates.has(index))
+      and result.count(member => member == index)
+        == Int(is_placed[index]) - Int((old is_placed)[index])
+  }
+
+  var taken = List<Int>()
+  for index in candidates {
+    if not is_placed[index] {
+      is_placed[index] = true
+      taken.push(index)
+    }
+  }
+
+  taken
+}
