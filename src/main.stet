@@ -1,20 +1,26 @@
 // The command line. Only this module reads or prints anything.
 import cli
 import io
+import json
 import system
 import ./doubles
-import ./inspection
 import ./mesh { Mesh }
 import ./obj
+import ./report
 
+const exit_defects = 1
 const exit_unreadable = 2
 const exit_output_lost = 3
 
-// Inspects a scanned fossil's triangle surface.
+// Inspects a scanned fossil's triangle surface. Exits with 0 if it's sound, and 1 if it has
+// defects.
 data Options {
   file: cli.FileOrDash,  // an OBJ file of points and triangles, or - for standard input
   weld: Bool,            // treat points with exactly the same coordinates as one
+  radius: Radius?,       // how far a place reaches, in the file's units (default: 5% of the bone)
 }
+
+type Radius = F64 where it.is_finite() and it >= 0.0, "has to be a distance of 0 or more"
 
 Options is cli.Cli { file as "FILE" }
 
@@ -42,11 +48,10 @@ fn main() -> u8 {
     }
   }
 
-  open_count = inspection.inspect(mesh).open_edges.size
-  summary = "{mesh.points.size} points, {mesh.face_count()} faces, {open_count} open edges\n"
-  io.write_stdout(summary) catch e {
+  findings = report.on(mesh, options.radius)
+  io.write_stdout("{json.encode(findings)}\n") catch e {
     return report_error(exit_output_lost, "the report is incomplete: {e}")
   }
 
-  0
+  if findings.is_sound { 0 } else { exit_defects }
 }

@@ -9,8 +9,30 @@ fn with_tool(scene: fn()) {
 
 test "reads a file or standard input" with scenarios {
   with_tool(() => {
-    expect run_command("sound.obj") == CommandResult { stdout: "4 points, 4 faces, 0 open edges\n" }
+    expect run_command("sound.obj").exit_code == 0
     expect run_command("-", input: tetrahedron) == run_command("sound.obj")
+  })
+}
+
+test "a defect is in the JSON, and makes the exit code 1" with scenarios {
+  with_tool(() => {
+    at = `"at":{"x":1,"y":1,"z":0},"area":4.5`
+    expected = `{"is_sound":false,"point_count":3,"face_count":1,"open_edge_count":3,"radius":2,`
+      + `"pieces":[{"role":"bone","face_count":1,"center":{"x":1.5,"y":1.5,"z":0},`
+      + `"size":{"x":3,"y":3,"z":0},"area":4.5,"is_closed":false,"has_crossings":false}],`
+      + `"places":[{`
+      + at
+      + `,"defects":[{"kind":"hole",`
+      + at
+      + `,"points":[1,3,2],"faces":[]}]}]}`
+    expect run_command("--radius 2 -", input: "v 0 0 0\nv 3 0 0\nv 0 3 0\nf 1 2 3")
+      == CommandResult { exit_code: 1, stdout: "{expected}\n" }
+  })
+}
+
+test "a radius has to be a distance" with scenarios {
+  with_tool(() => {
+    expect run_command("sound.obj --radius {each("-1", "nan", "inf", "x")}").exit_code == 2
   })
 }
 

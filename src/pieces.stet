@@ -9,8 +9,10 @@ pub type Piece {
   pub readonly triangles: List<Triangle>,
   pub readonly bounds: Bounds<F64>,
   pub readonly area: F64,
+  pub readonly is_closed: Bool,
   pub readonly volume: F64?,
 }
+  claim @is_closed == is_closed(@triangles)
   // Volume is given for the pieces that are closed and consistently oriented, and for no others.
   claim (@volume is not none) == (is_closed(@triangles) and is_consistent(@triangles))
 
@@ -42,20 +44,17 @@ pub fn split(mesh: Mesh, table: EdgeTable) -> Partition {
 pub fn measure(mesh: Mesh, members: [Size]) -> Piece {
   triangles = members.map(index => mesh.triangles[index])
   bounds = mesh.bounds(members)
-  volume = if is_watertight(triangles) {
-    some(mesh.signed_volume(members, bounds.center()).abs())
-  } else {
-    none
+
+  // With its own table, the rule on volume holds for any triangles, and doesn't depend on `split`.
+  table = edges.tabulate(triangles)
+  is_watertight = table.all((_, usage) => usage.joint() is :agreeing)
+  Piece {
+    triangles,
+    bounds,
+    area: mesh.area(members),
+    is_closed: table.all((_, usage) => usage.joint() is :agreeing | :clashing),
+    volume: if is_watertight { mesh.signed_volume(members, bounds.center()).abs() } else { none },
   }
-
-  Piece { triangles, bounds, area: mesh.area(members), volume }
-}
-
-// This looks at the piece's own triangles, so that the rule on volume doesn't depend on `split`.
-fn is_watertight(triangles: [Triangle]) -> Bool {
-  claim result == (is_closed(triangles) and is_consistent(triangles))
-
-  edges.tabulate(triangles).all((_, usage) => usage.joint() == :agreeing)
 }
 
 // The bone is the piece with the most area, leaving out cavities, which in spongy bone may have
