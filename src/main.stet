@@ -7,6 +7,7 @@ import ./doubles
 import ./mesh { Mesh }
 import ./obj
 import ./report
+import ./text_report
 
 const exit_defects = 1
 const exit_unreadable = 2
@@ -18,6 +19,8 @@ data Options {
   file: cli.FileOrDash,  // an OBJ file of points and triangles, or - for standard input
   weld: Bool,            // treat points with exactly the same coordinates as one
   radius: Radius?,       // how far a place reaches, in the file's units (default: 5% of the bone)
+  all: Bool,             // list every place, defect and piece, and not just the largest
+  json: Bool,            // print everything as JSON
 }
 
 type Radius = F64 where it.is_finite() and it >= 0.0, "has to be a distance of 0 or more"
@@ -49,7 +52,13 @@ fn main() -> u8 {
   }
 
   findings = report.on(mesh, options.radius)
-  io.write_stdout("{json.encode(findings)}\n") catch e {
+  output = if options.json {
+    "{json.encode(findings)}\n"
+  } else {
+    text_report.write(findings, options.all)
+  }
+
+  io.write_stdout(output) catch e {
     return report_error(exit_output_lost, "the report is incomplete: {e}")
   }
 

@@ -9,7 +9,15 @@ fn with_tool(scene: fn()) {
 
 test "reads a file or standard input" with scenarios {
   with_tool(() => {
-    expect run_command("sound.obj").exit_code == 0
+    expected = """
+      SOUND: no defects
+        4 points, 4 faces, 0 open edges
+
+      Piece  Faces     Area  Center     Volume
+      bone       4  85.1769  (3, 3, 3)  36
+
+      """
+    expect run_command("sound.obj") == CommandResult { stdout: expected }
     expect run_command("-", input: tetrahedron) == run_command("sound.obj")
   })
 }
@@ -25,7 +33,7 @@ test "a defect is in the JSON, and makes the exit code 1" with scenarios {
       + `,"defects":[{"kind":"hole",`
       + at
       + `,"points":[1,3,2],"faces":[]}]}]}`
-    expect run_command("--radius 2 -", input: "v 0 0 0\nv 3 0 0\nv 0 3 0\nf 1 2 3")
+    expect run_command("--json --radius 2 -", input: "v 0 0 0\nv 3 0 0\nv 0 3 0\nf 1 2 3")
       == CommandResult { exit_code: 1, stdout: "{expected}\n" }
   })
 }

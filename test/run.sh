@@ -20,7 +20,11 @@ expect_text() {
 
 printf 'v 0 0 0\nv 6 0 0\nv 0 6 0\nv 0 0 6\nf 1 3 2\nf 1 2 4\nf 1 4 3\nf 2 3 4\n' > sound.obj
 expect_exit 0 "$PROGRAM" sound.obj
-expect_text out '"volume":36'
+expect_text out 'SOUND: no defects'
+
+sed '$d' sound.obj > holed.obj
+expect_exit 1 "$PROGRAM" - < holed.obj
+expect_text out '1. At (2, 2, 2), area 31.1769: 1 hole'
 
 expect_exit 2 "$PROGRAM" missing
 expect_text err 'no such file or folder'

@@ -1,0 +1,53 @@
+import vectors { vec3 }
+import ./samples
+
+test "a damaged bone's report" {
+  var bone = samples.without(samples.cube(30.0), [2, 3])
+  samples.flip(edit bone, 0)
+  mesh = samples.together([bone, samples.cube(0.3, vec3(15.0, 15.0, 31.0))])
+  expect write(report.on(mesh), false) == """
+    NOT SOUND: 3 defects in 2 places
+      1 hole, 1 inside-out patch, 1 loose fragment
+      16 points, 22 faces, 4 open edges
+
+    Places, largest first (radius 2.59808)
+
+    1. At (15, 15, 30), area 900.54: 1 hole, 1 loose fragment
+         hole            area 900   at (15, 15, 30)      points 5, 7, 8, 6
+         loose fragment  area 0.54  at (15.1, 15.2, 31)  faces 11, 12, 13, 14 and 8 more
+
+    2. At (10, 20, 0), area 450: 1 inside-out patch
+         inside-out patch  area 450  at (10, 20, 0)  face 1
+
+    Piece     Faces  Area  Center                 Volume
+    bone         10  4500  (15, 15, 15)           none (not closed)
+    fragment     12  0.54  (15.15, 15.15, 31.15)  0.027
+
+    """
+}
+
+test "a brief report says what it leaves out, and a full one leaves out nothing" {
+  mesh = samples.together(List.filled_by(23, i => samples.cube(1.0, vec3(F64(3 * i), 0.0, 0.0))))
+  (spread, gathered) = (report.on(mesh), report.on(mesh, 100.0))
+  expect write(spread, false).contains("\n... and 2 more places (see --all)\n")
+  expect write(spread, false).ends_with("\n... and 13 more pieces (see --all)\n")
+  expect write(gathered, false).contains(" ... and 19 more defects (see --all)\n")
+
+  full = write(each(spread, gathered), true)
+  expect full.count("  loose fragment  ") == 22 and full.count("\nfragment") == 22
+  expect not full.contains("--all")
+}
+
+test "a volume that's missing or doubtful comes with the reason" {
+  var mesh = samples.together([samples.cube(3.0), samples.cube(2.0, vec3(2.0, 2.0, 2.0))])
+  samples.flip(edit mesh, 0)
+  expect report.on(mesh).pieces.map(volume)
+    == ["none (not consistently oriented)", "8 (unreliable: faces cross)"]
+}
+
+test "coordinates keep their detail for a tiny bone, and for one that's far from the origin" {
+  expect fixed(0.000123456, decimals_for(0.002)) == "0.00012346"
+  expect fixed(4500000.12345, decimals_for(300.0)) == "4500000.123"
+  expect fixed(-0.00001, decimals_for(300.0)) == "0"
+  expect fixed(1200000.0, decimals_for(3e6)) == "1200000"
+}
