@@ -3,7 +3,8 @@
 // The largest defect that has no place yet starts one, and takes in all such defects within the
 // radius. Linking each defect to its neighbors would chain a badly damaged bone into one place.
 import math
-import extra/space/grid
+import extra/space { Bounds }
+import extra/space/bvh
 import ./defects { Defect }
 import ./mesh { Point }
 
@@ -16,8 +17,8 @@ pub fn group(defects: [Defect], radius: F64) -> List<Place> {
   // No defect is lost, and none is counted twice.
   claim every index in 0..defects.size { times_listed(result, index) == 1 }
 
-  var cells = grid.new(radius), near = List<Int>()
-  cells.rebuild(defects.map(defect => defect.at))
+  // A grid would be slow when the radius is 0 or tiny.
+  tree = bvh.new(defects.map(defect => Bounds.from_points([defect.at])))
 
   var places = List<Place>(), is_placed = List.filled(defects.size, false)
   order = largest_first(defects, List.filled_by(defects.size, index => index))
@@ -30,7 +31,7 @@ pub fn group(defects: [Defect], radius: F64) -> List<Place> {
     invariant every index in 0..defects.size { is_placed[index] or order[done..].has(index) }
 
     if is_placed[leader] { continue }
-    cells.query_radius(defects[leader].at, radius, edit near)
+    near = within(defects, tree, defects[leader].at, radius)
     members = take_unplaced([leader] + largest_first(defects, near), edit is_placed)
     area = math.sum_of(members, index => defects[index].area)
     places.push(Place { at: defects[leader].at, area, members })
@@ -42,6 +43,13 @@ pub fn group(defects: [Defect], radius: F64) -> List<Place> {
 
 spec fn times_listed(places: [Place], index: Int) -> Int {
   places.sum(place => place.members.count(member => member == index))
+}
+
+fn within(defects: [Defect], tree: bvh.Tree, center: Point, radius: F64) -> List<Int> {
+  var near = List<Int>()
+  tree.query_box(Bounds.from_points([center]).expand(radius), edit near)
+  near.retain(index => (defects[index].at - center).length() <= radius)
+  near
 }
 
 fn largest_first(defects: [Defect], indexes: [Int]) -> List<Int> {

@@ -18,6 +18,10 @@ test "among places with no area, more defects come first" {
   expect members_of([spot(0.0, 0.0), spot(9.0, 0.0), spot(9.0, 0.0)], 1.0) == [[1, 2], [0]]
 }
 
+test "a radius of 0 is quick, and groups only the defects that coincide" {
+  expect group(List.filled_by(40_000, x => spot(F64(x / 2), 1.0)), 0.0).size == 20_000
+}
+
 type Small = Int where 0 <= it <= 4
 
 test "places are compact, apart and in order of size" (spots: List<[Small; 4]>, reach: Small) {
