@@ -1,4 +1,4 @@
-// Decides exactly whether two faces cross.
+// Decides exactly whether a face meets another face, or a line.
 import vectors { Axis, vec2 }
 import ./exact { FlatPoint, side, turn }
 import ./mesh { Face, Point }
@@ -84,10 +84,30 @@ fn Facet.shadow_meets_segment(self, p: FlatPoint, q: FlatPoint) -> Bool {
   (turn(p, q, a) + turn(p, q, b) + turn(p, q, c)).abs() < 3
 }
 
+// Returns 1 if the face is straight up the axis from `start`, -1 if it's straight down, or else 0.
+// The line is nudged sideways by an infinitely small amount, so that where it passes through a
+// surface at an edge or a corner, just one of the faces there counts.
+pub fn way_to(face: Face, start: Point, axis: Axis) -> Int {
+  (a, b, c) = (shadow(face.a, axis), shadow(face.b, axis), shadow(face.c, axis))
+  spot = shadow(start, axis)
+  turns = nudged_turn(a, b, spot) + nudged_turn(b, c, spot) + nudged_turn(c, a, spot)
+  if turns.abs() < 3 { return 0 }
+  -turns.sign() * side(face.a, face.b, face.c, start)
+}
+
+// The spot is nudged along x, and by far less along y.
+fn nudged_turn(a: FlatPoint, b: FlatPoint, spot: FlatPoint) -> Int {
+  match turn(a, b, spot) {
+    0 if a.y != b.y => if a.y > b.y { 1 } else { -1 }
+    0 if a.x != b.x => if a.x < b.x { 1 } else { -1 }
+    plain => plain
+  }
+}
+
 fn shadow(point: Point, axis: Axis) -> FlatPoint {
   match axis {
     0 => vec2(point.y, point.z)
-    1 => point.xz()
+    1 => vec2(point.z, point.x)
     else => point.xy()
   }
 }

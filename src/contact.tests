@@ -1,5 +1,6 @@
 import random
 import vectors { vec3 }
+import ./samples
 
 type Corner = [Int; 3]
 
@@ -67,4 +68,16 @@ test "matches a search for a separating plane" (seed: u32, is_in_one_plane: Bool
     (some(one), some(other)) = (facet(corners[..3]), facet(corners[3..])) else continue
     expect one.crosses(other) == model_crosses(points[..3], points[3..])
   }
+}
+
+test "a line enters and leaves a cube once, even at an edge or a corner" {
+  cube = samples.cube(2.0)
+  start = point_at([each(-1..4), each(-1..4), 3])
+  axis = each(0..3)
+  from_center = List.filled_by(12, index => way_to(cube.face(index), point_at([1, 1, 1]), axis))
+  expect from_center.filter(way => way != 0).sorted() == [-1, 1]
+
+  from_above = List.filled_by(12, index => way_to(cube.face(index), start, 2))
+  is_over_it = 0.0 <= start.x < 2.0 and 0.0 <= start.y < 2.0
+  expect not from_above.has(1) and from_above.count(way => way == -1) == 2 * Int(is_over_it)
 }

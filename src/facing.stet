@@ -5,8 +5,9 @@
 // one of the camps is wrong.
 import graph { UnionFind }
 import vectors { vec3 }
+import extra/space { Bounds }
 import extra/space/bvh
-import extra/space/shapes { Ray }
+import ./contact
 import ./edges { Edge, EdgeTable }
 import ./mesh { Mesh }
 import ./partition { Partition }
@@ -109,30 +110,19 @@ fn gap_area(mesh: Mesh, sheet: [Size], border: Set<Edge>) -> F64 {
   rims.trace(outline).rims.sum(rim => rim.area(mesh.points))
 }
 
-// These avoid the axes and diagonals, along which a scan's edges tend to line up.
-const ray_directions = [
-  vec3(0.8191, 0.3377, 0.4637),
-  vec3(-0.6073, 0.7411, 0.2861),
-  vec3(-0.2417, -0.8929, 0.3803),
-  vec3(0.4259, -0.1987, -0.8831),
-  vec3(-0.7103, 0.1361, -0.6907),
-]
-
 // Whether a triangle is inside the solid that the other sheets enclose. A ray from inside meets
-// them an odd number of times. The rays vote, since one may leave by a hole or graze an edge.
+// them an odd number of times. Since a ray may leave by a hole, the six along the axes vote.
 fn is_buried(mesh: Mesh, tree: bvh.Tree, sheets: Partition, index: Size) -> Bool {
-  var near = List<Int>()
-  votes = ray_directions.count(direction => {
-    ray = Ray.new(mesh.face(index).center(), direction) else panic("coordinates are finite")
-    tree.query_ray(ray, F64.infinity(), edit near)
-    hits = near.count(other => {
-      face = mesh.face(other)
-      sheets.group_of[other] != sheets.group_of[index]
-        and ray.intersect_triangle(face.a, face.b, face.c) is not none
-    })
+  start = mesh.face(index).center()
+  far = F64.infinity()
+  var votes = 0, near = List<Int>()
+  for axis, reach in [vec3(far, 0.0, 0.0), vec3(0.0, far, 0.0), vec3(0.0, 0.0, far)] {
+    // The tree's search for a ray is slow if the scan has one wildly distant point.
+    tree.query_box(Bounds { low: start - reach, high: start + reach }, edit near)
+    near.retain(other => sheets.group_of[other] != sheets.group_of[index])
+    ways = near.map(other => contact.way_to(mesh.face(other), start, axis))
+    votes += ways.count(way => way == 1) % 2 + ways.count(way => way == -1) % 2
+  }
 
-    hits % 2 == 1
-  })
-
-  2 * votes > ray_directions.size
+  votes > 3
 }

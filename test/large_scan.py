@@ -89,6 +89,15 @@ def check_damaged():
             assert math.dist(defect["at"].values(), place["at"].values()) <= report["radius"]
 
 
+def check_distant_speck():
+    """Some scanners write the largest float for a point that they missed."""
+    speck = "\nv 3.4e38 0 0\nv 3.4e38 1 0\nv 3.4e38 0 1\nf -3 -2 -1\n"
+    report = inspect(ring(planned_damage()) + speck, exit_code=1)
+    roles = collections.Counter(piece["role"] for piece in report["pieces"])
+    assert roles == {"bone": 1, "fragment": 1001, "cavity": 1000}, roles
+
+
 if __name__ == "__main__":
     check_sound()
     check_damaged()
+    check_distant_speck()
