@@ -13,10 +13,13 @@ const brief_pieces = 10
 // A few of a defect's points or faces are enough to select it in an editor.
 const sample_size = 4
 
+const weld_advice =
+  "  Doubled points can leave a seam open. Try --weld, which treats them as one.\n"
+
 data Style { lists_all: Bool, decimals: Int }
 
 pub fn write(report: Report, lists_all: Bool) -> Text {
-  style = Style { lists_all, decimals: decimals_for(report.pieces[0].size.length()) }
+  style = Style { lists_all, decimals: decimals_for(scale_of(report)) }
   var text = summary(report)
   if not report.places.is_empty() { text.add("\n{style.places(report)}") }
   text + "\n{style.pieces(report.pieces)}"
@@ -32,7 +35,9 @@ fn summary(report: Report) -> Text {
 
   kinds = report.places.flat_map(kinds_at)
   places = counted(report.places.size, "place", "places")
-  "NOT SOUND: {counted(kinds.size, "defect", "defects")} in {places}\n  {tally(kinds)}\n  {counts}\n"
+  verdict = "NOT SOUND: {counted(kinds.size, "defect", "defects")} in {places}"
+  advice = if kinds.has(:doubled_point) { weld_advice } else { "" }
+  "{verdict}\n  {tally(kinds)}\n  {counts}\n{advice}"
 }
 
 fn Style.places(self, report: Report) -> Text {
@@ -127,8 +132,14 @@ fn indented(text: Str) -> Text { text.lines().map(line => "     {line}\n").join(
 
 fn measure(value: F64) -> Text { printf.format_double(value, 'g', 6) }
 
-// Coordinates are as fine as the bone's size calls for, whatever its units and wherever it lies.
-fn decimals_for(bone_size: F64) -> Int { (5.0 - bone_size.log10().floor()).to_int_clamped(0, 100) }
+// The bone's size, or a smaller length if the user asked for small places.
+fn scale_of(report: Report) -> F64 {
+  bone_size = report.pieces[0].size.length()
+  if report.radius == 0.0 { bone_size } else { min(bone_size, 100.0 * report.radius) }
+}
+
+// Coordinates are as fine as the scale calls for, whatever the units and wherever the bone lies.
+fn decimals_for(scale: F64) -> Int { (5.0 - scale.log10().floor()).to_int_clamped(0, 100) }
 
 fn fixed(value: F64, decimals: Int) -> Text {
   text = value.to_fixed(decimals).without_trailing_zeros()

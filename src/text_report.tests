@@ -51,3 +51,14 @@ test "coordinates keep their detail for a tiny bone, and for one that's far from
   expect fixed(-0.00001, decimals_for(300.0)) == "0"
   expect fixed(1200000.0, decimals_for(3e6)) == "1200000"
 }
+
+test "a small radius keeps the coordinates fine, even if a spike makes the bone huge" {
+  var mesh = samples.without(samples.cube(0.5), [2, 3])
+  mesh.points[0] = vec3(-1e9, -1e9, -1e9)
+  expect write(report.on(mesh, 0.1), false).contains("At (0.25, 0.25, 0.5), area 0.25: 1 hole")
+}
+
+test "doubled points come with advice to weld" {
+  mesh = samples.together([samples.cube(2.0), samples.cube(1.0, vec3(2.0, 2.0, 2.0))])
+  expect write(report.on(mesh), false).contains("Try --weld")
+}
