@@ -1,3 +1,4 @@
+import random
 import vectors { vec3 }
 import ./samples
 
@@ -29,4 +30,34 @@ test "the radius decides which defects share a place" {
   mesh = samples.without(samples.cube(2.0), [0, 1, 2, 3])
   expect on(mesh).places.map(place => place.area) == [4.0, 4.0]
   expect on(mesh, 2.0).places.map(place => place.area) == [8.0]
+}
+
+fn block(size: Int) -> Set<(Int, Int, Int)> {
+  Set.of(List.filled_by(size.pow(3), i => (i % size, i / size % size, i / size / size)))
+}
+
+test "a block with tunnels, pits and cavities is sound, and as large as its voxels" (seed: u32) {
+  var solid = block(5), rng = random.new(seed)
+  for _ in 0..rng.below(7) {
+    // Bores start and turn at odd coordinates, so that no two touch at just an edge.
+    (u, v, start) = (1 + 2 * rng.below(2), 1 + 2 * rng.below(2), 2 * rng.below(3) - 1)
+    axis = rng.below(3)
+    for w in start..=start + 2 * rng.below(4) {
+      _ = solid.swap_remove([(w, u, v), (u, w, v), (u, v, w)][axis])
+    }
+  }
+
+  report = on(samples.voxels(solid))
+  expect report.is_sound
+  volumes = report.pieces.map(piece => piece.volume else panic("a sound piece has a volume"))
+  expect volumes[0] - volumes[1..].sum() == F64(solid.size)
+}
+
+test "the skin of any voxels has no holes, flipped patches or crossings" (seed: u32) {
+  var solid = block(4), rng = random.new(seed)
+  density = rng.float()
+  solid.retain(cell => cell == (0, 0, 0) or rng.float() < density)
+  for place in on(samples.voxels(solid)).places {
+    expect place.defects.all(defect => defect.kind is :branching_edge | :fragment)
+  }
 }

@@ -50,6 +50,27 @@ pub fn torus(around: Int, across: Int) -> Mesh {
   mesh
 }
 
+// The skin of a solid made of unit cubes, as from a CT scan.
+pub fn voxels(solid: Set<(Int, Int, Int)>) -> Mesh {
+  outward = [(0, 0, -1), (0, 0, 1), (0, -1, 0), (0, 1, 0), (-1, 0, 0), (1, 0, 0)]
+  var mesh = Mesh {}, ids = Map<(Int, Int, Int), PointId>()
+  for (x, y, z) in solid {
+    for side, (dx, dy, dz) in outward {
+      if solid.has((x + dx, y + dy, z + dz)) { continue }
+      quad = cube_sides[side].map(i => {
+        next_id = u32(ids.size)
+        ids.get_or_insert((x + i % 2, y + i / 2 % 2, z + i / 4), next_id)
+      })
+
+      add(edit mesh, quad[0], quad[1], quad[2])
+      add(edit mesh, quad[0], quad[2], quad[3])
+    }
+  }
+
+  mesh.points = ids.keys().map(((x, y, z)) => vec3(F64(x), F64(y), F64(z)))
+  mesh
+}
+
 // With so few points, generated faces often share edges, in every way that they can.
 pub type FewPoints = u32 where it < 6
 
