@@ -20,3 +20,25 @@
 5. Turning over the patches that are called inside-out leaves the surface facing the right way.
 6. Every defect is in exactly one place, near that place's coordinates, and larger places come first.
 7. A file with a defect, or one that can't be read in full, is never called sound.
+
+## Other rules
+- A face that names a point twice isn't a triangle, so it uses no edges. One with three points on a
+  line does use its edges. It crosses nothing itself, but neighbors that touch along it do.
+- A piece is closed when exactly two triangles use each of its edges, so a branching edge rules out a
+  volume.
+- A piece that's wholly inside-out, or has crossings, still gets its volume. With crossings it's
+  marked unreliable.
+- A piece's volume is all that it encloses. Cavities are listed separately, and aren't subtracted.
+- The bone is the piece with the most area that isn't a cavity.
+- A shell inside the bone is a cavity if it faces its own interior, and a fragment if it faces out.
+- On a surface too open to have an inside, the way that most of its area faces is taken as right.
+- The outline of an open fragment is a hole too.
+- A surface that's pinched together at a single point isn't faulted for that.
+- A hole's area is that of its opening, seen from where it looks largest. Another defect's is the area
+  of its faces, and a place's is the total. Among equal places, more defects come first.
+- A defect has one position, however large it is. The largest defect without a place starts one
+  there, which takes all the others without one that are within the radius.
+- A line that isn't a point, a triangle, a comment, or about normals, textures, materials or groups is
+  refused. So are a face that comes before its points, a coordinate beyond ±1e60, where areas could
+  overflow, and a file with no triangles.
+- Points that no face uses are counted, and otherwise ignored.
