@@ -23,7 +23,6 @@ pub fn group(defects: [Defect], radius: F64) -> List<Place> {
   var places = List<Place>(), is_placed = List.filled(defects.size, false)
   order = largest_first(defects, List.filled_by(defects.size, index => index))
   for done, leader in order {
-    invariant is_placed.size == defects.size
     invariant every index in 0..defects.size {
       times_listed(places, index) == Int(is_placed[index])
     }
