@@ -1,16 +1,7 @@
 # Notes
 
 ## Open questions
-- **Which file format is "a plain list of points and triangles"?** We read Wavefront OBJ, which is
-  such a list, and which scanning software exports.
-- **Are two points with the same coordinates one point?** Not unless `--weld` is given. An edge is a
-  pair of point numbers, so an unjoined seam is open, as it is to other software that loads the file.
-- **Can a scan hold several bones?** We take it to hold one. Any other piece is a loose fragment,
-  however large, unless it's the wall of a cavity.
-- **Is a sealed cavity a defect?** We say no, since CT scans of real bone have them.
-- **Do faces that only touch "pass through each other"?** We say yes, unless they touch only at a
-  corner or an edge that both have. Two surfaces can cross exactly along their edges, and would
-  otherwise be passed as sound.
+None.
 
 ## Rules that must always hold
 1. An edge is called open exactly when one triangle uses it.
@@ -22,6 +13,13 @@
 7. A file with a defect, or one that can't be read in full, is never called sound.
 
 ## Other rules
+- The only format is Wavefront OBJ.
+- Points with the same coordinates are one point only with `--weld`. An edge is a pair of point
+  numbers, so an unjoined seam is open.
+- A scan holds one bone. Any other piece is a loose fragment, however large, unless it's the wall of a
+  cavity.
+- A sealed cavity is no defect.
+- Faces that touch count as crossing, unless they touch only at a corner or an edge that both have.
 - A face that names a point twice isn't a triangle, so it uses no edges. One with three points on a
   line does use its edges. It crosses nothing itself, but neighbors that touch along it do.
 - A piece is closed when exactly two triangles use each of its edges, so a branching edge rules out a
