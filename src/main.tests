@@ -66,3 +66,186 @@ test "a report that can't be written ends with 3" with scenarios {
     expect process.wait_for_exit(1m) == 3
   })
 }
+
+// `points` and `faces` have the numbers of an OBJ file's lines, with commas between the lines.
+fn expect_defects(points: Str, faces: Str, report: Str) {
+  scan = "v {points.replace(", ", "\nv ")}\nf {faces.replace(", ", "\nf ")}\n"
+  with_tool(() => {
+    expect run_command("-", input: scan) == CommandResult { exit_code: 1, stdout: report }
+  })
+}
+
+const blade_points = "0 0 0, 0 30 0, 0 30 3, 0 0 3, 120 0 0, 120 30 0, 120 30 3, 120 0 3"
+
+test "a blade that lacks a side and faces inward is inside-out" with scenarios {
+  faces = "1 3 4, 1 2 3, 1 6 2, 1 5 6, 2 7 3, 2 6 7, 3 8 4, 3 7 8, 5 7 6, 5 8 7"
+  expect_defects(blade_points, faces, """
+    NOT SOUND: 2 defects in 2 places
+      1 hole, 1 inside-out patch
+      8 points, 10 faces, 4 open edges
+
+    Places, largest first (radius 6.18648)
+
+    1. At (40, 20, 0), area 7740: 1 inside-out patch
+         inside-out patch  area 7740  at (40, 20, 0)  faces 1, 2, 3, 4 and 6 more
+
+    2. At (60, 0, 1.5), area 360: 1 hole
+         hole  area 360  at (60, 0, 1.5)  points 1, 5, 8, 4
+
+    Piece  Faces  Area  Center         Volume
+    bone      10  7740  (60, 15, 1.5)  none (not closed)
+
+    """)
+}
+
+test "a blade's two good faces aren't blamed for its eight bad ones" with scenarios {
+  faces = "1 3 4, 1 2 3, 1 6 2, 1 5 6, 2 7 3, 2 6 7, 3 8 4, 3 7 8, 5 6 7, 5 7 8"
+  expect_defects(blade_points, faces, """
+    NOT SOUND: 2 defects in 2 places
+      1 hole, 1 inside-out patch
+      8 points, 10 faces, 4 open edges
+
+    Places, largest first (radius 6.18648)
+
+    1. At (40, 20, 0), area 7650: 1 inside-out patch
+         inside-out patch  area 7650  at (40, 20, 0)  faces 1, 2, 3, 4 and 4 more
+
+    2. At (60, 0, 1.5), area 360: 1 hole
+         hole  area 360  at (60, 0, 1.5)  points 1, 5, 8, 4
+
+    Piece  Faces  Area  Center         Volume
+    bone      10  7740  (60, 15, 1.5)  none (not closed)
+
+    """)
+}
+
+test "a blade that faces outward has only its hole" with scenarios {
+  faces = "1 4 3, 1 3 2, 1 2 6, 1 6 5, 2 3 7, 2 7 6, 3 4 8, 3 8 7, 5 6 7, 5 7 8"
+  expect_defects(blade_points, faces, """
+    NOT SOUND: 1 defect in 1 place
+      1 hole
+      8 points, 10 faces, 4 open edges
+
+    Places, largest first (radius 6.18648)
+
+    1. At (60, 0, 1.5), area 360: 1 hole
+         hole  area 360  at (60, 0, 1.5)  points 1, 5, 8, 4
+
+    Piece  Faces  Area  Center         Volume
+    bone      10  7740  (60, 15, 1.5)  none (not closed)
+
+    """)
+}
+
+test "a blade's two bad faces are its only inside-out ones" with scenarios {
+  faces = "1 4 3, 1 3 2, 1 2 6, 1 6 5, 2 3 7, 2 7 6, 3 4 8, 3 8 7, 5 7 6, 5 8 7"
+  expect_defects(blade_points, faces, """
+    NOT SOUND: 2 defects in 2 places
+      1 hole, 1 inside-out patch
+      8 points, 10 faces, 4 open edges
+
+    Places, largest first (radius 6.18648)
+
+    1. At (60, 0, 1.5), area 360: 1 hole
+         hole  area 360  at (60, 0, 1.5)  points 1, 5, 8, 4
+
+    2. At (120, 20, 1), area 90: 1 inside-out patch
+         inside-out patch  area 90  at (120, 20, 1)  faces 9, 10
+
+    Piece  Faces  Area  Center         Volume
+    bone      10  7740  (60, 15, 1.5)  none (not closed)
+
+    """)
+}
+
+test "a rib with a small hole that faces inward is inside-out" with scenarios {
+  points = "0 0 0, 0 6 0, 0 6 6, 0 0 6, 60 0 0, 60 6 0, 60 6 6, 60 0 6, 90 0 0, 90 6 0, "
+    + "90 6 6, 90 0 6, 300 0 0, 300 6 0, 300 6 6, 300 0 6"
+  faces = "1 3 4, 1 2 3, 1 6 2, 1 5 6, 2 7 3, 2 6 7, 3 8 4, 3 7 8, 4 5 1, 4 8 5, 6 11 7, "
+    + "6 10 11, 7 12 8, 7 11 12, 8 9 5, 8 12 9, 9 14 10, 9 13 14, 10 15 11, 10 14 15, "
+    + "11 16 12, 11 15 16, 12 13 9, 12 16 13, 13 15 14, 13 16 15"
+  expect_defects(points, faces, """
+    NOT SOUND: 2 defects in 2 places
+      1 hole, 1 inside-out patch
+      16 points, 26 faces, 4 open edges
+
+    Places, largest first (radius 15.006)
+
+    1. At (160, 4, 0), area 7092: 1 inside-out patch
+         inside-out patch  area 7092  at (160, 4, 0)  faces 1, 2, 3, 4 and 22 more
+
+    2. At (75, 3, 0), area 180: 1 hole
+         hole  area 180  at (75, 3, 0)  points 5, 9, 10, 6
+
+    Piece  Faces  Area  Center       Volume
+    bone      26  7092  (150, 3, 3)  none (not closed)
+
+    """)
+}
+
+test "a narrow cavity with a gap in its wall is still a cavity" with scenarios {
+  points = "0 0 0, 0 60 0, 0 60 60, 0 0 60, 360 0 0, 360 60 0, 360 60 60, 360 0 60, 30 12 18, "
+    + "30 18 18, 30 18 24, 30 12 24, 90 12 18, 90 18 18, 90 18 24, 90 12 24, 120 12 18, "
+    + "120 18 18, 120 18 24, 120 12 24, 330 12 18, 330 18 18, 330 18 24, 330 12 24"
+  faces = "1 4 3, 1 3 2, 1 2 6, 1 6 5, 2 3 7, 2 7 6, 3 4 8, 3 8 7, 4 1 5, 4 5 8, 5 6 7, "
+    + "5 7 8, 9 11 12, 9 10 11, 9 14 10, 9 13 14, 10 15 11, 10 14 15, 11 16 12, "
+    + "11 15 16, 12 13 9, 12 16 13, 14 19 15, 14 18 19, 15 20 16, 15 19 20, 16 17 13, "
+    + "16 20 17, 17 22 18, 17 21 22, 18 23 19, 18 22 23, 19 24 20, 19 23 24, 20 21 17, "
+    + "20 24 21, 21 23 22, 21 24 23"
+  expect_defects(points, faces, """
+    NOT SOUND: 1 defect in 1 place
+      1 hole
+      24 points, 38 faces, 4 open edges
+
+    Places, largest first (radius 18.4932)
+
+    1. At (105, 15, 18), area 180: 1 hole
+         hole  area 180  at (105, 15, 18)  points 13, 17, 18, 14
+
+    Piece   Faces   Area  Center         Volume
+    bone       12  93600  (180, 30, 30)  1.296e+06
+    cavity     26   7092  (180, 15, 21)  none (not closed)
+
+    """)
+}
+
+test "a block that lacks a sixth of its surface still has an inside" with scenarios {
+  points = "0 0 0, 0 30 0, 0 30 30, 0 0 30, 30 0 0, 30 30 0, 30 30 30, 30 0 30"
+  faces = "1 3 4, 1 2 3, 1 6 2, 1 5 6, 2 7 3, 2 6 7, 3 8 4, 3 7 8, 5 7 6, 5 8 7"
+  expect_defects(points, faces, """
+    NOT SOUND: 2 defects in 2 places
+      1 hole, 1 inside-out patch
+      8 points, 10 faces, 4 open edges
+
+    Places, largest first (radius 2.59808)
+
+    1. At (0, 10, 20), area 4500: 1 inside-out patch
+         inside-out patch  area 4500  at (0, 10, 20)  faces 1, 2, 3, 4 and 6 more
+
+    2. At (15, 0, 15), area 900: 1 hole
+         hole  area 900  at (15, 0, 15)  points 1, 5, 8, 4
+
+    Piece  Faces  Area  Center        Volume
+    bone      10  4500  (15, 15, 15)  none (not closed)
+
+    """)
+}
+
+test "a flat sheet has no inside" with scenarios {
+  points = "0 0 0, 30 0 0, 30 30 0, 0 30 0"
+  faces = "1 3 2, 1 4 3"
+  expect_defects(points, faces, """
+    NOT SOUND: 1 defect in 1 place
+      1 hole
+      4 points, 2 faces, 4 open edges
+
+    Places, largest first (radius 2.12132)
+
+    1. At (15, 15, 0), area 900: 1 hole
+         hole  area 900  at (15, 15, 0)  points 2, 1, 4, 3
+
+    Piece  Faces  Area  Center       Volume
+    bone       2   900  (15, 15, 0)  none (not closed)
+
+    """)
+}
