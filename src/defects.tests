@@ -1,3 +1,4 @@
+import random
 import vectors { vec3 }
 import ./samples
 
@@ -59,4 +60,9 @@ test "a mesh with no defects is one bone, which has a volume" (
   pieces = inspection.inspect(mesh).pieces
   if kinds_in(mesh).is_empty() { expect pieces.size == 1 and pieces[0].volume is not none }
   if faces.is_empty() { expect kinds_in(mesh) == [] }
+}
+
+test "thin and curved bones are sound until they're damaged" (shape: samples.Shape, seed: u32) {
+  var rng = random.new(seed)
+  expect kinds_in(samples.thin_bone(shape, edit rng)) == []
 }

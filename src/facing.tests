@@ -1,3 +1,4 @@
+import random
 import ./samples
 
 fn facing_of(mesh: Mesh) -> Facing {
@@ -17,6 +18,47 @@ test "the flipped triangles are the ones reported, even if they're most of the b
   for index in facing.flipped.flatten() { samples.flip(edit mesh, index) }
   expect mesh == sound
   expect facing.twisted.is_empty() and not facing.lines_cavity.has(true)
+}
+
+test "on a bone that lacks up to a tenth, just the faces that face into it are inside-out" (
+  shape: samples.Shape,
+  holes: samples.Holes,
+  seed: u32,
+) {
+  var rng = random.new(seed)
+  bone = samples.holed(samples.thin_bone(shape, edit rng), holes, edit rng)
+  for share in [0.0, 1.0, rng.float()] {
+    var mesh = copy bone
+    turned = turn_some(edit mesh, share, edit rng)
+    facing = facing_of(mesh)
+    expect facing.flipped.flatten().sorted() == turned
+    expect not facing.lines_cavity.has(true)
+  }
+}
+
+test "a wall that lacks up to a tenth lines a cavity if it faces inward" (
+  shape: samples.Shape,
+  holes: samples.Holes,
+  seed: u32,
+) {
+  var rng = random.new(seed)
+  shell = samples.holed(samples.thin_bone(shape, edit rng), holes, edit rng)
+  bone = samples.cube(2e4, vec3(-1e4, -1e4, -1e4))
+  for is_inward in [true, false] {
+    var mesh = samples.together([bone, if is_inward { samples.inverted(shell) } else { shell }])
+    turned = 12 + rng.below(shell.triangles.size)
+    samples.flip(edit mesh, turned)
+    facing = facing_of(mesh)
+    expect facing.flipped == [[turned]]
+    expect not facing.lines_cavity[12..].has(not is_inward)
+  }
+}
+
+// Flips about that share of the triangles, and returns their indexes.
+fn turn_some(edit mesh: Mesh, share: F64, edit rng: random.Rng) -> List<Int> {
+  turned = List.filled_by(mesh.triangles.size, index => index).filter(_ => rng.chance(share))
+  for index in turned { samples.flip(edit mesh, index) }
+  turned
 }
 
 test "flipped triangles are one patch if they adjoin" {

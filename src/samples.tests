@@ -1,7 +1,11 @@
 // Surfaces for the tests, and ways to damage them.
 import math { tau }
+import random
 import vectors { vec3 }
+import extra/space { Quat }
+import ./edges
 import ./mesh { Mesh, Point, PointId, Triangle }
+import ./pieces
 
 pub fn add(edit mesh: Mesh, a: PointId, b: PointId, c: PointId) {
   mesh.add_face([a, b, c], u32(mesh.face_count() + 1))
@@ -32,14 +36,14 @@ pub fn cube(size: F64, low: Point = vec3(0.0, 0.0, 0.0)) -> Mesh {
   mesh
 }
 
-// A ring around the z axis, which is a bone with a tunnel through it. Its radii are 10 and 3.
-pub fn torus(around: Int, across: Int) -> Mesh {
+// A ring around the z axis, which is a bone with a tunnel through it. Its larger radius is 10.
+pub fn torus(around: Int, across: Int, radius: F64 = 3.0) -> Mesh {
   var mesh = Mesh {}
   for i in 0..around {
     for j in 0..across {
       (u, v) = (tau * F64(i) / F64(around), tau * F64(j) / F64(across))
-      reach = 10.0 + 3.0 * v.cos()
-      mesh.points.push(vec3(reach * u.cos(), reach * u.sin(), 3.0 * v.sin()))
+      reach = 10.0 + radius * v.cos()
+      mesh.points.push(vec3(reach * u.cos(), reach * u.sin(), radius * v.sin()))
 
       (row, next_row, next) = (i * across, (i + 1) % around * across, (j + 1) % across)
       add(edit mesh, u32(row + j), u32(next_row + j), u32(next_row + next))
@@ -69,6 +73,96 @@ pub fn voxels(solid: Set<(Int, Int, Int)>) -> Mesh {
 
   mesh.points = ids.keys().map(((x, y, z)) => vec3(F64(x), F64(y), F64(z)))
   mesh
+}
+
+// A box of whole voxels, with each point moved by `bend`, which gets coordinates from 0 to 1.
+fn slab(long: Int, wide: Int, bend: fn(Point) -> Point) -> Mesh {
+  var mesh = voxels(Set.of(List.filled_by(long * wide, i => (i % long, i / long, 0))))
+  for edit point in mesh.points { point = bend(point.over(vec3(F64(long), F64(wide), 1.0))) }
+  mesh
+}
+
+pub type Shape = blade | rib | curved_rib | skull_cap | thin_ring | folded_plate | scroll
+
+// A closed bone that faces outward, in any pose. Its wall is from 0.1 to 3 thick.
+pub fn thin_bone(shape: Shape, edit rng: random.Rng) -> Mesh {
+  (thickness, curl) = (0.1 * 30.0.pow(rng.float()), 0.2 + 0.8 * rng.float())
+  bone = match shape {
+    :blade => slab(12, 6, p => p.times(vec3(120.0, 30.0, thickness)))
+    :rib => slab(30, 1, p => p.times(vec3(300.0, 2.0 * thickness, thickness)))
+    :curved_rib => slab(30, 2, p => on_cylinder(100.0 + thickness * p.z, 5.0 * curl * p.x, 9.0 * p.y))
+    :skull_cap => slab(10, 10, p => {
+      (east, north) = (4.2 * curl * (p.x - 0.5), 4.2 * curl * (p.y - 0.5))
+      tilt = (east * east + north * north).sqrt()
+      on_cylinder(tilt.sin(), north.atan2(east), tilt.cos()) * (80.0 + thickness * p.z)
+    })
+    :thin_ring => torus(24, 8, thickness / 3.0)
+    :folded_plate => slab(24, 4, p => {
+      vec3(p.x * 20.0, p.y * 90.0, 30.0 * (2.0 * tau * p.x).cos() + thickness * p.z)
+    })
+    :scroll => slab(24, 6, p => {
+      on_cylinder(20.0 + 8.0 * p.x + thickness * p.z, 2.0 * tau * curl * p.x, 90.0 * p.y)
+    })
+  }
+
+  posed(bone, edit rng)
+}
+
+fn on_cylinder(radius: F64, angle: F64, height: F64) -> Point {
+  vec3(radius * angle.cos(), radius * angle.sin(), height)
+}
+
+// Turns the mesh and moves it, or now and then leaves it lined up with the axes.
+pub fn posed(take mesh: Mesh, edit rng: random.Rng) -> Mesh {
+  if rng.chance(0.25) { return mesh }
+  turn = Quat.from_rotation_vector(any_vector(edit rng))
+  offset = any_vector(edit rng) * 1000.0
+  for edit point in mesh.points { point = turn.rotate(point) + offset }
+  mesh
+}
+
+fn any_vector(edit rng: random.Rng) -> Point { vec3(rng.normal(), rng.normal(), rng.normal()) }
+
+pub type Holes =
+  | scattered  // Many single faces.
+  | round      // Whatever is near one face.
+  | one_sided  // The same, but only what faces its way, so that the other side of a wall remains.
+  | band       // Whatever is near a plane.
+  | outermost  // Whatever faces away from the center, beginning with the most distant.
+  | innermost  // Whatever faces the center, beginning with the nearest.
+
+// Returns one piece that lacks up to a tenth of the bone's area, and usually nearly that much.
+pub fn holed(bone: Mesh, holes: Holes, edit rng: random.Rng) -> Mesh {
+  all: List<Size> = List.filled_by(bone.triangles.size, index => index)
+  (target, center) = (bone.face(rng.below(all.size)), bone.bounds(all).center())
+  across = any_vector(edit rng)
+  keys = all.map(index => {
+    face = bone.face(index)
+    (offset, outward) = (face.center() - target.center(), face.center() - center)
+    match holes {
+      :scattered => (false, rng.float())
+      :round => (false, offset.length())
+      :one_sided => (face.normal().dot(target.normal()) <= 0.0, offset.length())
+      :band => (false, offset.dot(across).abs())
+      :outermost => (face.normal().dot(outward) <= 0.0, -outward.length())
+      :innermost => (face.normal().dot(outward) >= 0.0, outward.length())
+    }
+  })
+
+  // What the holes cut off is missing too. While that's too much, faces are put back.
+  var order = all.sorted_by(index => keys[index]), count = 0
+  least_area = 0.9 * bone.area(all)
+  while bone.area(order[count + 1..]) >= least_area { count += 1 }
+  loop {
+    rest = without(bone, order[..count])
+    groups = pieces.split(rest, edges.tabulate(rest.triangles)).groups
+    largest = groups.max_by(group => rest.area(group)) else panic("most faces remain")
+    if rest.area(largest) >= least_area {
+      return Mesh { ..rest, triangles: largest.map(index => rest.triangles[index]) }
+    }
+
+    count -= 1
+  }
 }
 
 // With so few points, generated faces often share edges, in every way that they can.
