@@ -1,7 +1,12 @@
 # Notes
 
 ## Open questions
-None.
+- **What should be said when holes hide which side is bone?** Rules 8 and 9 can't be met for every
+  shape. If over four fifths of a bone's area is within it, as in a sponge or a tight scroll, a tenth
+  can be most of its outer skin. What's left then looks like the wall of a cavity, and may be judged
+  the wrong way round.
+- **Does an island that holes have cut off count as part of the bone?** We say no. It's a loose
+  fragment, and is judged by itself, so a flat one is never called inside-out as a whole.
 
 ## Rules that must always hold
 1. An edge is called open exactly when one triangle uses it.
@@ -11,6 +16,10 @@ None.
 5. Turning over the patches that are called inside-out leaves the surface facing the right way.
 6. Every defect is in exactly one place, near that place's coordinates, and larger places come first.
 7. A file with a defect, or one that can't be read in full, is never called sound.
+8. On a bone that lacks at most a tenth of its surface, the faces called inside-out are exactly those
+   that face into it.
+9. Holes of that size never get a bone that faces the right way called inside-out, even a thin, curved
+   one such as a skull cap.
 
 ## Other rules
 - The only format is Wavefront OBJ.
@@ -29,7 +38,8 @@ None.
 - A piece's volume is all that it encloses. Cavities are listed separately, and aren't subtracted.
 - The bone is the piece with the most area that isn't a cavity.
 - A shell inside the bone is a cavity if it faces its own interior, and a fragment if it faces out.
-- On a surface too open to have an inside, the way that most of its area faces is taken as right.
+- A spike that's over ten million times as long as it's wide is too thin to have an inside, so an open
+  piece that's mostly such a spike counts as too open to judge.
 - The outline of an open fragment is a hole too.
 - A surface that's pinched together at a single point isn't faulted for that.
 - A hole's area is that of its opening, seen from where it looks largest. Another defect's is the area

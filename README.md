@@ -49,6 +49,18 @@ read, and 3 if the report can't be written.
 | face with no area | Its corners are on one line, or it names a point twice. |
 | doubled point | Points in use that have exactly the same coordinates. |
 
+### Which side is the inside
+A piece that lacks up to a tenth of its surface has an inside, however long, thin or curved it is.
+NOTES.md has the exception, a sponge that has lost most of its skin.
+
+What's missing can't be seen, so the limit is set by how *enclosed* a piece is: how much of the view
+from the hollow side of its faces the piece itself fills, on average. That's 100% if it's closed, 80%
+for a box with no lid, 50% for a hemisphere and 0% if it's flat. A piece has an inside if it's over
+55% enclosed. Over 10% is enough if its holes add up to no more than an eighth of its area.
+
+On a piece that's more open than that, the way that most of its area faces is taken as right.
+
+### Speed
 On four cores, a million faces take about 2 seconds and 320 MB, and ten million about 22 seconds and
 3 GB. Time grows with the square of the number of faces that meet at one point: a cone with 5,000
 sides takes half a minute.

@@ -12,6 +12,7 @@ import ./edges { Edge, EdgeTable }
 import ./mesh { Mesh }
 import ./partition { Partition }
 import ./rims
+import ./winding { Surface }
 
 pub data Facing {
   flipped: List<List<Size>>,  // The triangles of each inside-out patch.
@@ -26,18 +27,24 @@ pub fn inspect(mesh: Mesh, table: EdgeTable, tree: bvh.Tree) -> Facing {
   (camp_of_patch, twisted) = sort_into_camps(table, patches)
   border = Set.of(edges.with_joint(table, :open) + edges.with_joint(table, :branching))
 
+  camps = patches.group_of.map(patch => camp_of_patch[patch])
+  larger_camps = sheets.groups.map(sheet => {
+    mesh.area(sheet.filter(index => camps[index])) >= mesh.area(sheet) / 2.0
+  })
+
+  // On this surface, all of a sheet faces the way that its larger camp does.
+  is_turned = List.filled_by(count, index => camps[index] != larger_camps[sheets.group_of[index]])
+  surface = Surface { mesh, is_turned }
   verdicts = sheets.groups.map(sheet => {
-    (larger_camp, faces_inward) =
-      weigh_camps(mesh, sheet, border, index => camp_of_patch[patches.group_of[index]])
-    is_cavity = faces_inward and is_buried(mesh, tree, sheets, sheet[0])
-    right_camp = if faces_inward and not is_cavity { not larger_camp } else { larger_camp }
-    Verdict { right_camp, is_cavity }
+    is_inward = faces_inward(surface, sheet, border)
+    is_cavity = is_inward and is_buried(mesh, tree, sheets, sheet[0])
+    Verdict { is_inside_out: is_inward and not is_cavity, is_cavity }
   })
 
   var flipped = List<List<Size>>()
-  for patch, members in patches.groups {
+  for members in patches.groups {
     verdict = verdicts[sheets.group_of[members[0]]]
-    if camp_of_patch[patch] != verdict.right_camp { flipped.push(members) }
+    if is_turned[members[0]] != verdict.is_inside_out { flipped.push(members) }
   }
 
   Facing { flipped, twisted, lines_cavity: sheets.group_of.map(sheet => verdicts[sheet].is_cavity) }
@@ -51,7 +58,8 @@ pub fn Facing.is_cavity(self, mesh: Mesh, piece: [Size]) -> Bool {
 // Which camp is true and which is false is arbitrary.
 type Camp = Bool
 
-data Verdict { right_camp: Camp, is_cavity: Bool }
+// What a sheet is, going by its larger camp.
+data Verdict { is_inside_out: Bool, is_cavity: Bool }
 
 fn group_triangles(table: EdgeTable, count: Size, joins: fn(edges.Joint) -> Bool) -> Partition {
   var sets = UnionFind()
@@ -81,25 +89,36 @@ fn sort_into_camps(table: EdgeTable, patches: Partition) -> (List<Camp>, List<Ed
   (List.filled_by(patches.groups.size, patch => sides.find(2 * patch) % 2 == 0), twisted)
 }
 
-// Returns the camp with more area, and whether the sheet has an inside which that camp faces.
-fn weigh_camps(
-  mesh: Mesh,
-  sheet: [Size],
-  border: Set<Edge>,
-  camp_of: fn(Size) -> Camp,
-) -> (Camp, Bool) {
-  larger_camp = mesh.area(sheet.filter(camp_of)) >= mesh.area(sheet) / 2.0
-  bounds = mesh.bounds(sheet)
-  volume = mesh.signed_volume(sheet.filter(index => camp_of(index) == larger_camp), bounds.center())
-    - mesh.signed_volume(sheet.filter(index => camp_of(index) != larger_camp), bounds.center())
+// Whether the sheet has an inside, and faces it.
+fn faces_inward(surface: Surface, sheet: [Size], border: Set<Edge>) -> Bool {
+  mesh = surface.mesh
+  outline = outline_of(mesh, sheet, border)
+  if outline.is_empty() {
+    center = mesh.bounds(sheet).center()
+    return mesh.signed_volume(sheet.filter(index => not surface.is_turned[index]), center)
+      < mesh.signed_volume(sheet.filter(index => surface.is_turned[index]), center)
+  }
 
-  // Closing a gap would add or remove a cone on it. If those could change the volume's sign, the
-  // sheet is too open to have an inside.
-  doubt = gap_area(mesh, sheet, border) * bounds.size().length() / 3.0
-  (larger_camp, volume < -doubt)
+  // A volume is no guide here, since a lid on a hole can cut off more than a thin bone holds.
+  gap_area = rims.trace(outline).rims.sum(rim => rim.area(mesh.points))
+  enclosure(surface, sheet) < -least_enclosure(gap_area, mesh.area(sheet))
 }
 
-fn gap_area(mesh: Mesh, sheet: [Size], border: Set<Edge>) -> F64 {
+// How much of the view from behind its faces a sheet fills, on average. That's 1 if it's closed,
+// 1/2 for a hemisphere and 0 if it's flat. It's negative if the sheet faces inward.
+fn enclosure(surface: Surface, sheet: [Size]) -> F64 {
+  spots = winding.scatter(surface.mesh, sheet, min(4 * sheet.size, 128))
+  2.0 * surface.around(sheet, spots).sum() / F64(spots.size)
+}
+
+// How enclosed a sheet has to be to have an inside. Little is asked if its gaps are small, since a
+// hole in a folded bone lays many layers bare. But gaps that measure large don't rule an inside
+// out: a narrow strip that's missing all around a ring has two rims as wide as the ring.
+fn least_enclosure(gap_area: F64, area: F64) -> F64 {
+  if gap_area <= area / 8.0 { 0.1 } else { 0.55 }
+}
+
+fn outline_of(mesh: Mesh, sheet: [Size], border: Set<Edge>) -> List<Edge> {
   var outline = List<Edge>()
   for index in sheet {
     for edge in edges.sides(mesh.triangles[index]) {
@@ -107,7 +126,7 @@ fn gap_area(mesh: Mesh, sheet: [Size], border: Set<Edge>) -> F64 {
     }
   }
 
-  rims.trace(outline).rims.sum(rim => rim.area(mesh.points))
+  outline
 }
 
 // Whether a triangle is inside the solid that the other sheets enclose. A ray from inside meets

@@ -77,6 +77,31 @@ test "on a sheet too open to have an inside, the smaller area is the flipped one
   expect facing_of(mesh).flipped == [[index]]
 }
 
+test "a ring has an inside even if the rims of a narrow gap are far wider than its surface" {
+  // The strip that's missing runs all around the tunnel.
+  strip = List.filled_by(48, index => index / 2 * 32 + 16 + index % 2)
+  bone = samples.without(samples.torus(24, 16, 0.2), strip)
+  expect facing_of(bone).flipped.is_empty()
+  expect facing_of(samples.inverted(bone)).flipped.flatten().size == bone.triangles.size
+}
+
+fn spiked_cube(seed: u32) -> Mesh {
+  var rng = random.new(seed)
+  var mesh = samples.posed(samples.without(samples.cube(9.0), [2]), edit rng)
+  center = mesh.points[0].mix(mesh.points[7], 0.5)
+  edit corner = mesh.points[rng.below(8)]
+  corner += (corner - center) * 10.0.powi(rng.below(40))
+  mesh
+}
+
+test "a spike to a wildly distant point doesn't turn a bone with a hole inside-out" (seed: u32) {
+  expect facing_of(spiked_cube(seed)).flipped.is_empty()
+}
+
+test "nor does a spike that's too thin for its faces' normals to be worked out" {
+  expect facing_of(spiked_cube(63225381)).flipped.is_empty()
+}
+
 test "a Möbius strip has a clash that no flip mends" {
   facing = facing_of(samples.mobius_strip())
   expect facing.flipped.is_empty() and facing.twisted == [Edge.between(0, 1)]

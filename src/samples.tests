@@ -90,7 +90,8 @@ pub fn thin_bone(shape: Shape, edit rng: random.Rng) -> Mesh {
   bone = match shape {
     :blade => slab(12, 6, p => p.times(vec3(120.0, 30.0, thickness)))
     :rib => slab(30, 1, p => p.times(vec3(300.0, 2.0 * thickness, thickness)))
-    :curved_rib => slab(30, 2, p => on_cylinder(100.0 + thickness * p.z, 5.0 * curl * p.x, 9.0 * p.y))
+    :curved_rib =>
+      slab(30, 2, p => on_cylinder(100.0 + thickness * p.z, 5.0 * curl * p.x, 9.0 * p.y))
     :skull_cap => slab(10, 10, p => {
       (east, north) = (4.2 * curl * (p.x - 0.5), 4.2 * curl * (p.y - 0.5))
       tilt = (east * east + north * north).sqrt()
