@@ -137,3 +137,20 @@ test "a shell that faces inward is inside-out beside the bone, in its tunnel or 
   expect facing.flipped == [List.filled_by(12, index => index)]
   expect not facing.lines_cavity[0]
 }
+
+// A cube of 5 by 5 by 5 voxels, which lacks the middle square of each of its first few sides.
+fn pierced_block(hole_count: Int) -> Mesh {
+  cells = List.filled_by(125, i => (i % 5, i / 5 % 5, i / 25))
+  block = samples.voxels(Set.of(cells))
+  middles = List.filled_by(block.triangles.size, index => index).filter(index => {
+    (block.face(index).center() - vec3(2.5, 2.5, 2.5)).length() < 2.6
+  })
+
+  samples.without(block, middles[..2 * hole_count])
+}
+
+test "a cavity is one even if holes in the bone are in line with it" {
+  void = samples.inverted(samples.cube(0.5, vec3(2.25, 2.25, 2.25)))
+  facing = facing_of(samples.together([void, pierced_block(each(0..=6))]))
+  expect facing.flipped.is_empty() and not facing.lines_cavity[..12].has(false)
+}
