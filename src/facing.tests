@@ -140,8 +140,7 @@ test "a shell that faces inward is inside-out beside the bone, in its tunnel or 
 
 // A cube of 5 by 5 by 5 voxels, which lacks the middle square of each of its first few sides.
 fn pierced_block(hole_count: Int) -> Mesh {
-  cells = List.filled_by(125, i => (i % 5, i / 5 % 5, i / 25))
-  block = samples.voxels(Set.of(cells))
+  block = samples.voxels(samples.block(5))
   middles = List.filled_by(block.triangles.size, index => index).filter(index => {
     (block.face(index).center() - vec3(2.5, 2.5, 2.5)).length() < 2.6
   })
@@ -153,4 +152,32 @@ test "a cavity is one even if holes in the bone are in line with it" {
   void = samples.inverted(samples.cube(0.5, vec3(2.25, 2.25, 2.25)))
   facing = facing_of(samples.together([void, pierced_block(each(0..=6))]))
   expect facing.flipped.is_empty() and not facing.lines_cavity[..12].has(false)
+}
+
+test "holes in a tenth of the bone don't change which shells are cavities" (
+  holes: samples.Holes,
+  seed: u32,
+) {
+  var rng = random.new(seed), shells = List<Mesh>()
+  for index in 0..40 {
+    // Every other shell is deep in the bone, and the rest are just above it.
+    (x, y, z) = (1.5 + 3.0 * rng.float(), 1.5 + 3.0 * rng.float(), rng.float())
+    low = vec3(x, y, if index % 2 == 0 { 1.5 + 3.0 * z } else { 6.3 + z })
+    shells.push(samples.inverted(samples.cube(0.01, low)))
+  }
+
+  bone = samples.holed(samples.voxels(samples.block(6)), holes, edit rng)
+  facing = facing_of(samples.posed(samples.together(shells + [bone]), edit rng))
+  for index in 0..40 { expect facing.lines_cavity[12 * index] == (index % 2 == 0) }
+  expect facing.flipped.map(patch => patch[0] / 12) == List.filled_by(20, nth => 2 * nth + 1)
+}
+
+test "a bone that faces outward has nothing inside-out, even if its holes cut it apart" (
+  shape: samples.Shape,
+  holes: samples.Holes,
+  seed: u32,
+) {
+  var rng = random.new(seed)
+  bone = samples.thin_bone(shape, edit rng)
+  expect facing_of(samples.without(bone, samples.pick_holes(bone, holes, edit rng))).flipped == []
 }

@@ -32,12 +32,8 @@ test "the radius decides which defects share a place" {
   expect on(mesh, 2.0).places.map(place => place.area) == [8.0]
 }
 
-fn block(size: Int) -> Set<(Int, Int, Int)> {
-  Set.of(List.filled_by(size.pow(3), i => (i % size, i / size % size, i / size / size)))
-}
-
 test "a block with tunnels, pits and cavities is sound, and as large as its voxels" (seed: u32) {
-  var solid = block(5), rng = random.new(seed)
+  var solid = samples.block(5), rng = random.new(seed)
   for _ in 0..rng.below(7) {
     // Bores start and turn at odd coordinates, so that no two touch at just an edge.
     (u, v, start) = (1 + 2 * rng.below(2), 1 + 2 * rng.below(2), 2 * rng.below(3) - 1)
@@ -54,7 +50,7 @@ test "a block with tunnels, pits and cavities is sound, and as large as its voxe
 }
 
 test "the skin of any voxels has no holes, flipped patches or crossings" (seed: u32) {
-  var solid = block(4), rng = random.new(seed)
+  var solid = samples.block(4), rng = random.new(seed)
   density = rng.float()
   solid.retain(cell => cell == (0, 0, 0) or rng.float() < density)
   for place in on(samples.voxels(solid)).places {

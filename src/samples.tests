@@ -75,6 +75,10 @@ pub fn voxels(solid: Set<(Int, Int, Int)>) -> Mesh {
   mesh
 }
 
+pub fn block(size: Int) -> Set<(Int, Int, Int)> {
+  Set.of(List.filled_by(size.pow(3), i => (i % size, i / size % size, i / size / size)))
+}
+
 // A box of whole voxels, with each point moved by `bend`, which gets coordinates from 0 to 1.
 fn slab(long: Int, wide: Int, bend: fn(Point) -> Point) -> Mesh {
   var mesh = voxels(Set.of(List.filled_by(long * wide, i => (i % long, i / long, 0))))
@@ -122,7 +126,7 @@ pub fn posed(take mesh: Mesh, edit rng: random.Rng) -> Mesh {
   mesh
 }
 
-fn any_vector(edit rng: random.Rng) -> Point { vec3(rng.normal(), rng.normal(), rng.normal()) }
+pub fn any_vector(edit rng: random.Rng) -> Point { vec3(rng.normal(), rng.normal(), rng.normal()) }
 
 pub type Holes =
   | scattered  // Many single faces.
@@ -131,9 +135,10 @@ pub type Holes =
   | band       // Whatever is near a plane.
   | outermost  // Whatever faces away from the center, beginning with the most distant.
   | innermost  // Whatever faces the center, beginning with the nearest.
+  | smallest   // The smallest faces, which on a plate are the edge that joins its two sides.
 
-// Returns one piece that lacks up to a tenth of the bone's area, and usually nearly that much.
-pub fn holed(bone: Mesh, holes: Holes, edit rng: random.Rng) -> Mesh {
+// Picks triangles that have up to a tenth of the bone's area, and usually nearly that much.
+pub fn pick_holes(bone: Mesh, holes: Holes, edit rng: random.Rng) -> List<Size> {
   all: List<Size> = List.filled_by(bone.triangles.size, index => index)
   (target, center) = (bone.face(rng.below(all.size)), bone.bounds(all).center())
   across = any_vector(edit rng)
@@ -147,22 +152,30 @@ pub fn holed(bone: Mesh, holes: Holes, edit rng: random.Rng) -> Mesh {
       :band => (false, offset.dot(across).abs())
       :outermost => (face.normal().dot(outward) <= 0.0, -outward.length())
       :innermost => (face.normal().dot(outward) >= 0.0, outward.length())
+      :smallest => (false, face.area())
     }
   })
 
-  // What the holes cut off is missing too. While that's too much, faces are put back.
   var order = all.sorted_by(index => keys[index]), count = 0
-  least_area = 0.9 * bone.area(all)
-  while bone.area(order[count + 1..]) >= least_area { count += 1 }
+  while bone.area(order[..count + 1]) <= 0.1 * bone.area(all) { count += 1 }
+  order.truncate(count)
+  order
+}
+
+// Returns one piece that lacks up to a tenth of the bone's area. What the holes cut off is missing
+// too, and while that's too much, faces are put back.
+pub fn holed(bone: Mesh, holes: Holes, edit rng: random.Rng) -> Mesh {
+  var missing = pick_holes(bone, holes, edit rng)
+  least_area = 0.9 * bone.area(List.filled_by(bone.triangles.size, index => index))
   loop {
-    rest = without(bone, order[..count])
+    rest = without(bone, missing)
     groups = pieces.split(rest, edges.tabulate(rest.triangles)).groups
     largest = groups.max_by(group => rest.area(group)) else panic("most faces remain")
     if rest.area(largest) >= least_area {
       return Mesh { ..rest, triangles: largest.map(index => rest.triangles[index]) }
     }
 
-    count -= 1
+    _ = missing.pop()
   }
 }
 
