@@ -2,11 +2,15 @@
 
 ## Open questions
 - **What should be said when holes hide which side is bone?** Rules 8 and 9 can't be met for every
-  shape. If over four fifths of a bone's area is within it, as in a sponge or a tight scroll, a tenth
-  can be most of its outer skin. What's left then looks like the wall of a cavity, and may be judged
-  the wrong way round.
-- **Does an island that holes have cut off count as part of the bone?** We say no. It's a loose
-  fragment, and is judged by itself, so a flat one is never called inside-out as a whole.
+  shape. If most of a bone's area is within it, as in a sponge or a tight scroll, a tenth can be half
+  of its outer skin or more. What's left may then seem too open to judge, or even look like the wall
+  of a cavity and be judged the wrong way round.
+- **Is a shell at the mouth of a hole in the bone or outside it?** The scan doesn't say where the
+  missing wall ran. It's inside if the bone surrounds more than half of it, and outside if less than a
+  tenth. In between, it's inside if it's walled in along four of the six directions of the axes.
+- **Does an island that holes have cut off count as part of the bone?** We say no. It's a piece of
+  its own, so a flat one is a loose fragment, and is never called inside-out as a whole. A deeply
+  hollow one that faces the right way is listed as a cavity.
 
 ## Rules that must always hold
 1. An edge is called open exactly when one triangle uses it.

@@ -12,7 +12,7 @@ import ./edges { Edge, EdgeTable }
 import ./mesh { Mesh }
 import ./partition { Partition }
 import ./rims
-import ./winding { Surface }
+import ./winding { Spot, Surface }
 
 pub data Facing {
   flipped: List<List<Size>>,  // The triangles of each inside-out patch.
@@ -35,10 +35,11 @@ pub fn inspect(mesh: Mesh, table: EdgeTable, tree: bvh.Tree) -> Facing {
   // On this surface, all of a sheet faces the way that its larger camp does.
   is_turned = List.filled_by(count, index => camps[index] != larger_camps[sheets.group_of[index]])
   surface = Surface { mesh, is_turned }
-  verdicts = sheets.groups.map(sheet => {
-    is_inward = faces_inward(surface, sheet, border)
-    is_cavity = is_inward and is_buried(mesh, tree, sheets, sheet[0])
-    Verdict { is_inside_out: is_inward and not is_cavity, is_cavity }
+  is_inward = sheets.groups.map(sheet => faces_inward(surface, sheet, border))
+  depths = if border.is_empty() { Map<Size, F64>() } else { depths_of(surface, sheets, is_inward) }
+  verdicts = List.filled_by(sheets.groups.size, number => {
+    is_cavity = is_inward[number] and is_buried(mesh, tree, sheets, number, depths.get(number))
+    Verdict { is_inside_out: is_inward[number] and not is_cavity, is_cavity }
   })
 
   var flipped = List<List<Size>>()
@@ -104,10 +105,13 @@ fn faces_inward(surface: Surface, sheet: [Size], border: Set<Edge>) -> Bool {
   enclosure(surface, sheet) < -least_enclosure(gap_area, mesh.area(sheet))
 }
 
+// An average over this many spots on a sheet is good to a few hundredths.
+const most_spots = 128
+
 // How much of the view from behind its faces a sheet fills, on average. That's 1 if it's closed,
 // 1/2 for a hemisphere and 0 if it's flat. It's negative if the sheet faces inward.
 fn enclosure(surface: Surface, sheet: [Size]) -> F64 {
-  spots = winding.scatter(surface.mesh, sheet, min(4 * sheet.size, 128))
+  spots = winding.scatter(surface.mesh, sheet, min(4 * sheet.size, most_spots))
   2.0 * surface.around(sheet, spots).sum() / F64(spots.size)
 }
 
@@ -129,9 +133,42 @@ fn outline_of(mesh: Mesh, sheet: [Size], border: Set<Edge>) -> List<Edge> {
   outline
 }
 
-// Whether a triangle is inside the solid that the other sheets enclose. A ray from inside meets
-// them an odd number of times. Since a ray may leave by a hole, the six along the axes vote.
-fn is_buried(mesh: Mesh, tree: bvh.Tree, sheets: Partition, index: Size) -> Bool {
+// How many shells are around each sheet that faces inward, which gaps can make a fraction. That's
+// the whole surface's winding there, apart from the -1/2 that such a sheet has on itself.
+fn depths_of(surface: Surface, sheets: Partition, is_inward: [Bool]) -> Map<Size, F64> {
+  var spots = List<Spot>(), depths = Map<Size, F64>()
+  for number, sheet in sheets.groups {
+    if is_inward[number] {
+      spots.extend(winding.scatter(surface.mesh, sheet, spot_count(sheet)))
+    }
+  }
+
+  for index, turns in surface.around(sheets.groups.flatten(), spots) {
+    number = sheets.group_of[spots[index].triangle]
+    depths.get_or_insert(number, 0.5) += turns / F64(spot_count(sheets.groups[number]))
+  }
+
+  depths
+}
+
+fn spot_count(sheet: [Size]) -> Size { min(sheet.size.ceil_div(4), most_spots) }
+
+// Whether a sheet is inside the solid that the others enclose, where its depth is odd. On a surface
+// with no gaps, rays are exact and the depth isn't needed.
+fn is_buried(mesh: Mesh, tree: bvh.Tree, sheets: Partition, number: Size, depth: F64?) -> Bool {
+  if depth is some(turns) {
+    // Between these, the sheet is at the mouth of a hole, and could be on either side of it.
+    from_even = (turns - 2.0 * (turns / 2.0).round()).abs()
+    if from_even > 0.5 { return true }
+    if from_even < 0.1 { return false }
+  }
+
+  is_walled_in(mesh, tree, sheets, sheets.groups[number][0])
+}
+
+// A ray from a triangle inside the solid meets the other sheets an odd number of times. Since a ray
+// may leave by a hole, the six along the axes vote.
+fn is_walled_in(mesh: Mesh, tree: bvh.Tree, sheets: Partition, index: Size) -> Bool {
   start = mesh.face(index).center()
   far = F64.infinity()
   var votes = 0, near = List<Int>()
