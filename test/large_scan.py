@@ -22,7 +22,7 @@ def point_id(i, j):
     return i % AROUND * ACROSS + j % ACROSS
 
 
-def ring(damage):
+def ring(damage, squash=1.0):
     """Returns an OBJ file's text. `damage` says what to plant at each of some cells."""
     points = [surface(i, j) for i in range(AROUND) for j in range(ACROSS)]
     faces = []
@@ -49,7 +49,7 @@ def ring(damage):
                 points[a] = surface(i + 3, j, 1)
                 points[point_id(i + 3, j)] = surface(i, j, 1)
 
-    lines = [f"v {x:.6f} {y:.6f} {z:.6f}" for x, y, z in points]
+    lines = [f"v {x:.6f} {y:.6f} {z * squash:.6f}" for x, y, z in points]
     return "\n".join(lines + [f"f {a + 1} {b + 1} {c + 1}" for a, b, c in faces])
 
 
@@ -97,7 +97,17 @@ def check_distant_speck():
     assert roles == {"bone": 1, "fragment": 1001, "cavity": 1000}, roles
 
 
+def check_thin_and_inside_out():
+    """The ring is pressed flat, lacks a twelfth of its cells, and has all the others turned over."""
+    cells = [(i, j) for i in range(AROUND) for j in range(ACROSS)]
+    damage = {(i, j): "hole" if i % 3 == 1 and j % 4 == 0 else "flipped_patch" for i, j in cells}
+    report = inspect(ring(damage, squash=0.01), exit_code=1)
+    [patch] = [defect for place in report["places"] for defect in place["defects"] if defect["kind"] != "hole"]
+    assert patch["kind"] == "flipped_patch" and len(patch["faces"]) == report["face_count"]
+
+
 if __name__ == "__main__":
     check_sound()
     check_damaged()
     check_distant_speck()
+    check_thin_and_inside_out()
