@@ -42,6 +42,7 @@
 - A piece's volume is all that it encloses. Cavities are listed separately, and aren't subtracted.
 - The bone is the piece with the most area that isn't a cavity.
 - A shell inside the bone is a cavity if it faces its own interior, and a fragment if it faces out.
+- Parts of a piece that meet only at branching edges are each judged for an inside by themselves.
 - A spike that's over ten million times as long as it's wide is too thin to have an inside, so an open
   piece that's mostly such a spike counts as too open to judge.
 - The outline of an open fragment is a hole too.

@@ -51,19 +51,20 @@ read, and 3 if the report can't be written.
 
 ### Which side is the inside
 A piece that lacks up to a tenth of its surface has an inside, however long, thin or curved it is.
-NOTES.md has the exception, a sponge that has lost most of its skin.
+NOTES.md has the exception: a sponge-like bone that has lost much of its outer skin.
 
 What's missing can't be seen, so the limit is set by how *enclosed* a piece is: how much of the view
 from the hollow side of its faces the piece itself fills, on average. That's 100% if it's closed, 80%
-for a box with no lid, 50% for a hemisphere and 0% if it's flat. A piece has an inside if it's over
-55% enclosed. Over 10% is enough if its holes add up to no more than an eighth of its area.
+for a cube with no lid, 64% for a hemisphere, 45% for three sides of a cube around a corner, and 0%
+if it's flat. A piece has an inside if it's over 55% enclosed. Over 10% is enough if its holes add up
+to no more than an eighth of its area.
 
 On a piece that's more open than that, the way that most of its area faces is taken as right.
 
 ### Speed
 On four cores, a million faces take about 2 seconds and 320 MB, and ten million about 22 seconds and
-3 GB. Time grows with the square of the number of faces that meet at one point: a cone with 5,000
-sides takes half a minute.
+3 GB. An inside-out bone with holes takes about half as long again. Time grows with the square of the
+number of faces that meet at one point: a cone with 5,000 sides takes half a minute.
 
 ## What's proved, and what's tested
 These are proved for any triangles, whenever the check runs to its end:
@@ -76,10 +77,14 @@ These are proved for any triangles, whenever the check runs to its end:
 The rest is only tested:
 - Reading the file, welding, and copying the findings into the printed report.
 - That every hole is found and its rim is one loop, and how the surface is split into pieces.
-- Which patches are inside-out, and which pieces are cavities or fragments.
+- Which patches are inside-out, and which pieces are cavities or fragments. The tests draw blades,
+  ribs, skull caps, rings and scrolls with up to a tenth missing, and expect exactly the faces that
+  they turned over. How enclosed a piece is comes from a sample of up to 128 spots on it, so one
+  that's near a limit may fall on either side.
 - Crossings. They're decided with no tolerance or rounding, once the coordinates have been read as
   64-bit floats, and the tests compare them with a different method.
 - The values of areas, volumes and coordinates, how far a place reaches, and the ranking.
 
-test/large_scan.py plants 4,000 defects among a million faces, and expects as many of each kind.
+test/large_scan.py plants 4,000 defects among a million faces, and expects as many of each kind. It
+also turns a thin ring of that size inside-out, and riddles it with holes.
 Indexes and overflow are checked at run time where they aren't proved.

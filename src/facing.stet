@@ -109,7 +109,7 @@ fn faces_inward(surface: Surface, sheet: [Size], border: Set<Edge>) -> Bool {
 const most_spots = 128
 
 // How much of the view from behind its faces a sheet fills, on average. That's 1 if it's closed,
-// 1/2 for a hemisphere and 0 if it's flat. It's negative if the sheet faces inward.
+// 0.64 for a hemisphere and 0 if it's flat. It's negative if the sheet faces inward.
 fn enclosure(surface: Surface, sheet: [Size]) -> F64 {
   spots = winding.scatter(surface.mesh, sheet, min(4 * sheet.size, most_spots))
   2.0 * surface.around(sheet, spots).sum() / F64(spots.size)

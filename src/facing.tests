@@ -1,4 +1,5 @@
 import random
+import ./mesh { Point }
 import ./samples
 
 fn facing_of(mesh: Mesh) -> Facing {
@@ -75,6 +76,32 @@ test "on a sheet too open to have an inside, the smaller area is the flipped one
   index = each(0..6)
   samples.flip(edit mesh, index)
   expect facing_of(mesh).flipped == [[index]]
+}
+
+fn enclosure_of(mesh: Mesh) -> F64 {
+  is_turned = List.filled(mesh.triangles.size, false)
+  enclosure(Surface { mesh, is_turned }, List.filled_by(mesh.triangles.size, index => index))
+}
+
+// Keeps the faces whose centers pass the test.
+fn part_of(mesh: Mesh, keeps: fn(Point) -> Bool) -> Mesh {
+  indexes = List.filled_by(mesh.triangles.size, index => index)
+  samples.without(mesh, indexes.filter(index => not keeps(mesh.face(index).center())))
+}
+
+// The expected shares were found by casting random rays.
+test "a cube with no lid and a hemisphere are enclosed enough, and a cube's corner isn't" {
+  cube = samples.voxels(samples.block(8))
+  middle = vec3(4.0, 4.0, 4.0)
+  ball = Mesh { ..cube, points: cube.points.map(point => (point - middle).normalize_or_zero()) }
+  (mesh, share, has_inside) = each(
+    (part_of(cube, at => at.z < 8.0), 0.8, true),
+    (part_of(ball, at => at.z > 0.0), 0.64, true),
+    (part_of(cube, at => at.x * at.y * at.z == 0.0), 0.45, false),
+  )
+
+  expect (enclosure_of(mesh) - share).abs() < 0.03
+  expect facing_of(samples.inverted(mesh)).flipped.size == Int(has_inside)
 }
 
 test "a ring has an inside even if the rims of a narrow gap are far wider than its surface" {

@@ -126,7 +126,7 @@ pub fn posed(take mesh: Mesh, edit rng: random.Rng) -> Mesh {
   mesh
 }
 
-pub fn any_vector(edit rng: random.Rng) -> Point { vec3(rng.normal(), rng.normal(), rng.normal()) }
+fn any_vector(edit rng: random.Rng) -> Point { vec3(rng.normal(), rng.normal(), rng.normal()) }
 
 pub type Holes =
   | scattered  // Many single faces.
