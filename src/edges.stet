@@ -22,6 +22,8 @@ pub fn Edge.between(a: PointId, b: PointId) -> Edge {
 }
 
 pub fn sides(triangle: Triangle) -> [Edge; 3] {
+  claim every edge: Edge { result.has(edge) == has_edge(triangle, edge) }
+
   [a, b, c] = triangle.corners()
   [Edge.between(a, b), Edge.between(b, c), Edge.between(c, a)]
 }
@@ -39,6 +41,10 @@ spec fn has_corner(triangle: Triangle, id: PointId) -> Bool {
   triangle.a == id or triangle.b == id or triangle.c == id
 }
 
+pub spec fn has_edge(triangle: Triangle, edge: Edge) -> Bool {
+  has_corner(triangle, edge.low) and has_corner(triangle, edge.high)
+}
+
 spec fn runs(triangle: Triangle, from: PointId, to: PointId) -> Bool {
   (triangle.a == from and triangle.b == to)
     or (triangle.b == from and triangle.c == to)
@@ -47,7 +53,7 @@ spec fn runs(triangle: Triangle, from: PointId, to: PointId) -> Bool {
 
 // How many triangles use the edge.
 pub spec fn user_count(triangles: [Triangle], edge: Edge) -> Int {
-  triangles.count(triangle => has_corner(triangle, edge.low) and has_corner(triangle, edge.high))
+  triangles.count(triangle => has_edge(triangle, edge))
 }
 
 // How many triangles go straight from one point to the other.
@@ -67,12 +73,20 @@ pub spec fn is_table_of(table: EdgeTable, triangles: [Triangle]) -> Bool {
   }
 }
 
+pub spec fn names_users(table: EdgeTable, triangles: [Triangle]) -> Bool {
+  every edge: Edge {
+    if table.get(edge) is some(usage) {
+      usage.first < triangles.size and has_edge(triangles[usage.first], edge)
+    }
+  }
+}
+
 pub fn tabulate(triangles: [Triangle]) -> EdgeTable {
-  claim is_table_of(result, triangles)
+  claim is_table_of(result, triangles) and names_users(result, triangles)
 
   var table = Map<Edge, Usage>()
   for index, triangle in triangles {
-    invariant is_table_of(table, triangles[..index])
+    invariant is_table_of(table, triangles[..index]) and names_users(table, triangles)
 
     add_triangle(edit table, triangle, u32(index))
   }
@@ -87,6 +101,10 @@ fn add_triangle(edit table: EdgeTable, triangle: Triangle, index: u32) {
     upward_count(table, edge) == upward_count(old table, edge) + Int(is_upward)
       and downward_count(table, edge) == downward_count(old table, edge) + Int(is_downward)
       and table.has(edge) == ((old table).has(edge) or is_upward or is_downward)
+  }
+
+  claim every edge: Edge {
+    if table.get(edge) is some(usage) { usage.first == ((old table).get(edge)?.first else index) }
   }
 
   add_side(edit table, triangle.a, triangle.b, index)

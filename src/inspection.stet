@@ -33,6 +33,14 @@ pub fn inspect(mesh: Mesh) -> Inspection {
     rim.steps.size > 0 and every step in rim.steps { user_count(mesh.triangles, step.edge) == 1 }
   }
 
+  // Each triangle is in one piece, along with all that are joined to it through edges and no
+  // others.
+  claim pieces.are_pieces(result.by_piece, mesh.triangles)
+  claim result.pieces.size == result.by_piece.groups.size
+  claim every index, piece in result.pieces {
+    pieces.are_picked(piece.triangles, result.by_piece.groups[index], mesh.triangles)
+  }
+
   table = edges.tabulate(mesh.triangles)
   tree = mesh.box_tree()
   by_piece = pieces.split(mesh, table)

@@ -1,11 +1,40 @@
 // Numbers the sets of a union-find in order of their first members.
 import graph { UnionFind }
 
-pub data Partition { group_of: List<Size>, groups: List<List<Size>> }
+pub type Partition { pub readonly group_of: List<Size>, pub readonly groups: List<List<Size>> }
+  // Every item has a group, and a group lists just its own items, once each.
+  claim every number in @group_of { number < @groups.size }
+  claim every number, group in @groups { group.size > 0 and lists(group, @group_of, number) }
+
+pub spec fn lists(group: [Size], group_of: [Size], number: Int) -> Bool {
+  every item: Size {
+    group.count_of(item) == Int(item < group_of.size and group_of[item] == number)
+  }
+}
 
 pub fn Partition.new(sets: UnionFind, item_count: Size) -> Partition {
+  claim result.group_of.size == item_count
+  claim every a in 0..item_count {
+    every b in 0..item_count {
+      (result.group_of[a] == result.group_of[b])
+        == (sets.smallest_in_set(a) == sets.smallest_in_set(b))
+    }
+  }
+
   var group_of = sets.labels(item_count), groups = List<List<Size>>()
   for item in 0..item_count {
+    invariant every later in item..item_count { group_of[later] == sets.smallest_in_set(later) }
+    invariant every done in 0..item { group_of[done] < groups.size }
+    invariant every number, group in groups {
+      group.size > 0 and lists(group, group_of[..item], number)
+    }
+
+    invariant every a in 0..item {
+      every b in 0..item {
+        (group_of[a] == group_of[b]) == (sets.smallest_in_set(a) == sets.smallest_in_set(b))
+      }
+    }
+
     // A set's root is its lowest member, so it gets its number before the others need it.
     root = group_of[item]
     if root == item {

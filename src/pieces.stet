@@ -1,7 +1,7 @@
 // Splits a surface into pieces, and measures them.
 import graph { UnionFind }
 import extra/space { Bounds }
-import ./edges { Edge, EdgeTable, run_count, user_count }
+import ./edges { Edge, EdgeTable, has_edge, run_count, user_count }
 import ./mesh { Mesh, Triangle }
 import ./partition { Partition }
 
@@ -31,17 +31,69 @@ pub spec fn is_consistent(triangles: [Triangle]) -> Bool {
   }
 }
 
+// Whether the triangles have labels, which are equal wherever two of them share an edge.
+pub spec fn cuts_no_edge(labels: [Size], triangles: [Triangle]) -> Bool {
+  labels.size == triangles.size and every a, one in triangles {
+    every b, other in triangles {
+      every edge: Edge {
+        if has_edge(one, edge) and has_edge(other, edge) { labels[a] == labels[b] }
+      }
+    }
+  }
+}
+
+// Whether the groups are the surface's pieces: no edge is shared between two of them, and there's
+// no way to divide one further without cutting an edge.
+pub spec fn are_pieces(by_piece: Partition, triangles: [Triangle]) -> Bool {
+  cuts_no_edge(by_piece.group_of, triangles) and every labels: List<Size> {
+    if cuts_no_edge(labels, triangles) {
+      every a in 0..triangles.size {
+        every b in 0..triangles.size {
+          if by_piece.group_of[a] == by_piece.group_of[b] { labels[a] == labels[b] }
+        }
+      }
+    }
+  }
+}
+
 // Groups the triangles that are joined through edges. Sharing only a corner doesn't join them.
 pub fn split(mesh: Mesh, table: EdgeTable) -> Partition {
+  proved require edges.names_users(table, mesh.triangles)
+  claim are_pieces(result, mesh.triangles)
+
   var sets = UnionFind()
   for index, triangle in mesh.triangles {
+    invariant every done in 0..index {
+      every edge: Edge {
+        if has_edge(mesh.triangles[done], edge) {
+          table.has(edge) and sets.smallest_in_set(done) == sets.smallest_in_set(table[edge].first)
+        }
+      }
+    }
+
+    invariant every labels: List<Size> {
+      if cuts_no_edge(labels, mesh.triangles) {
+        every a in 0..labels.size {
+          0 <= sets.smallest_in_set(a) <= a and labels[sets.smallest_in_set(a)] == labels[a]
+        }
+      }
+    }
+
     for edge in edges.sides(triangle) { _ = sets.union(index, table[edge].first) }
   }
 
   Partition(sets, mesh.triangles.size)
 }
 
+// Whether `picked` has just the triangles at those indexes.
+pub spec fn are_picked(picked: [Triangle], members: [Size], triangles: [Triangle]) -> Bool {
+  picked.size == members.size
+    and every nth, index in members { index < triangles.size and picked[nth] == triangles[index] }
+}
+
 pub fn measure(mesh: Mesh, members: [Size]) -> Piece {
+  claim are_picked(result.triangles, members, mesh.triangles)
+
   triangles = members.map(index => mesh.triangles[index])
   bounds = mesh.bounds(members)
 
