@@ -121,7 +121,7 @@ fn add_side(edit table: EdgeTable, from: PointId, to: PointId, index: u32) {
 
 pub fn with_joint(table: EdgeTable, joint: Joint) -> List<Edge> {
   claim every edge: Edge {
-    result.has(edge) == (table.get(edge) is some(usage) and usage.joint() == joint)
+    result.count_of(edge) == Int(table.get(edge) is some(usage) and usage.joint() == joint)
   }
 
   var found = List<Edge>()

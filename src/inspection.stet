@@ -1,7 +1,7 @@
 // Runs every check on a mesh.
 import ./crossings { Crossings }
 import ./doubles
-import ./edges { Edge, user_count }
+import ./edges { Edge, EdgeTable, user_count }
 import ./facing { Facing }
 import ./mesh { Mesh, PointId }
 import ./partition { Partition }
@@ -22,15 +22,20 @@ pub data Inspection {
 }
 
 pub fn inspect(mesh: Mesh) -> Inspection {
-  // An edge is called open exactly when one triangle uses it.
+  // An edge is called open exactly when one triangle uses it, and is then in one rim or is a stray.
   claim every edge: Edge {
-    result.open_edges.has(edge) == (user_count(mesh.triangles, edge) == 1)
+    result.open_edges.count_of(edge) == Int(user_count(mesh.triangles, edge) == 1)
+      and rims.times_traced(result.openings, edge) == result.open_edges.count_of(edge)
+  }
+
+  claim every edge: Edge {
+    result.branching_edges.count_of(edge) == Int(user_count(mesh.triangles, edge) > 2)
   }
 
   // A hole has a rim, and only one triangle uses each edge of it. Every edge of a tunnel's complete
   // wall has two, so no hole is reported there, whatever is wrong with the rest of the bone.
   claim every rim in result.openings.rims {
-    rim.steps.size > 0 and every step in rim.steps { user_count(mesh.triangles, step.edge) == 1 }
+    rims.is_loop(rim) and every step in rim.steps { user_count(mesh.triangles, step.edge) == 1 }
   }
 
   // Each triangle is in one piece, along with all that are joined to it through edges and no
@@ -49,7 +54,7 @@ pub fn inspect(mesh: Mesh) -> Inspection {
   measured = by_piece.groups.map(members => pieces.measure(mesh, members))
   is_cavity = by_piece.groups.map(members => facings.is_cavity(mesh, members))
   roles = pieces.assign_roles(measured, is_cavity)
-  openings = rims.trace_groups(open_edges, edge => by_piece.group_of[table[edge].first])
+  openings = rims.trace_groups(group_edges(open_edges, table, by_piece))
   Inspection {
     open_edges,
     branching_edges: edges.with_joint(table, :branching),
@@ -61,4 +66,21 @@ pub fn inspect(mesh: Mesh) -> Inspection {
     pieces: measured,
     roles,
   }
+}
+
+fn group_edges(chosen: [Edge], table: EdgeTable, by_piece: Partition) -> List<List<Edge>> {
+  claim every edge: Edge {
+    result.sum(group => group.count_of(edge)) == chosen.count_of(edge)
+  }
+
+  var groups = Map<Size, List<Edge>>()
+  for done, edge in chosen {
+    invariant every each: Edge {
+      groups.values().sum(group => group.count_of(each)) == chosen[..done].count_of(each)
+    }
+
+    groups.get_or_insert(by_piece.group_of[table[edge].first], []).push(edge)
+  }
+
+  groups.values()
 }

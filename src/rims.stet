@@ -16,17 +16,41 @@ pub fn Step.to(self) -> PointId {
   if @from == @edge.low { @edge.high } else { @edge.low }
 }
 
-pub spec fn runs_along(rim: Rim, edges: [Edge]) -> Bool {
-  rim.steps.size > 0 and every step in rim.steps { edges.has(step.edge) }
+// Whether the steps lead from `start` to `end`, and leave no point twice.
+pub spec fn is_path(steps: [Step], start: PointId, end: PointId) -> Bool {
+  (steps.first()?.from else end) == start and every index, step in steps {
+    (step.from == step.edge.low or step.from == step.edge.high)
+      and step.to() == (steps.get(index + 1)?.from else end)
+      and every earlier in 0..index { steps[earlier].from != step.from }
+  }
+}
+
+pub spec fn is_loop(rim: Rim) -> Bool {
+  rim.steps.size > 0 and is_path(rim.steps, rim.steps[0].from, rim.steps[0].from)
+}
+
+pub spec fn times_walked(steps: [Step], edge: Edge) -> Int {
+  steps.count(step => step.edge == edge)
+}
+
+pub spec fn times_traced(tracing: Tracing, edge: Edge) -> Int {
+  tracing.rims.sum(rim => times_walked(rim.steps, edge)) + tracing.strays.count_of(edge)
 }
 
 // Traces each group of edges by itself, so that a rim can't wander from one piece to another that
 // touches it at a corner.
-pub fn trace_groups(edges: [Edge], group_of: fn(Edge) -> Size) -> Tracing {
-  claim every rim in result.rims { runs_along(rim, edges) }
+pub fn trace_groups(groups: [List<Edge>]) -> Tracing {
+  claim every rim in result.rims { is_loop(rim) }
+  claim every edge: Edge {
+    times_traced(result, edge) == groups.sum(group => group.count_of(edge))
+  }
 
   var all = Tracing {}
-  for _, group in edges.group_by(group_of) {
+  for done, group in groups {
+    invariant every edge: Edge {
+      times_traced(all, edge) == groups[..done].sum(each => each.count_of(edge))
+    }
+
     tracing = trace(group)
     all.rims.extend(tracing.rims)
     all.strays.extend(tracing.strays)
@@ -39,29 +63,30 @@ pub fn trace_groups(edges: [Edge], group_of: fn(Edge) -> Size) -> Tracing {
 // separates two holes that touch at a corner. It ignores which way the triangles run, since those
 // beside a hole may be flipped.
 pub fn trace(edges: [Edge]) -> Tracing {
-  claim every rim in result.rims { runs_along(rim, edges) }
+  claim every rim in result.rims { is_loop(rim) }
+  claim every edge: Edge { times_traced(result, edge) == edges.count_of(edge) }
 
   var tracing = Tracing {}, untraced = Untraced(edges)
-  var path = List<Step>(), index_in_path = Map<PointId, Size>()
-  for start in edges {
-    var at = start.low
+  for done, start in edges {
+    invariant untraced.edges == edges
+    invariant every rim in tracing.rims { is_loop(rim) }
+    invariant every edge: Edge { times_traced(tracing, edge) == untraced.times_taken(edge) }
+    invariant every index in 0..done { untraced.is_taken[index] }
+
+    var walk = Walk { start: start.low, at: start.low }
     loop {
-      if untraced.take_one_at(at) is some(index) {
-        step = Step { edge: edges[index], from: at }
-        index_in_path[at] = path.size
-        at = step.to()
-        if index_in_path.get(at) is some(first) {
-          rim = Rim { steps: path.split_off(first) + [step] }
-          for each in rim.steps { _ = index_in_path.swap_remove(each.from) }
-          tracing.rims.push(rim)
-        } else {
-          path.push(step)
-        }
+      invariant untraced.edges == edges and walk.start == start.low
+      invariant every rim in tracing.rims { is_loop(rim) }
+      invariant every edge: Edge {
+        times_traced(tracing, edge) + times_walked(walk.path, edge) == untraced.times_taken(edge)
+      }
+
+      invariant every index in 0..done { untraced.is_taken[index] }
+
+      if untraced.take_one_at(walk.at) is some(edge) {
+        if walk.follow(edge) is some(rim) { tracing.rims.push(rim) }
       } else {
-        dead_end = path.pop() else break
-        at = dead_end.from
-        _ = index_in_path.swap_remove(at)
-        tracing.strays.push(dead_end.edge)
+        tracing.strays.push(walk.back_up() else break)
       }
     }
   }
@@ -69,23 +94,121 @@ pub fn trace(edges: [Edge]) -> Tracing {
   tracing
 }
 
-// The indexes of the edges that haven't been walked yet.
-type Untraced { by_point: Map<PointId, List<Size>>, is_taken: List<Bool> }
+// A path that hasn't come back to any of its points.
+type Walk {
+  start: PointId,
+  at: PointId,
+  path: List<Step> = [],
+  index_in_path: Map<PointId, Size> = Map(),
+}
+  claim is_path(@path, @start, @at) and not @index_in_path.has(@at)
+  claim every index, step in @path { @index_in_path.get(step.from) == index }
+  claim every point: PointId {
+    if @index_in_path.get(point) is some(index) {
+      index < @path.size and @path[index].from == point
+    }
+  }
+
+// If the edge leads back to the path, cuts off the loop and returns it.
+fn Walk.follow(edit self, edge: Edge) -> Rim? {
+  proved require ends_at(edge, @at)
+  claim @start == old @start
+  claim every other: Edge {
+    times_walked(@path, other)
+        + (if result is some(rim) { times_walked(rim.steps, other) } else { 0 })
+      == times_walked(old @path, other) + Int(other == edge)
+  }
+
+  claim if result is some(rim) { is_loop(rim) }
+
+  step = Step { edge, from: @at }
+  @index_in_path[@at] = @path.size
+  @path.push(step)
+  @at = step.to()
+  first = try @index_in_path.get(@at)
+  rim = Rim { steps: @path.split_off(first) }
+  spec before = @index_in_path
+  for done, each in rim.steps {
+    invariant every point: PointId {
+      @index_in_path.get(point)
+        == if before.get(point) is some(index) and not (first <= index < first + done) {
+          some(index)
+        } else {
+          none
+        }
+    }
+
+    _ = @index_in_path.swap_remove(each.from)
+  }
+
+  rim
+}
+
+// Takes back the last step, and returns its edge.
+fn Walk.back_up(edit self) -> Edge? {
+  claim @start == old @start and if result is none { @at == old @at == @start and @path.is_empty() }
+  claim every edge: Edge {
+    times_walked(@path, edge) + Int(result == edge) == times_walked(old @path, edge)
+  }
+
+  step = try @path.pop()
+  @at = step.from
+  _ = @index_in_path.swap_remove(@at)
+  step.edge
+}
+
+spec fn ends_at(edge: Edge, point: PointId) -> Bool { edge.low == point or edge.high == point }
+
+// The edges that haven't been walked yet. `by_point` has the indexes of those that end at each
+// point, and maybe of some that were taken from their other ends.
+type Untraced { edges: [Edge], by_point: Map<PointId, List<Size>>, is_taken: List<Bool> }
+  claim @is_taken.size == @edges.size
+  claim every point: PointId {
+    if @by_point.get(point) is some(indexes) {
+      every index in indexes { index < @edges.size and ends_at(@edges[index], point) }
+    }
+  }
+  claim every index, edge in @edges {
+    every point: PointId {
+      if ends_at(edge, point) and not @is_taken[index] {
+        @by_point.get(point) is some(indexes) and indexes.has(index)
+      }
+    }
+  }
+
+spec fn Untraced.times_taken(self, edge: Edge) -> Int {
+  range_list(0, @edges.size).count(index => @is_taken[index] and @edges[index] == edge)
+}
 
 fn Untraced.new(edges: [Edge]) -> Untraced {
+  claim result.edges == edges and every edge: Edge { result.times_taken(edge) == 0 }
+
   var by_point = Map<PointId, List<Size>>()
   for index, edge in edges {
     by_point.get_or_insert(edge.low, []).push(index)
     by_point.get_or_insert(edge.high, []).push(index)
   }
 
-  Untraced { by_point, is_taken: List.filled(edges.size, false) }
+  Untraced { edges, by_point, is_taken: List.filled(edges.size, false) }
 }
 
-fn Untraced.take_one_at(edit self, point: PointId) -> Size? {
+fn Untraced.take_one_at(edit self, point: PointId) -> Edge? {
+  claim @edges == old @edges
+  claim every index, was_taken in old @is_taken { @is_taken[index] or not was_taken }
+  claim every edge: Edge {
+    @times_taken(edge) == (old self).times_taken(edge) + Int(result == edge)
+  }
+
+  claim match result {
+    some(edge) => ends_at(edge, point)
+    none => every index, edge in @edges { @is_taken[index] or not ends_at(edge, point) }
+  }
+
   loop {
+    invariant @is_taken == old @is_taken
+
     index = try @by_point[point].pop()
-    if not replace(edit @is_taken[index], true) { return index }
+    if not replace(edit @is_taken[index], true) { return @edges[index] }
   }
 }
 
