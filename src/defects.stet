@@ -1,8 +1,8 @@
 // Turns an inspection's findings into one list, with a position and a size for each.
-import ./edges { Edge }
+import ./edges { Edge, user_count }
 import ./inspection { Inspection }
-import ./mesh { Mesh, Point, PointId }
-import ./rims { Rim }
+import ./mesh { Mesh, Point, PointId, Triangle }
+import ./rims { Rim, times_in_rims }
 
 pub table Kind   | singular: Str       | plural: Str {
   hole           | "hole"              | "holes"
@@ -26,71 +26,148 @@ pub data Defect {
   faces: List<Int> = [],
 }
 
-pub fn list(mesh: Mesh, found: Inspection) -> List<Defect> {
-  // The list begins with a hole for each rim, and nothing else is called a hole.
-  claim result.size >= found.openings.rims.size
-  claim every index, defect in result {
-    (defect.kind == :hole) == (index < found.openings.rims.size)
-  }
-
-  holes = found.openings.rims.map(rim => hole(mesh, rim))
-  holes + area_defects(mesh, found) + pinpoint_defects(mesh, found)
+// Whether the two points, as the file numbers them, are the edge's ends.
+pub spec fn are_ends(a: Int, b: Int, edge: Edge) -> Bool {
+  min(a, b) == Int(edge.low) + 1 and max(a, b) == Int(edge.high) + 1
 }
 
-fn area_defects(mesh: Mesh, found: Inspection) -> List<Defect> {
-  claim every defect in result { defect.kind != :hole }
+// The point that follows in a hole's list, where the last leads back to the first.
+pub spec fn next_point(points: [Int], index: Int) -> Int {
+  points.get(index + 1) else (points.first() else 0)
+}
+
+// How many times a defect shows the edge as open: between two points of a hole, or as a flap's.
+pub spec fn times_shown_open(defect: Defect, edge: Edge) -> Int {
+  points = defect.points
+  match defect.kind {
+    :hole => range_list(0, points.size)
+      .count(index => are_ends(points[index], next_point(points, index), edge))
+    :flap_edge => Int(points.size == 2 and are_ends(points[0], points[1], edge))
+    else => 0
+  }
+}
+
+// Whether the points are all different, and an open edge leads from each to the next.
+pub spec fn is_open_loop(points: [Int], triangles: [Triangle]) -> Bool {
+  points.size > 0 and every index, point in points {
+    (every earlier in 0..index { points[earlier] != point }) and any edge: Edge {
+      are_ends(point, next_point(points, index), edge) and user_count(triangles, edge) == 1
+    }
+  }
+}
+
+pub spec fn finding_count(mesh: Mesh, found: Inspection, kind: Kind) -> Int {
+  match kind {
+    :hole => found.openings.rims.size
+    :flipped_patch => found.facing.flipped.size
+    :crossing => found.crossings.clusters.size
+    :fragment => found.roles.count_of(:fragment)
+    :flap_edge => found.openings.strays.size
+    :branching_edge => found.branching_edges.size
+    :twisted_edge => found.facing.twisted.size
+    :empty_face => found.crossings.flat.size + mesh.collapsed.size
+    :doubled_point => found.doubles.size
+  }
+}
+
+pub spec fn count_of_kind(defects: [Defect], kind: Kind) -> Int {
+  defects.count(defect => defect.kind == kind)
+}
+
+pub fn list(mesh: Mesh, found: Inspection) -> List<Defect> {
+  proved require every rim in found.openings.rims { rims.is_open_rim(rim, mesh.triangles) }
+
+  // Each finding is one defect, of its own kind.
+  claim every kind: Kind {
+    count_of_kind(result, kind) == finding_count(mesh, found, kind)
+  }
+
+  // The holes and flaps show just the edges that were traced.
+  claim every edge: Edge {
+    result.sum(defect => times_shown_open(defect, edge)) == rims.times_traced(found.openings, edge)
+  }
+
+  claim every defect in result {
+    if defect.kind == :hole { is_open_loop(defect.points, mesh.triangles) }
+  }
 
   var defects = List<Defect>()
-  for patch in found.facing.flipped {
-    defects.push(of_triangles(mesh, :flipped_patch, patch, most_central(mesh, patch)))
+  for done, kind in Kind.all {
+    invariant every each: Kind {
+      count_of_kind(defects, each)
+        == if Int(each) < done { finding_count(mesh, found, each) } else { 0 }
+    }
+
+    invariant every edge: Edge {
+      defects.sum(defect => times_shown_open(defect, edge))
+        == (if Int(Kind.hole) < done { times_in_rims(found.openings.rims, edge) } else { 0 })
+          + (if Int(Kind.flap_edge) < done { found.openings.strays.count_of(edge) } else { 0 })
+    }
+
+    defects.append(of_kind(mesh, found, kind))
   }
 
-  for cluster in found.crossings.clusters {
-    members = cluster.map(hit => hit.triangle)
-    defects.push(of_triangles(mesh, :crossing, members, smallest(mesh, members)))
+  defects
+}
+
+fn of_kind(mesh: Mesh, found: Inspection, kind: Kind) -> List<Defect> {
+  proved require every rim in found.openings.rims { rims.is_open_rim(rim, mesh.triangles) }
+  claim result.size == finding_count(mesh, found, kind)
+  claim every defect in result {
+    defect.kind == kind and if kind == :hole { is_open_loop(defect.points, mesh.triangles) }
   }
 
-  for index, members in found.by_piece.groups {
-    if found.roles[index] is not :fragment { continue }
+  claim every edge: Edge {
+    result.sum(defect => times_shown_open(defect, edge)) == match kind {
+      :hole => times_in_rims(found.openings.rims, edge)
+      :flap_edge => found.openings.strays.count_of(edge)
+      else => 0
+    }
+  }
+
+  match kind {
+    :hole => found.openings.rims.map(rim => hole(mesh, rim))
+    :flipped_patch =>
+      found.facing.flipped.map(patch => of_triangles(mesh, kind, patch, most_central(mesh, patch)))
+    :crossing => found.crossings.clusters.map(cluster => {
+      members = cluster.map(hit => hit.triangle)
+      of_triangles(mesh, kind, members, smallest(mesh, members))
+    })
+    :fragment => fragments(mesh, found)
+    :flap_edge => of_edges(mesh, kind, found.openings.strays)
+    :branching_edge => of_edges(mesh, kind, found.branching_edges)
+    :twisted_edge => of_edges(mesh, kind, found.facing.twisted)
+    :empty_face => found.crossings.flat.map(index => of_triangles(mesh, kind, [index], index))
+      + mesh.collapsed.map(face => Defect {
+        kind,
+        at: mesh.points[face.corners[0]],
+        faces: [face.number],
+      })
+    :doubled_point =>
+      found.doubles.map(ids => Defect { kind, at: mesh.points[ids[0]], points: ids.map(number_of) })
+  }
+}
+
+fn fragments(mesh: Mesh, found: Inspection) -> List<Defect> {
+  claim result.size == found.roles.count_of(:fragment)
+  claim every defect in result { defect.kind == :fragment }
+
+  var defects = List<Defect>()
+  for index, role in found.roles {
+    if role is not :fragment { continue }
+    members = found.by_piece.groups[index]
     defects.push(of_triangles(mesh, :fragment, members, most_central(mesh, members)))
   }
 
   defects
 }
 
-// These have no area.
-fn pinpoint_defects(mesh: Mesh, found: Inspection) -> List<Defect> {
-  claim every defect in result { defect.kind != :hole }
-
-  var defects = List<Defect>()
-  for edge in found.openings.strays { defects.push(of_edge(mesh, :flap_edge, edge)) }
-  for edge in found.branching_edges { defects.push(of_edge(mesh, :branching_edge, edge)) }
-  for edge in found.facing.twisted { defects.push(of_edge(mesh, :twisted_edge, edge)) }
-  for index in found.crossings.flat {
-    defects.push(of_triangles(mesh, :empty_face, [index], index))
-  }
-
-  for face in mesh.collapsed {
-    defects.push(Defect {
-      kind: :empty_face,
-      at: mesh.points[face.corners[0]],
-      faces: [face.number],
-    })
-  }
-
-  for ids in found.doubles {
-    defects.push(Defect {
-      kind: :doubled_point,
-      at: mesh.points[ids[0]],
-      points: ids.map(number_of),
-    })
-  }
-
-  defects
-}
-
 fn hole(mesh: Mesh, rim: Rim) -> Defect {
-  claim result.kind == :hole
+  proved require rims.is_open_rim(rim, mesh.triangles)
+  claim result.kind == :hole and is_open_loop(result.points, mesh.triangles)
+  claim every edge: Edge {
+    times_shown_open(result, edge) == rims.times_walked(rim.steps, edge)
+  }
 
   Defect {
     kind: :hole,
@@ -109,12 +186,19 @@ fn of_triangles(mesh: Mesh, kind: Kind, members: [Size], marker: Size) -> Defect
   }
 }
 
-fn of_edge(mesh: Mesh, kind: Kind, edge: Edge) -> Defect {
-  Defect {
+fn of_edges(mesh: Mesh, kind: Kind, edges: [Edge]) -> List<Defect> {
+  claim result.size == edges.size and every defect in result { defect.kind == kind }
+  claim every edge: Edge {
+    if kind == :flap_edge {
+      result.sum(defect => times_shown_open(defect, edge)) == edges.count_of(edge)
+    }
+  }
+
+  edges.map(edge => Defect {
     kind,
     at: mesh.points[edge.low].mix(mesh.points[edge.high], 0.5),
     points: [number_of(edge.low), number_of(edge.high)],
-  }
+  })
 }
 
 // A curved patch's own center is off the surface, so the triangle that's nearest marks it.

@@ -34,14 +34,12 @@ pub fn inspect(mesh: Mesh) -> Inspection {
 
   // A hole has a rim, and only one triangle uses each edge of it. Every edge of a tunnel's complete
   // wall has two, so no hole is reported there, whatever is wrong with the rest of the bone.
-  claim every rim in result.openings.rims {
-    rims.is_loop(rim) and every step in rim.steps { user_count(mesh.triangles, step.edge) == 1 }
-  }
+  claim every rim in result.openings.rims { rims.is_open_rim(rim, mesh.triangles) }
 
   // Each triangle is in one piece, along with all that are joined to it through edges and no
   // others.
   claim pieces.are_pieces(result.by_piece, mesh.triangles)
-  claim result.pieces.size == result.by_piece.groups.size
+  claim result.pieces.size == result.roles.size == result.by_piece.groups.size
   claim every index, piece in result.pieces {
     pieces.are_picked(piece.triangles, result.by_piece.groups[index], mesh.triangles)
   }

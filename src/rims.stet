@@ -1,7 +1,7 @@
 // Chains edges into the loops that they form, such as the rims of holes.
 import vectors { vec3 }
-import ./edges { Edge }
-import ./mesh { Point, PointId }
+import ./edges { Edge, user_count }
+import ./mesh { Point, PointId, Triangle }
 
 pub data Step { edge: Edge, from: PointId }
 
@@ -29,12 +29,20 @@ pub spec fn is_loop(rim: Rim) -> Bool {
   rim.steps.size > 0 and is_path(rim.steps, rim.steps[0].from, rim.steps[0].from)
 }
 
+pub spec fn is_open_rim(rim: Rim, triangles: [Triangle]) -> Bool {
+  is_loop(rim) and every step in rim.steps { user_count(triangles, step.edge) == 1 }
+}
+
 pub spec fn times_walked(steps: [Step], edge: Edge) -> Int {
   steps.count(step => step.edge == edge)
 }
 
+pub spec fn times_in_rims(rims: [Rim], edge: Edge) -> Int {
+  rims.sum(rim => times_walked(rim.steps, edge))
+}
+
 pub spec fn times_traced(tracing: Tracing, edge: Edge) -> Int {
-  tracing.rims.sum(rim => times_walked(rim.steps, edge)) + tracing.strays.count_of(edge)
+  times_in_rims(tracing.rims, edge) + tracing.strays.count_of(edge)
 }
 
 // Traces each group of edges by itself, so that a rim can't wander from one piece to another that
