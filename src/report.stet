@@ -1,10 +1,13 @@
 // All that the user is told about a scan. Points and faces are numbered from 1, as in its file.
 import json { Json }
 import ./defects { Defect }
+import ./edges { Edge, user_count }
 import ./inspection { Inspection }
 import ./mesh { Mesh, Point }
 import ./pieces { Role }
-import ./places
+import ./places { Place }
+
+part proofs/report
 
 // Unless the user gives one, a place's radius is this part of the diagonal of the bone's box.
 const default_radius_share = 0.05
@@ -34,12 +37,66 @@ pub data PlaceEntry { at: Point, area: F64, defects: List<Defect> }
 
 pub Report is Json
 
+pub spec fn listed(places: [PlaceEntry]) -> [Defect] { places.flat_map(place => place.defects) }
+
+// The place is at its first defect, the rest are within the radius of that, and none is larger.
+spec fn is_gathered(place: PlaceEntry, radius: F64) -> Bool {
+  place.defects.size > 0
+    and identical(place.at, place.defects[0].at)
+    and every defect in place.defects {
+      not (defect.area > place.defects[0].area)
+        and (identical(defect.at, place.at) or places.is_near(defect.at, place.at, radius))
+    }
+}
+
+spec fn are_ranked(places: [PlaceEntry]) -> Bool {
+  every later, one in places {
+    every earlier in 0..later {
+      other = places[earlier]
+      not (one.area > other.area
+        or (one.area == other.area and one.defects.size > other.defects.size))
+    }
+  }
+}
+
 pub fn on(mesh: Mesh, chosen_radius: F64? = none) -> Report {
   require not mesh.triangles.is_empty()
 
+  // The report lists each defect that's found once, and calls a scan sound just if there are none.
+  claim is_permutation(listed(result.places), defects.list(mesh, inspection.inspect(mesh)))
+  claim result.is_sound == result.places.is_empty()
+
+  // A scan with an open edge, a branching one or a face that names a point twice is never sound.
+  claim if result.is_sound {
+    pieces.is_closed(mesh.triangles) and mesh.collapsed.is_empty()
+  }
+
+  // An edge is counted as open, and is shown once in a hole or as a flap, exactly when one
+  // triangle uses it.
+  claim any open: List<Edge> {
+    result.open_edge_count == open.size and every edge: Edge {
+      open.count_of(edge) == Int(user_count(mesh.triangles, edge) == 1)
+    }
+  }
+
+  claim every edge: Edge {
+    listed(result.places).sum(defect => defects.times_shown_open(defect, edge))
+      == Int(user_count(mesh.triangles, edge) == 1)
+  }
+
+  // Only open edges join a hole's points, so no hole runs along a tunnel's complete wall.
+  claim every defect in listed(result.places) {
+    if defect.kind == :hole { defects.is_open_loop(defect.points, mesh.triangles) }
+  }
+
+  // A place reaches no farther than the radius, and larger places come first.
+  claim if chosen_radius is some(chosen) { identical(result.radius, chosen) }
+  claim every place in result.places { is_gathered(place, result.radius) }
+  claim are_ranked(result.places)
+
   found = inspection.inspect(mesh)
-  pieces = piece_entries(found)
-  radius = chosen_radius else (default_radius_share * pieces[0].size.length())
+  entries = piece_entries(found)
+  radius = chosen_radius else (default_radius_share * entries[0].size.length())
   all_defects = defects.list(mesh, found)
   Report {
     is_sound: all_defects.is_empty(),
@@ -47,15 +104,24 @@ pub fn on(mesh: Mesh, chosen_radius: F64? = none) -> Report {
     face_count: mesh.face_count(),
     open_edge_count: found.open_edges.size,
     radius,
-    pieces,
-    places: places.group(all_defects, radius).map(place => {
-      PlaceEntry {
-        at: place.at,
-        area: place.area,
-        defects: place.members.map(index => all_defects[index]),
-      }
-    }),
+    pieces: entries,
+    places: place_entries(all_defects, radius),
   }
+}
+
+fn place_entries(all: [Defect], radius: F64) -> List<PlaceEntry> {
+  claim is_permutation(listed(result), all)
+  claim result.is_empty() == all.is_empty()
+  claim every place in result { is_gathered(place, radius) }
+  claim are_ranked(result)
+
+  grouped = places.group(all, radius)
+  entries = grouped.map(place => {
+    PlaceEntry { at: place.at, area: place.area, defects: place.members.map(index => all[index]) }
+  })
+
+  proof lists_each_once(entries, grouped, all)
+  entries
 }
 
 fn piece_entries(found: Inspection) -> List<PieceEntry> {
