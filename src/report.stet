@@ -3,7 +3,8 @@ import json { Json }
 import ./defects { Defect }
 import ./edges { Edge, user_count }
 import ./inspection { Inspection }
-import ./mesh { Mesh, Point }
+import ./mesh { Mesh, Point, Triangle }
+import ./partition { Partition }
 import ./pieces { Role }
 import ./places { Place }
 
@@ -59,6 +60,25 @@ spec fn are_ranked(places: [PlaceEntry]) -> Bool {
   }
 }
 
+// Whether the entry is true of the triangles at those indexes.
+spec fn describes(entry: PieceEntry, members: [Size], triangles: [Triangle]) -> Bool {
+  any own: List<Triangle> {
+    pieces.are_picked(own, members, triangles)
+      and entry.face_count == own.size
+      and entry.is_closed == pieces.is_closed(own)
+      and (entry.volume is not none) == (pieces.is_closed(own) and pieces.is_consistent(own))
+  }
+}
+
+// Whether there's one entry for each group, in any order.
+spec fn describe(entries: [PieceEntry], by_piece: Partition, triangles: [Triangle]) -> Bool {
+  entries.size == by_piece.groups.size and any in_order: List<PieceEntry> {
+    is_permutation(entries, in_order)
+      and in_order.size == entries.size
+      and every index, entry in in_order { describes(entry, by_piece.groups[index], triangles) }
+  }
+}
+
 pub fn on(mesh: Mesh, chosen_radius: F64? = none) -> Report {
   require not mesh.triangles.is_empty()
 
@@ -94,8 +114,14 @@ pub fn on(mesh: Mesh, chosen_radius: F64? = none) -> Report {
   claim every place in result.places { is_gathered(place, result.radius) }
   claim are_ranked(result.places)
 
+  // Each piece is listed once, with a volume exactly when it's closed and consistently oriented.
+  claim any by_piece: Partition {
+    pieces.are_pieces(by_piece, mesh.triangles)
+      and describe(result.pieces, by_piece, mesh.triangles)
+  }
+
   found = inspection.inspect(mesh)
-  entries = piece_entries(found)
+  entries = piece_entries(mesh, found)
   radius = chosen_radius else (default_radius_share * entries[0].size.length())
   all_defects = defects.list(mesh, found)
   Report {
@@ -124,11 +150,22 @@ fn place_entries(all: [Defect], radius: F64) -> List<PlaceEntry> {
   entries
 }
 
-fn piece_entries(found: Inspection) -> List<PieceEntry> {
+fn piece_entries(mesh: Mesh, found: Inspection) -> List<PieceEntry> {
+  proved require found.pieces.size == found.by_piece.groups.size
+  proved require every index, piece in found.pieces {
+    pieces.are_picked(piece.triangles, found.by_piece.groups[index], mesh.triangles)
+  }
+
+  claim describe(result, found.by_piece, mesh.triangles)
+
   crossed =
     Set.of(found.crossings.clusters.flatten().map(hit => found.by_piece.group_of[hit.triangle]))
   var entries = List<PieceEntry>()
   for index, piece in found.pieces {
+    invariant entries.size == index and every done, entry in entries {
+      describes(entry, found.by_piece.groups[done], mesh.triangles)
+    }
+
     entries.push(PieceEntry {
       role: found.roles[index],
       face_count: piece.triangles.size,
