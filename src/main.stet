@@ -28,6 +28,11 @@ type Radius = F64 where it.is_finite() and it >= 0.0, "has to be a distance of 0
 Options is cli.Cli { file as "FILE" }
 
 fn read_mesh(file: Path?, should_weld: Bool) -> Mesh {
+  // No line is refused, and no read fails, without the whole file being refused.
+  claim if succeeds {
+    obj.Parser.add_line never failed and io.Reader.each_line returned _
+  }
+
   var parser = obj.Parser()
   io.reader_or_stdin(file).each_line(line => parser.add_line(line))
   var mesh = parser.finish()
@@ -43,6 +48,27 @@ fn report_error(exit_code: u8, message: Str) -> u8 {
 }
 
 fn main() -> u8 {
+  // The only thing that's inspected is the file that was read, and the output is its report.
+  claim before report.on(inspected, _) {
+    last read_mesh returned scan and identical(inspected, scan)
+  }
+
+  claim before io.write_stdout(written) {
+    last report.on returned given and any cli.read<Options>(_, _, _, _, _) returned asked {
+      if asked.json {
+        written == "{json.encode(given)}\n".bytes
+      } else {
+        written == text_report.write(given, asked.all).bytes
+      }
+    }
+  }
+
+  // Apart from --help, it exits with 0 exactly when it has written a report that says sound.
+  claim if cli.report never called {
+    (result == 0)
+      == (io.write_stdout returned _ and last report.on returned given and given.is_sound)
+  }
+
   options = cli.read<Options>("fossilcheck") catch e { return cli.report(e) }
   mesh = read_mesh(options.file.path(), options.weld) catch e {
     return match e {

@@ -19,6 +19,8 @@ const weld_advice =
 data Style { lists_all: Bool, decimals: Int }
 
 pub fn write(report: Report, lists_all: Bool) -> Text {
+  claim result.starts_with(if report.is_sound { "SOUND" } else { "NOT SOUND" })
+
   style = Style { lists_all, decimals: decimals_for(scale_of(report)) }
   var text = summary(report)
   if not report.places.is_empty() { text.add("\n{style.places(report)}") }
@@ -90,6 +92,8 @@ fn Style.position(self, point: Point) -> Text {
 }
 
 fn volume(piece: PieceEntry) -> Text {
+  claim if piece.volume is none { result.starts_with("none") }
+
   match piece.volume {
     some(volume) if piece.has_crossings => "{measure(volume)} (unreliable: faces cross)"
     some(volume) => measure(volume)
