@@ -6,6 +6,9 @@ import ./mesh { Point }
 
 pub type FlatPoint = vectors.Vec2<F64>
 
+// How many binary digits an F64 has.
+const float_digits = 53
+
 // A determinant's rounding error is under 8e-16 of its terms' total size (Shewchuk, "Adaptive
 // Precision Floating-Point Arithmetic", 1997), plus whatever its products lose by underflow.
 fn is_clear(determinant: F64, size_of_terms: F64) -> Bool {
@@ -42,38 +45,46 @@ pub fn side(a: Point, b: Point, c: Point, point: Point) -> Int {
 }
 
 fn integer_turn(a: FlatPoint, b: FlatPoint, c: FlatPoint) -> Int {
-  x = scaled_offsets(a.x, [b.x, c.x])
-  y = scaled_offsets(a.y, [b.y, c.y])
+  (x, _) = scaled_offsets(a.x, [b.x, c.x])
+  (y, _) = scaled_offsets(a.y, [b.y, c.y])
   minor(x, y, 0, 1).sign()
 }
 
 fn integer_side(a: Point, b: Point, c: Point, point: Point) -> Int {
-  x = scaled_offsets(a.x, [b.x, c.x, point.x])
-  y = scaled_offsets(a.y, [b.y, c.y, point.y])
-  z = scaled_offsets(a.z, [b.z, c.z, point.z])
-  var determinant = Integer.from_int(0)
+  integer_determinant(a, b, c, point).digits.sign()
+}
+
+// The number digits * 2^exponent.
+pub data Scaled { digits: Integer, exponent: Int }
+
+// Six times the tetrahedron's volume, which is negative if `point` is behind the triangle abc.
+pub fn integer_determinant(a: Point, b: Point, c: Point, point: Point) -> Scaled {
+  (x, x_exponent) = scaled_offsets(a.x, [b.x, c.x, point.x])
+  (y, y_exponent) = scaled_offsets(a.y, [b.y, c.y, point.y])
+  (z, z_exponent) = scaled_offsets(a.z, [b.z, c.z, point.z])
+  var digits = Integer.from_int(0)
   for i in 0..3 {
-    determinant = determinant.add(z[i].mul(minor(x, y, (i + 1) % 3, (i + 2) % 3)))
+    digits = digits.add(z[i].mul(minor(x, y, (i + 1) % 3, (i + 2) % 3)))
   }
 
-  determinant.sign()
+  Scaled { digits, exponent: x_exponent + y_exponent + z_exponent }
 }
 
 fn minor(x: [Integer], y: [Integer], i: Int, j: Int) -> Integer {
   x[i].mul(y[j]).sub(x[j].mul(y[i]))
 }
 
-// Returns each value minus `origin`, times a power of two that makes them all whole. Stretching
-// an axis like that moves no point to another side.
-fn scaled_offsets(origin: F64, values: [F64]) -> List<Integer> {
+// Returns each value minus `origin`, in units of a power of two that makes them all whole, and
+// that unit's exponent. Stretching an axis like that moves no point to another side.
+fn scaled_offsets(origin: F64, values: [F64]) -> (List<Integer>, Int) {
   var lowest_exponent = origin.frexp().1
   for value in values { lowest_exponent = min(lowest_exponent, value.frexp().1) }
   start = scaled(origin, lowest_exponent)
-  values.map(value => scaled(value, lowest_exponent).sub(start))
+  (values.map(value => scaled(value, lowest_exponent).sub(start)), lowest_exponent - float_digits)
 }
 
 fn scaled(value: F64, lowest_exponent: Int) -> Integer {
   (fraction, exponent) = value.frexp()
-  digits = fraction.ldexp(53).to_int() else panic("coordinates are finite")
+  digits = fraction.ldexp(float_digits).to_int() else panic("coordinates are finite")
   Integer.from_int(digits).shl(exponent - lowest_exponent)
 }

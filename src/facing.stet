@@ -12,6 +12,7 @@ import ./edges { Edge, EdgeTable }
 import ./mesh { Mesh }
 import ./partition { Partition }
 import ./rims
+import ./volumes
 import ./winding { Spot, Surface }
 
 pub data Facing {
@@ -96,8 +97,7 @@ fn faces_inward(surface: Surface, sheet: [Size], border: Set<Edge>) -> Bool {
   outline = outline_of(mesh, sheet, border)
   if outline.is_empty() {
     center = mesh.bounds(sheet).center()
-    return mesh.signed_volume(sheet.filter(index => not surface.is_turned[index]), center)
-      < mesh.signed_volume(sheet.filter(index => surface.is_turned[index]), center)
+    return volumes.enclosed(sheet, center, index => surface.face(index)).is_inward
   }
 
   // A volume is no guide here, since a lid on a hole can cut off more than a thin bone holds.

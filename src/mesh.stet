@@ -57,15 +57,6 @@ pub fn Mesh.bounds(self, members: [Size]) -> Bounds<F64> {
   bounds
 }
 
-// The volume of the cone from `apex` to the triangles, which is negative if they face the apex.
-// For a closed surface any apex gives the same answer, but a near one rounds less.
-pub fn Mesh.signed_volume(self, members: [Size], apex: Point) -> F64 {
-  math.sum_of(members, index => {
-    face = @face(index)
-    (face.a - apex).dot(face.normal())
-  }) / 6.0
-}
-
 // A triangle's corners, as positions.
 pub data Face { a: Point, b: Point, c: Point }
 

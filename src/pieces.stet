@@ -4,6 +4,7 @@ import extra/space { Bounds }
 import ./edges { Edge, EdgeTable, has_edge, run_count, user_count }
 import ./mesh { Mesh, Triangle }
 import ./partition { Partition }
+import ./volumes
 
 pub type Piece {
   pub readonly triangles: List<Triangle>,
@@ -105,7 +106,11 @@ pub fn measure(mesh: Mesh, members: [Size]) -> Piece {
     bounds,
     area: mesh.area(members),
     is_closed: table.all((_, usage) => usage.joint() is :agreeing | :clashing),
-    volume: if is_watertight { mesh.signed_volume(members, bounds.center()).abs() } else { none },
+    volume: if is_watertight {
+      volumes.enclosed(members, bounds.center(), index => mesh.face(index)).size
+    } else {
+      none
+    },
   }
 }
 

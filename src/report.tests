@@ -57,3 +57,42 @@ test "the skin of any voxels has no holes, flipped patches or crossings" (seed: 
     expect place.defects.all(defect => defect.kind is :branching_edge | :fragment)
   }
 }
+
+// A closed cube in any pose, with one corner pulled out to 10^power times its distance.
+fn spiked_cube(power: Int, seed: u32) -> Mesh {
+  var rng = random.new(seed)
+  var mesh = samples.posed(samples.cube(9.0), edit rng)
+  center = mesh.points[0].mix(mesh.points[7], 0.5)
+  edit corner = mesh.points[rng.below(8)]
+  corner += (corner - center) * 10.0.powi(power)
+  mesh
+}
+
+fn flipped_faces(report: Report) -> List<Int> {
+  defects = report.places.flat_map(place => place.defects)
+  defects.filter(defect => defect.kind == :flipped_patch).flat_map(defect => defect.faces).sorted()
+}
+
+type Power = Int where 0 <= it <= 58
+
+test "a spike on a closed bone doesn't change which side is its inside" (power: Power, seed: u32) {
+  mesh = spiked_cube(power, seed)
+  expect on(mesh).is_sound
+  expect flipped_faces(on(samples.inverted(mesh))) == List.filled_by(12, index => index + 1)
+}
+
+test "a spike adds its own volume, however long it is" {
+  height = each(6.0, 1e9, 3.4e38, 1e59)
+  var mesh = samples.cube(6.0)
+  mesh.points[0] = vec3(-height, -height, -height)
+
+  // Each of the three sides at that corner is now the base of a pyramid.
+  volume = on(mesh).pieces[0].volume else panic("it's closed")
+  expect (volume / (216.0 + 36.0 * height)).is_near(1.0, 1e-9)
+}
+
+test "a closed bone has an inside even if its volume is too small for a float" {
+  mesh = samples.cube(each(1e-110, 1e-300))
+  expect on(mesh).is_sound
+  expect flipped_faces(on(samples.inverted(mesh))).size == 12
+}

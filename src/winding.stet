@@ -88,7 +88,7 @@ fn Surface.add_each_angle(self, group: [Size], spots: [Spot], chosen: [Int], edi
   }
 }
 
-fn Surface.face(self, triangle: Size) -> Face {
+pub fn Surface.face(self, triangle: Size) -> Face {
   face = @mesh.face(triangle)
   if @is_turned[triangle] { Face { ..face, b: face.c, c: face.b } } else { face }
 }
