@@ -53,5 +53,6 @@
   there, which takes all the others without one that are within the radius.
 - A line that isn't a point, a triangle, a comment, or about normals, textures, materials or groups is
   refused. So are a face that comes before its points, a coordinate beyond ±1e60, where areas could
-  overflow, and a file with no triangles.
+  overflow, a lone CR within a line, and a file with no triangles. On a line about normals, textures,
+  materials or groups, only the first word is checked.
 - Points that no face uses are counted, and otherwise ignored.

@@ -15,6 +15,7 @@ pub table Problem | message: Str {
   not_a_triangle  | "a face needs exactly three corners, so export the scan as triangles"
   bad_corner      | "a corner has to be a point's number"
   no_such_point   | "a corner names a point that isn't listed above it (the first point is 1)"
+  lone_return     | "a line has to end with LF or CR LF, and not with just CR"
 }
 
 pub type Invalid = line(number: Int, problem: Problem) | no_triangles
@@ -32,6 +33,10 @@ pub fn Parser.new() -> Parser { Parser { mesh: Mesh {}, line_number: 0 } }
 
 pub fn Parser.add_line(edit self, line: [u8]) {
   @line_number += 1
+
+  // A comment or a group's name would hide the points and faces that follow it.
+  if line.trim().has('\r') { fail Invalid.line(@line_number, :lone_return) }
+
   (statement, _) = line.cut('#')
   add_statement(edit @mesh, statement.words().list()) catch problem {
     fail Invalid.line(@line_number, problem)

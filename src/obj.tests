@@ -42,6 +42,8 @@ table BadLine      | text: Str         | problem: Problem {
   zero             | "f 0 1 2"         | :no_such_point
   past_the_end     | "f 1 2 4"         | :no_such_point
   before_the_start | "f 1 2 -4"        | :no_such_point
+  behind_a_comment | "# a\rf 1 3 2"    | :lone_return
+  behind_a_group   | "g a\rf 1 3 2"    | :lone_return
 }
 
 test "a bad line is refused with its number" (bad: BadLine) {
