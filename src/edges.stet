@@ -45,7 +45,7 @@ pub spec fn has_edge(triangle: Triangle, edge: Edge) -> Bool {
   has_corner(triangle, edge.low) and has_corner(triangle, edge.high)
 }
 
-spec fn runs(triangle: Triangle, from: PointId, to: PointId) -> Bool {
+pub spec fn runs(triangle: Triangle, from: PointId, to: PointId) -> Bool {
   (triangle.a == from and triangle.b == to)
     or (triangle.b == from and triangle.c == to)
     or (triangle.c == from and triangle.a == to)
@@ -73,12 +73,29 @@ pub spec fn is_table_of(table: EdgeTable, triangles: [Triangle]) -> Bool {
   }
 }
 
+// Whether `first` and `last` use the edge, and if it has just two triangles, are those two.
 pub spec fn names_users(table: EdgeTable, triangles: [Triangle]) -> Bool {
   every edge: Edge {
     if table.get(edge) is some(usage) {
-      usage.first < triangles.size and has_edge(triangles[usage.first], edge)
+      usage.first <= usage.last < triangles.size
+        and has_edge(triangles[usage.first], edge)
+        and has_edge(triangles[usage.last], edge)
+        and if Int(usage.upward) + usage.downward <= 2 { has_only(usage, edge, triangles) }
     }
   }
+}
+
+spec fn has_only(usage: Usage, edge: Edge, triangles: [Triangle]) -> Bool {
+  require usage.first <= usage.last < triangles.size
+
+  is_two = usage.first != usage.last
+  Int(usage.upward) + usage.downward == 1 + Int(is_two)
+    and usage.upward
+      == Int(runs(triangles[usage.first], edge.low, edge.high))
+        + Int(is_two and runs(triangles[usage.last], edge.low, edge.high))
+    and every index, triangle in triangles {
+      if has_edge(triangle, edge) { index == usage.first or index == usage.last }
+    }
 }
 
 pub fn tabulate(triangles: [Triangle]) -> EdgeTable {
@@ -86,7 +103,7 @@ pub fn tabulate(triangles: [Triangle]) -> EdgeTable {
 
   var table = Map<Edge, Usage>()
   for index, triangle in triangles {
-    invariant is_table_of(table, triangles[..index]) and names_users(table, triangles)
+    invariant is_table_of(table, triangles[..index]) and names_users(table, triangles[..index])
 
     add_triangle(edit table, triangle, u32(index))
   }
@@ -104,7 +121,11 @@ fn add_triangle(edit table: EdgeTable, triangle: Triangle, index: u32) {
   }
 
   claim every edge: Edge {
-    if table.get(edge) is some(usage) { usage.first == ((old table).get(edge)?.first else index) }
+    if table.get(edge) is some(usage) {
+      usage.first == ((old table).get(edge)?.first else index)
+        and usage.last
+          == if has_edge(triangle, edge) { index } else { (old table).get(edge)?.last else index }
+    }
   }
 
   add_side(edit table, triangle.a, triangle.b, index)

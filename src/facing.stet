@@ -8,12 +8,14 @@ import vectors { vec3 }
 import extra/space { Bounds }
 import extra/space/bvh
 import ./contact
-import ./edges { Edge, EdgeTable }
+import ./edges { Edge, EdgeTable, Usage }
 import ./mesh { Mesh }
 import ./partition { Partition }
 import ./rims
 import ./volumes
 import ./winding { Spot, Surface }
+
+part proofs/facing
 
 pub data Facing {
   flipped: List<List<Size>>,  // The triangles of each inside-out patch.
@@ -21,10 +23,29 @@ pub data Facing {
   lines_cavity: List<Bool>,  // For each triangle, whether it's in the wall of a cavity.
 }
 
+pub spec fn Facing.is_flipped(self, index: Size) -> Bool {
+  any patch in @flipped { patch.has(index) }
+}
+
+// Whether turning the flipped patches over makes two neighbors agree, unless their edge is twisted.
+pub spec fn mends(facing: Facing, table: EdgeTable) -> Bool {
+  every edge: Edge {
+    if table.get(edge) is some(usage) and usage.joint() is :agreeing | :clashing {
+      (facing.is_flipped(usage.first) == facing.is_flipped(usage.last))
+          == (usage.joint() is :agreeing)
+        or (usage.joint() is :clashing and facing.twisted.has(edge))
+    }
+  }
+}
+
 pub fn inspect(mesh: Mesh, table: EdgeTable, tree: bvh.Tree) -> Facing {
+  proved require is_within(table, mesh.triangles.size)
+  claim mends(result, table)
+
   count = mesh.triangles.size
-  patches = group_triangles(table, count, joint => joint is :agreeing)
-  sheets = group_triangles(table, count, joint => joint is :agreeing | :clashing)
+  patches = group_triangles(table, count, joins_clashing: false)
+  sheets = group_triangles(table, count, joins_clashing: true)
+  prove spans(sheets.group_of, table, false)
   (camp_of_patch, twisted) = sort_into_camps(table, patches)
   border = Set.of(edges.with_joint(table, :open) + edges.with_joint(table, :branching))
 
@@ -43,12 +64,11 @@ pub fn inspect(mesh: Mesh, table: EdgeTable, tree: bvh.Tree) -> Facing {
     Verdict { is_inside_out: is_inward[number] and not is_cavity, is_cavity }
   })
 
-  var flipped = List<List<Size>>()
-  for members in patches.groups {
-    verdict = verdicts[sheets.group_of[members[0]]]
-    if is_turned[members[0]] != verdict.is_inside_out { flipped.push(members) }
-  }
-
+  is_wrong = List.filled_by(
+    count,
+    index => is_turned[index] != verdicts[sheets.group_of[index]].is_inside_out,
+  )
+  flipped = patches_where(patches, is_wrong)
   Facing { flipped, twisted, lines_cavity: sheets.group_of.map(sheet => verdicts[sheet].is_cavity) }
 }
 
@@ -63,10 +83,80 @@ type Camp = Bool
 // What a sheet is, going by its larger camp.
 data Verdict { is_inside_out: Bool, is_cavity: Bool }
 
-fn group_triangles(table: EdgeTable, count: Size, joins: fn(edges.Joint) -> Bool) -> Partition {
+spec fn is_within(table: EdgeTable, count: Size) -> Bool {
+  every edge: Edge {
+    if table.get(edge) is some(usage) { usage.first < count and usage.last < count }
+  }
+}
+
+fn joins(usage: Usage, joins_clashing: Bool) -> Bool {
+  usage.joint() is :agreeing or (joins_clashing and usage.joint() is :clashing)
+}
+
+// Whether triangles that are joined have the same label.
+spec fn spans(labels: [Size], table: EdgeTable, joins_clashing: Bool) -> Bool {
+  every edge: Edge {
+    if table.get(edge) is some(usage) and joins(usage, joins_clashing) {
+      labels.get(usage.first) == labels.get(usage.last)
+    }
+  }
+}
+
+fn patches_where(patches: Partition, is_wrong: [Bool]) -> List<List<Size>> {
+  proved require is_wrong.size == patches.group_of.size
+  proved require every a in 0..is_wrong.size {
+    every b in 0..is_wrong.size {
+      if patches.group_of[a] == patches.group_of[b] { is_wrong[a] == is_wrong[b] }
+    }
+  }
+
+  claim every index in 0..is_wrong.size {
+    (any patch in result { patch.has(index) }) == is_wrong[index]
+  }
+
+  var chosen = List<List<Size>>()
+  for number, members in patches.groups {
+    invariant every index in 0..is_wrong.size {
+      (any patch in chosen { patch.has(index) })
+        == (is_wrong[index] and patches.group_of[index] < number)
+    }
+
+    if is_wrong[members[0]] { chosen.push(members) }
+  }
+
+  chosen
+}
+
+fn group_triangles(table: EdgeTable, count: Size, joins_clashing: Bool) -> Partition {
+  proved require is_within(table, count)
+  claim result.group_of.size == count and spans(result.group_of, table, joins_clashing)
+  claim every labels: List<Size> {
+    if labels.size == count and spans(labels, table, joins_clashing) {
+      every a in 0..count {
+        every b in 0..count {
+          if result.group_of[a] == result.group_of[b] { labels[a] == labels[b] }
+        }
+      }
+    }
+  }
+
   var sets = UnionFind()
   for _, usage in table {
-    if joins(usage.joint()) { _ = sets.union(usage.first, usage.last) }
+    invariant every edge: Edge {
+      if table.get(edge) is some(each) and joins(each, joins_clashing) and not _rest.has(edge) {
+        sets.smallest_in_set(each.first) == sets.smallest_in_set(each.last)
+      }
+    }
+
+    invariant every labels: List<Size> {
+      if labels.size == count and spans(labels, table, joins_clashing) {
+        every a in 0..count {
+          0 <= sets.smallest_in_set(a) <= a and labels[sets.smallest_in_set(a)] == labels[a]
+        }
+      }
+    }
+
+    if joins(usage, joins_clashing) { _ = sets.union(usage.first, usage.last) }
   }
 
   Partition(sets, count)
@@ -74,21 +164,55 @@ fn group_triangles(table: EdgeTable, count: Size, joins: fn(edges.Joint) -> Bool
 
 // Returns each patch's camp, and the clashing edges that have the same camp on both sides.
 fn sort_into_camps(table: EdgeTable, patches: Partition) -> (List<Camp>, List<Edge>) {
+  proved require is_within(table, patches.group_of.size)
+  claim result.0.size == patches.groups.size
+  claim every edge: Edge {
+    if table.get(edge) is some(usage) and usage.joint() is :clashing and not result.1.has(edge) {
+      result.0[patches.group_of[usage.first]] != result.0[patches.group_of[usage.last]]
+    }
+  }
+
   // Patch n's front is 2n and its back is 2n + 1. A clash joins a front to a back.
   var sides = UnionFind(), twisted = List<Edge>()
   for edge, usage in table {
+    invariant every patch in 0..patches.groups.size {
+      sides.smallest_in_set(2 * patch + 1) == other_side(sides.smallest_in_set(2 * patch))
+        and sides.smallest_in_set(2 * patch) >= 0
+    }
+
+    invariant every done: Edge {
+      if table.get(done) is some(each)
+          and each.joint() is :clashing
+          and not _rest.has(done)
+          and not twisted.has(done) {
+        sides.smallest_in_set(2 * patches.group_of[each.first])
+          == sides.smallest_in_set(2 * patches.group_of[each.last] + 1)
+      }
+    }
+
     if usage.joint() is not :clashing { continue }
     front = 2 * patches.group_of[usage.first]
     other_front = 2 * patches.group_of[usage.last]
     if sides.find(front) == sides.find(other_front) {
       twisted.push(edge)
     } else {
+      spec before = sides
       _ = sides.union(front, other_front + 1)
       _ = sides.union(front + 1, other_front)
+      prove every patch in 0..patches.groups.size {
+        sides.smallest_in_set(2 * patch + 1) == other_side(sides.smallest_in_set(2 * patch))
+      } by {
+        stays_paired(
+          before.smallest_in_set(2 * patch),
+          before.smallest_in_set(front),
+          before.smallest_in_set(other_front),
+        )
+      }
     }
   }
 
-  (List.filled_by(patches.groups.size, patch => sides.find(2 * patch) % 2 == 0), twisted)
+  roots = sides.labels(2 * patches.groups.size)
+  (List.filled_by(patches.groups.size, patch => roots[2 * patch] % 2 == 0), twisted)
 }
 
 // Whether the sheet has an inside, and faces it.

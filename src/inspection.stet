@@ -1,7 +1,7 @@
 // Runs every check on a mesh.
 import ./crossings { Crossings }
 import ./doubles
-import ./edges { Edge, EdgeTable, user_count }
+import ./edges { Edge, EdgeTable, has_edge, runs, user_count }
 import ./facing { Facing }
 import ./mesh { Mesh, PointId }
 import ./partition { Partition }
@@ -42,6 +42,26 @@ pub fn inspect(mesh: Mesh) -> Inspection {
   claim result.pieces.size == result.roles.size == result.by_piece.groups.size
   claim every index, piece in result.pieces {
     pieces.are_picked(piece.triangles, result.by_piece.groups[index], mesh.triangles)
+  }
+
+  // Once the inside-out patches are turned over, neighbors agree at every edge that isn't twisted.
+  claim every edge: Edge {
+    if user_count(mesh.triangles, edge) == 2 and not result.facing.twisted.has(edge) {
+      every a, one in mesh.triangles {
+        every b, other in mesh.triangles {
+          if a != b and has_edge(one, edge) and has_edge(other, edge) {
+            agree = runs(one, edge.low, edge.high) != runs(other, edge.low, edge.high)
+            agree == (result.facing.is_flipped(a) == result.facing.is_flipped(b))
+          }
+        }
+      }
+    }
+  }
+
+  claim if result.facing.flipped.is_empty()
+      and result.facing.twisted.is_empty()
+      and result.branching_edges.is_empty() {
+    pieces.is_consistent(mesh.triangles)
   }
 
   table = edges.tabulate(mesh.triangles)

@@ -86,9 +86,12 @@ pub fn on(mesh: Mesh, chosen_radius: F64? = none) -> Report {
   claim is_permutation(listed(result.places), defects.list(mesh, inspection.inspect(mesh)))
   claim result.is_sound == result.places.is_empty()
 
-  // A scan with an open edge, a branching one or a face that names a point twice is never sound.
+  // A scan that's called sound has just two triangles on each edge, which face the same way, and
+  // no face that names a point twice.
   claim if result.is_sound {
-    pieces.is_closed(mesh.triangles) and mesh.collapsed.is_empty()
+    pieces.is_closed(mesh.triangles)
+      and pieces.is_consistent(mesh.triangles)
+      and mesh.collapsed.is_empty()
   }
 
   // An edge is counted as open, and is shown once in a hole or as a flap, exactly when one
