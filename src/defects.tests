@@ -1,5 +1,8 @@
 import random
 import vectors { vec3 }
+import ./contact { Facet }
+import ./doubles
+import ./mesh { Face }
 import ./samples
 
 fn defects_of(mesh: Mesh) -> List<Defect> { list(mesh, inspection.inspect(mesh)) }
@@ -65,4 +68,128 @@ test "a mesh with no defects is one bone, which has a volume" (
 test "thin and curved bones are sound until they're damaged" (shape: samples.Shape, seed: u32) {
   var rng = random.new(seed)
   expect kinds_in(samples.thin_bone(shape, edit rng)) == []
+}
+
+// So few coordinates make points coincide or line up, and faces touch.
+type Coordinate = Int where 0 <= it <= 2
+
+// The model works on the faces as a file lists them, so face n is `faces[n - 1]`.
+data Scan { points: [[Coordinate; 3]; 6], faces: List<[samples.FewPoints; 3]> }
+
+fn Scan.point(self, number: Int) -> Point {
+  [x, y, z] = @points[number - 1]
+  vec3(F64(x), F64(y), F64(z))
+}
+
+fn Scan.mesh(self) -> Mesh {
+  Mesh { ..samples.tangle(@faces), points: List.filled_by(6, index => @point(index + 1)) }
+}
+
+fn Scan.corners(self, number: Int) -> List<Int> { @faces[number - 1].map(id => Int(id) + 1) }
+
+fn Scan.face(self, number: Int) -> Face {
+  corners = @corners(number).map(point => @point(point))
+  Face { a: corners[0], b: corners[1], c: corners[2] }
+}
+
+fn Scan.triangles(self) -> List<Int> {
+  numbers_to(@faces.size).filter(number => Set.of(@corners(number)).size == 3)
+}
+
+// For each triangle on the edge, whether it runs from the first point to the second.
+fn Scan.directions(self, ends: [Int]) -> List<Bool> {
+  @triangles().filter_map(number => {
+    corners = @corners(number)
+    (from, to) = (try corners.find(ends[0]), try corners.find(ends[1]))
+    some(to == (from + 1) % 3)
+  })
+}
+
+fn numbers_to(last: Int) -> List<Int> { List.filled_by(last, index => index + 1) }
+
+fn edges_where(is_chosen: fn([Int]) -> Bool) -> List<List<Int>> {
+  pairs: List<List<Int>> =
+    numbers_to(6).flat_map(high => numbers_to(high - 1).map(low => [low, high]))
+  pairs.filter(ends => is_chosen(ends)).sorted()
+}
+
+fn faces_named(defects: [Defect], kind: Kind) -> List<Int> {
+  defects.filter(defect => defect.kind == kind).flat_map(defect => defect.faces).sorted()
+}
+
+fn points_named(defects: [Defect], kind: Kind) -> List<List<Int>> {
+  defects.filter(defect => defect.kind == kind).map(defect => defect.points).sorted()
+}
+
+test "defects name the points and faces that a plain search finds" (scan: Scan) {
+  if scan.triangles().is_empty() { return }
+  defects = defects_of(scan.mesh())
+  expect points_named(defects, :branching_edge)
+    == edges_where(ends => scan.directions(ends).size > 2)
+
+  all = numbers_to(scan.faces.size)
+  facets = all.map(number => Facet.of(scan.face(number)))
+  expect faces_named(defects, :empty_face) == all.filter(number => scan.face(number).area() == 0.0)
+  expect faces_named(defects, :crossing) == all.filter(number => all.any(other => {
+    other != number
+      and facets[number - 1] is some(a)
+      and facets[other - 1] is some(b)
+      and a.crosses(b)
+  }))
+
+  in_use =
+    numbers_to(6).filter(point => scan.triangles().any(face => scan.corners(face).has(point)))
+  by_position = in_use.group_by(point => scan.points[point - 1]).values()
+  expect points_named(defects, :doubled_point) == by_position.filter(same => same.size > 1).sorted()
+
+  var mended = copy scan
+  for number in faces_named(defects, :flipped_patch) { mended.faces[number - 1].reverse() }
+  expect points_named(defects, :twisted_edge)
+    == edges_where(ends => mended.directions(ends) is [one, other] and one == other)
+}
+
+test "a defect is at the middle of its points or of one of its faces, whose area it has" (
+  scan: Scan,
+) {
+  if scan.triangles().is_empty() { return }
+  for defect in defects_of(scan.mesh()) {
+    faces = defect.faces.map(number => scan.face(number))
+    if faces.is_empty() {
+      var total = vec3(0.0, 0.0, 0.0)
+      for number in defect.points { total += scan.point(number) }
+      expect defect.at == total / F64(defect.points.size)
+    } else if scan.triangles().has(defect.faces[0]) {
+      expect faces.any(face => face.center() == defect.at)
+    } else {
+      expect faces[0].corners().has(defect.at)
+    }
+
+    if defect.kind != :hole {
+      expect (defect.area - faces.sum(face => face.area())).abs() < 1e-9
+    }
+  }
+}
+
+test "a twisted edge is named as the file numbers its points" {
+  mesh = samples.together([samples.cube(1.0, vec3(-9.0, 0.0, 0.0)), samples.mobius_strip()])
+  expect points_named(defects_of(mesh), :twisted_edge) == [[9, 10]]
+}
+
+test "welding gives the faces of a file that names only the first of each doubled point" (
+  scan: Scan,
+) {
+  in_use = scan.triangles().flat_map(number => scan.corners(number)).sorted()
+  var joined = copy scan, welded = scan.mesh()
+  for number in scan.triangles() {
+    for edit id in joined.faces[number - 1] {
+      first = in_use.first_where(point => scan.points[point - 1] == scan.points[id])
+        else panic("it's in use")
+      id = u32(first - 1)
+    }
+  }
+
+  doubles.weld(edit welded)
+  expected = joined.mesh()
+  expect welded.triangles == expected.triangles
+  expect welded.collapsed.sorted_by(face => face.number) == expected.collapsed
 }
