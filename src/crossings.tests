@@ -43,3 +43,11 @@ test "finds the same triangles as trying every pair" (seed: u32) {
     hit => hit.triangle != hit.crossed and facets[hit.triangle].crosses(facets[hit.crossed])
   )
 }
+
+test "no triangle is skipped when the search's batches have several each" {
+  ring = samples.torus(each(31, 32), 12)
+  twice = samples.together([ring, ring])
+  hits = crossings_of(twice).clusters.flatten()
+  expect hits.map(hit => hit.triangle).sorted()
+    == List.filled_by(twice.triangles.size, index => index)
+}

@@ -104,6 +104,14 @@ test "a cube with no lid and a hemisphere are enclosed enough, and a cube's corn
   expect facing_of(samples.inverted(mesh)).flipped.size == Int(has_inside)
 }
 
+test "a small hole that lays many layers bare leaves a bone its inside" {
+  var bone = part_of(samples.voxels(samples.comb()), at => at.x > 0.0)
+  for edit point in bone.points { point.x *= 0.2 }
+  expect 0.2 < enclosure_of(bone) < 0.45
+  expect facing_of(bone).flipped.is_empty()
+  expect facing_of(samples.inverted(bone)).flipped.flatten().size == bone.triangles.size
+}
+
 test "a ring has an inside even if the rims of a narrow gap are far wider than its surface" {
   // The strip that's missing runs all around the tunnel.
   strip = List.filled_by(48, index => index / 2 * 32 + 16 + index % 2)
@@ -207,4 +215,23 @@ test "a bone that faces outward has nothing inside-out, even if its holes cut it
   var rng = random.new(seed)
   bone = samples.thin_bone(shape, edit rng)
   expect facing_of(samples.without(bone, samples.pick_holes(bone, holes, edit rng))).flipped == []
+}
+
+test "a shell at the mouth of a tube is a cavity just if it's walled in on four sides" {
+  tube = samples.without(samples.cube(100.0), [0, 1, 2, 3])
+  is_inside = each(true, false)
+  shell = samples.inverted(samples.cube(0.1, vec3(50.0, 50.0, if is_inside { 1.0 } else { -1.0 })))
+  facing = facing_of(samples.together([shell, tube]))
+  expect facing.lines_cavity[0] == is_inside and facing.flipped.size == Int(not is_inside)
+}
+
+test "a shallow blister whose edges all branch is too open to be inside-out" {
+  var mesh = samples.cube(9.0)
+  mesh.points.push(vec3(4.5, 4.5, each(8.5, 9.5)))
+  for (a, b) in [(4, 5), (5, 7), (7, 6), (6, 4)] { samples.add(edit mesh, u32(a), u32(b), 8) }
+  if each(true, false) {
+    for index in 12..16 { samples.flip(edit mesh, index) }
+  }
+
+  expect facing_of(mesh).flipped.is_empty()
 }

@@ -1,5 +1,5 @@
 // These tests run the real main on a simulated machine.
-import server/scenarios { CommandResult, run_command, start_command }
+import server/scenarios { CommandResult, run_command, start_command, write_file }
 
 const tetrahedron = "v 0 0 0\nv 6 0 0\nv 0 6 0\nv 0 0 6\nf 1 3 2\nf 1 2 4\nf 1 4 3\nf 2 3 4\n"
 
@@ -35,6 +35,30 @@ test "a defect is in the JSON, and makes the exit code 1" with scenarios {
       + `,"points":[1,3,2],"faces":[]}]}]}`
     expect run_command("--json --radius 2 -", input: "v 0 0 0\nv 3 0 0\nv 0 3 0\nf 1 2 3")
       == CommandResult { exit_code: 1, stdout: "{expected}\n" }
+  })
+}
+
+test "a seam is open unless --weld joins it, and every face is counted" with scenarios {
+  with_tool(() => {
+    seam = tetrahedron.replace("f 2 3 4", "v 0 0 6\nf 2 3 5")
+    write_file("seam.obj", seam)
+    apart = run_command("seam.obj")
+    expect apart.exit_code == 1
+    expect apart.stdout.contains("  1 hole, 1 doubled point\n  5 points, 4 faces, 4 open edges\n")
+    expect run_command("--weld seam.obj").stdout
+      .starts_with("SOUND: no defects\n  5 points, 4 faces")
+
+    collapsed = run_command("--weld -", input: "{seam}f 1 4 5")
+    expect collapsed.exit_code == 1
+    expect collapsed.stdout.contains("  1 face with no area\n  5 points, 5 faces, 0 open edges\n")
+  })
+}
+
+test "a file that's cut short is never sound" with scenarios {
+  with_tool(() => {
+    for size in 0..tetrahedron.size - 1 {
+      expect run_command("-", input: tetrahedron[..size]).exit_code is 1 | 2
+    }
   })
 }
 

@@ -24,6 +24,12 @@ test "reads what scanning software exports" {
   expect mesh.triangles.map(triangle => triangle.corners()) == [[0, 1, 2], [2, 1, 0]]
 }
 
+test "lines about normals, textures, materials and groups change nothing" {
+  line =
+    each("vn 0 0 1", "vt 0 1", "vp 0.5", "g jaw", "o bone", "s off", "usemtl a", "mtllib a.mtl")
+  expect parse("{three_points}{line}\nf 1 2 3") == parse("{three_points}f 1 2 3")
+}
+
 test "a face that names a point twice is set aside, and keeps its number" {
   mesh = parse("{three_points}f 1 1 2\nf 1 2 3")
   expect mesh.collapsed.map(face => face.number) == [1]
@@ -32,10 +38,13 @@ test "a face that names a point twice is set aside, and keeps its number" {
 
 table BadLine      | text: Str         | problem: Problem {
   other_format     | "ply"             | :unknown_line
+  line_element     | "l 1 2"           | :unknown_line
+  curved_surface   | "surf 0 1 0 1"    | :unknown_line
   short_point      | "v 1 2"           | :bad_point
   decimal_comma    | "v 1,5 2 3"       | :bad_point
   joined_lines     | "v 1 2 3 f 1 2 3" | :bad_point
   huge             | "v 0 -1e61 0"     | :out_of_range
+  just_too_large   | "v 1.1e60 0 0"    | :out_of_range
   short_face       | "f 1 2"           | :not_a_triangle
   quad             | "f 1 2 3 1"       | :not_a_triangle
   fraction         | "f 1 2 2.5"       | :bad_corner

@@ -40,3 +40,8 @@ test "places are compact, apart and in order of size" (spots: List<[Small; 4]>, 
     expect places[..rank].all(earlier => earlier.area >= place.area)
   }
 }
+
+test "a place lists its largest defects first" {
+  spots = [spot(0.0, 1.0), spot(0.1, 4.0), spot(0.2, 2.0), spot(0.3, 3.0)]
+  expect members_of(spots, 1.0) == [[1, 3, 2, 0]]
+}

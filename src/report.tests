@@ -82,17 +82,42 @@ test "a spike on a closed bone doesn't change which side is its inside" (power: 
 }
 
 test "a spike adds its own volume, however long it is" {
-  height = each(6.0, 1e9, 3.4e38, 1e59)
-  var mesh = samples.cube(6.0)
+  height = 3.4 * 10.0.powi(each(0..60))
+  side = each(6.0, 0.7)
+  var mesh = samples.cube(side)
   mesh.points[0] = vec3(-height, -height, -height)
 
   // Each of the three sides at that corner is now the base of a pyramid.
   volume = on(mesh).pieces[0].volume else panic("it's closed")
-  expect (volume / (216.0 + 36.0 * height)).is_near(1.0, 1e-9)
+  expect (volume / (side * side * (side + height))).is_near(1.0, 1e-11)
 }
 
 test "a closed bone has an inside even if its volume is too small for a float" {
   mesh = samples.cube(each(1e-110, 1e-300))
   expect on(mesh).is_sound
   expect flipped_faces(on(samples.inverted(mesh))).size == 12
+}
+
+test "the bone is listed before a cavity with more area, and the other pieces by area" {
+  comb = samples.comb()
+  report = on(samples.together([
+    samples.cube(1.0, vec3(20.0, 0.0, 0.0)),
+    samples.inverted(samples.voxels(comb)),
+    samples.cube(2.0, vec3(30.0, 0.0, 0.0)),
+    samples.cube(15.0, vec3(-1.0, -1.0, -1.0)),
+  ]))
+  expect report.pieces.map(piece => (piece.role, piece.volume)) == [
+    (:bone, some(3375.0)),
+    (:cavity, some(F64(comb.size))),
+    (:fragment, some(8.0)),
+    (:fragment, some(1.0)),
+  ]
+  expect report.pieces[1].area > report.pieces[0].area
+}
+
+test "a bone isn't taken for a cavity because one touches its skin at an edge" {
+  var solid = samples.block(3)
+  solid.retain(cell => cell != (1, 1, 1) and cell != (0, 0, 1))
+  report = on(samples.together([samples.cube(1.0, vec3(9.0, 0.0, 0.0)), samples.voxels(solid)]))
+  expect report.pieces.map(piece => (piece.role, piece.area)) == [(:bone, 62.0), (:fragment, 6.0)]
 }

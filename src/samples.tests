@@ -79,6 +79,13 @@ pub fn block(size: Int) -> Set<(Int, Int, Int)> {
   Set.of(List.filled_by(size.pow(3), i => (i % size, i / size % size, i / size / size)))
 }
 
+// Seven plates that are joined along one edge, in a block of 13.
+pub fn comb() -> Set<(Int, Int, Int)> {
+  var solid = block(13)
+  solid.retain(((x, y, _)) => x % 2 == 0 or y == 0)
+  solid
+}
+
 // A box of whole voxels, with each point moved by `bend`, which gets coordinates from 0 to 1.
 fn slab(long: Int, wide: Int, bend: fn(Point) -> Point) -> Mesh {
   var mesh = voxels(Set.of(List.filled_by(long * wide, i => (i % long, i / long, 0))))

@@ -62,3 +62,20 @@ test "doubled points come with advice to weld" {
   mesh = samples.together([samples.cube(2.0), samples.cube(1.0, vec3(2.0, 2.0, 2.0))])
   expect write(report.on(mesh), false).contains("Try --weld")
 }
+
+test "a radius of 0 leaves the coordinates as fine as the bone's size calls for" {
+  mesh = samples.without(samples.cube(1.0), [0])
+  expect write(report.on(mesh, 0.0), false).contains("At (0.33333, 0.66667, 0), area 0.5: 1 hole")
+}
+
+test "counts are given for each kind, and large ones have commas" {
+  var ring = samples.without(samples.torus(32, 16), [0, 100, 200])
+  for index in [300, 400] { samples.flip(edit ring, index) }
+  text = write(report.on(ring, 100.0), false)
+  expect text.lines()[..3] == [
+    "NOT SOUND: 5 defects in 1 place",
+    "  3 holes, 2 inside-out patches",
+    "  512 points, 1,021 faces, 9 open edges",
+  ]
+  expect text.contains("\nbone   1,021  ")
+}
