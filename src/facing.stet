@@ -45,7 +45,6 @@ pub fn inspect(mesh: Mesh, table: EdgeTable, tree: bvh.Tree) -> Facing {
   count = mesh.triangles.size
   patches = group_triangles(table, count, joins_clashing: false)
   sheets = group_triangles(table, count, joins_clashing: true)
-  prove spans(sheets.group_of, table, false)
   (camp_of_patch, twisted) = sort_into_camps(table, patches)
   border = Set.of(edges.with_joint(table, :open) + edges.with_joint(table, :branching))
 

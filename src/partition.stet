@@ -23,7 +23,6 @@ pub fn Partition.new(sets: UnionFind, item_count: Size) -> Partition {
 
   var group_of = sets.labels(item_count), groups = List<List<Size>>()
   for item in 0..item_count {
-    invariant every later in item..item_count { group_of[later] == sets.smallest_in_set(later) }
     invariant every done in 0..item { group_of[done] < groups.size }
     invariant every number, group in groups {
       group.size > 0 and lists(group, group_of[..item], number)

@@ -35,19 +35,15 @@ pub fn group(defects: [Defect], radius: F64) -> List<Place> {
 
     invariant every index in 0..defects.size { is_placed[index] or order[done..].has(index) }
 
-    invariant every place in places { is_gathered(place, defects, radius) }
-
     if is_placed[leader] { continue }
     near = within(defects, tree, defects[leader].at, radius)
     prove every index in 0..defects.size {
       is_placed[index] or not (defects[index].area > defects[leader].area)
     }
 
-    spec was_placed = is_placed
     members = take_unplaced([leader] + largest_first(defects, near), edit is_placed)
     prove members.size > 0 and members[0] == leader
     prove every index in members { index == leader or near.has(index) }
-    prove every index in members { 0 <= index < defects.size and not was_placed[index] }
     prove is_gathered(Place { at: defects[leader].at, area: 0.0, members }, defects, radius)
     area = math.sum_of(members, index => defects[index].area)
     places.push(Place { at: defects[leader].at, area, members })

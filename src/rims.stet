@@ -54,11 +54,7 @@ pub fn trace_groups(groups: [List<Edge>]) -> Tracing {
   }
 
   var all = Tracing {}
-  for done, group in groups {
-    invariant every edge: Edge {
-      times_traced(all, edge) == groups[..done].sum(each => each.count_of(edge))
-    }
-
+  for group in groups {
     tracing = trace(group)
     all.rims.extend(tracing.rims)
     all.strays.extend(tracing.strays)

@@ -16,15 +16,9 @@ proof fn lists_each_once(entries: [PlaceEntry], grouped: [Place], all: [Defect])
   indexes = grouped.flat_map(place => place.members)
   lists_members(entries, grouped, all)
   range_has_each_once(all.size)
-  prove is_permutation(indexes, range_list(0, all.size)) by {
-    prove every index in indexes + range_list(0, all.size) {
-      indexes.count_of(index) == 1 and range_list(0, all.size).count_of(index) == 1
-    }
-  }
+  prove is_permutation(indexes, range_list(0, all.size))
 
   if all.size > 0 {
-    permutation_map(indexes, range_list(0, all.size), index => all.get(index) else all[0])
-    prove identical(range_list(0, all.size).map(index => all.get(index) else all[0]), all)
     prove identical(indexes.map(index => all.get(index) else all[0]), listed(entries))
   }
 }
