@@ -69,6 +69,12 @@ fn main() -> u8 {
       == (io.write_stdout returned _ and last report.on returned given and given.is_sound)
   }
 
+  // And it exits with 1 exactly when it has written one that doesn't.
+  claim if cli.report never called {
+    (result == exit_defects)
+      == (io.write_stdout returned _ and last report.on returned given and not given.is_sound)
+  }
+
   options = cli.read<Options>("fossilcheck") catch e { return cli.report(e) }
   mesh = read_mesh(options.file.path(), options.weld) catch e {
     return match e {

@@ -71,7 +71,7 @@ spec fn describes(entry: PieceEntry, members: [Size], triangles: [Triangle]) -> 
 }
 
 // Whether there's one entry for each group, in any order.
-spec fn describe(entries: [PieceEntry], by_piece: Partition, triangles: [Triangle]) -> Bool {
+spec fn are_entries_of(entries: [PieceEntry], by_piece: Partition, triangles: [Triangle]) -> Bool {
   entries.size == by_piece.groups.size and any in_order: List<PieceEntry> {
     is_permutation(entries, in_order)
       and in_order.size == entries.size
@@ -120,7 +120,7 @@ pub fn on(mesh: Mesh, chosen_radius: F64? = none) -> Report {
   // Each piece is listed once, with a volume exactly when it's closed and consistently oriented.
   claim any by_piece: Partition {
     pieces.are_pieces(by_piece, mesh.triangles)
-      and describe(result.pieces, by_piece, mesh.triangles)
+      and are_entries_of(result.pieces, by_piece, mesh.triangles)
   }
 
   found = inspection.inspect(mesh)
@@ -159,7 +159,7 @@ fn piece_entries(mesh: Mesh, found: Inspection) -> List<PieceEntry> {
     pieces.are_picked(piece.triangles, found.by_piece.groups[index], mesh.triangles)
   }
 
-  claim describe(result, found.by_piece, mesh.triangles)
+  claim are_entries_of(result, found.by_piece, mesh.triangles)
 
   crossed =
     Set.of(found.crossings.clusters.flatten().map(hit => found.by_piece.group_of[hit.triangle]))
