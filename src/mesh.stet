@@ -63,7 +63,13 @@ pub data Face { a: Point, b: Point, c: Point }
 pub fn Face.corners(self) -> [Point; 3] { [@a, @b, @c] }
 pub fn Face.bounds(self) -> Bounds<F64> { Bounds.from_points(@corners()) }
 pub fn Face.center(self) -> Point { (@a + @b + @c) / 3.0 }
-pub fn Face.area(self) -> F64 { @normal().length() / 2.0 }
+
+pub fn Face.area(self) -> F64 {
+  // From the tip of a spike, rounding makes the other two corners look like one.
+  is_tip = (@c - @b).length_squared() < 1e-12 * (@b - @a).length_squared()
+  normal = if is_tip { Face { a: @b, b: @c, c: @a }.normal() } else { @normal() }
+  normal.length() / 2.0
+}
 
 // Its length is twice the face's area.
 pub fn Face.normal(self) -> Point { (@b - @a).cross(@c - @a) }

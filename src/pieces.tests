@@ -43,3 +43,13 @@ test "the bone is the largest piece that isn't a cavity, and the first one in a 
   expect assign_roles(measured, [false, true, false, false])
     == [:fragment, :cavity, :bone, :fragment]
 }
+
+test "a spike's area doesn't depend on which corner of its faces comes first" {
+  height = 3.4 * 10.0.powi(each(9..60))
+  var mesh = samples.tangle([each([0, 1, 2], [1, 2, 0], [2, 0, 1])])
+  mesh.points = [vec3(height, height, height), vec3(0.7, 0.0, 0.0), vec3(0.0, 0.7, 0.0)]
+
+  // Its base is square to the way that it points.
+  expected = 0.7 * 2.0.sqrt() * height * 3.0.sqrt() / 2.0
+  expect (pieces_of(mesh)[0].area / expected).is_near(1.0, 1e-9)
+}
