@@ -11,6 +11,9 @@
 - **Does an island that holes have cut off count as part of the bone?** We say no. It's a piece of
   its own, so a flat one is a loose fragment, and is never called inside-out as a whole. A deeply
   hollow one that faces the right way is listed as a cavity.
+- **Should a scan with absurdly small coordinates be refused, as one beyond 1e60 is?** It isn't. A face
+  under about 1e-80 across gets an area of 0, so its defects aren't ranked, and an open bone under
+  about 1e-100 across has no inside. A closed one still does.
 
 ## Rules that must always hold
 1. An edge is called open exactly when one triangle uses it.
@@ -44,7 +47,8 @@
 - A shell inside the bone is a cavity if it faces its own interior, and a fragment if it faces out.
 - Parts of a piece that meet only at branching edges are each judged for an inside by themselves.
 - A spike that's over ten million times as long as it's wide is too thin to have an inside, so an open
-  piece that's mostly such a spike counts as too open to judge.
+  piece that's mostly such a spike counts as too open to judge. A closed piece is judged whatever
+  spikes it has.
 - The outline of an open fragment is a hole too.
 - A surface that's pinched together at a single point isn't faulted for that.
 - A hole's area is that of its opening, seen from where it looks largest. Another defect's is the area

@@ -63,28 +63,53 @@ On a piece that's more open than that, the way that most of its area faces is ta
 
 ### Speed
 On four cores, a million faces take about 2 seconds and 320 MB, and ten million about 22 seconds and
-3 GB. An inside-out bone with holes takes about half as long again. Time grows with the square of the
-number of faces that meet at one point: a cone with 5,000 sides takes half a minute.
+3 GB. An inside-out bone with holes takes about half as long again, and a closed one with a spike to a
+wildly distant point up to twice as long. Time grows with the square of the number of faces that meet
+at one point: a cone with 5,000 sides takes half a minute.
 
 ## What's proved, and what's tested
-These are proved for any triangles, whenever the check runs to its end:
-- An edge is called open exactly when one triangle uses it.
-- Only a rim is called a hole, and every edge of a rim is open. So a tunnel's complete wall, whose
-  edges each have two triangles, is never part of a hole.
-- A piece has a volume exactly when it's closed and consistently oriented.
-- Every defect that's found is put in exactly one place.
+These are proved of the report for any triangles, whenever the check runs to its end:
+- **Open edges.** An edge is counted as open exactly when one triangle uses it. Each is shown just
+  once, in a hole's rim or as a flap edge.
+- **Holes.** A hole's points are all different, and an open edge leads from each to the next, and
+  from the last to the first. So no hole runs along a tunnel's complete wall, whose edges each have
+  two triangles.
+- **Pieces.** Each triangle is in one piece, along with all that are joined to it through edges and
+  no others. Each piece is listed once, with its number of faces, and has a volume exactly when it's
+  closed and consistently oriented.
+- **Places.** Every defect that's found is in exactly one place. A place is at its largest defect,
+  and the others' positions are within the radius of that. Places with more area come first, and in a
+  tie those with more defects.
+- **The verdict.** A scan is called sound exactly when no defect is found. It's never sound if it has
+  an open or branching edge, two neighbors that face opposite ways, or a face that names a point
+  twice.
+- **The command.** If a line is refused or a read fails, there's no report. What's printed is made
+  from the report on what was read, and the text begins with that report's verdict. Once the options
+  are accepted, the exit code is 0 exactly when a sound report was written, and 1 exactly when an
+  unsound one was.
 
-The rest is only tested:
-- Reading the file, welding, and copying the findings into the printed report.
-- That every hole is found and its rim is one loop, and how the surface is split into pieces.
-- Which patches are inside-out, and which pieces are cavities or fragments. The tests draw blades,
-  ribs, skull caps, rings and scrolls with up to a tenth missing, and expect exactly the faces that
-  they turned over. How enclosed a piece is comes from a sample of up to 128 spots on it, so one
-  that's near a limit may fall on either side.
+One more is proved of the findings, before they get the file's numbers: once the inside-out patches
+are turned over, the two triangles on an edge face the same way, unless it's listed as twisted.
+
+The proofs rely on the claims of Stet's own libraries. The rest is only tested:
+- What each line of the file means, which lines are refused or ignored, welding, and passing the
+  options on. The proofs begin with the triangles that come out of that.
+- That open edges which form a loop are called a hole, and not flap edges, and that an edge is called
+  twisted only if it has to be.
+- Which side of a surface is its outside, and which piece is the bone, a cavity or a fragment. The
+  tests draw blades, ribs, skull caps, rings and scrolls with up to a tenth missing, and expect
+  exactly the faces that they turned over. How enclosed a piece is comes from a sample of up to 128
+  spots on it, so one that's near a limit may fall on either side.
 - Crossings. They're decided with no tolerance or rounding, once the coordinates have been read as
   64-bit floats, and the tests compare them with a different method.
-- The values of areas, volumes and coordinates, how far a place reaches, and the ranking.
+- Finding doubled points and faces whose corners are on one line, and which points or faces a defect
+  names, unless it's a hole or a flap edge. The tests compare those with a plain search.
+- The values of areas, volumes and coordinates, and of the default radius. So the ranking is proved
+  for the areas that the report gives, and not that they're right. A volume is worked out in whole
+  numbers wherever rounding could spoil it.
+- That a place takes in all that it could, and the order of the pieces and of a place's other defects.
+- The rest of the printed text, and the form of the JSON.
 
 test/large_scan.py plants 4,000 defects among a million faces, and expects as many of each kind. It
-also turns a thin ring of that size inside-out, and riddles it with holes.
-Indexes and overflow are checked at run time where they aren't proved.
+also turns a thin ring of that size inside-out, and riddles it with holes. test/large_spike.py pulls a
+spike out of a closed one. Indexes and overflow are checked at run time where they aren't proved.
