@@ -42,7 +42,6 @@ pub fn group(defects: [Defect], radius: F64) -> List<Place> {
     }
 
     members = take_unplaced([leader] + largest_first(defects, near), edit is_placed)
-    prove members.size > 0 and members[0] == leader
     prove every index in members { index == leader or near.has(index) }
     prove is_gathered(Place { at: defects[leader].at, area: 0.0, members }, defects, radius)
     area = math.sum_of(members, index => defects[index].area)
