@@ -121,3 +121,15 @@ test "a bone isn't taken for a cavity because one touches its skin at an edge" {
   report = on(samples.together([samples.cube(1.0, vec3(9.0, 0.0, 0.0)), samples.voxels(solid)]))
   expect report.pieces.map(piece => (piece.role, piece.area)) == [(:bone, 62.0), (:fragment, 6.0)]
 }
+
+test "a speck with a spike isn't taken for the bone" {
+  var speck = samples.cube(0.1, vec3(20.0, 0.0, 0.0))
+  speck.points[7] = vec3(3.4e38, 3.4e38, 3.4e38)
+  expect on(samples.together([speck, samples.torus(24, 8)])).pieces[0].face_count == 384
+}
+
+test "a bone with a hole and a spike can still be inside-out" {
+  var mesh = samples.inverted(samples.without(samples.torus(24, 8), [100]))
+  mesh.points[0] = vec3(1e10, 0.0, 0.0)
+  expect flipped_faces(on(mesh)).size == 383
+}

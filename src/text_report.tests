@@ -79,3 +79,11 @@ test "counts are given for each kind, and large ones have commas" {
   ]
   expect text.contains("\nbone   1,021  ")
 }
+
+test "a point that the scanner missed doesn't put every hole in one place at (0, 0, 0)" {
+  var mesh = samples.without(samples.cube(0.06), [0, 2])
+  mesh.points[1] = vec3(3.4e38, -3.4e38, -3.4e38)
+  text = write(report.on(mesh), false)
+  expect text.starts_with("NOT SOUND: 2 defects in 2 places")
+  expect text.contains("At (0.04, 0.02, 0.06), area 0.0018: 1 hole")
+}
