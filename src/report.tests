@@ -133,3 +133,34 @@ test "a bone with a hole and a spike can still be inside-out" {
   mesh.points[0] = vec3(1e10, 0.0, 0.0)
   expect flipped_faces(on(mesh)).size == 383
 }
+
+// Each defect's kind and numbers, in a fixed order.
+fn named_defects(report: Report) -> List<(Int, List<Int>, List<Int>)> {
+  listed = report.places.flat_map(place => place.defects)
+  listed.map(defect => (Int(defect.kind), defect.points, defect.faces)).sorted()
+}
+
+test "a spike, however long, leaves the rest of a damaged scan's report as it was" (
+  power: Power,
+  seed: u32,
+  is_on_speck: Bool,
+) {
+  var rng = random.new(seed)
+  var bone = samples.without(samples.torus(24, 8), [100, 200])
+  share = [0.0, 1.0, rng.float()][rng.below(3)]
+  for index in 0..382 {
+    if rng.chance(share) { samples.flip(edit bone, index) }
+  }
+
+  speck = samples.cube(0.1, vec3(-20.0, 0.0, 0.0))
+  var mesh = samples.posed(samples.together([bone, speck]), edit rng)
+  before = on(mesh)
+
+  // Each tip moves straight away from a point behind it, so the spike crosses nothing.
+  (tip, behind) = if is_on_speck { (192, 199) } else { (0, 4) }
+  mesh.points[tip] = mesh.points[behind].mix(mesh.points[tip], 10.0.powi(max(power, 3)))
+  after = on(mesh)
+  expect named_defects(after) == named_defects(before)
+  expect after.pieces.map(piece => piece.face_count) == [382, 12]
+  expect (after.radius / before.radius).is_near(1.0, 0.05)
+}

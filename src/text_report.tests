@@ -87,3 +87,10 @@ test "a point that the scanner missed doesn't put every hole in one place at (0,
   expect text.starts_with("NOT SOUND: 2 defects in 2 places")
   expect text.contains("At (0.04, 0.02, 0.06), area 0.0018: 1 hole")
 }
+
+test "coordinates are as fine with a spike as without, whatever the radius" {
+  var mesh = samples.without(samples.cube(0.06), [2])
+  mesh.points[1] = vec3(1.0, -1.0, -1.0) * 10.0.powi(each(1..60))
+  text = write(report.on(mesh, each(none, some(0.0), some(1e30))), false)
+  expect text.contains("At (0.04, 0.02, 0.06), area 0.0018: 1 hole")
+}
