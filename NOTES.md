@@ -46,9 +46,10 @@
 - The bone is the piece with the most area that isn't a cavity.
 - A shell inside the bone is a cavity if it faces its own interior, and a fragment if it faces out.
 - Parts of a piece that meet only at branching edges are each judged for an inside by themselves.
-- A spike that's over ten million times as long as it's wide is too thin to have an inside, so an open
-  piece that's mostly such a spike counts as too open to judge. A closed piece is judged whatever
-  spikes it has.
+- A spike is made of the faces that reach a point over 20 times as far from their piece's middle as two
+  thirds of its corners are. It has no say in which piece is the bone, which side of an open piece is
+  its inside, where a patch or a fragment is marked, the default radius, or how finely coordinates are
+  printed. It does count in the areas, volumes and boxes that are reported.
 - The outline of an open fragment is a hole too.
 - A surface that's pinched together at a single point isn't faulted for that.
 - A hole's area is that of its opening, seen from where it looks largest. Another defect's is the area

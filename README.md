@@ -28,7 +28,7 @@ units, and counts its points and faces from 1.
 
 | Option | Effect |
 |-|-|
-| `--radius N` | How far a place reaches. The default is 5% of the diagonal of the bone's box. |
+| `--radius N` | How far a place reaches. The default is 5% of the diagonal of the bone's box, without spikes. |
 | `--weld` | Treats points with exactly the same coordinates as one, as a file converted from STL needs. |
 | `--all` | Lists every place, defect and piece, and not just the largest. |
 | `--json` | Prints everything as JSON, including each hole's rim in order and each patch's faces. |

@@ -3,6 +3,7 @@ import ./edges { Edge, user_count }
 import ./inspection { Inspection }
 import ./mesh { Mesh, Point, PointId, Triangle }
 import ./rims { Rim, times_in_rims }
+import ./spikes
 
 pub table Kind   | singular: Str       | plural: Str {
   hole           | "hole"              | "holes"
@@ -203,8 +204,9 @@ fn of_edges(mesh: Mesh, kind: Kind, edges: [Edge]) -> List<Defect> {
 
 // A curved patch's own center is off the surface, so the triangle that's nearest marks it.
 fn most_central(mesh: Mesh, members: [Size]) -> Size {
-  center = mesh.bounds(members).center()
-  members.min_by(index => (mesh.face(index).center() - center).length_squared())
+  body = spikes.body(mesh, members)
+  center = mesh.bounds(body).center()
+  body.min_by(index => (mesh.face(index).center() - center).length_squared())
     else panic("a patch has a triangle")
 }
 

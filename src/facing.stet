@@ -12,6 +12,7 @@ import ./edges { Edge, EdgeTable, Usage }
 import ./mesh { Mesh }
 import ./partition { Partition }
 import ./rims
+import ./spikes
 import ./volumes
 import ./winding { Spot, Surface }
 
@@ -48,18 +49,30 @@ pub fn inspect(mesh: Mesh, table: EdgeTable, tree: bvh.Tree) -> Facing {
   (camp_of_patch, twisted) = sort_into_camps(table, patches)
   border = Set.of(edges.with_joint(table, :open) + edges.with_joint(table, :branching))
 
+  // Each sheet is judged from these triangles of it.
+  witnesses = sheets.groups.map(sheet => spikes.body(mesh, sheet))
+
   camps = patches.group_of.map(patch => camp_of_patch[patch])
-  larger_camps = sheets.groups.map(sheet => {
-    mesh.area(sheet.filter(index => camps[index])) >= mesh.area(sheet) / 2.0
+  larger_camps = witnesses.map(members => {
+    mesh.area(members.filter(index => camps[index])) >= mesh.area(members) / 2.0
   })
 
   // On this surface, all of a sheet faces the way that its larger camp does.
   is_turned = List.filled_by(count, index => camps[index] != larger_camps[sheets.group_of[index]])
   surface = Surface { mesh, is_turned }
-  is_inward = sheets.groups.map(sheet => faces_inward(surface, sheet, border))
-  depths = if border.is_empty() { Map<Size, F64>() } else { depths_of(surface, sheets, is_inward) }
+  is_inward = List.filled_by(sheets.groups.size, number => {
+    faces_inward(surface, sheets.groups[number], witnesses[number], border)
+  })
+
+  depths = if border.is_empty() {
+    Map<Size, F64>()
+  } else {
+    depths_of(surface, sheets, witnesses, is_inward)
+  }
+
   verdicts = List.filled_by(sheets.groups.size, number => {
-    is_cavity = is_inward[number] and is_buried(mesh, tree, sheets, number, depths.get(number))
+    is_cavity =
+      is_inward[number] and is_buried(mesh, tree, sheets, witnesses[number][0], depths.get(number))
     Verdict { is_inside_out: is_inward[number] and not is_cavity, is_cavity }
   })
 
@@ -73,7 +86,8 @@ pub fn inspect(mesh: Mesh, table: EdgeTable, tree: bvh.Tree) -> Facing {
 
 // A piece may have several sheets, and is a cavity if most of its area lines one.
 pub fn Facing.is_cavity(self, mesh: Mesh, piece: [Size]) -> Bool {
-  mesh.area(piece.filter(index => @lines_cavity[index])) > mesh.area(piece) / 2.0
+  body = spikes.body(mesh, piece)
+  mesh.area(body.filter(index => @lines_cavity[index])) > mesh.area(body) / 2.0
 }
 
 // Which camp is true and which is false is arbitrary.
@@ -215,7 +229,7 @@ fn sort_into_camps(table: EdgeTable, patches: Partition) -> (List<Camp>, List<Ed
 }
 
 // Whether the sheet has an inside, and faces it.
-fn faces_inward(surface: Surface, sheet: [Size], border: Set<Edge>) -> Bool {
+fn faces_inward(surface: Surface, sheet: [Size], witnesses: [Size], border: Set<Edge>) -> Bool {
   mesh = surface.mesh
   outline = outline_of(mesh, sheet, border)
   if outline.is_empty() {
@@ -225,16 +239,16 @@ fn faces_inward(surface: Surface, sheet: [Size], border: Set<Edge>) -> Bool {
 
   // A volume is no guide here, since a lid on a hole can cut off more than a thin bone holds.
   gap_area = rims.trace(outline).rims.sum(rim => rim.area(mesh.points))
-  enclosure(surface, sheet) < -least_enclosure(gap_area, mesh.area(sheet))
+  enclosure(surface, sheet, witnesses) < -least_enclosure(gap_area, mesh.area(witnesses))
 }
 
 // An average over this many spots on a sheet is good to a few hundredths.
 const most_spots = 128
 
-// How much of the view from behind its faces a sheet fills, on average. That's 1 if it's closed,
-// 0.64 for a hemisphere and 0 if it's flat. It's negative if the sheet faces inward.
-fn enclosure(surface: Surface, sheet: [Size]) -> F64 {
-  spots = winding.scatter(surface.mesh, sheet, min(4 * sheet.size, most_spots))
+// How much of the view from behind the witnesses a sheet fills, on average. That's 1 if it's
+// closed, 0.64 for a hemisphere and 0 if it's flat. It's negative if the sheet faces inward.
+fn enclosure(surface: Surface, sheet: [Size], witnesses: [Size]) -> F64 {
+  spots = winding.scatter(surface.mesh, witnesses, min(4 * sheet.size, most_spots))
   2.0 * surface.around(sheet, spots).sum() / F64(spots.size)
 }
 
@@ -258,11 +272,16 @@ fn outline_of(mesh: Mesh, sheet: [Size], border: Set<Edge>) -> List<Edge> {
 
 // How many shells are around each sheet that faces inward, which gaps can make a fraction. That's
 // the whole surface's winding there, apart from the -1/2 that such a sheet has on itself.
-fn depths_of(surface: Surface, sheets: Partition, is_inward: [Bool]) -> Map<Size, F64> {
+fn depths_of(
+  surface: Surface,
+  sheets: Partition,
+  witnesses: [List<Size>],
+  is_inward: [Bool],
+) -> Map<Size, F64> {
   var spots = List<Spot>(), depths = Map<Size, F64>()
   for number, sheet in sheets.groups {
     if is_inward[number] {
-      spots.extend(winding.scatter(surface.mesh, sheet, spot_count(sheet)))
+      spots.extend(winding.scatter(surface.mesh, witnesses[number], spot_count(sheet)))
     }
   }
 
@@ -276,9 +295,9 @@ fn depths_of(surface: Surface, sheets: Partition, is_inward: [Bool]) -> Map<Size
 
 fn spot_count(sheet: [Size]) -> Size { min(sheet.size.ceil_div(4), most_spots) }
 
-// Whether a sheet is inside the solid that the others enclose, where its depth is odd. On a surface
-// with no gaps, rays are exact and the depth isn't needed.
-fn is_buried(mesh: Mesh, tree: bvh.Tree, sheets: Partition, number: Size, depth: F64?) -> Bool {
+// Whether a triangle's sheet is inside the solid that the others enclose, where its depth is odd.
+// On a surface with no gaps, rays are exact and the depth isn't needed.
+fn is_buried(mesh: Mesh, tree: bvh.Tree, sheets: Partition, index: Size, depth: F64?) -> Bool {
   if depth is some(turns) {
     // Between these, the sheet is at the mouth of a hole, and could be on either side of it.
     from_even = (turns - 2.0 * (turns / 2.0).round()).abs()
@@ -286,7 +305,7 @@ fn is_buried(mesh: Mesh, tree: bvh.Tree, sheets: Partition, number: Size, depth:
     if from_even < 0.1 { return false }
   }
 
-  is_walled_in(mesh, tree, sheets, sheets.groups[number][0])
+  is_walled_in(mesh, tree, sheets, index)
 }
 
 // A ray from a triangle inside the solid meets the other sheets an odd number of times. Since a ray

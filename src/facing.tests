@@ -80,7 +80,8 @@ test "on a sheet too open to have an inside, the smaller area is the flipped one
 
 fn enclosure_of(mesh: Mesh) -> F64 {
   is_turned = List.filled(mesh.triangles.size, false)
-  enclosure(Surface { mesh, is_turned }, List.filled_by(mesh.triangles.size, index => index))
+  all: List<Size> = List.filled_by(mesh.triangles.size, index => index)
+  enclosure(Surface { mesh, is_turned }, all, all)
 }
 
 // Keeps the faces whose centers pass the test.

@@ -4,12 +4,14 @@ import extra/space { Bounds }
 import ./edges { Edge, EdgeTable, has_edge, run_count, user_count }
 import ./mesh { Mesh, Triangle }
 import ./partition { Partition }
+import ./spikes
 import ./volumes
 
 pub type Piece {
   pub readonly triangles: List<Triangle>,
   pub readonly bounds: Bounds<F64>,
   pub readonly area: F64,
+  pub readonly area_without_spikes: F64,
   pub readonly is_closed: Bool,
   pub readonly volume: F64?,
 }
@@ -105,6 +107,7 @@ pub fn measure(mesh: Mesh, members: [Size]) -> Piece {
     triangles,
     bounds,
     area: mesh.area(members),
+    area_without_spikes: mesh.area(spikes.trimmed(mesh, members)),
     is_closed: table.all((_, usage) => usage.joint() is :agreeing | :clashing),
     volume: if is_watertight {
       volumes.enclosed(members, bounds.center(), index => mesh.face(index)).size
@@ -114,11 +117,11 @@ pub fn measure(mesh: Mesh, members: [Size]) -> Piece {
   }
 }
 
-// The bone is the piece with the most area, leaving out cavities, which in spongy bone may have
-// more.
+// The bone is the piece with the most area apart from spikes, leaving out cavities, which in spongy
+// bone may have more.
 pub fn assign_roles(pieces: [Piece], is_cavity: [Bool]) -> List<Role> {
   indexes = List.filled_by(pieces.size, index => index)
-  bone = indexes.find_max_by(index => (not is_cavity[index], pieces[index].area))
+  bone = indexes.find_max_by(index => (not is_cavity[index], pieces[index].area_without_spikes))
   indexes.map(index => {
     if bone == index { Role.bone } else if is_cavity[index] { :cavity } else { :fragment }
   })

@@ -7,10 +7,11 @@ import ./mesh { Mesh, Point, Triangle }
 import ./partition { Partition }
 import ./pieces { Role }
 import ./places { Place }
+import ./spikes
 
 part proofs/report
 
-// Unless the user gives one, a place's radius is this part of the diagonal of the bone's box.
+// Unless the user gives one, a place's radius is this part of the bone's size.
 const default_radius_share = 0.05
 
 pub data Report {
@@ -18,6 +19,7 @@ pub data Report {
   point_count: Int,
   face_count: Int,
   open_edge_count: Int,
+  bone_size: F64 = 0.0,  // The diagonal of its box, without spikes.
   radius: F64,
   pieces: List<PieceEntry>,  // The bone, and then the others by area.
   places: List<PlaceEntry>,
@@ -36,7 +38,7 @@ pub data PieceEntry {
 
 pub data PlaceEntry { at: Point, area: F64, defects: List<Defect> }
 
-pub Report is Json
+pub Report is Json { skip bone_size }
 
 pub spec fn listed(places: [PlaceEntry]) -> [Defect] { places.flat_map(place => place.defects) }
 
@@ -125,13 +127,16 @@ pub fn on(mesh: Mesh, chosen_radius: F64? = none) -> Report {
 
   found = inspection.inspect(mesh)
   entries = piece_entries(mesh, found)
-  radius = chosen_radius else (default_radius_share * entries[0].size.length())
+  bone = found.roles.find(:bone) else panic("one piece is the bone")
+  bone_size = mesh.bounds(spikes.body(mesh, found.by_piece.groups[bone])).size().length()
+  radius = chosen_radius else (default_radius_share * bone_size)
   all_defects = defects.list(mesh, found)
   Report {
     is_sound: all_defects.is_empty(),
     point_count: mesh.points.size,
     face_count: mesh.face_count(),
     open_edge_count: found.open_edges.size,
+    bone_size,
     radius,
     pieces: entries,
     places: place_entries(all_defects, radius),

@@ -138,8 +138,7 @@ fn measure(value: F64) -> Text { printf.format_double(value, 'g', 6) }
 
 // The bone's size, or a smaller length if the user asked for small places.
 fn scale_of(report: Report) -> F64 {
-  bone_size = report.pieces[0].size.length()
-  if report.radius == 0.0 { bone_size } else { min(bone_size, 100.0 * report.radius) }
+  if report.radius == 0.0 { report.bone_size } else { min(report.bone_size, 100.0 * report.radius) }
 }
 
 // Coordinates are as fine as the scale calls for, whatever the units and wherever the bone lies.
