@@ -164,3 +164,10 @@ test "a spike, however long, leaves the rest of a damaged scan's report as it wa
   expect after.pieces.map(piece => piece.face_count) == [382, 12]
   expect (after.radius / before.radius).is_near(1.0, 0.05)
 }
+
+test "a missed point on the far side doesn't get the whole bone called inside-out" {
+  var mesh = samples.torus(24, 8)
+  mesh.points[0] = vec3(-each(9999.0, 3.4e38), 0.0, 0.0)
+  report = on(mesh)
+  expect flipped_faces(report) == [] and report.pieces[0].has_crossings
+}
