@@ -171,3 +171,29 @@ test "a missed point on the far side doesn't get the whole bone called inside-ou
   report = on(mesh)
   expect flipped_faces(report) == [] and report.pieces[0].has_crossings
 }
+
+test "wherever a few points are misplaced, just the faces that were turned over are inside-out" (
+  shape: samples.Shape,
+  seed: u32,
+  has_hole: Bool,
+) {
+  var rng = random.new(seed)
+  var mesh = samples.thin_bone(shape, edit rng)
+  if has_hole { _ = mesh.triangles.remove(rng.below(mesh.triangles.size)) }
+  for _ in 0..=rng.below(3) {
+    // Half of them stay about as near as the bone is long.
+    distance = 10.0.pow(rng.float() * if rng.chance(0.5) { 3.0 } else { 40.0 })
+    edit point = mesh.points[rng.below(mesh.points.size)]
+    point += vec3(rng.normal(), rng.normal(), rng.normal()) * distance
+  }
+
+  var turned = List<Int>()
+  share = [0.0, 1.0, rng.float()][rng.below(3)]
+  for index in 0..mesh.triangles.size {
+    if not rng.chance(share) { continue }
+    samples.flip(edit mesh, index)
+    turned.push(mesh.triangles[index].number)
+  }
+
+  expect flipped_faces(on(mesh)) == turned
+}
