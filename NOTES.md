@@ -50,6 +50,8 @@
   thirds of its corners are. It has no say in which piece is the bone, which side of an open piece is
   its inside, where a patch or a fragment is marked, the default radius, or how finely coordinates are
   printed. It does count in the areas, volumes and boxes that are reported.
+- Faces that cross, and those that share a corner with them, have no say in which side is the inside,
+  unless there are no others. So a spike through the bone is a crossing, and isn't called inside-out.
 - The outline of an open fragment is a hole too.
 - A surface that's pinched together at a single point isn't faulted for that.
 - A hole's area is that of its opening, seen from where it looks largest. Another defect's is the area

@@ -16,6 +16,23 @@ pub data Crossings {
   flat: List<Size>,
 }
 
+pub type Fault =
+  | faulty  // The triangle crosses another, or has no area.
+  | beside  // It shares a corner with one that does, as the other sides of a spike do.
+  | apart
+
+// Returns one for each triangle.
+pub fn Crossings.faults(self, mesh: Mesh) -> List<Fault> {
+  faulty = @clusters.flatten().map(hit => hit.triangle) + @flat
+  corners = Set.of(faulty.flat_map(index => copy mesh.triangles[index].corners()[..]))
+  var faults = mesh.triangles.map(triangle => {
+    if triangle.corners().any(id => corners.has(id)) { Fault.beside } else { :apart }
+  })
+
+  for index in faulty { faults[index] = :faulty }
+  faults
+}
+
 // There are enough of these to keep the cores evenly busy.
 const batch_count = 256
 

@@ -8,6 +8,7 @@ import vectors { vec3 }
 import extra/space { Bounds }
 import extra/space/bvh
 import ./contact
+import ./crossings { Crossings, Fault }
 import ./edges { Edge, EdgeTable, Usage }
 import ./mesh { Mesh }
 import ./partition { Partition }
@@ -39,7 +40,7 @@ pub spec fn mends(facing: Facing, table: EdgeTable) -> Bool {
   }
 }
 
-pub fn inspect(mesh: Mesh, table: EdgeTable, tree: bvh.Tree) -> Facing {
+pub fn inspect(mesh: Mesh, table: EdgeTable, tree: bvh.Tree, crossings: Crossings) -> Facing {
   proved require is_within(table, mesh.triangles.size)
   claim mends(result, table)
 
@@ -49,9 +50,8 @@ pub fn inspect(mesh: Mesh, table: EdgeTable, tree: bvh.Tree) -> Facing {
   (camp_of_patch, twisted) = sort_into_camps(table, patches)
   border = Set.of(edges.with_joint(table, :open) + edges.with_joint(table, :branching))
 
-  // Each sheet is judged from these triangles of it.
-  witnesses = sheets.groups.map(sheet => spikes.body(mesh, sheet))
-
+  faults = crossings.faults(mesh)
+  witnesses = sheets.groups.map(sheet => witnesses_of(mesh, sheet, faults))
   camps = patches.group_of.map(patch => camp_of_patch[patch])
   larger_camps = witnesses.map(members => {
     mesh.area(members.filter(index => camps[index])) >= mesh.area(members) / 2.0
@@ -61,7 +61,7 @@ pub fn inspect(mesh: Mesh, table: EdgeTable, tree: bvh.Tree) -> Facing {
   is_turned = List.filled_by(count, index => camps[index] != larger_camps[sheets.group_of[index]])
   surface = Surface { mesh, is_turned }
   is_inward = List.filled_by(sheets.groups.size, number => {
-    faces_inward(surface, sheets.groups[number], witnesses[number], border)
+    faces_inward(surface, sheets.groups[number], witnesses[number], border, faults)
   })
 
   depths = if border.is_empty() {
@@ -228,11 +228,33 @@ fn sort_into_camps(table: EdgeTable, patches: Partition) -> (List<Camp>, List<Ed
   (List.filled_by(patches.groups.size, patch => roots[2 * patch] % 2 == 0), twisted)
 }
 
+// The triangles that a sheet is judged from: those that are clearest of its crossings.
+fn witnesses_of(mesh: Mesh, sheet: [Size], faults: [Fault]) -> List<Size> {
+  body = spikes.body(mesh, sheet)
+  for fault in [Fault.apart, Fault.beside] {
+    chosen = body.filter(index => faults[index] == fault)
+    if not chosen.is_empty() { return chosen }
+  }
+
+  body
+}
+
 // Whether the sheet has an inside, and faces it.
-fn faces_inward(surface: Surface, sheet: [Size], witnesses: [Size], border: Set<Edge>) -> Bool {
+fn faces_inward(
+  surface: Surface,
+  sheet: [Size],
+  witnesses: [Size],
+  border: Set<Edge>,
+  faults: [Fault],
+) -> Bool {
   mesh = surface.mesh
   outline = outline_of(mesh, sheet, border)
-  if outline.is_empty() {
+
+  // What pokes through a sheet has a negative volume, which can be larger than the bone's. So one
+  // with crossings is judged like an open one, if any of it is clear of them.
+  is_partly_faulty =
+    sheet.any(index => faults[index] == :faulty) and faults[witnesses[0]] != :faulty
+  if outline.is_empty() and not is_partly_faulty {
     center = mesh.bounds(sheet).center()
     return volumes.enclosed(sheet, center, index => surface.face(index)).is_inward
   }

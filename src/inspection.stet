@@ -68,7 +68,8 @@ pub fn inspect(mesh: Mesh) -> Inspection {
   tree = mesh.box_tree()
   by_piece = pieces.split(mesh, table)
   open_edges = edges.with_joint(table, :open)
-  facings = facing.inspect(mesh, table, tree)
+  crossed = crossings.find(mesh, tree)
+  facings = facing.inspect(mesh, table, tree, crossed)
   measured = by_piece.groups.map(members => pieces.measure(mesh, members))
   is_cavity = by_piece.groups.map(members => facings.is_cavity(mesh, members))
   roles = pieces.assign_roles(measured, is_cavity)
@@ -78,7 +79,7 @@ pub fn inspect(mesh: Mesh) -> Inspection {
     branching_edges: edges.with_joint(table, :branching),
     openings,
     facing: facings,
-    crossings: crossings.find(mesh, tree),
+    crossings: crossed,
     doubles: doubles.find(mesh),
     by_piece,
     pieces: measured,
