@@ -64,3 +64,18 @@ test "each edge is traced once, and each rim is a simple loop" (
   var joined = graph.UnionFind()
   for edge in tracing.strays { expect joined.union(edge.low, edge.high) }
 }
+
+test "a gap that runs nearly all around a shaft isn't ranked below a small one" {
+  // The first lacks 15 of the 16 cells around the ring's shaft, and the second lacks 2.
+  missing = List.filled_by(30, nth => 2 + nth) + List.filled_by(4, nth => 768 + nth)
+  mesh = samples.without(samples.torus(48, 16), missing)
+  [long, short] = inspect(mesh).openings.rims.sorted_by(rim => -rim.steps.size) else panic("two")
+  expect long.area(mesh.points) > 4.0 * short.area(mesh.points)
+}
+
+test "a hole's area doesn't depend on whether its rim starts at the tip of a spike" {
+  var mesh = samples.tangle([[0, 1, 2]])
+  mesh.points = [vec3(0.7, 0.0, 0.0), vec3(0.0, 0.7, 0.0)]
+  mesh.points.insert(each(0..3), vec3(3.4e38, 3.4e38, 3.4e38))
+  expect (inspect(mesh).openings.rims[0].area(mesh.points) / mesh.face(0).area()).is_near(1.0, 1e-9)
+}
