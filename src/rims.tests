@@ -1,5 +1,7 @@
 import graph
+import random
 import ./inspection { inspect }
+import ./mesh { Mesh }
 import ./samples
 
 test "a tunnel with a complete wall isn't a hole, even where the wall is flipped" (
@@ -78,4 +80,36 @@ test "a hole's area doesn't depend on whether its rim starts at the tip of a spi
   mesh.points = [vec3(0.7, 0.0, 0.0), vec3(0.0, 0.7, 0.0)]
   mesh.points.insert(each(0..3), vec3(3.4e38, 3.4e38, 3.4e38))
   expect (inspect(mesh).openings.rims[0].area(mesh.points) / mesh.face(0).area()).is_near(1.0, 1e-9)
+}
+
+// How much of the area that's missing the holes are said to have.
+fn share_found(bone: Mesh, missing: [Int]) -> F64 {
+  rims = inspect(samples.without(bone, missing)).openings.rims
+  rims.sum(rim => rim.area(bone.points)) / missing.sum(index => bone.face(index).area())
+}
+
+test "a narrow gap has the area that's missing, however far around a shaft it runs" (seed: u32) {
+  var rng = random.new(seed)
+  across = 8 + rng.below(60)
+  bone = samples.posed(samples.torus(64, across), edit rng)
+  first = 2 * rng.below(across)
+  missing = List.filled_by(1 + rng.below(2 * across - 2), nth => (first + nth) % (2 * across))
+  expect share_found(bone, missing).is_near(1.0, 0.05)
+}
+
+test "a flat hole of any shape has the area that's missing" (seed: u32) {
+  var rng = random.new(seed), cells = Set<(Int, Int)>()
+
+  // Columns of any height stand on one row, so the hole has deep bays and no island.
+  for x in 1..2 + rng.below(14) {
+    for y in 1..2 + rng.below(14) { _ = cells.add((x, y)) }
+  }
+
+  plate = samples.voxels(Set.of(List.filled_by(256, i => (i % 16, i / 16, 0))))
+  missing = List.filled_by(plate.triangles.size, index => index).filter(index => {
+    at = plate.face(index).center()
+    at.z == 1.0 and cells.has((at.x.to_int_clamped(0, 16), at.y.to_int_clamped(0, 16)))
+  })
+
+  expect share_found(samples.posed(plate, edit rng), missing).is_near(1.0, 1e-9)
 }
