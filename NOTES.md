@@ -54,8 +54,9 @@
   unless there are no others. So a spike through the bone is a crossing, and isn't called inside-out.
 - The outline of an open fragment is a hole too.
 - A surface that's pinched together at a single point isn't faulted for that.
-- A hole's area is that of its opening, seen from where it looks largest. Another defect's is the area
-  of its faces, and a place's is the total. Among equal places, more defects come first.
+- A hole's area is that of the smallest lid that would close it. That's exact for a flat hole, and
+  otherwise an estimate, which runs high for a long, narrow crack. Another defect's is the area of its
+  faces, and a place's is the total. Among equal places, more defects come first.
 - A defect has one position, however large it is. The largest defect without a place starts one
   there, which takes all the others without one that are within the radius.
 - A line that isn't a point, a triangle, a comment, or about normals, textures, materials or groups is

@@ -64,11 +64,14 @@ pub fn Face.corners(self) -> [Point; 3] { [@a, @b, @c] }
 pub fn Face.bounds(self) -> Bounds<F64> { Bounds.from_points(@corners()) }
 pub fn Face.center(self) -> Point { (@a + @b + @c) / 3.0 }
 
-pub fn Face.area(self) -> F64 {
+pub fn Face.area(self) -> F64 { @area_vector().length() }
+
+// It points to the face's front, and its length is the face's area.
+pub fn Face.area_vector(self) -> Point {
   // From the tip of a spike, rounding makes the other two corners look like one.
   is_tip = (@c - @b).length_squared() < 1e-12 * (@b - @a).length_squared()
   normal = if is_tip { Face { a: @b, b: @c, c: @a }.normal() } else { @normal() }
-  normal.length() / 2.0
+  normal / 2.0
 }
 
 // Its length is twice the face's area.

@@ -1,6 +1,7 @@
 // Chains edges into the loops that they form, such as the rims of holes.
 import vectors { vec3 }
 import ./edges { Edge, user_count }
+import ./lids
 import ./mesh { Point, PointId, Triangle }
 
 pub data Step { edge: Edge, from: PointId }
@@ -222,13 +223,5 @@ pub fn Rim.center(self, points: [Point]) -> Point {
   total / F64(@steps.size)
 }
 
-// The area of the opening, seen from the direction in which it looks largest.
-pub fn Rim.area(self, points: [Point]) -> F64 {
-  origin = points[@steps[0].from]
-  var total = vec3(0.0, 0.0, 0.0)
-  for step in @steps {
-    total += (points[step.from] - origin).cross(points[step.to()] - origin)
-  }
-
-  total.length() / 2.0
-}
+// The area of the smallest lid that would close the opening.
+pub fn Rim.area(self, points: [Point]) -> F64 { lids.area(@steps.map(step => points[step.from])) }

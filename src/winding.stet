@@ -59,7 +59,7 @@ fn Surface.add_angles(self, edit group: [Size], spots: [Spot], chosen: [Int], ed
 
   bounds = @mesh.bounds(group)
   var area = vec3(0.0, 0.0, 0.0), near = List<Int>()
-  for triangle in group { area += @face(triangle).normal() / 2.0 }
+  for triangle in group { area += @face(triangle).area_vector() }
   reach = far_diagonals * bounds.size().length()
   for index in chosen {
     offset = bounds.center() - spots[index].at
