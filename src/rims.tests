@@ -113,3 +113,28 @@ test "a flat hole of any shape has the area that's missing" (seed: u32) {
 
   expect share_found(samples.posed(plate, edit rng), missing).is_near(1.0, 1e-9)
 }
+
+// A ring with one large hole, whose rim has teeth. Those stand on the edges from point 48 to 54.
+fn ring_with_teeth() -> Mesh {
+  missing = List
+    .filled_by(96, index => index)
+    .filter(index => { index % 24 < 12 and (index < 72 or index % 2 == 1) })
+
+  samples.without(samples.torus(24, 12), missing)
+}
+
+fn add_flap(edit mesh: Mesh, a: PointId, b: PointId) {
+  mesh.points.push(mesh.points[a].mix(mesh.points[b], 0.5) * 1.1)
+  samples.add(edit mesh, a, b, u32(mesh.points.size - 1))
+}
+
+fn rim_sizes(mesh: Mesh) -> List<Size> { inspect(mesh).openings.rims.map(rim => rim.steps.size) }
+
+test "a flap beside a hole doesn't hide it, whichever face comes first" {
+  var mesh = ring_with_teeth()
+  [size] = rim_sizes(mesh) else panic("expected one hole")
+  add_flap(edit mesh, 50, 51)
+  mesh.triangles.swap(0, each(0..40))
+  mesh.triangles.swap(each(0, 1), mesh.triangles.size - 1)
+  expect rim_sizes(mesh) == [size]
+}
