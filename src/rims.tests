@@ -138,3 +138,18 @@ test "a flap beside a hole doesn't hide it, whichever face comes first" {
   mesh.triangles.swap(each(0, 1), mesh.triangles.size - 1)
   expect rim_sizes(mesh) == [size]
 }
+
+test "a hole keeps its rim, whichever of its teeth have flaps and whatever the faces' order" (
+  has_flap: [Bool; 5],
+  seed: u32,
+) {
+  var mesh = ring_with_teeth(), rng = random.new(seed)
+  for nth in 0..5 {
+    if has_flap[nth] { add_flap(edit mesh, u32(48 + nth), u32(49 + nth)) }
+  }
+
+  rng.shuffle(edit mesh.triangles)
+
+  // A tooth and its flap are alike, so the rim may run along either.
+  expect rim_sizes(mesh) == rim_sizes(ring_with_teeth())
+}
