@@ -52,6 +52,8 @@
   printed. It does count in the areas, volumes and boxes that are reported.
 - Faces that cross, and those that share a corner with them, have no say in which side is the inside,
   unless there are no others. So a spike through the bone is a crossing, and isn't called inside-out.
+- Where open edges could close a rim in two ways, as at a flap beside a hole, the flap edges are those
+  of the part with the fewest faces.
 - The outline of an open fragment is a hole too.
 - A surface that's pinched together at a single point isn't faulted for that.
 - A hole's area is that of the smallest lid that would close it. That's exact for a flat hole, and

@@ -23,6 +23,7 @@ pub data Facing {
   flipped: List<List<Size>>,  // The triangles of each inside-out patch.
   twisted: List<Edge>,  // Clashes that remain once those are turned over, as on a Möbius strip.
   lines_cavity: List<Bool>,  // For each triangle, whether it's in the wall of a cavity.
+  sheets: Partition,
 }
 
 pub spec fn Facing.is_flipped(self, index: Size) -> Bool {
@@ -81,8 +82,12 @@ pub fn inspect(mesh: Mesh, table: EdgeTable, tree: bvh.Tree, crossings: Crossing
     index => is_turned[index] != verdicts[sheets.group_of[index]].is_inside_out,
   )
   flipped = patches_where(patches, is_wrong)
-  Facing { flipped, twisted, lines_cavity: sheets.group_of.map(sheet => verdicts[sheet].is_cavity) }
+  lines_cavity = sheets.group_of.map(sheet => verdicts[sheet].is_cavity)
+  Facing { flipped, twisted, lines_cavity, sheets }
 }
+
+// How many triangles are in the same sheet as this one.
+pub fn Facing.sheet_size(self, index: Size) -> Size { @sheets.groups[@sheets.group_of[index]].size }
 
 // A piece may have several sheets, and is a cavity if most of its area lines one.
 pub fn Facing.is_cavity(self, mesh: Mesh, piece: [Size]) -> Bool {

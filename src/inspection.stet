@@ -73,7 +73,10 @@ pub fn inspect(mesh: Mesh) -> Inspection {
   measured = by_piece.groups.map(members => pieces.measure(mesh, members))
   is_cavity = by_piece.groups.map(members => facings.is_cavity(mesh, members))
   roles = pieces.assign_roles(measured, is_cavity)
-  openings = rims.trace_groups(group_edges(open_edges, table, by_piece))
+
+  // A flap is a small sheet, so its edges come first.
+  flaps_first = open_edges.sorted_by(edge => facings.sheet_size(table[edge].first))
+  openings = rims.trace_groups(group_edges(flaps_first, table, by_piece))
   Inspection {
     open_edges,
     branching_edges: edges.with_joint(table, :branching),

@@ -1,6 +1,7 @@
 // Chains edges into the loops that they form, such as the rims of holes.
 import vectors { vec3 }
 import ./edges { Edge, user_count }
+import ./flaps
 import ./lids
 import ./mesh { Point, PointId, Triangle }
 
@@ -47,7 +48,7 @@ pub spec fn times_traced(tracing: Tracing, edge: Edge) -> Int {
 }
 
 // Traces each group of edges by itself, so that a rim can't wander from one piece to another that
-// touches it at a corner.
+// touches it at a corner. If there's a choice, a group's earlier edges are the strays.
 pub fn trace_groups(groups: [List<Edge>]) -> Tracing {
   claim every rim in result.rims { is_loop(rim) }
   claim every edge: Edge {
@@ -56,9 +57,10 @@ pub fn trace_groups(groups: [List<Edge>]) -> Tracing {
 
   var all = Tracing {}
   for group in groups {
-    tracing = trace(group)
+    (left_over, rest) = flaps.set_apart(group)
+    tracing = trace(rest)
     all.rims.extend(tracing.rims)
-    all.strays.extend(tracing.strays)
+    all.strays.extend(left_over + tracing.strays)
   }
 
   all
