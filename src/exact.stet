@@ -17,6 +17,10 @@ fn is_clear(determinant: F64, size_of_terms: F64) -> Bool {
 
 // Returns 1 if a, b and c run counterclockwise, -1 if clockwise, and 0 if they're on one line.
 pub fn turn(a: FlatPoint, b: FlatPoint, c: FlatPoint) -> Int {
+  float_turn(a, b, c) else integer_turn(a, b, c)
+}
+
+fn float_turn(a: FlatPoint, b: FlatPoint, c: FlatPoint) -> Int? {
   (u, v) = (b - a, c - a)
   (left, right) = (u.x * v.y, u.y * v.x)
   if is_clear(left - right, left.abs() + right.abs()) {
@@ -25,12 +29,16 @@ pub fn turn(a: FlatPoint, b: FlatPoint, c: FlatPoint) -> Int {
 
   // A surface made from voxels has many points that line up along an axis.
   if (u.x == 0.0 or v.y == 0.0) and (u.y == 0.0 or v.x == 0.0) { return 0 }
-  integer_turn(a, b, c)
+  none
 }
 
 // Returns 1 if `point` is in front of the triangle abc, -1 if it's behind, and 0 if it's in its
 // plane.
 pub fn side(a: Point, b: Point, c: Point, point: Point) -> Int {
+  float_side(a, b, c, point) else integer_side(a, b, c, point)
+}
+
+fn float_side(a: Point, b: Point, c: Point, point: Point) -> Int? {
   (u, v, w) = (b - a, c - a, point - a)
   left = vectors.vec3(u.y * v.z, u.z * v.x, u.x * v.y)
   right = vectors.vec3(u.z * v.y, u.x * v.z, u.y * v.x)
@@ -41,7 +49,7 @@ pub fn side(a: Point, b: Point, c: Point, point: Point) -> Int {
 
   spread = u.abs() + v.abs() + w.abs()
   if spread.x == 0.0 or spread.y == 0.0 or spread.z == 0.0 { return 0 }
-  integer_side(a, b, c, point)
+  none
 }
 
 fn integer_turn(a: FlatPoint, b: FlatPoint, c: FlatPoint) -> Int {

@@ -38,3 +38,21 @@ test "floats never overrule the integers for a point that's nearly in the plane"
     expect side(a, b, c, in_plane) == integer_side(a, b, c, in_plane)
   }
 }
+
+test "floats settle points that aren't nearly in line, even if any one of them is far off" (
+  seed: u32,
+) {
+  var rng = random.new(seed)
+  var points = List.filled_by(4, _ => vectors.vec3(rng.normal(), rng.normal(), rng.normal()))
+  points[rng.below(4)] *= 10.0.powi(rng.below(59))
+  [a, b, c, d] = points else panic("there are four")
+  expect float_turn(a.xy(), b.xy(), c.xy()) == integer_turn(a.xy(), b.xy(), c.xy())
+  expect float_side(a, b, c, d) == integer_side(a, b, c, d)
+}
+
+test "floats settle a turn in which any two points are the same" {
+  var points = [vectors.vec2(0.1, 0.7), vectors.vec2(0.3, 0.2), vectors.vec2(0.9, 0.4)]
+  index = each(0..3)
+  points[index] = points[(index + 1) % 3]
+  expect float_turn(points[0], points[1], points[2]) == 0
+}
