@@ -64,8 +64,11 @@ On a piece that's more open than that, the way that most of its area faces is ta
 ### Speed
 On four cores, a million faces take about 2 seconds and 320 MB, and ten million about 22 seconds and
 3 GB. An inside-out bone with holes takes about half as long again, and a closed one with a spike to a
-wildly distant point up to twice as long. Time grows with the square of the number of faces that meet
-at one point: a cone with 5,000 sides takes half a minute.
+wildly distant point up to twice as long.
+
+Long faces are slow. Time grows with the square of the number that meet at one point: a cone with
+5,000 sides takes 10 seconds, and one with 20,000 takes 2.5 minutes. Among a million faces, each spike
+adds about a tenth of a second.
 
 ## What's proved, and what's tested
 These are proved of the report for any triangles, whenever the check runs to its end:

@@ -20,7 +20,13 @@ pub fn turn(a: FlatPoint, b: FlatPoint, c: FlatPoint) -> Int {
   float_turn(a, b, c) else integer_turn(a, b, c)
 }
 
+// From a wildly distant point, rounding makes the others look like one. So if measuring from the
+// first point doesn't settle it, the second is tried.
 fn float_turn(a: FlatPoint, b: FlatPoint, c: FlatPoint) -> Int? {
+  turn_from(a, b, c) else turn_from(b, c, a)
+}
+
+fn turn_from(a: FlatPoint, b: FlatPoint, c: FlatPoint) -> Int? {
   (u, v) = (b - a, c - a)
   (left, right) = (u.x * v.y, u.y * v.x)
   if is_clear(left - right, left.abs() + right.abs()) {
@@ -38,7 +44,12 @@ pub fn side(a: Point, b: Point, c: Point, point: Point) -> Int {
   float_side(a, b, c, point) else integer_side(a, b, c, point)
 }
 
+// As in `float_turn`. Swapping two pairs of points keeps the sign.
 fn float_side(a: Point, b: Point, c: Point, point: Point) -> Int? {
+  side_from(a, b, c, point) else side_from(b, a, point, c)
+}
+
+fn side_from(a: Point, b: Point, c: Point, point: Point) -> Int? {
   (u, v, w) = (b - a, c - a, point - a)
   left = vectors.vec3(u.y * v.z, u.z * v.x, u.x * v.y)
   right = vectors.vec3(u.z * v.y, u.x * v.z, u.y * v.x)

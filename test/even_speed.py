@@ -5,7 +5,7 @@ import resource
 
 from large_scan import inspect
 
-MOST_RATIO = 4  # Falling back on big integers makes it 10 or more.
+MOST_RATIO = 4  # Falling back on big integers for every pair of faces makes it 4.5 to 10.
 
 
 def cpu_seconds(points, faces, exit_code):
