@@ -52,6 +52,7 @@ table BadLine      | text: Str         | problem: Problem {
   past_the_end     | "f 1 2 4"         | :no_such_point
   before_the_start | "f 1 2 -4"        | :no_such_point
   behind_a_comment | "# a\rf 1 3 2"    | :lone_return
+  behind_a_normal  | "vn 0 0 1f 1 3 2" | :unknown_line
   behind_a_group   | "g a\rf 1 3 2"    | :lone_return
 }
 
