@@ -75,3 +75,26 @@ test "damaged input is refused, or names only points that it has" (position: u16
   mesh = parse(input) catch _ { return }
   expect mesh.triangles.all(triangle => triangle.corners().all(id => id < mesh.points.size))
 }
+
+test "a lost line break never hides a point or a face behind a line of numbers" {
+  first = each(
+    "v 1 2 3",
+    "v 1 2 3 1",
+    "f 1 2 3",
+    "f 1/1/1 2/2/2 3/3/3",
+    "vn 0 0 1",
+    "vt 0.5",
+    "vt 0 1",
+    "vp 0.5",
+    "s 1",
+    "s off",
+  )
+  second = each("v 4 5 6", "f 1 3 2", "f 1//1 3//1 2//1")
+  expect parse("{three_points}{first}{each("", " ")}{second}\nf 1 2 3") fails Invalid.line(4, _)
+}
+
+test "a sloppy normal is still no reason to refuse a file" {
+  line =
+    each("vn nan nan nan", "vn -1.#IND -1.#IND -1.#IND", "vn", "vt 0 1 0", "g left lower jaw bone")
+  expect parse("{three_points}{line}\nf 1 2 3") == parse("{three_points}f 1 2 3")
+}
