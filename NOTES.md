@@ -63,6 +63,6 @@
   there, which takes all the others without one that are within the radius.
 - A line that isn't a point, a triangle, a comment, or about normals, textures, materials or groups is
   refused. So are a face that comes before its points, a coordinate beyond ±1e60, where areas could
-  overflow, a lone CR within a line, and a file with no triangles. On a line about normals, textures,
-  materials or groups, only the first word is checked.
+  overflow, a lone CR within a line, a `vn`, `vt`, `vp` or `s` line with over three values, and a file
+  with no triangles. Otherwise, only the first word of an ignored line is checked.
 - Points that no face uses are counted, and otherwise ignored.

@@ -5,8 +5,10 @@ import ./mesh { Mesh, PointId }
 // Measuring an area takes the fourth power of a length, which has to fit in an F64.
 const max_coordinate = 1e60
 
-// These say how to draw or group the faces, and don't change the surface.
-const ignored_keywords: List<Text> = ["vn", "vt", "vp", "g", "o", "s", "usemtl", "mtllib"]
+// These say how to draw or group the faces, and don't change the surface. The first kind has up to
+// three values, and the second has names.
+const drawing_keywords: List<Text> = ["vn", "vt", "vp", "s"]
+const naming_keywords: List<Text> = ["g", "o", "usemtl", "mtllib"]
 
 pub table Problem | message: Str {
   unknown_line    | "expected a point (v X Y Z) or a triangle (f A B C)"
@@ -61,7 +63,10 @@ fn add_statement(edit mesh: Mesh, words: [[u8]]) {
     count = mesh.points.size
     corners = [corner(a, count), corner(b, count), corner(c, count)]
     mesh.add_face(corners, u32(mesh.face_count() + 1))
-  } else if not ignored_keywords.any(ignored => keyword == ignored.bytes) {
+  } else if drawing_keywords.any(ignored => keyword == ignored.bytes) {
+    // Any more could be a point or a face that has lost its line break.
+    if values.size > 3 { fail Problem.unknown_line }
+  } else if not naming_keywords.any(ignored => keyword == ignored.bytes) {
     fail Problem.unknown_line
   }
 }
