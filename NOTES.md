@@ -1,6 +1,26 @@
 # Notes
 
 ## Open questions
+- **Should a rim be a hole even if a few of its edges aren't open?** It isn't. If a face beside a hole
+  is listed twice, one edge of the rim has two triangles. The whole rim is then listed as open flap
+  edges of no area, so a large hole ranks last until that face is mended. Calling it a hole would give
+  up the proved rule that all of a hole's edges are open, which is what keeps tunnels out.
+- **Is a spike a defect?** It isn't, unless it crosses something. A closed 6 mm cube with one corner at
+  3.4e38 is called sound, with a volume of 1.2e40. Reporting spikes would also fault real spines that
+  are modeled with a few long faces.
+- **Is a turntable that was scanned with the fossil the bone?** It is if it has more area, and the
+  fossil is then a loose fragment. The alternative is to prefer a closed piece.
+- **In a file that's wholly mirrored, are the cavities inside-out?** They're called loose fragments,
+  since they face out as a speck in the bone would, and only the skin is called inside-out. The
+  alternative is to take every shell in an inside-out bone as turned over with it.
+- **Should a file that may have been cut short be refused?** It isn't, if what's left is valid. One that
+  ends after a sound bone, among a second object's points or in zero bytes after a name or a comment,
+  is called sound. Nor is a face seen that a lost line break has joined to a name or a comment.
+  Refusing unused points or zero bytes would catch most cuts, and refuse some harmless exports.
+- **Are holes that touch corner to corner all around a shaft many small holes or two large ones?** The
+  order of the file's faces decides. They have the same open edges either way.
+- **Do scans with huge fans or many missed points have to be fast?** They take minutes, as README.md
+  says. Avoiding that needs a different search for crossings.
 - **What should be said when holes hide which side is bone?** Rules 8 and 9 can't be met for every
   shape. If most of a bone's area is within it, as in a sponge or a tight scroll, a tenth can be half
   of its outer skin or more. What's left may then seem too open to judge, or even look like the wall

@@ -43,7 +43,7 @@ read, and 3 if the report can't be written.
 | inside-out patch | Adjoining faces that face into the bone. |
 | crossing | Faces that meet anywhere but at a corner or an edge that both have. |
 | loose fragment | A piece that shares no edge with the bone. A sealed cavity's wall isn't one. |
-| open flap edge | An open edge that isn't part of a hole's rim. |
+| open flap edge | An open edge that closes no loop: a flap's, or one of a rim that a repeated face interrupts. |
 | branching edge | An edge that three or more triangles use. |
 | twisted edge | An edge whose faces still clash once the patches are turned over, as on a Möbius strip. |
 | face with no area | Its corners are on one line, or it names a point twice. |
@@ -51,7 +51,8 @@ read, and 3 if the report can't be written.
 
 ### Which side is the inside
 A piece that lacks up to a tenth of its surface has an inside, however long, thin or curved it is.
-NOTES.md has the exception: a sponge-like bone that has lost much of its outer skin.
+NOTES.md has the exception: a sponge-like bone that has lost much of its outer skin. Spikes to
+misplaced points, and faces at a crossing, have no say in which side that is.
 
 What's missing can't be seen, so the limit is set by how *enclosed* a piece is: how much of the view
 from the hollow side of its faces the piece itself fills, on average. That's 100% if it's closed, 80%
@@ -97,8 +98,8 @@ are turned over, the two triangles on an edge face the same way, unless it's lis
 The proofs rely on the claims of Stet's own libraries. The rest is only tested:
 - What each line of the file means, which lines are refused or ignored, welding, and passing the
   options on. The proofs begin with the triangles that come out of that.
-- That open edges which form a loop are called a hole, and not flap edges, and that an edge is called
-  twisted only if it has to be.
+- That open edges which form a loop are called a hole, and not flap edges, which loop it is where
+  there's a choice, and that an edge is called twisted only if it has to be.
 - Which side of a surface is its outside, and which piece is the bone, a cavity or a fragment. The
   tests draw blades, ribs, skull caps, rings and scrolls with up to a tenth missing, and expect
   exactly the faces that they turned over. How enclosed a piece is comes from a sample of up to 128
@@ -115,4 +116,5 @@ The proofs rely on the claims of Stet's own libraries. The rest is only tested:
 
 test/large_scan.py plants 4,000 defects among a million faces, and expects as many of each kind. It
 also turns a thin ring of that size inside-out, and riddles it with holes. test/large_spike.py pulls a
-spike out of a closed one. Indexes and overflow are checked at run time where they aren't proved.
+spike out of a closed one, and test/even_speed.py times scans that are awkward for floats. Indexes
+and overflow are checked at run time where they aren't proved.
