@@ -153,3 +153,9 @@ test "a hole keeps its rim, whichever of its teeth have flaps and whatever the f
   // A tooth and its flap are alike, so the rim may run along either.
   expect rim_sizes(mesh) == rim_sizes(ring_with_teeth())
 }
+
+test "a face that's listed twice beside a hole doesn't hide it" {
+  var mesh = samples.without(samples.cube(2.0), [2, 3])
+  samples.add(edit mesh, 0, 5, 4)
+  expect rim_sizes(mesh) == [4]
+}
