@@ -193,3 +193,34 @@ test "welding gives the faces of a file that names only the first of each double
   expect welded.triangles == expected.triangles
   expect welded.collapsed.sorted_by(face => face.number) == expected.collapsed
 }
+
+// The holes are as they were, and so are the flap edges that still have just one triangle.
+fn expect_same_openings(mesh: Mesh, edit rng: random.Rng) {
+  repeated = samples.with_copies(mesh, edit rng)
+  (before, after) = (defects_of(mesh), defects_of(repeated))
+  expect after.filter(defect => defect.kind == :hole)
+    == before.filter(defect => defect.kind == :hole)
+  expect points_named(after, :flap_edge) == points_named(before, :flap_edge).filter(ends => {
+    repeated.triangles.count(each => ends.all(point => each.corners().has(u32(point - 1)))) == 1
+  })
+}
+
+test "listing faces again never hides, changes or adds a hole in a bone" (
+  shape: samples.Shape,
+  holes: samples.Holes,
+  seed: u32,
+) {
+  var rng = random.new(seed)
+  bone = samples.thin_bone(shape, edit rng)
+  missing = if rng.chance(0.8) { samples.pick_holes(bone, holes, edit rng) } else { [] }
+  expect_same_openings(samples.without(bone, missing), edit rng)
+}
+
+test "nor among flaps, or wherever else there's a choice of rims" (
+  faces: List<[samples.FewPoints; 3]>,
+  seed: u32,
+) {
+  var rng = random.new(seed)
+  mesh = samples.tangle(faces)
+  if not mesh.triangles.is_empty() { expect_same_openings(mesh, edit rng) }
+}

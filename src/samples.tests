@@ -235,3 +235,21 @@ pub fn cube_with_flap() -> Mesh {
 pub fn mobius_strip() -> Mesh {
   tangle([[0, 1, 2], [2, 1, 3], [2, 3, 4], [4, 3, 0], [4, 0, 1]])
 }
+
+// Lists some triangles again, each anywhere after its first listing and with its corners in any
+// order. Now and then it's all of them. The faces are numbered afresh.
+pub fn with_copies(take mesh: Mesh, edit rng: random.Rng) -> Mesh {
+  share = if rng.chance(0.2) { 1.0 } else { rng.float() }
+  for index in reverse 0..mesh.triangles.size {
+    if not rng.chance(share) { continue }
+    for _ in 0..=rng.below(3) {
+      var corners = mesh.triangles[index].corners()
+      rng.shuffle(edit corners)
+      [a, b, c] = corners
+      position = index + 1 + rng.below(mesh.triangles.size - index)
+      mesh.triangles.insert(position, Triangle { a, b, c, number: 0 })
+    }
+  }
+
+  together([mesh])
+}
