@@ -1,10 +1,6 @@
 # Notes
 
 ## Open questions
-- **Should a rim be a hole even if a few of its edges aren't open?** It isn't. If a face beside a hole
-  is listed twice, one edge of the rim has two triangles. The whole rim is then listed as open flap
-  edges of no area, so a large hole ranks last until that face is mended. Calling it a hole would give
-  up the proved rule that all of a hole's edges are open, which is what keeps tunnels out.
 - **Is a spike a defect?** It isn't, unless it crosses something. A closed 6 mm cube with one corner at
   3.4e38 is called sound, with a volume of 1.2e40. Reporting spikes would also fault real spines that
   are modeled with a few long faces.
@@ -47,6 +43,7 @@
    that face into it.
 9. Holes of that size never get a bone that faces the right way called inside-out, even a thin, curved
    one such as a skull cap.
+10. Listing a face again never hides or changes a hole.
 
 ## Other rules
 - The only format is Wavefront OBJ.
@@ -58,6 +55,10 @@
 - Faces that touch count as crossing, unless they touch only at a corner or an edge that both have.
 - A face that names a point twice isn't a triangle, so it uses no edges. One with three points on a
   line does use its edges. It crosses nothing itself, but neighbors that touch along it do.
+- A copy is a face with the same three points as an earlier one, in any order, after any welding.
+  Copies count as triangles for open and branching edges, areas and volumes, and cross their face.
+- The holes are those of the same file without its copies, so a rim may run along an edge that only
+  one face and its copies use. A flap edge is always open.
 - A piece is closed when exactly two triangles use each of its edges, so a branching edge rules out a
   volume.
 - A piece that's wholly inside-out, or has crossings, still gets its volume. With crossings it's

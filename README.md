@@ -39,11 +39,11 @@ read, and 3 if the report can't be written.
 ## What it reports
 | Defect | Meaning |
 |-|-|
-| hole | A loop of open edges. An edge is open when one triangle uses it. |
+| hole | A loop of edges that are open, or would be if no face were listed again. An edge is open when one triangle uses it. |
 | inside-out patch | Adjoining faces that face into the bone. |
 | crossing | Faces that meet anywhere but at a corner or an edge that both have. |
 | loose fragment | A piece that shares no edge with the bone. A sealed cavity's wall isn't one. |
-| open flap edge | An open edge that closes no loop: a flap's, or one of a rim that a repeated face interrupts. |
+| open flap edge | An open edge that closes no loop. |
 | branching edge | An edge that three or more triangles use. |
 | twisted edge | An edge whose faces still clash once the patches are turned over, as on a Möbius strip. |
 | face with no area | Its corners are on one line, or it names a point twice. |

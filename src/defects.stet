@@ -1,4 +1,5 @@
 // Turns an inspection's findings into one list, with a position and a size for each.
+import ./copies { without_copies }
 import ./edges { Edge, user_count }
 import ./inspection { Inspection }
 import ./mesh { Mesh, Point, PointId, Triangle }
@@ -37,8 +38,8 @@ pub spec fn next_point(points: [Int], index: Int) -> Int {
   points.get(index + 1) else (points.first() else 0)
 }
 
-// How many times a defect shows the edge as open: between two points of a hole, or as a flap's.
-pub spec fn times_shown_open(defect: Defect, edge: Edge) -> Int {
+// How many times a defect shows the edge: between two points of a hole, or as a flap's.
+pub spec fn times_shown(defect: Defect, edge: Edge) -> Int {
   points = defect.points
   match defect.kind {
     :hole => range_list(0, points.size)
@@ -54,6 +55,18 @@ pub spec fn is_open_loop(points: [Int], triangles: [Triangle]) -> Bool {
     (every earlier in 0..index { points[earlier] != point }) and any edge: Edge {
       are_ends(point, next_point(points, index), edge) and user_count(triangles, edge) == 1
     }
+  }
+}
+
+// But for copies, only open edges join a hole's points. A flap's edge is open even with them.
+pub spec fn is_borne_out(defect: Defect, triangles: [Triangle]) -> Bool {
+  points = defect.points
+  match defect.kind {
+    :hole => is_open_loop(points, without_copies(triangles))
+    :flap_edge => points.size == 2 and any edge: Edge {
+      are_ends(points[0], points[1], edge) and user_count(triangles, edge) == 1
+    }
+    else => true
   }
 }
 
@@ -76,7 +89,7 @@ pub spec fn count_of_kind(defects: [Defect], kind: Kind) -> Int {
 }
 
 pub fn list(mesh: Mesh, found: Inspection) -> List<Defect> {
-  proved require every rim in found.openings.rims { rims.is_open_rim(rim, mesh.triangles) }
+  proved require inspection.are_openings(found.openings, mesh.triangles)
 
   // Each finding is one defect, of its own kind.
   claim every kind: Kind {
@@ -85,12 +98,10 @@ pub fn list(mesh: Mesh, found: Inspection) -> List<Defect> {
 
   // The holes and flaps show just the edges that were traced.
   claim every edge: Edge {
-    result.sum(defect => times_shown_open(defect, edge)) == rims.times_traced(found.openings, edge)
+    result.sum(defect => times_shown(defect, edge)) == rims.times_traced(found.openings, edge)
   }
 
-  claim every defect in result {
-    if defect.kind == :hole { is_open_loop(defect.points, mesh.triangles) }
-  }
+  claim every defect in result { is_borne_out(defect, mesh.triangles) }
 
   var defects = List<Defect>()
   for done, kind in Kind.all {
@@ -100,7 +111,7 @@ pub fn list(mesh: Mesh, found: Inspection) -> List<Defect> {
     }
 
     invariant every edge: Edge {
-      defects.sum(defect => times_shown_open(defect, edge))
+      defects.sum(defect => times_shown(defect, edge))
         == (if Int(Kind.hole) < done { times_in_rims(found.openings.rims, edge) } else { 0 })
           + (if Int(Kind.flap_edge) < done { found.openings.strays.count_of(edge) } else { 0 })
     }
@@ -112,14 +123,11 @@ pub fn list(mesh: Mesh, found: Inspection) -> List<Defect> {
 }
 
 fn of_kind(mesh: Mesh, found: Inspection, kind: Kind) -> List<Defect> {
-  proved require every rim in found.openings.rims { rims.is_open_rim(rim, mesh.triangles) }
+  proved require inspection.are_openings(found.openings, mesh.triangles)
   claim result.size == finding_count(mesh, found, kind)
-  claim every defect in result {
-    defect.kind == kind and if kind == :hole { is_open_loop(defect.points, mesh.triangles) }
-  }
-
+  claim every defect in result { defect.kind == kind and is_borne_out(defect, mesh.triangles) }
   claim every edge: Edge {
-    result.sum(defect => times_shown_open(defect, edge)) == match kind {
+    result.sum(defect => times_shown(defect, edge)) == match kind {
       :hole => times_in_rims(found.openings.rims, edge)
       :flap_edge => found.openings.strays.count_of(edge)
       else => 0
@@ -164,10 +172,10 @@ fn fragments(mesh: Mesh, found: Inspection) -> List<Defect> {
 }
 
 fn hole(mesh: Mesh, rim: Rim) -> Defect {
-  proved require rims.is_open_rim(rim, mesh.triangles)
-  claim result.kind == :hole and is_open_loop(result.points, mesh.triangles)
+  proved require rims.is_open_rim(rim, without_copies(mesh.triangles))
+  claim result.kind == :hole and is_open_loop(result.points, without_copies(mesh.triangles))
   claim every edge: Edge {
-    times_shown_open(result, edge) == rims.times_walked(rim.steps, edge)
+    times_shown(result, edge) == rims.times_walked(rim.steps, edge)
   }
 
   Defect {
@@ -191,7 +199,7 @@ fn of_edges(mesh: Mesh, kind: Kind, edges: [Edge]) -> List<Defect> {
   claim result.size == edges.size and every defect in result { defect.kind == kind }
   claim every edge: Edge {
     if kind == :flap_edge {
-      result.sum(defect => times_shown_open(defect, edge)) == edges.count_of(edge)
+      result.sum(defect => times_shown(defect, edge)) == edges.count_of(edge)
     }
   }
 

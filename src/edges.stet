@@ -37,7 +37,7 @@ pub fn Usage.joint(self) -> Joint {
   }
 }
 
-spec fn has_corner(triangle: Triangle, id: PointId) -> Bool {
+pub spec fn has_corner(triangle: Triangle, id: PointId) -> Bool {
   triangle.a == id or triangle.b == id or triangle.c == id
 }
 

@@ -23,7 +23,6 @@ pub data Facing {
   flipped: List<List<Size>>,  // The triangles of each inside-out patch.
   twisted: List<Edge>,  // Clashes that remain once those are turned over, as on a Möbius strip.
   lines_cavity: List<Bool>,  // For each triangle, whether it's in the wall of a cavity.
-  sheets: Partition,
 }
 
 pub spec fn Facing.is_flipped(self, index: Size) -> Bool {
@@ -41,13 +40,27 @@ pub spec fn mends(facing: Facing, table: EdgeTable) -> Bool {
   }
 }
 
-pub fn inspect(mesh: Mesh, table: EdgeTable, tree: bvh.Tree, crossings: Crossings) -> Facing {
+pub fn sheets_of(table: EdgeTable, count: Size) -> Partition {
+  proved require is_within(table, count)
+  claim result.group_of.size == count and spans(result.group_of, table, joins_clashing: true)
+
+  group_triangles(table, count, joins_clashing: true)
+}
+
+pub fn inspect(
+  mesh: Mesh,
+  table: EdgeTable,
+  sheets: Partition,
+  tree: bvh.Tree,
+  crossings: Crossings,
+) -> Facing {
   proved require is_within(table, mesh.triangles.size)
+  proved require sheets.group_of.size == mesh.triangles.size
+  proved require spans(sheets.group_of, table, joins_clashing: true)
   claim mends(result, table)
 
   count = mesh.triangles.size
   patches = group_triangles(table, count, joins_clashing: false)
-  sheets = group_triangles(table, count, joins_clashing: true)
   (camp_of_patch, twisted) = sort_into_camps(table, patches)
   border = Set.of(edges.with_joint(table, :open) + edges.with_joint(table, :branching))
 
@@ -83,11 +96,8 @@ pub fn inspect(mesh: Mesh, table: EdgeTable, tree: bvh.Tree, crossings: Crossing
   )
   flipped = patches_where(patches, is_wrong)
   lines_cavity = sheets.group_of.map(sheet => verdicts[sheet].is_cavity)
-  Facing { flipped, twisted, lines_cavity, sheets }
+  Facing { flipped, twisted, lines_cavity }
 }
-
-// How many triangles are in the same sheet as this one.
-pub fn Facing.sheet_size(self, index: Size) -> Size { @sheets.groups[@sheets.group_of[index]].size }
 
 // A piece may have several sheets, and is a cavity if most of its area lines one.
 pub fn Facing.is_cavity(self, mesh: Mesh, piece: [Size]) -> Bool {

@@ -3,8 +3,8 @@ import ./mesh { Point }
 import ./samples
 
 fn facing_of(mesh: Mesh) -> Facing {
-  tree = mesh.box_tree()
-  inspect(mesh, edges.tabulate(mesh.triangles), tree, crossings.find(mesh, tree))
+  (table, tree) = (edges.tabulate(mesh.triangles), mesh.box_tree())
+  inspect(mesh, table, sheets_of(table, mesh.triangles.size), tree, crossings.find(mesh, tree))
 }
 
 test "the flipped triangles are the ones reported, even if they're most of the bone" (

@@ -1,9 +1,10 @@
 // Runs every check on a mesh.
+import ./copies { without_copies }
 import ./crossings { Crossings }
 import ./doubles
 import ./edges { Edge, EdgeTable, has_edge, runs, user_count }
 import ./facing { Facing }
-import ./mesh { Mesh, PointId }
+import ./mesh { Mesh, PointId, Triangle }
 import ./partition { Partition }
 import ./pieces { Piece, Role }
 import ./rims { Tracing }
@@ -21,20 +22,29 @@ pub data Inspection {
   roles: List<Role>,
 }
 
+// An open edge is in one rim or is a stray, and a stray is always open. But for copies, only one
+// triangle uses each edge of a rim. Every edge of a tunnel's complete wall has two, so no hole is
+// reported there, whatever is wrong with the rest of the bone.
+pub spec fn are_openings(openings: Tracing, triangles: [Triangle]) -> Bool {
+  (every rim in openings.rims { rims.is_open_rim(rim, without_copies(triangles)) })
+    and (every edge in openings.strays { user_count(triangles, edge) == 1 })
+    and every edge: Edge {
+      Int(user_count(triangles, edge) == 1)
+        <= rims.times_traced(openings, edge)
+        <= Int(user_count(without_copies(triangles), edge) == 1)
+    }
+}
+
 pub fn inspect(mesh: Mesh) -> Inspection {
-  // An edge is called open exactly when one triangle uses it, and is then in one rim or is a stray.
+  // An edge is called open exactly when one triangle uses it.
   claim every edge: Edge {
     result.open_edges.count_of(edge) == Int(user_count(mesh.triangles, edge) == 1)
-      and rims.times_traced(result.openings, edge) == result.open_edges.count_of(edge)
   }
 
+  claim are_openings(result.openings, mesh.triangles)
   claim every edge: Edge {
     result.branching_edges.count_of(edge) == Int(user_count(mesh.triangles, edge) > 2)
   }
-
-  // A hole has a rim, and only one triangle uses each edge of it. Every edge of a tunnel's complete
-  // wall has two, so no hole is reported there, whatever is wrong with the rest of the bone.
-  claim every rim in result.openings.rims { rims.is_open_rim(rim, mesh.triangles) }
 
   // Each triangle is in one piece, along with all that are joined to it through edges and no
   // others.
@@ -64,19 +74,28 @@ pub fn inspect(mesh: Mesh) -> Inspection {
     pieces.is_consistent(mesh.triangles)
   }
 
+  originals = copies.find(mesh.triangles).originals
   table = edges.tabulate(mesh.triangles)
+  sheets = facing.sheets_of(table, mesh.triangles.size)
   tree = mesh.box_tree()
   by_piece = pieces.split(mesh, table)
   open_edges = edges.with_joint(table, :open)
   crossed = crossings.find(mesh, tree)
-  facings = facing.inspect(mesh, table, tree, crossed)
+  facings = facing.inspect(mesh, table, sheets, tree, crossed)
   measured = by_piece.groups.map(members => pieces.measure(mesh, members))
   is_cavity = by_piece.groups.map(members => facings.is_cavity(mesh, members))
   roles = pieces.assign_roles(measured, is_cavity)
 
-  // A flap is a small sheet, so its edges come first.
-  flaps_first = open_edges.sorted_by(edge => facings.sheet_size(table[edge].first))
-  openings = rims.trace_groups(group_edges(flaps_first, table, by_piece))
+  openings = if originals.size == mesh.triangles.size {
+    trace_openings(table, sheets, by_piece)
+  } else {
+    plain = Mesh { triangles: originals }
+    plain_table = edges.tabulate(originals)
+    plain_sheets = facing.sheets_of(plain_table, originals.size)
+    traced = trace_openings(plain_table, plain_sheets, pieces.split(plain, plain_table))
+    Tracing { ..traced, strays: traced.strays.filter(edge => table[edge].joint() is :open) }
+  }
+
   Inspection {
     open_edges,
     branching_edges: edges.with_joint(table, :branching),
@@ -88,6 +107,13 @@ pub fn inspect(mesh: Mesh) -> Inspection {
     pieces: measured,
     roles,
   }
+}
+
+fn trace_openings(table: EdgeTable, sheets: Partition, by_piece: Partition) -> Tracing {
+  // A flap is a small sheet, so its edges come first.
+  flaps_first = edges.with_joint(table, :open)
+    .sorted_by(edge => sheets.groups[sheets.group_of[table[edge].first]].size)
+  rims.trace_groups(group_edges(flaps_first, table, by_piece))
 }
 
 fn group_edges(chosen: [Edge], table: EdgeTable, by_piece: Partition) -> List<List<Edge>> {

@@ -1,5 +1,6 @@
 // All that the user is told about a scan. Points and faces are numbered from 1, as in its file.
 import json { Json }
+import ./copies { without_copies }
 import ./defects { Defect }
 import ./edges { Edge, user_count }
 import ./inspection { Inspection }
@@ -96,23 +97,23 @@ pub fn on(mesh: Mesh, chosen_radius: F64? = none) -> Report {
       and mesh.collapsed.is_empty()
   }
 
-  // An edge is counted as open, and is shown once in a hole or as a flap, exactly when one
-  // triangle uses it.
+  // An edge is counted as open exactly when one triangle uses it.
   claim any open: List<Edge> {
     result.open_edge_count == open.size and every edge: Edge {
       open.count_of(edge) == Int(user_count(mesh.triangles, edge) == 1)
     }
   }
 
+  // An open edge is shown once, in a hole or as a flap. So may be one that only a face and its
+  // copies use, and no other is.
   claim every edge: Edge {
-    listed(result.places).sum(defect => defects.times_shown_open(defect, edge))
-      == Int(user_count(mesh.triangles, edge) == 1)
+    Int(user_count(mesh.triangles, edge) == 1)
+      <= listed(result.places).sum(defect => defects.times_shown(defect, edge))
+      <= Int(user_count(without_copies(mesh.triangles), edge) == 1)
   }
 
-  // Only open edges join a hole's points, so no hole runs along a tunnel's complete wall.
-  claim every defect in listed(result.places) {
-    if defect.kind == :hole { defects.is_open_loop(defect.points, mesh.triangles) }
-  }
+  // No hole runs along a tunnel's complete wall, and a flap's edge is open.
+  claim every defect in listed(result.places) { defects.is_borne_out(defect, mesh.triangles) }
 
   // A place reaches no farther than the radius, and larger places come first.
   claim if chosen_radius is some(chosen) { identical(result.radius, chosen) }
