@@ -92,10 +92,10 @@ test "a report that can't be written ends with 3" with scenarios {
 }
 
 // `points` and `faces` have the numbers of an OBJ file's lines, with commas between the lines.
-fn expect_defects(points: Str, faces: Str, report: Str) {
+fn expect_defects(points: Str, faces: Str, report: Str, options: Str = "") {
   scan = "v {points.replace(", ", "\nv ")}\nf {faces.replace(", ", "\nf ")}\n"
   with_tool(() => {
-    expect run_command("-", input: scan) == CommandResult { exit_code: 1, stdout: report }
+    expect run_command("- {options}", input: scan) == CommandResult { exit_code: 1, stdout: report }
   })
 }
 
@@ -270,6 +270,86 @@ test "a flat sheet has no inside" with scenarios {
 
     Piece  Faces  Area  Center       Volume
     bone       2   900  (15, 15, 0)  none (not closed)
+
+    """)
+}
+
+test "a copy that faces outward isn't inside-out, and leaves the hole beside it whole"
+    with scenarios {
+  faces = "1 4 3, 1 3 2, 1 2 6, 1 6 5, 2 3 7, 2 7 6, 3 4 8, 3 8 7, 5 6 7, 5 7 8, 1 4 3"
+  expect_defects(blade_points, faces, """
+    NOT SOUND: 4 defects in 2 places
+      1 hole, 1 crossing, 2 branching edges
+      8 points, 11 faces, 3 open edges
+
+    Places, largest first (radius 6.18648)
+
+    1. At (60, 0, 1.5), area 360: 1 hole
+         hole  area 360  at (60, 0, 1.5)  points 1, 5, 8, 4
+
+    2. At (0, 10, 2), area 90: 1 crossing, 2 branching edges
+         crossing        area 90  at (0, 10, 2)    faces 1, 11
+         branching edge  area 0   at (0, 15, 3)    points 3, 4
+         branching edge  area 0   at (0, 15, 1.5)  points 1, 3
+
+    Piece  Faces  Area  Center         Volume
+    bone      11  7785  (60, 15, 1.5)  none (not closed)
+
+    """)
+}
+
+test "a copy that faces inward is inside-out, and its face isn't" with scenarios {
+  faces = "1 4 3, 1 3 2, 1 2 6, 1 6 5, 2 3 7, 2 7 6, 3 4 8, 3 8 7, 5 6 7, 5 7 8, 3 4 1"
+  expect_defects(
+    blade_points,
+    faces,
+    """
+      NOT SOUND: 5 defects in 2 places
+        1 hole, 1 inside-out patch, 1 crossing, 2 branching edges
+        8 points, 11 faces, 3 open edges
+
+      Places, largest first (radius 6.18648)
+
+      1. At (60, 0, 1.5), area 360: 1 hole
+           hole  area 360  at (60, 0, 1.5)  points 1, 5, 8, 4
+
+      2. At (0, 10, 2), area 135: 1 inside-out patch, 1 crossing, 2 branching edges
+           crossing          area 90  at (0, 10, 2)    faces 1, 11
+           inside-out patch  area 45  at (0, 10, 2)    face 11
+           branching edge    area 0   at (0, 15, 3)    points 3, 4
+           branching edge    area 0   at (0, 15, 1.5)  points 1, 3
+
+      Piece  Faces  Area  Center         Volume
+      bone      11  7785  (60, 15, 1.5)  none (not closed)
+
+      """,
+    options: "--all",
+  )
+}
+
+test "on an inside-out bone, a face is in the patch even if it has a copy" with scenarios {
+  faces =
+    "3 4 1, 2 3 1, 6 2 1, 5 6 1, 7 3 2, 6 7 2, 8 4 3, 7 8 3, 7 6 5, 8 7 5, 5 1 4, 8 5 4, " + "1 4 3"
+  expect_defects(blade_points, faces, """
+    NOT SOUND: 5 defects in 3 places
+      1 inside-out patch, 1 crossing, 3 branching edges
+      8 points, 13 faces, 0 open edges
+
+    Places, largest first (radius 6.18648)
+
+    1. At (40, 20, 0), area 8100: 1 inside-out patch
+         inside-out patch  area 8100  at (40, 20, 0)  faces 1, 2, 3, 4 and 8 more
+
+    2. At (0, 10, 2), area 90: 1 crossing, 2 branching edges
+         crossing        area 90  at (0, 10, 2)    faces 1, 13
+         branching edge  area 0   at (0, 15, 3)    points 3, 4
+         branching edge  area 0   at (0, 15, 1.5)  points 1, 3
+
+    3. At (0, 0, 1.5), area 0: 1 branching edge
+         branching edge  area 0  at (0, 0, 1.5)  points 1, 4
+
+    Piece  Faces  Area  Center         Volume
+    bone      13  8145  (60, 15, 1.5)  none (not closed)
 
     """)
 }
