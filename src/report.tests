@@ -68,9 +68,12 @@ fn spiked_cube(power: Int, seed: u32) -> Mesh {
   mesh
 }
 
+fn listed_of(report: Report, kind: defects.Kind) -> List<Defect> {
+  report.places.flat_map(place => place.defects).filter(defect => defect.kind == kind)
+}
+
 fn flipped_faces(report: Report) -> List<Int> {
-  defects = report.places.flat_map(place => place.defects)
-  defects.filter(defect => defect.kind == :flipped_patch).flat_map(defect => defect.faces).sorted()
+  listed_of(report, :flipped_patch).flat_map(defect => defect.faces).sorted()
 }
 
 type Power = Int where 0 <= it <= 58
@@ -196,4 +199,37 @@ test "wherever a few points are misplaced, just the faces that were turned over 
   }
 
   expect flipped_faces(on(mesh)) == turned
+}
+
+test "a face and its copies are each inside-out just if they face into the bone" (
+  shape: samples.Shape,
+  holes: samples.Holes?,
+  is_cavity: Bool,
+  seed: u32,
+) {
+  var rng = random.new(seed)
+  var right = samples.thin_bone(shape, edit rng)
+  if holes is some(kind) { right = samples.holed(right, kind, edit rng) }
+  if is_cavity {
+    right = samples.together([samples.inverted(right), samples.cube(2e4, vec3(-1e4, -1e4, -1e4))])
+  }
+
+  // A cavity's wall is left as it is, since it would be a fragment if most of it were turned.
+  var mesh = copy right
+  share = if is_cavity { 0.0 } else { [0.0, 1.0, rng.float()][rng.below(3)] }
+  for index in 0..mesh.triangles.size {
+    if rng.chance(share) { samples.flip(edit mesh, index) }
+  }
+
+  mesh = samples.with_copies(mesh, edit rng)
+  outward =
+    Set.of(right.triangles.flat_map(t => [(t.a, t.b, t.c), (t.b, t.c, t.a), (t.c, t.a, t.b)]))
+  wrong = Mesh { triangles: mesh.triangles.filter(t => not outward.has((t.a, t.b, t.c))) }
+  adjoining = pieces.split(wrong, edges.tabulate(wrong.triangles)).groups
+  report = on(mesh)
+  patches = listed_of(report, :flipped_patch).map(patch => patch.faces)
+  expect patches.sorted()
+    == adjoining.map(group => group.map(index => Int(wrong.triangles[index].number)))
+  expect listed_of(report, :twisted_edge).is_empty()
+  expect report.pieces.count(piece => piece.role == :cavity) == Int(is_cavity)
 }
