@@ -58,7 +58,9 @@
 - A copy is a face with the same three points as an earlier one, in any order, after any welding.
   Copies count as triangles for open and branching edges, areas and volumes, and cross their face.
 - The holes are those of the same file without its copies, so a rim may run along an edge that only
-  one face and its copies use. A flap edge is always open.
+  one face and its copies use. Such an edge is never twisted. A flap edge is always open.
+- Which side is the inside, and which edges are twisted, is judged without the copies. A face and its
+  copies are then each inside-out if they face into the bone, and join the patch that they adjoin.
 - A piece is closed when exactly two triangles use each of its edges, so a branching edge rules out a
   volume.
 - A piece that's wholly inside-out, or has crossings, still gets its volume. With crossings it's

@@ -3,8 +3,11 @@
 import ./edges { Edge, has_corner, user_count }
 import ./mesh { PointId, Triangle }
 
-// For each triangle, `original_of` has the position in `originals` of the one with its points.
-pub data Copies { originals: List<Triangle>, original_of: List<Size> }
+pub data Copies {
+  originals: List<Triangle>,
+  indexes: List<Size>,      // For each original, its index among all the triangles.
+  original_of: List<Size>,  // For each triangle, the position of its original in those two lists.
+}
 
 pub spec fn have_same_points(one: Triangle, other: Triangle) -> Bool {
   has_corner(other, one.a) and has_corner(other, one.b) and has_corner(other, one.c)
@@ -25,15 +28,30 @@ pub spec fn without_copies(triangles: [Triangle]) -> [Triangle] {
 pub fn find(triangles: [Triangle]) -> Copies {
   claim result.originals == without_copies(triangles)
 
-  var originals = List<Triangle>(), original_of = List<Size>()
+  var originals = List<Triangle>(), indexes = List<Size>(), original_of = List<Size>()
   var positions = Map<(PointId, PointId, PointId), Size>()
-  for triangle in triangles {
+  for index, triangle in triangles {
     position = positions.get_or_insert(points_in_order(triangle), originals.size)
-    if position == originals.size { originals.push(triangle) }
+    if position == originals.size {
+      originals.push(triangle)
+      indexes.push(index)
+    }
+
     original_of.push(position)
   }
 
-  Copies { originals, original_of }
+  Copies { originals, indexes, original_of }
+}
+
+// Whether a triangle faces the other way from one that has the same points.
+pub fn is_reversed(one: Triangle, other: Triangle) -> Bool {
+  turns_upward(one) != turns_upward(other)
+}
+
+// Whether the corners, read from the lowest, are in ascending order.
+fn turns_upward(triangle: Triangle) -> Bool {
+  [a, b, c] = triangle.corners()
+  a < b < c or b < c < a or c < a < b
 }
 
 fn points_in_order(triangle: Triangle) -> (PointId, PointId, PointId) {

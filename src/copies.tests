@@ -12,4 +12,5 @@ test "a triangle's original is the first with the same three points, in any orde
   found = find(triangles)
   expect found.original_of.map(position => found.originals[position]) == firsts
   expect found.originals == triangles.filter(triangle => firsts.has(triangle))
+  expect found.indexes.map(index => triangles[index]) == found.originals
 }

@@ -3,6 +3,7 @@ import graph { UnionFind }
 import parallel
 import extra/space/bvh
 import ./contact { Facet }
+import ./copies { Copies }
 import ./mesh { Mesh, PointId }
 
 // A triangle, and one of the triangles that it crosses. Keeping every pair could take memory
@@ -31,6 +32,26 @@ pub fn Crossings.faults(self, mesh: Mesh) -> List<Fault> {
 
   for index in faulty { faults[index] = :faulty }
   faults
+}
+
+// Turns the crossings of the mesh's originals into those of all its triangles.
+pub fn Crossings.with_copies(self, mesh: Mesh, copies: Copies) -> Crossings {
+  flat_originals = Set.of(@flat)
+  var flat = List<Size>()
+  var crossed =
+    Map.of(@clusters.flatten(), hit => (copies.indexes[hit.triangle], copies.indexes[hit.crossed]))
+  for triangle, original in copies.original_of {
+    first = copies.indexes[original]
+    if flat_originals.has(original) {
+      flat.push(triangle)
+    } else if triangle != first {
+      crossed[triangle] = first
+      _ = crossed.get_or_insert(first, triangle)
+    }
+  }
+
+  hits = crossed.map((triangle, other) => Hit { triangle, crossed: other })
+  Crossings { clusters: cluster(mesh, hits.sorted_by(hit => hit.triangle)), flat }
 }
 
 // There are enough of these to keep the cores evenly busy.

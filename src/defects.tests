@@ -113,6 +113,11 @@ fn edges_where(is_chosen: fn([Int]) -> Bool) -> List<List<Int>> {
   pairs.filter(ends => is_chosen(ends)).sorted()
 }
 
+fn lowest_first(corners: [samples.FewPoints; 3]) -> [samples.FewPoints; 3] {
+  [a, b, c] = corners
+  if a < min(b, c) { [a, b, c] } else if b < c { [b, c, a] } else { [c, a, b] }
+}
+
 fn faces_named(defects: [Defect], kind: Kind) -> List<Int> {
   defects.filter(defect => defect.kind == kind).flat_map(defect => defect.faces).sorted()
 }
@@ -144,6 +149,10 @@ test "defects name the points and faces that a plain search finds" (scan: Scan) 
 
   var mended = copy scan
   for number in faces_named(defects, :flipped_patch) { mended.faces[number - 1].reverse() }
+
+  // Once they're turned over, a face's copies are just like it, and don't twist its edges.
+  mended.faces = mended.faces.map(lowest_first).sorted()
+  mended.faces.dedup()
   expect points_named(defects, :twisted_edge)
     == edges_where(ends => mended.directions(ends) is [one, other] and one == other)
 }

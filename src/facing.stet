@@ -8,9 +8,10 @@ import vectors { vec3 }
 import extra/space { Bounds }
 import extra/space/bvh
 import ./contact
+import ./copies { Copies }
 import ./crossings { Crossings, Fault }
 import ./edges { Edge, EdgeTable, Usage }
-import ./mesh { Mesh }
+import ./mesh { Mesh, Triangle }
 import ./partition { Partition }
 import ./rims
 import ./spikes
@@ -97,6 +98,42 @@ pub fn inspect(
   flipped = patches_where(patches, is_wrong)
   lines_cavity = sheets.group_of.map(sheet => verdicts[sheet].is_cavity)
   Facing { flipped, twisted, lines_cavity }
+}
+
+// Turns the facing of the originals, whose edges are in the table, into that of all the triangles.
+pub fn Facing.with_copies(
+  self,
+  triangles: [Triangle],
+  repeats: Copies,
+  table: EdgeTable,
+) -> Facing {
+  flipped_originals = Set.of(@flipped.flatten())
+  all: List<Size> = List.filled_by(triangles.size, index => index)
+  wrong = all.filter(index => {
+    original = repeats.original_of[index]
+    flipped_originals.has(original)
+      != copies.is_reversed(triangles[index], repeats.originals[original])
+  })
+
+  // Wrong triangles on one edge face the same way, unless it's twisted.
+  has_wrong = Set.of(wrong.map(index => repeats.original_of[index]))
+  twisted = Set.of(@twisted)
+  var patches = UnionFind()
+  for edge, usage in table {
+    if joins(usage, joins_clashing: true)
+        and has_wrong.has(usage.first)
+        and has_wrong.has(usage.last)
+        and not twisted.has(edge) {
+      _ = patches.union(usage.first, usage.last)
+    }
+  }
+
+  patch_of = patches.labels(repeats.originals.size)
+  Facing {
+    flipped: wrong.group_by(index => patch_of[repeats.original_of[index]]).values(),
+    twisted: @twisted,
+    lines_cavity: repeats.original_of.map(original => @lines_cavity[original]),
+  }
 }
 
 // A piece may have several sheets, and is a cavity if most of its area lines one.

@@ -1,5 +1,5 @@
 // Runs every check on a mesh.
-import ./copies { without_copies }
+import ./copies { Copies, have_same_points, without_copies }
 import ./crossings { Crossings }
 import ./doubles
 import ./edges { Edge, EdgeTable, has_edge, runs, user_count }
@@ -35,6 +35,24 @@ pub spec fn are_openings(openings: Tracing, triangles: [Triangle]) -> Bool {
     }
 }
 
+// Once the inside-out patches are turned over, a face's copies run along an edge as it does, and
+// its neighbor runs the other way, unless the edge is twisted or more than two originals use it.
+spec fn is_mended(facings: Facing, triangles: [Triangle]) -> Bool {
+  every edge: Edge {
+    if user_count(without_copies(triangles), edge) <= 2 and not facings.twisted.has(edge) {
+      every a, one in triangles {
+        every b, other in triangles {
+          if has_edge(one, edge) and has_edge(other, edge) {
+            run_alike = runs(one, edge.low, edge.high) == runs(other, edge.low, edge.high)
+            agree = run_alike == have_same_points(one, other)
+            agree == (facings.is_flipped(a) == facings.is_flipped(b))
+          }
+        }
+      }
+    }
+  }
+}
+
 pub fn inspect(mesh: Mesh) -> Inspection {
   // An edge is called open exactly when one triangle uses it.
   claim every edge: Edge {
@@ -54,50 +72,28 @@ pub fn inspect(mesh: Mesh) -> Inspection {
     pieces.are_picked(piece.triangles, result.by_piece.groups[index], mesh.triangles)
   }
 
-  // Once the inside-out patches are turned over, neighbors agree at every edge that isn't twisted.
-  claim every edge: Edge {
-    if user_count(mesh.triangles, edge) == 2 and not result.facing.twisted.has(edge) {
-      every a, one in mesh.triangles {
-        every b, other in mesh.triangles {
-          if a != b and has_edge(one, edge) and has_edge(other, edge) {
-            agree = runs(one, edge.low, edge.high) != runs(other, edge.low, edge.high)
-            agree == (result.facing.is_flipped(a) == result.facing.is_flipped(b))
-          }
-        }
-      }
-    }
-  }
-
+  claim is_mended(result.facing, mesh.triangles)
   claim if result.facing.flipped.is_empty()
       and result.facing.twisted.is_empty()
-      and result.branching_edges.is_empty() {
+      and result.branching_edges.is_empty()
+      and result.crossings.clusters.is_empty()
+      and result.crossings.flat.is_empty() {
     pieces.is_consistent(mesh.triangles)
   }
 
-  originals = copies.find(mesh.triangles).originals
-  table = edges.tabulate(mesh.triangles)
-  sheets = facing.sheets_of(table, mesh.triangles.size)
-  tree = mesh.box_tree()
-  by_piece = pieces.split(mesh, table)
-  open_edges = edges.with_joint(table, :open)
-  crossed = crossings.find(mesh, tree)
-  facings = facing.inspect(mesh, table, sheets, tree, crossed)
+  repeats = copies.find(mesh.triangles)
+  has_copies = repeats.originals.size < mesh.triangles.size
+  Survey { table, by_piece, openings, facings, crossed } = if has_copies {
+    survey_with_copies(mesh, repeats)
+  } else {
+    survey(mesh)
+  }
+
   measured = by_piece.groups.map(members => pieces.measure(mesh, members))
   is_cavity = by_piece.groups.map(members => facings.is_cavity(mesh, members))
   roles = pieces.assign_roles(measured, is_cavity)
-
-  openings = if originals.size == mesh.triangles.size {
-    trace_openings(table, sheets, by_piece)
-  } else {
-    plain = Mesh { triangles: originals }
-    plain_table = edges.tabulate(originals)
-    plain_sheets = facing.sheets_of(plain_table, originals.size)
-    traced = trace_openings(plain_table, plain_sheets, pieces.split(plain, plain_table))
-    Tracing { ..traced, strays: traced.strays.filter(edge => table[edge].joint() is :open) }
-  }
-
   Inspection {
-    open_edges,
+    open_edges: edges.with_joint(table, :open),
     branching_edges: edges.with_joint(table, :branching),
     openings,
     facing: facings,
@@ -106,6 +102,45 @@ pub fn inspect(mesh: Mesh) -> Inspection {
     by_piece,
     pieces: measured,
     roles,
+  }
+}
+
+// How a mesh's triangles lie against each other.
+data Survey {
+  table: EdgeTable,
+  by_piece: Partition,
+  openings: Tracing,
+  facings: Facing,
+  crossed: Crossings,
+}
+
+// The mesh has no copies.
+fn survey(mesh: Mesh) -> Survey {
+  table = edges.tabulate(mesh.triangles)
+  tree = mesh.box_tree()
+  by_piece = pieces.split(mesh, table)
+  sheets = facing.sheets_of(table, mesh.triangles.size)
+  crossed = crossings.find(mesh, tree)
+  facings = facing.inspect(mesh, table, sheets, tree, crossed)
+  openings = trace_openings(table, sheets, by_piece)
+  Survey { table, by_piece, openings, facings, crossed }
+}
+
+// A copy would break up a rim and cut its face off from its neighbors, so the originals are
+// surveyed first.
+fn survey_with_copies(mesh: Mesh, repeats: Copies) -> Survey {
+  plain = survey(Mesh { ..mesh, triangles: repeats.originals })
+  facings = plain.facings.with_copies(mesh.triangles, repeats, plain.table)
+  crossed = plain.crossed.with_copies(mesh, repeats)
+  table = edges.tabulate(mesh.triangles)
+  by_piece = pieces.split(mesh, table)
+  strays = plain.openings.strays.filter(edge => table[edge].joint() is :open)
+  Survey {
+    table,
+    by_piece,
+    openings: Tracing { rims: plain.openings.rims, strays },
+    facings,
+    crossed,
   }
 }
 
