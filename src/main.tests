@@ -353,3 +353,22 @@ test "on an inside-out bone, a face is in the patch even if it has a copy" with 
 
     """)
 }
+
+test "a closed cube with a spike isn't sound, and its volume is unreliable" with scenarios {
+  points = "0 0 0, 0 6 0, 0 6 6, 0 0 6, 6 0 0, 6 6 0, 6 6 9999, 6 0 6"
+  faces = "1 4 3, 1 3 2, 1 2 6, 1 6 5, 2 3 7, 2 7 6, 3 4 8, 3 8 7, 5 6 7, 5 7 8, 4 1 5, 4 5 8"
+  expect_defects(points, faces, """
+    NOT SOUND: 1 defect in 1 place
+      1 spike
+      8 points, 12 faces, 0 open edges
+
+    Places, largest first (radius 0.519615)
+
+    1. At (3.6, 3.6, 2.4), area 102427: 1 spike
+         spike  area 102427  at (3.6, 3.6, 2.4)  point 7
+
+    Piece  Faces    Area  Center          Volume
+    bone      12  102553  (3, 3, 4999.5)  60174 (unreliable: spike)
+
+    """)
+}
