@@ -233,3 +233,31 @@ test "a face and its copies are each inside-out just if they face into the bone"
   expect listed_of(report, :twisted_edge).is_empty()
   expect report.pieces.count(piece => piece.role == :cavity) == Int(is_cavity)
 }
+
+test "each missed point on the bone or a cavity's wall is a spike, and none on a fragment is" (
+  shape: samples.Shape,
+  role: Role,
+  seed: u32,
+) {
+  var rng = random.new(seed)
+  var piece = samples.thin_bone(shape, edit rng), tips = Set<Int>()
+  for _ in 0..rng.below(4) { _ = tips.add(rng.below(piece.points.size)) }
+
+  // The shapes are at most 300 long, and a cavity's spike may stay within its bone or pierce it.
+  for tip in tips {
+    direction = vec3(rng.normal(), rng.normal(), rng.normal()).normalize_or_zero()
+    piece.points[tip] += direction * 2e4 * 10.0.pow(rng.float() * [1.0, 50.0][rng.below(2)])
+  }
+
+  around = samples.cube(2e6, vec3(-1e6, -1e6, -1e6))
+  report = on(match role {
+    :bone => piece
+    :cavity => samples.together([samples.inverted(piece), around])
+    :fragment => samples.together([piece, around])
+  })
+
+  found = report.places.flat_map(place => place.defects).filter(each => each.kind.name == "spike")
+  expect found.flat_map(spike => spike.points).sorted()
+    == if role == :fragment { [] } else { tips.keys().sorted().map(tip => tip + 1) }
+  expect report.is_sound == (tips.is_empty() and role != :fragment)
+}
