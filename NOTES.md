@@ -1,9 +1,6 @@
 # Notes
 
 ## Open questions
-- **Is a spike a defect?** It isn't, unless it crosses something. A closed 6 mm cube with one corner at
-  3.4e38 is called sound, with a volume of 1.2e40. Reporting spikes would also fault real spines that
-  are modeled with a few long faces.
 - **Is a turntable that was scanned with the fossil the bone?** It is if it has more area, and the
   fossil is then a loose fragment. The alternative is to prefer a closed piece.
 - **In a file that's wholly mirrored, are the cavities inside-out?** They're called loose fragments,
@@ -44,6 +41,7 @@
 9. Holes of that size never get a bone that faces the right way called inside-out, even a thin, curved
    one such as a skull cap.
 10. Listing a face again never hides or changes a hole.
+11. A scan with a spike is never called sound.
 
 ## Other rules
 - The only format is Wavefront OBJ.
@@ -64,15 +62,21 @@
 - A piece is closed when exactly two triangles use each of its edges, so a branching edge rules out a
   volume.
 - A piece that's wholly inside-out, or has crossings, still gets its volume. With crossings it's
-  marked unreliable.
+  marked unreliable for those, and otherwise for a spike if it has one.
 - A piece's volume is all that it encloses. Cavities are listed separately, and aren't subtracted.
 - The bone is the piece with the most area that isn't a cavity.
 - A shell inside the bone is a cavity if it faces its own interior, and a fragment if it faces out.
 - Parts of a piece that meet only at branching edges are each judged for an inside by themselves.
-- A spike is made of the faces that reach a point over 20 times as far from their piece's middle as two
-  thirds of its corners are. It has no say in which piece is the bone, which side of an open piece is
-  its inside, where a patch or a fragment is marked, the default radius, or how finely coordinates are
-  printed. It does count in the areas, volumes and boxes that are reported.
+- A spike's tip is a point over 20 times as far from its piece's middle as two thirds of the piece's
+  corners are. Distances are along the axis on which they're greatest, and a large piece's middle and
+  corners are taken from 500 of its faces.
+- Each tip on the bone or on a cavity's wall is one defect, even if pieces share it. A loose fragment
+  gets none, and its `has_spikes` is false. The defect names the tip, and has the area of the faces
+  that use it. It's marked at the mean of the points that edges join to the tip, other tips aside, or
+  at the tip if there are none.
+- A spike's faces have no say in which piece is the bone, which side of an open piece is its inside,
+  where a patch or a fragment is marked, the default radius, or how finely coordinates are printed.
+  They do count in the areas, volumes and boxes that are reported.
 - Faces that cross, and those that share a corner with them, have no say in which side is the inside,
   unless there are no others. So a spike through the bone is a crossing, and isn't called inside-out.
 - Where open edges could close a rim in two ways, as at a flap beside a hole, the flap edges are those

@@ -1,7 +1,8 @@
 # fossilcheck
 
-Inspects a scanned fossil's triangle surface for holes, inside-out patches, crossing faces and loose
-fragments. It groups nearby defects into places, ranks those by area and gives their coordinates.
+Inspects a scanned fossil's triangle surface for holes, inside-out patches, crossing faces, spikes
+and loose fragments. It groups nearby defects into places, ranks those by area and gives their
+coordinates.
 
     $ stet build -o tmp/fossilcheck
     $ tmp/fossilcheck examples/chipped.obj
@@ -48,6 +49,10 @@ read, and 3 if the report can't be written.
 | twisted edge | An edge whose faces still clash once the patches are turned over, as on a Möbius strip. |
 | face with no area | Its corners are on one line, or it names a point twice. |
 | doubled point | Points in use that have exactly the same coordinates. |
+| spike | A point of the bone or of a cavity's wall that's over 20 times as far from its piece's middle as two thirds of the piece's corners are. |
+
+Shorter spikes aren't found, though they change the volume: a 6 mm cube with one corner at z = 100 is
+sound. And a real spine that's drawn with a few very long faces is reported as a spike.
 
 ### Which side is the inside
 A piece that lacks up to a tenth of its surface has an inside, however long, thin or curved it is.

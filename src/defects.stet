@@ -16,6 +16,7 @@ pub table Kind   | singular: Str       | plural: Str {
   twisted_edge   | "twisted edge"      | "twisted edges"
   empty_face     | "face with no area" | "faces with no area"
   doubled_point  | "doubled point"     | "doubled points"
+  spike          | "spike"             | "spikes"
 }
 
 // A defect is made of either points or faces, which are numbered from 1 as in the file. A hole's
@@ -81,6 +82,7 @@ pub spec fn finding_count(mesh: Mesh, found: Inspection, kind: Kind) -> Int {
     :twisted_edge => found.facing.twisted.size
     :empty_face => found.crossings.flat.size + mesh.collapsed.size
     :doubled_point => found.doubles.size
+    :spike => found.spikes.size
   }
 }
 
@@ -154,6 +156,12 @@ fn of_kind(mesh: Mesh, found: Inspection, kind: Kind) -> List<Defect> {
       })
     :doubled_point =>
       found.doubles.map(ids => Defect { kind, at: mesh.points[ids[0]], points: ids.map(number_of) })
+    :spike => found.spikes.map(spike => Defect {
+      kind,
+      at: spike.base,
+      area: mesh.area(spike.triangles),
+      points: [number_of(spike.tip)],
+    })
   }
 }
 

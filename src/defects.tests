@@ -162,6 +162,12 @@ test "a defect is at the middle of its points or of one of its faces, whose area
 ) {
   if scan.triangles().is_empty() { return }
   for defect in defects_of(scan.mesh()) {
+    if defect.kind == :spike {
+      users = scan.triangles().filter(number => scan.corners(number).has(defect.points[0]))
+      expect (defect.area - users.sum(number => scan.face(number).area())).abs() < 1e-9
+      continue
+    }
+
     faces = defect.faces.map(number => scan.face(number))
     if faces.is_empty() {
       var total = vec3(0.0, 0.0, 0.0)
@@ -232,4 +238,33 @@ test "nor among flaps, or wherever else there's a choice of rims" (
   var rng = random.new(seed)
   mesh = samples.tangle(faces)
   if not mesh.triangles.is_empty() { expect_same_openings(mesh, edit rng) }
+}
+
+fn spikes_of(mesh: Mesh) -> List<Defect> { defects_of(mesh).filter(each => each.kind == :spike) }
+
+test "a spike has its faces' area, and is marked among its neighbors that aren't tips" {
+  var mesh = samples.torus(24, 8)
+  for id in [0, 1] { mesh.points[id].x = 9999.0 }
+  [spike, other] = spikes_of(mesh) else panic("expected two")
+  expect spike.points == [1] and spike.faces.is_empty() and other.points == [2]
+
+  var total = vec3(0.0, 0.0, 0.0)
+  for id in [7, 8, 9, 184, 191] { total += mesh.points[id] }
+  expect (spike.at - total / 5.0).length() < 1e-12
+  expect spike.area.is_near(mesh.area([0, 1, 15, 368, 382, 383]), 1e-6)
+}
+
+test "a spike that has only tips around it is marked at its own" {
+  var mesh = samples.torus(24, 8)
+  for id in [0, 1, 7, 8, 9, 184, 191] { mesh.points[id].x += 9999.0 }
+  expect spikes_of(mesh)[0].at == mesh.points[0]
+}
+
+test "a tip that two pieces share is one spike" {
+  var mesh =
+    samples.together([samples.cube(9.0), samples.inverted(samples.cube(1.0, vec3(4.0, 4.0, 4.0)))])
+  for id in [7, 15] { mesh.points[id] = vec3(9999.0, 9999.0, 9999.0) }
+  doubles.weld(edit mesh)
+  expect inspection.inspect(mesh).roles == [:bone, :cavity]
+  expect spikes_of(mesh).map(spike => spike.points) == [[8]]
 }

@@ -8,6 +8,7 @@ import ./mesh { Mesh, PointId, Triangle }
 import ./partition { Partition }
 import ./pieces { Piece, Role }
 import ./rims { Tracing }
+import ./spikes { Spike }
 
 pub data Inspection {
   open_edges: List<Edge>,
@@ -16,6 +17,7 @@ pub data Inspection {
   facing: Facing,
   crossings: Crossings,
   doubles: List<List<PointId>>,
+  spikes: List<Spike>,
   // These three list the pieces in the same order.
   by_piece: Partition,
   pieces: List<Piece>,
@@ -99,10 +101,25 @@ pub fn inspect(mesh: Mesh) -> Inspection {
     facing: facings,
     crossings: crossed,
     doubles: doubles.find(mesh),
+    spikes: find_spikes(mesh, measured, roles),
     by_piece,
     pieces: measured,
     roles,
   }
+}
+
+// Whether a piece's tips are defects. A loose fragment is one already.
+pub fn has_spikes(piece: Piece, role: Role) -> Bool {
+  role != :fragment and not piece.tips.is_empty()
+}
+
+fn find_spikes(mesh: Mesh, measured: [Piece], roles: [Role]) -> List<Spike> {
+  var chosen = List<PointId>()
+  for index, piece in measured {
+    if has_spikes(piece, roles[index]) { chosen.extend(piece.tips) }
+  }
+
+  spikes.at_tips(mesh, chosen, Set.of(measured.flat_map(piece => piece.tips)))
 }
 
 // How a mesh's triangles lie against each other.

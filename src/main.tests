@@ -27,8 +27,8 @@ test "a defect is in the JSON, and makes the exit code 1" with scenarios {
     at = `"at":{"x":1,"y":1,"z":0},"area":4.5`
     expected = `{"is_sound":false,"point_count":3,"face_count":1,"open_edge_count":3,"radius":2,`
       + `"pieces":[{"role":"bone","face_count":1,"center":{"x":1.5,"y":1.5,"z":0},`
-      + `"size":{"x":3,"y":3,"z":0},"area":4.5,"is_closed":false,"has_crossings":false}],`
-      + `"places":[{`
+      + `"size":{"x":3,"y":3,"z":0},"area":4.5,"is_closed":false,"has_crossings":false,`
+      + `"has_spikes":false}],"places":[{`
       + at
       + `,"defects":[{"kind":"hole",`
       + at
@@ -92,10 +92,10 @@ test "a report that can't be written ends with 3" with scenarios {
 }
 
 // `points` and `faces` have the numbers of an OBJ file's lines, with commas between the lines.
-fn expect_defects(points: Str, faces: Str, report: Str, options: Str = "") {
+fn expect_defects(points: Str, faces: Str, report: Str, options: Str = "", exit_code: u8 = 1) {
   scan = "v {points.replace(", ", "\nv ")}\nf {faces.replace(", ", "\nf ")}\n"
   with_tool(() => {
-    expect run_command("- {options}", input: scan) == CommandResult { exit_code: 1, stdout: report }
+    expect run_command("- {options}", input: scan) == CommandResult { exit_code, stdout: report }
   })
 }
 
@@ -371,4 +371,22 @@ test "a closed cube with a spike isn't sound, and its volume is unreliable" with
     bone      12  102553  (3, 3, 4999.5)  60174 (unreliable: spike)
 
     """)
+}
+
+test "a shorter spike isn't found" with scenarios {
+  points = "0 0 0, 0 6 0, 0 6 6, 0 0 6, 6 0 0, 6 6 0, 6 6 100, 6 0 6"
+  faces = "1 4 3, 1 3 2, 1 2 6, 1 6 5, 2 3 7, 2 7 6, 3 4 8, 3 8 7, 5 6 7, 5 7 8, 4 1 5, 4 5 8"
+  expect_defects(
+    points,
+    faces,
+    """
+      SOUND: no defects
+        8 points, 12 faces, 0 open edges
+
+      Piece  Faces     Area  Center      Volume
+      bone      12  1161.21  (3, 3, 50)  780
+
+      """,
+    exit_code: 0,
+  )
 }

@@ -2,7 +2,7 @@
 import graph { UnionFind }
 import extra/space { Bounds }
 import ./edges { Edge, EdgeTable, has_edge, run_count, user_count }
-import ./mesh { Mesh, Triangle }
+import ./mesh { Mesh, PointId, Triangle }
 import ./partition { Partition }
 import ./spikes
 import ./volumes
@@ -12,6 +12,7 @@ pub type Piece {
   pub readonly bounds: Bounds<F64>,
   pub readonly area: F64,
   pub readonly area_without_spikes: F64,
+  pub readonly tips: List<PointId>,
   pub readonly is_closed: Bool,
   pub readonly volume: F64?,
 }
@@ -96,6 +97,7 @@ pub spec fn are_picked(picked: [Triangle], members: [Size], triangles: [Triangle
 
 pub fn measure(mesh: Mesh, members: [Size]) -> Piece {
   claim are_picked(result.triangles, members, mesh.triangles)
+  claim result.tips == spikes.tips_of(mesh, members)
 
   triangles = members.map(index => mesh.triangles[index])
   bounds = mesh.bounds(members)
@@ -108,6 +110,7 @@ pub fn measure(mesh: Mesh, members: [Size]) -> Piece {
     bounds,
     area: mesh.area(members),
     area_without_spikes: mesh.area(spikes.trimmed(mesh, members)),
+    tips: spikes.tips_of(mesh, members),
     is_closed: table.all((_, usage) => usage.joint() is :agreeing | :clashing),
     volume: if is_watertight {
       volumes.enclosed(members, bounds.center(), index => mesh.face(index)).size

@@ -35,6 +35,7 @@ pub data PieceEntry {
   volume: F64?,
   is_closed: Bool,
   has_crossings: Bool,
+  has_spikes: Bool,
 }
 
 pub data PlaceEntry { at: Point, area: F64, defects: List<Defect> }
@@ -95,6 +96,13 @@ pub fn on(mesh: Mesh, chosen_radius: F64? = none) -> Report {
     pieces.is_closed(mesh.triangles)
       and pieces.is_consistent(mesh.triangles)
       and mesh.collapsed.is_empty()
+  }
+
+  // Nor has any of its pieces a spike.
+  claim if result.is_sound {
+    every members in inspection.inspect(mesh).by_piece.groups {
+      spikes.tips_of(mesh, members).is_empty()
+    }
   }
 
   // An edge is counted as open exactly when one triangle uses it.
@@ -184,6 +192,7 @@ fn piece_entries(mesh: Mesh, found: Inspection) -> List<PieceEntry> {
       volume: piece.volume,
       is_closed: piece.is_closed,
       has_crossings: crossed.has(index),
+      has_spikes: inspection.has_spikes(piece, found.roles[index]),
     })
   }
 

@@ -80,7 +80,7 @@ type Power = Int where 0 <= it <= 58
 
 test "a spike on a closed bone doesn't change which side is its inside" (power: Power, seed: u32) {
   mesh = spiked_cube(power, seed)
-  expect on(mesh).is_sound
+  expect named_defects(on(mesh)) == []
   expect flipped_faces(on(samples.inverted(mesh))) == List.filled_by(12, index => index + 1)
 }
 
@@ -137,9 +137,9 @@ test "a bone with a hole and a spike can still be inside-out" {
   expect flipped_faces(on(mesh)).size == 383
 }
 
-// Each defect's kind and numbers, in a fixed order.
+// Each defect's kind and numbers, in a fixed order, leaving out spikes.
 fn named_defects(report: Report) -> List<(Int, List<Int>, List<Int>)> {
-  listed = report.places.flat_map(place => place.defects)
+  listed = report.places.flat_map(place => place.defects).filter(defect => defect.kind != :spike)
   listed.map(defect => (Int(defect.kind), defect.points, defect.faces)).sorted()
 }
 
@@ -164,6 +164,7 @@ test "a spike, however long, leaves the rest of a damaged scan's report as it wa
   mesh.points[tip] = mesh.points[behind].mix(mesh.points[tip], 10.0.powi(max(power, 3)))
   after = on(mesh)
   expect named_defects(after) == named_defects(before)
+  expect listed_of(after, :spike).size == Int(not is_on_speck)
   expect after.pieces.map(piece => piece.face_count) == [382, 12]
   expect (after.radius / before.radius).is_near(1.0, 0.05)
 }
@@ -256,8 +257,9 @@ test "each missed point on the bone or a cavity's wall is a spike, and none on a
     :fragment => samples.together([piece, around])
   })
 
-  found = report.places.flat_map(place => place.defects).filter(each => each.kind.name == "spike")
+  found = listed_of(report, :spike)
   expect found.flat_map(spike => spike.points).sorted()
     == if role == :fragment { [] } else { tips.keys().sorted().map(tip => tip + 1) }
+  expect report.pieces.count(each => each.has_spikes) == Int(not found.is_empty())
   expect report.is_sound == (tips.is_empty() and role != :fragment)
 }

@@ -1,7 +1,7 @@
 // Some scanners put a point that they missed wildly far away. The few faces that reach it have more
 // area and length than all the rest, so they're left out wherever most of a surface has to decide.
 import vectors { vec3 }
-import ./mesh { Mesh, Point }
+import ./mesh { Mesh, Point, PointId }
 
 // A spike's tip is over this many times as far from the middle as two thirds of the corners are.
 const tip_ratio = 20.0
@@ -9,8 +9,14 @@ const tip_ratio = 20.0
 // The middle and that distance are found from about this many triangles, at most.
 const sample_size = 500
 
-// Returns the members that reach no spike's tip. There may be none.
-pub fn trimmed(mesh: Mesh, members: [Size]) -> List<Size> {
+// `triangles` are those that use the tip. `base` is the mean of the points that edges join to it,
+// other tips aside, or the tip itself if there are none.
+pub data Spike { tip: PointId, triangles: List<Size>, base: Point }
+
+// The space that a surface keeps within, but for its spikes.
+data Extent { middle: Point, reach: F64 }
+
+fn extent_of(mesh: Mesh, members: [Size]) -> Extent {
   var corners = List<Point>()
   for nth in 0..min(members.size, sample_size) {
     corners.extend(mesh.face(members[max(nth, nth * members.size / sample_size)]).corners())
@@ -18,8 +24,49 @@ pub fn trimmed(mesh: Mesh, members: [Size]) -> List<Size> {
 
   middle = vec3(median(corners, 0), median(corners, 1), median(corners, 2))
   distances = corners.map(corner => distance(corner, middle)).sorted_by(each => each)
-  limit = tip_ratio * distances[2 * corners.size / 3 - 1]
-  members.filter(index => mesh.face(index).corners().all(at => distance(at, middle) <= limit))
+  Extent { middle, reach: tip_ratio * distances[2 * corners.size / 3 - 1] }
+}
+
+fn Extent.holds(self, point: Point) -> Bool { distance(point, @middle) <= @reach }
+
+// Returns the tips of the members' spikes.
+pub fn tips_of(mesh: Mesh, members: [Size]) -> List<PointId> {
+  extent = extent_of(mesh, members)
+  var tips = Set<PointId>()
+  for index in members {
+    for id in mesh.triangles[index].corners() {
+      if not extent.holds(mesh.points[id]) { _ = tips.add(id) }
+    }
+  }
+
+  tips.keys()
+}
+
+// Returns one spike for each chosen tip, in the order of the file's points.
+pub fn at_tips(mesh: Mesh, chosen: [PointId], all_tips: Set<PointId>) -> List<Spike> {
+  if chosen.is_empty() { return [] }
+
+  var users = Map.of(chosen.sorted(), tip => (tip, List<Size>()))
+  for index, triangle in mesh.triangles {
+    for id in triangle.corners() {
+      if edit users.get(id) is some(triangles) { triangles.push(index) }
+    }
+  }
+
+  users.map((tip, triangles) => {
+    corners = Set.of(triangles.flat_map(index => copy mesh.triangles[index].corners()[..]))
+    around = corners.difference(all_tips)
+    var total = vec3(0.0, 0.0, 0.0)
+    for id in around { total += mesh.points[id] }
+    base = if around.is_empty() { mesh.points[tip] } else { total / F64(around.size) }
+    Spike { tip, triangles, base }
+  })
+}
+
+// Returns the members that reach no spike's tip. There may be none.
+pub fn trimmed(mesh: Mesh, members: [Size]) -> List<Size> {
+  extent = extent_of(mesh, members)
+  members.filter(index => mesh.face(index).corners().all(at => extent.holds(at)))
 }
 
 // Returns the members without their spikes, or all of them if that would leave no area.

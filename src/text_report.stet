@@ -96,6 +96,7 @@ fn volume(piece: PieceEntry) -> Text {
 
   match piece.volume {
     some(volume) if piece.has_crossings => "{measure(volume)} (unreliable: faces cross)"
+    some(volume) if piece.has_spikes => "{measure(volume)} (unreliable: spike)"
     some(volume) => measure(volume)
     none if piece.is_closed => "none (not consistently oriented)"
     none => "none (not closed)"

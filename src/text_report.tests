@@ -45,6 +45,15 @@ test "a volume that's missing or doubtful comes with the reason" {
     == ["none (not consistently oriented)", "8 (unreliable: faces cross)"]
 }
 
+test "a spike makes a volume doubtful, but crossing faces are the reason that's given first" {
+  var cube = samples.cube(3.0)
+  cube.points[7].z = 3003.0
+  expect volume(report.on(cube).pieces[0]).ends_with(" (unreliable: spike)")
+
+  crossed = report.on(samples.together([cube, samples.cube(1.0, vec3(-0.5, -0.5, -0.5))])).pieces[0]
+  expect crossed.has_spikes and volume(crossed).ends_with(" (unreliable: faces cross)")
+}
+
 test "coordinates keep their detail for a tiny bone, and for one that's far from the origin" {
   expect fixed(0.000123456, decimals_for(0.002)) == "0.00012346"
   expect fixed(4500000.12345, decimals_for(300.0)) == "4500000.123"
@@ -84,7 +93,7 @@ test "a point that the scanner missed doesn't put every hole in one place at (0,
   var mesh = samples.without(samples.cube(0.06), [0, 2])
   mesh.points[1] = vec3(3.4e38, -3.4e38, -3.4e38)
   text = write(report.on(mesh), false)
-  expect text.starts_with("NOT SOUND: 2 defects in 2 places")
+  expect text.starts_with("NOT SOUND: 3 defects in 3 places\n  2 holes, 1 spike\n")
   expect text.contains("At (0.04, 0.02, 0.06), area 0.0018: 1 hole")
 }
 
@@ -92,5 +101,7 @@ test "coordinates are as fine with a spike as without, whatever the radius" {
   var mesh = samples.without(samples.cube(0.06), [2])
   mesh.points[1] = vec3(1.0, -1.0, -1.0) * 10.0.powi(each(1..60))
   text = write(report.on(mesh, each(none, some(0.0), some(1e30))), false)
-  expect text.contains("At (0.04, 0.02, 0.06), area 0.0018: 1 hole")
+  expect text.lines().any(line => {
+    line.words().list().join(" ") == "hole area 0.0018 at (0.04, 0.02, 0.06) points 5, 6, 8"
+  })
 }

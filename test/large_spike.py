@@ -8,7 +8,8 @@ FAR = 3.4e38  # Some scanners write the largest float for a point that they miss
 
 _, rest = ring({(i, j): "flipped_patch" for i in range(AROUND) for j in range(ACROSS)}).split("\n", 1)
 report = inspect(f"v {FAR} 0 {FAR}\n{rest}", exit_code=1)
-[patch] = [defect for place in report["places"] for defect in place["defects"]]
+[patch, spike] = [defect for place in report["places"] for defect in place["defects"]]
+assert spike["kind"] == "spike" and spike["points"] == [1] and report["pieces"][0]["has_spikes"]
 assert patch["kind"] == "flipped_patch" and len(patch["faces"]) == report["face_count"]
 
 # The spike is a pyramid on the six triangles that were around the point, which make three cells.
