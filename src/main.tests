@@ -390,3 +390,79 @@ test "a shorter spike isn't found" with scenarios {
     exit_code: 0,
   )
 }
+
+const mirrored_points = "0 0 0, 0 60 0, 0 60 45, 0 0 45, 90 0 0, 90 60 0, 90 60 45, 90 0 45, "
+  + "30 21 15, 36 21 15, 30 30 15, 30 21 27"
+
+test "a mirrored bone keeps its cavity, whose wall is inside-out" with scenarios {
+  faces = "3 4 1, 2 3 1, 6 2 1, 5 6 1, 7 3 2, 6 7 2, 8 4 3, 7 8 3, 7 6 5, 8 7 5, 5 1 4, 8 5 4, "
+    + "9 11 10, 9 10 12, 10 11 12, 9 12 11"
+  expect_defects(mirrored_points, faces, """
+    NOT SOUND: 2 defects in 2 places
+      2 inside-out patches
+      12 points, 16 faces, 0 open edges
+
+    Places, largest first (radius 5.85769)
+
+    1. At (30, 40, 0), area 24300: 1 inside-out patch
+         inside-out patch  area 24300  at (30, 40, 0)  faces 1, 2, 3, 4 and 8 more
+
+    2. At (32, 24, 19), area 187.292: 1 inside-out patch
+         inside-out patch  area 187.292  at (32, 24, 19)  faces 13, 14, 15, 16
+
+    Piece   Faces     Area  Center          Volume
+    bone       12    24300  (45, 30, 22.5)  243000
+    cavity      4  187.292  (33, 25.5, 21)  108
+
+    """)
+}
+
+test "a speck in a mirrored bone is a fragment that's inside-out" with scenarios {
+  faces = "3 4 1, 2 3 1, 6 2 1, 5 6 1, 7 3 2, 6 7 2, 8 4 3, 7 8 3, 7 6 5, 8 7 5, 5 1 4, 8 5 4, "
+    + "10 11 9, 12 10 9, 12 11 10, 11 12 9"
+  expect_defects(mirrored_points, faces, """
+    NOT SOUND: 3 defects in 2 places
+      2 inside-out patches, 1 loose fragment
+      12 points, 16 faces, 0 open edges
+
+    Places, largest first (radius 5.85769)
+
+    1. At (30, 40, 0), area 24300: 1 inside-out patch
+         inside-out patch  area 24300  at (30, 40, 0)  faces 1, 2, 3, 4 and 8 more
+
+    2. At (32, 24, 19), area 374.584: 1 inside-out patch, 1 loose fragment
+         inside-out patch  area 187.292  at (32, 24, 19)  faces 13, 14, 15, 16
+         loose fragment    area 187.292  at (32, 24, 19)  faces 13, 14, 15, 16
+
+    Piece     Faces     Area  Center          Volume
+    bone         12    24300  (45, 30, 22.5)  243000
+    fragment      4  187.292  (33, 25.5, 21)  108
+
+    """)
+}
+
+test "a mirrored bone keeps its cavity even if it has a hole" with scenarios {
+  faces = "3 4 1, 2 3 1, 6 2 1, 5 6 1, 7 3 2, 6 7 2, 8 4 3, 7 8 3, 8 7 5, 5 1 4, 8 5 4, "
+    + "9 11 10, 9 10 12, 10 11 12, 9 12 11"
+  expect_defects(mirrored_points, faces, """
+    NOT SOUND: 3 defects in 3 places
+      1 hole, 2 inside-out patches
+      12 points, 15 faces, 3 open edges
+
+    Places, largest first (radius 5.85769)
+
+    1. At (30, 40, 0), area 22950: 1 inside-out patch
+         inside-out patch  area 22950  at (30, 40, 0)  faces 1, 2, 3, 4 and 7 more
+
+    2. At (90, 40, 15), area 1350: 1 hole
+         hole  area 1350  at (90, 40, 15)  points 5, 7, 6
+
+    3. At (32, 24, 19), area 187.292: 1 inside-out patch
+         inside-out patch  area 187.292  at (32, 24, 19)  faces 12, 13, 14, 15
+
+    Piece   Faces     Area  Center          Volume
+    bone       11    22950  (45, 30, 22.5)  none (not closed)
+    cavity      4  187.292  (33, 25.5, 21)  108
+
+    """)
+}
