@@ -4,19 +4,17 @@
 // joined through clashing ones. A sheet's patches fall into two camps that face opposite ways, and
 // one of the camps is wrong.
 import graph { UnionFind }
-import vectors { vec3 }
-import extra/space { Bounds }
 import extra/space/bvh
-import ./contact
 import ./copies { Copies }
 import ./crossings { Crossings, Fault }
 import ./edges { Edge, EdgeTable, Usage }
 import ./mesh { Mesh, Triangle }
+import ./nesting { Nest }
 import ./partition { Partition }
 import ./rims
 import ./spikes
 import ./volumes
-import ./winding { Spot, Surface }
+import ./winding { Surface, most_spots }
 
 part proofs/facing
 
@@ -79,24 +77,14 @@ pub fn inspect(
     faces_inward(surface, sheets.groups[number], witnesses[number], border, faults)
   })
 
-  depths = if border.is_empty() {
-    Map<Size, F64>()
-  } else {
-    depths_of(surface, sheets, witnesses, is_inward)
-  }
-
-  verdicts = List.filled_by(sheets.groups.size, number => {
-    is_cavity =
-      is_inward[number] and is_buried(mesh, tree, sheets, witnesses[number][0], depths.get(number))
-    Verdict { is_inside_out: is_inward[number] and not is_cavity, is_cavity }
-  })
-
-  is_wrong = List.filled_by(
-    count,
-    index => is_turned[index] != verdicts[sheets.group_of[index]].is_inside_out,
-  )
+  nest = Nest { surface, tree, sheets, witnesses, has_gaps: not border.is_empty() }
+  is_cavity = nest.cavities(is_inward)
+  is_inside_out =
+    List.filled_by(sheets.groups.size, number => is_inward[number] != is_cavity[number])
+  is_wrong =
+    List.filled_by(count, index => is_turned[index] != is_inside_out[sheets.group_of[index]])
   flipped = patches_where(patches, is_wrong)
-  lines_cavity = sheets.group_of.map(sheet => verdicts[sheet].is_cavity)
+  lines_cavity = sheets.group_of.map(sheet => is_cavity[sheet])
   Facing { flipped, twisted, lines_cavity }
 }
 
@@ -144,9 +132,6 @@ pub fn Facing.is_cavity(self, mesh: Mesh, piece: [Size]) -> Bool {
 
 // Which camp is true and which is false is arbitrary.
 type Camp = Bool
-
-// What a sheet is, going by its larger camp.
-data Verdict { is_inside_out: Bool, is_cavity: Bool }
 
 spec fn is_within(table: EdgeTable, count: Size) -> Bool {
   every edge: Edge {
@@ -316,9 +301,6 @@ fn faces_inward(
   enclosure(surface, sheet, witnesses) < -least_enclosure(gap_area, mesh.area(witnesses))
 }
 
-// An average over this many spots on a sheet is good to a few hundredths.
-const most_spots = 128
-
 // How much of the view from behind the witnesses a sheet fills, on average. That's 1 if it's
 // closed, 0.64 for a hemisphere and 0 if it's flat. It's negative if the sheet faces inward.
 fn enclosure(surface: Surface, sheet: [Size], witnesses: [Size]) -> F64 {
@@ -342,59 +324,4 @@ fn outline_of(mesh: Mesh, sheet: [Size], border: Set<Edge>) -> List<Edge> {
   }
 
   outline
-}
-
-// How many shells are around each sheet that faces inward, which gaps can make a fraction. That's
-// the whole surface's winding there, apart from the -1/2 that such a sheet has on itself.
-fn depths_of(
-  surface: Surface,
-  sheets: Partition,
-  witnesses: [List<Size>],
-  is_inward: [Bool],
-) -> Map<Size, F64> {
-  var spots = List<Spot>(), depths = Map<Size, F64>()
-  for number, sheet in sheets.groups {
-    if is_inward[number] {
-      spots.extend(winding.scatter(surface.mesh, witnesses[number], spot_count(sheet)))
-    }
-  }
-
-  for index, turns in surface.around(sheets.groups.flatten(), spots) {
-    number = sheets.group_of[spots[index].triangle]
-    depths.get_or_insert(number, 0.5) += turns / F64(spot_count(sheets.groups[number]))
-  }
-
-  depths
-}
-
-fn spot_count(sheet: [Size]) -> Size { min(sheet.size.ceil_div(4), most_spots) }
-
-// Whether a triangle's sheet is inside the solid that the others enclose, where its depth is odd.
-// On a surface with no gaps, rays are exact and the depth isn't needed.
-fn is_buried(mesh: Mesh, tree: bvh.Tree, sheets: Partition, index: Size, depth: F64?) -> Bool {
-  if depth is some(turns) {
-    // Between these, the sheet is at the mouth of a hole, and could be on either side of it.
-    from_even = (turns - 2.0 * (turns / 2.0).round()).abs()
-    if from_even > 0.5 { return true }
-    if from_even < 0.1 { return false }
-  }
-
-  is_walled_in(mesh, tree, sheets, index)
-}
-
-// A ray from a triangle inside the solid meets the other sheets an odd number of times. Since a ray
-// may leave by a hole, the six along the axes vote.
-fn is_walled_in(mesh: Mesh, tree: bvh.Tree, sheets: Partition, index: Size) -> Bool {
-  start = mesh.face(index).center()
-  far = F64.infinity()
-  var votes = 0, near = List<Int>()
-  for axis, reach in [vec3(far, 0.0, 0.0), vec3(0.0, far, 0.0), vec3(0.0, 0.0, far)] {
-    // The tree's search for a ray is slow if the scan has one wildly distant point.
-    tree.query_box(Bounds { low: start - reach, high: start + reach }, edit near)
-    near.retain(other => sheets.group_of[other] != sheets.group_of[index])
-    ways = near.map(other => contact.way_to(mesh.face(other), start, axis))
-    votes += ways.count(way => way == 1) % 2 + ways.count(way => way == -1) % 2
-  }
-
-  votes > 3
 }

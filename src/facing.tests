@@ -1,4 +1,5 @@
 import random
+import vectors { vec3 }
 import ./mesh { Point }
 import ./samples
 

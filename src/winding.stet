@@ -17,6 +17,9 @@ pub data Spot { at: Point, triangle: Size }
 // The triangles that `is_turned` marks count as if they faced the other way.
 pub data Surface { mesh: read Mesh, is_turned: [Bool] }
 
+// An average over this many spots on a sheet is good to a few hundredths.
+pub const most_spots = 128
+
 // Puts a spot in each of `count` equal parts of the triangles' area, the same way on every run.
 pub fn scatter(mesh: Mesh, members: [Size], count: Size) -> List<Spot> {
   // Even steps could keep time with the rows of a scan, and put every spot under one long hole.
