@@ -3,9 +3,6 @@
 ## Open questions
 - **Is a turntable that was scanned with the fossil the bone?** It is if it has more area, and the
   fossil is then a loose fragment. The alternative is to prefer a closed piece.
-- **In a file that's wholly mirrored, are the cavities inside-out?** They're called loose fragments,
-  since they face out as a speck in the bone would, and only the skin is called inside-out. The
-  alternative is to take every shell in an inside-out bone as turned over with it.
 - **Should a file that may have been cut short be refused?** It isn't, if what's left is valid. One that
   ends after a sound bone, among a second object's points or in zero bytes after a name or a comment,
   is called sound. Nor is a face seen that a lost line break has joined to a name or a comment.
@@ -42,6 +39,8 @@
    one such as a skull cap.
 10. Listing a face again never hides or changes a hole.
 11. A scan with a spike is never called sound.
+12. Turning over every face of a sound scan gets every face called inside-out, and changes no piece's
+    role.
 
 ## Other rules
 - The only format is Wavefront OBJ.
@@ -65,7 +64,12 @@
   marked unreliable for those, and otherwise for a spike if it has one.
 - A piece's volume is all that it encloses. Cavities are listed separately, and aren't subtracted.
 - The bone is the piece with the most area that isn't a cavity.
-- A shell inside the bone is a cavity if it faces its own interior, and a fragment if it faces out.
+- A shell inside the bone is a cavity if it faces its own interior, and a fragment if it faces out. One
+  in a cavity's hollow, or in such a fragment, is a fragment either way.
+- Where over half of a piece's area is inside-out, every shell within it is taken as turned over with
+  it. One that faces out is a cavity whose wall is inside-out, and one that faces its own interior is
+  a loose fragment that's inside-out. Spikes, copies and cavities that touch the piece's skin don't
+  count toward that half. A shell that's too open to have an inside stays as it is.
 - Parts of a piece that meet only at branching edges are each judged for an inside by themselves.
 - A spike's tip is a point over 20 times as far from its piece's middle as two thirds of the piece's
   corners are. Distances are along the axis on which they're greatest, and a large piece's middle and

@@ -67,6 +67,10 @@ to no more than an eighth of its area.
 
 On a piece that's more open than that, the way that most of its area faces is taken as right.
 
+Where most of a piece is inside-out, as in a mirrored bone, every shell within it is taken as turned
+over with it, so its cavities stay cavities. But if only the skin was turned, cavities are taken for
+loose fragments. Turn the skin back and check again before you delete any.
+
 ### Speed
 On four cores, a million faces take about 2 seconds and 320 MB, and ten million about 22 seconds and
 3 GB. An inside-out bone with holes takes about half as long again, and a closed one with a spike to a

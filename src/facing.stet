@@ -13,7 +13,7 @@ import ./nesting { Nest }
 import ./partition { Partition }
 import ./rims
 import ./spikes
-import ./volumes
+import ./volumes { Side }
 import ./winding { Surface, most_spots }
 
 part proofs/facing
@@ -50,6 +50,7 @@ pub fn inspect(
   mesh: Mesh,
   table: EdgeTable,
   sheets: Partition,
+  by_piece: Partition,
   tree: bvh.Tree,
   crossings: Crossings,
 ) -> Facing {
@@ -73,14 +74,14 @@ pub fn inspect(
   // On this surface, all of a sheet faces the way that its larger camp does.
   is_turned = List.filled_by(count, index => camps[index] != larger_camps[sheets.group_of[index]])
   surface = Surface { mesh, is_turned }
-  is_inward = List.filled_by(sheets.groups.size, number => {
-    faces_inward(surface, sheets.groups[number], witnesses[number], border, faults)
+  sides = List.filled_by(sheets.groups.size, number => {
+    side_of(surface, sheets.groups[number], witnesses[number], border, faults)
   })
 
-  nest = Nest { surface, tree, sheets, witnesses, has_gaps: not border.is_empty() }
-  is_cavity = nest.cavities(is_inward)
+  nest = Nest { surface, tree, sheets, by_piece, witnesses, sides, has_gaps: not border.is_empty() }
+  is_cavity = nest.cavities()
   is_inside_out =
-    List.filled_by(sheets.groups.size, number => is_inward[number] != is_cavity[number])
+    List.filled_by(sheets.groups.size, number => (sides[number] == :inward) != is_cavity[number])
   is_wrong =
     List.filled_by(count, index => is_turned[index] != is_inside_out[sheets.group_of[index]])
   flipped = patches_where(patches, is_wrong)
@@ -126,8 +127,7 @@ pub fn Facing.with_copies(
 
 // A piece may have several sheets, and is a cavity if most of its area lines one.
 pub fn Facing.is_cavity(self, mesh: Mesh, piece: [Size]) -> Bool {
-  body = spikes.body(mesh, piece)
-  mesh.area(body.filter(index => @lines_cavity[index])) > mesh.area(body) / 2.0
+  spikes.is_mostly(mesh, piece, index => @lines_cavity[index])
 }
 
 // Which camp is true and which is false is arbitrary.
@@ -276,14 +276,13 @@ fn witnesses_of(mesh: Mesh, sheet: [Size], faults: [Fault]) -> List<Size> {
   body
 }
 
-// Whether the sheet has an inside, and faces it.
-fn faces_inward(
+fn side_of(
   surface: Surface,
   sheet: [Size],
   witnesses: [Size],
   border: Set<Edge>,
   faults: [Fault],
-) -> Bool {
+) -> Side {
   mesh = surface.mesh
   outline = outline_of(mesh, sheet, border)
 
@@ -293,12 +292,14 @@ fn faces_inward(
     sheet.any(index => faults[index] == :faulty) and faults[witnesses[0]] != :faulty
   if outline.is_empty() and not is_partly_faulty {
     center = mesh.bounds(sheet).center()
-    return volumes.enclosed(sheet, center, index => surface.face(index)).is_inward
+    return volumes.enclosed(sheet, center, index => surface.face(index)).side
   }
 
   // A volume is no guide here, since a lid on a hole can cut off more than a thin bone holds.
   gap_area = rims.trace(outline).rims.sum(rim => rim.area(mesh.points))
-  enclosure(surface, sheet, witnesses) < -least_enclosure(gap_area, mesh.area(witnesses))
+  enclosed = enclosure(surface, sheet, witnesses)
+  least = least_enclosure(gap_area, mesh.area(witnesses))
+  if enclosed < -least { :inward } else if enclosed > least { :outward } else { :neither }
 }
 
 // How much of the view from behind the witnesses a sheet fills, on average. That's 1 if it's

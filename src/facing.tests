@@ -1,11 +1,13 @@
 import random
 import vectors { vec3 }
 import ./mesh { Point }
+import ./pieces
 import ./samples
 
 fn facing_of(mesh: Mesh) -> Facing {
   (table, tree) = (edges.tabulate(mesh.triangles), mesh.box_tree())
-  inspect(mesh, table, sheets_of(table, mesh.triangles.size), tree, crossings.find(mesh, tree))
+  (sheets, by_piece) = (sheets_of(table, mesh.triangles.size), pieces.split(mesh, table))
+  inspect(mesh, table, sheets, by_piece, tree, crossings.find(mesh, tree))
 }
 
 test "the flipped triangles are the ones reported, even if they're most of the bone" (
@@ -205,9 +207,11 @@ test "holes in a tenth of the bone don't change which shells are cavities" (
   }
 
   bone = samples.holed(samples.voxels(samples.block(6)), holes, edit rng)
-  facing = facing_of(samples.posed(samples.together(shells + [bone]), edit rng))
+  mesh = samples.posed(samples.together(shells + [bone]), edit rng)
+  (facing, mirrored) = (facing_of(mesh), facing_of(samples.inverted(mesh)))
   for index in 0..40 { expect facing.lines_cavity[12 * index] == (index % 2 == 0) }
   expect facing.flipped.map(patch => patch[0] / 12) == List.filled_by(20, nth => 2 * nth + 1)
+  expect mirrored.lines_cavity == facing.lines_cavity
 }
 
 test "a bone that faces outward has nothing inside-out, even if its holes cut it apart" (
@@ -237,4 +241,30 @@ test "a shallow blister whose edges all branch is too open to be inside-out" {
   }
 
   expect facing_of(mesh).flipped.is_empty()
+}
+
+test "a cavity stays one until over half of the bone is turned, whichever half that is" {
+  var mesh =
+    samples.together([samples.cube(9.0), samples.inverted(samples.cube(1.0, vec3(4.0, 4.0, 4.0)))])
+  (first, count) = (each(0, 5), each(0..=12))
+  for nth in 0..count { samples.flip(edit mesh, (first + nth) % 12) }
+  expect facing_of(mesh).lines_cavity[12] == (count <= 6)
+}
+
+test "a flat chip in a mirrored bone is neither a cavity nor inside-out" {
+  chip = samples.without(samples.cube(1.0, vec3(4.0, 4.0, 4.0)), List.filled_by(10, nth => nth))
+  facing = facing_of(samples.together([
+    samples.inverted(samples.cube(9.0)),
+    each(chip, samples.inverted(chip)),
+  ]))
+  expect facing.flipped == [List.filled_by(12, index => index)]
+    and not facing.lines_cavity.has(true)
+}
+
+test "a cavity that touches a mirrored bone's skin turns with it, even if it has more area" {
+  var solid = samples.block(15)
+  for (x, y, z) in samples.comb() { _ = solid.swap_remove((x + 1, y + 1, z + 1)) }
+  _ = solid.swap_remove((0, 0, 1))
+  mesh = samples.inverted(samples.voxels(solid))
+  expect facing_of(mesh).flipped.flatten().size == mesh.triangles.size
 }

@@ -138,7 +138,7 @@ fn survey(mesh: Mesh) -> Survey {
   by_piece = pieces.split(mesh, table)
   sheets = facing.sheets_of(table, mesh.triangles.size)
   crossed = crossings.find(mesh, tree)
-  facings = facing.inspect(mesh, table, sheets, tree, crossed)
+  facings = facing.inspect(mesh, table, sheets, by_piece, tree, crossed)
   openings = trace_openings(table, sheets, by_piece)
   Survey { table, by_piece, openings, facings, crossed }
 }

@@ -4,6 +4,8 @@ import extra/space { Bounds }
 import extra/space/bvh
 import ./contact
 import ./partition { Partition }
+import ./spikes
+import ./volumes { Side }
 import ./winding { Spot, Surface, most_spots }
 
 // On `surface`, all of a sheet faces one way. A sheet's witnesses are the triangles that it's
@@ -12,26 +14,72 @@ pub data Nest {
   surface: Surface,
   tree: read bvh.Tree,
   sheets: read Partition,
+  by_piece: read Partition,
   witnesses: [List<Size>],
+  sides: [Side],
   has_gaps: Bool,
 }
 
-// Returns whether each sheet is the wall of a cavity.
-pub fn Nest.cavities(self, is_inward: [Bool]) -> List<Bool> {
-  numbers: List<Size> = List.filled_by(is_inward.size, number => number)
-  buried = @buried(numbers.filter(number => is_inward[number]))
-  numbers.map(number => buried.has(number))
+// Returns whether each sheet is the wall of a cavity. That's one in the solid that faces inward, or
+// outward if it's been turned over with a piece around it.
+pub fn Nest.cavities(self) -> List<Bool> {
+  var buried = @buried(:inward), turned = Set<Size>()
+
+  // Most scans have nothing that's inside-out as a whole, and can skip this.
+  if @numbers().any(number => not buried.has(number) and @mostly_faces_in(@sheets.groups[number])) {
+    buried.add_all(@buried(:outward))
+    turned = @within(@inside_out_skins(buried), buried.keys())
+  }
+
+  @numbers().map(number => buried.has(number) and (@sides[number] == :inward) != turned.has(number))
 }
 
-// Which of these sheets, which face inward, are inside the solid that the others enclose.
-fn Nest.buried(self, chosen: [Size]) -> Set<Size> {
+fn Nest.numbers(self) -> List<Size> { List.filled_by(@sides.size, number => number) }
+
+// Whether most of the triangles face their sheets' interiors, as the file has them.
+fn Nest.mostly_faces_in(self, members: [Size]) -> Bool {
+  spikes.is_mostly(@surface.mesh, members, index => {
+    (@sides[@sheets.group_of[index]] == :inward) != @surface.is_turned[index]
+  })
+}
+
+// The triangles of each piece that's mostly inside-out. A cavity that touches a piece's skin at an
+// edge is part of that piece, but is left out, since how it should face isn't known yet.
+fn Nest.inside_out_skins(self, buried: Set<Size>) -> List<Size> {
+  @by_piece.groups.flat_map(piece => {
+    skin = piece.filter(index => not buried.has(@sheets.group_of[index]))
+    if @mostly_faces_in(skin) { skin } else { [] }
+  })
+}
+
+// The sheets that face that way, and are inside the solid that the others enclose.
+fn Nest.buried(self, side: Side) -> Set<Size> {
+  chosen = @numbers().filter(number => @sides[number] == side)
   windings = @windings(@sheets.groups.flatten(), chosen)
+  own_winding = if side == :inward { -0.5 } else { 0.5 }
   Set.of(chosen.filter(number => {
-    // Apart from the sheet's own winding, that's how many shells are around it. It's odd in the
-    // solid.
-    depth = windings.get(number).map(turns => turns + 0.5)
+    // This is how many shells are around the sheet. It's odd in the solid.
+    depth = windings.get(number).map(turns => turns - own_winding)
     from_even = depth.map(turns => (turns - 2.0 * (turns / 2.0).round()).abs())
-    @is_inside(number, from_even)
+    @is_inside(number, from_even, index => if @sheets.group_of[index] != number {
+      some(0)
+    } else {
+      none
+    })
+  }))
+}
+
+// The chosen sheets that are within any piece's skin, however deep.
+fn Nest.within(self, skins: [Size], chosen: [Size]) -> Set<Size> {
+  windings = @windings(skins, chosen)
+  var skin_of = Map<Size, Size>()
+  for index in skins { skin_of[@sheets.group_of[index]] = @by_piece.group_of[index] }
+  Set.of(chosen.filter(number => {
+    @is_inside(
+      number,
+      windings.get(number).map(turns => turns.abs()),
+      index => skin_of.get(@sheets.group_of[index]),
+    )
   }))
 }
 
@@ -57,29 +105,32 @@ fn Nest.spot_count(self, number: Size) -> Size {
   min(@sheets.groups[number].size.ceil_div(4), most_spots)
 }
 
-// `surrounded` is how much of the sheet's view the others fill, if there are gaps.
-fn Nest.is_inside(self, number: Size, surrounded: F64?) -> Bool {
+// Whether the sheet is inside any wall. `wall_of` numbers the wall that a triangle is in, if it's
+// in one, and `surrounded` is how much of the sheet's view they fill, if there are gaps.
+fn Nest.is_inside(self, number: Size, surrounded: F64?, wall_of: fn(Size) -> Size?) -> Bool {
   if surrounded is some(share) {
     // Between these, the sheet is at the mouth of a hole, and could be on either side of it.
     if share > 0.5 { return true }
     if share < 0.1 { return false }
   }
 
-  @is_walled_in(@witnesses[number][0])
-}
-
-// A ray from a triangle inside the solid meets the other sheets an odd number of times. Since a ray
-// may leave by a hole, the six along the axes vote.
-fn Nest.is_walled_in(self, index: Size) -> Bool {
-  start = @surface.mesh.face(index).center()
+  // A ray from inside a wall meets it an odd number of times. Since a ray may leave by a hole, the
+  // six along the axes vote.
+  start = @surface.mesh.face(@witnesses[number][0]).center()
   far = F64.infinity()
-  var votes = 0, near = List<Int>()
+  var votes = 0, near = List<Int>(), meetings = Map<(Int, Size), Int>()
   for axis, reach in [vec3(far, 0.0, 0.0), vec3(0.0, far, 0.0), vec3(0.0, 0.0, far)] {
     // The tree's search for a ray is slow if the scan has one wildly distant point.
     @tree.query_box(Bounds { low: start - reach, high: start + reach }, edit near)
-    near.retain(other => @sheets.group_of[other] != @sheets.group_of[index])
-    ways = near.map(other => contact.way_to(@surface.mesh.face(other), start, axis))
-    votes += ways.count(way => way == 1) % 2 + ways.count(way => way == -1) % 2
+    meetings.clear()
+    for index in near {
+      wall = wall_of(index) else continue
+      meetings.increment((contact.way_to(@surface.mesh.face(index), start, axis), wall))
+    }
+
+    for way in [1, -1] {
+      if meetings.any((key, count) => key.0 == way and count % 2 == 1) { votes += 1 }
+    }
   }
 
   votes > 3

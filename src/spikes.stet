@@ -75,6 +75,13 @@ pub fn body(mesh: Mesh, members: [Size]) -> List<Size> {
   if rest.any(index => mesh.face(index).area() > 0.0) { rest } else { copy members }
 }
 
+// Whether most of the members' area, without their spikes, passes the test.
+pub fn is_mostly(mesh: Mesh, members: [Size], passes: fn(Size) -> Bool) -> Bool {
+  if not members.any(index => passes(index)) { return false }
+  rest = body(mesh, members)
+  mesh.area(rest.filter(index => passes(index))) > mesh.area(rest) / 2.0
+}
+
 fn median(points: [Point], axis: vectors.Axis) -> F64 {
   points.map(point => point.component(axis)).sorted_by(each => each)[points.size / 2]
 }

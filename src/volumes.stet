@@ -6,8 +6,11 @@ import vectors { vec3 }
 import ./exact
 import ./mesh { Face, Point }
 
-// A size that's too small for a float is 0, and `is_inward` is still right.
-pub data Volume { size: F64, is_inward: Bool }
+// Which way a surface faces. It's neither if the surface has no inside.
+pub type Side = inward | outward | neither
+
+// A size that's too small for a float is 0, and the side is still right.
+pub data Volume { size: F64, side: Side }
 
 // Adds up the cones from `apex` to the members' faces. Any apex gives the same answer, but a near
 // one rounds less.
@@ -20,7 +23,7 @@ pub fn enclosed(members: [Size], apex: Point, face_at: fn(Size) -> Face) -> Volu
   // Each cone is off by under 1e-15 of the size of its terms, plus what they lose by underflow.
   size_of_terms = math.sum_of(members, index => size_of_cone_terms(face_at(index), apex))
   if total.abs() > 1e-7 * size_of_terms + 1e-250 {
-    return Volume { size: total.abs() / 6.0, is_inward: total < 0.0 }
+    return Volume { size: total.abs() / 6.0, side: if total < 0.0 { :inward } else { :outward } }
   }
 
   integer_enclosed(members, apex, face_at)
@@ -45,5 +48,8 @@ fn integer_enclosed(members: [Size], apex: Point, face_at: fn(Size) -> Face) -> 
 
   size = total.abs().divide_to_float(Integer.from_int(6).shl(-exponent))
     else panic("coordinates are within 1e60")
-  Volume { size, is_inward: total.sign() < 0 }
+  Volume {
+    size,
+    side: if total.sign() < 0 { :inward } else if total.sign() > 0 { :outward } else { :neither },
+  }
 }

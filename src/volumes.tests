@@ -14,7 +14,8 @@ test "floats and integers agree on an ordinary bone" (
   // The integers' apex is anywhere, since nothing rounds.
   quick = enclosed(all, mesh.bounds(all).center(), index => mesh.face(index))
   slow = integer_enclosed(all, vec3(1e40, -3.0, 1e-40), index => mesh.face(index))
-  expect quick.is_inward == is_inward and slow.is_inward == is_inward
+  side = if is_inward { Side.inward } else { :outward }
+  expect quick.side == side and slow.side == side
   expect (quick.size / slow.size).is_near(1.0, 1e-9)
 }
 
@@ -22,5 +23,5 @@ test "two faces that lie back to back enclose nothing" {
   face = Face { a: vec3(0.1, 0.7, 0.3), b: vec3(5.3, 0.2, 0.9), c: vec3(1.1, 4.7, 2.3) }
   faces = [face, Face { a: face.c, b: face.b, c: face.a }]
   expect enclosed([0, 1], face.bounds().center(), index => faces[index])
-    == Volume { size: 0.0, is_inward: false }
+    == Volume { size: 0.0, side: :neither }
 }
