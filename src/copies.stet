@@ -25,11 +25,13 @@ pub spec fn without_copies(triangles: [Triangle]) -> [Triangle] {
   if is_copy { without_copies(earlier) } else { without_copies(earlier) + [last] }
 }
 
-pub fn find(triangles: [Triangle]) -> Copies {
-  claim result.originals == without_copies(triangles)
+// Returns none if there are no copies.
+pub fn find(triangles: [Triangle]) -> Copies? {
+  claim without_copies(triangles) == if result is some(found) { found.originals } else { triangles }
 
   var originals = List<Triangle>(), indexes = List<Size>(), original_of = List<Size>()
   var positions = Map<(PointId, PointId, PointId), Size>()
+  positions.reserve(triangles.size)
   for index, triangle in triangles {
     position = positions.get_or_insert(points_in_order(triangle), originals.size)
     if position == originals.size {
@@ -40,6 +42,7 @@ pub fn find(triangles: [Triangle]) -> Copies {
     original_of.push(position)
   }
 
+  if originals.size == triangles.size { return none }
   Copies { originals, indexes, original_of }
 }
 

@@ -9,7 +9,8 @@ test "a triangle's original is the first with the same three points, in any orde
       else panic("it has its own points")
   })
 
-  found = find(triangles)
+  expect (find(triangles) is none) == (firsts == triangles)
+  found = find(triangles) else return
   expect found.original_of.map(position => found.originals[position]) == firsts
   expect found.originals == triangles.filter(triangle => firsts.has(triangle))
   expect found.indexes.map(index => triangles[index]) == found.originals

@@ -83,12 +83,9 @@ pub fn inspect(mesh: Mesh) -> Inspection {
     pieces.is_consistent(mesh.triangles)
   }
 
-  repeats = copies.find(mesh.triangles)
-  has_copies = repeats.originals.size < mesh.triangles.size
-  Survey { table, by_piece, openings, facings, crossed } = if has_copies {
-    survey_with_copies(mesh, repeats)
-  } else {
-    survey(mesh)
+  Survey { table, by_piece, openings, facings, crossed } = match copies.find(mesh.triangles) {
+    some(repeats) => survey_with_copies(mesh, repeats)
+    none => survey(mesh)
   }
 
   measured = by_piece.groups.map(members => pieces.measure(mesh, members))

@@ -23,63 +23,60 @@ pub data Nest {
 // Returns whether each sheet is the wall of a cavity. That's one in the solid that faces inward, or
 // outward if it's been turned over with a piece around it.
 pub fn Nest.cavities(self) -> List<Bool> {
-  var buried = @buried(:inward), turned = Set<Size>()
+  numbers: List<Size> = List.filled_by(@sides.size, number => number)
+  shells = numbers.filter(number => @sides[number] != :neither)
 
-  // Most scans have nothing that's inside-out as a whole, and can skip this.
-  if @numbers().any(number => not buried.has(number) and @mostly_faces_in(@sheets.groups[number])) {
-    buried.add_all(@buried(:outward))
-    turned = @within(@inside_out_skins(buried), buried.keys())
-  }
-
-  @numbers().map(number => buried.has(number) and (@sides[number] == :inward) != turned.has(number))
+  // The search is slow on a large sheet. So one that faces outward is only tried if it shares a
+  // piece with one that faces inward, or once it's known to be turned.
+  inward =
+    Set.of(shells.filter(number => @sides[number] == :inward).map(number => @piece_of(number)))
+  var buried = @buried(shells.filter(number => inward.has(@piece_of(number))))
+  turned = @within(@inside_out_skins(buried), shells)
+  buried.add_all(@buried(turned.keys().filter(number => not inward.has(@piece_of(number)))))
+  numbers.map(number => buried.has(number) and (@sides[number] == :inward) != turned.has(number))
 }
 
-fn Nest.numbers(self) -> List<Size> { List.filled_by(@sides.size, number => number) }
-
-// Whether most of the triangles face their sheets' interiors, as the file has them.
-fn Nest.mostly_faces_in(self, members: [Size]) -> Bool {
-  spikes.is_mostly(@surface.mesh, members, index => {
-    (@sides[@sheets.group_of[index]] == :inward) != @surface.is_turned[index]
-  })
-}
+fn Nest.piece_of(self, number: Size) -> Size { @by_piece.group_of[@sheets.groups[number][0]] }
 
 // The triangles of each piece that's mostly inside-out. A cavity that touches a piece's skin at an
 // edge is part of that piece, but is left out, since how it should face isn't known yet.
 fn Nest.inside_out_skins(self, buried: Set<Size>) -> List<Size> {
   @by_piece.groups.flat_map(piece => {
     skin = piece.filter(index => not buried.has(@sheets.group_of[index]))
-    if @mostly_faces_in(skin) { skin } else { [] }
+    if spikes.is_mostly(@surface.mesh, skin, index => @faces_in(index)) { skin } else { [] }
   })
 }
 
-// The sheets that face that way, and are inside the solid that the others enclose.
-fn Nest.buried(self, side: Side) -> Set<Size> {
-  chosen = @numbers().filter(number => @sides[number] == side)
+// Whether the triangle faces its sheet's interior, as the file has it.
+fn Nest.faces_in(self, index: Size) -> Bool {
+  (@sides[@sheets.group_of[index]] == :inward) != @surface.is_turned[index]
+}
+
+// The chosen sheets that are inside the solid that the others enclose.
+fn Nest.buried(self, chosen: [Size]) -> Set<Size> {
+  if chosen.is_empty() { return Set() }
+
   windings = @windings(@sheets.groups.flatten(), chosen)
-  own_winding = if side == :inward { -0.5 } else { 0.5 }
   Set.of(chosen.filter(number => {
+    own_winding = if @sides[number] == :inward { -0.5 } else { 0.5 }
+
     // This is how many shells are around the sheet. It's odd in the solid.
     depth = windings.get(number).map(turns => turns - own_winding)
     from_even = depth.map(turns => (turns - 2.0 * (turns / 2.0).round()).abs())
-    @is_inside(number, from_even, index => if @sheets.group_of[index] != number {
-      some(0)
-    } else {
-      none
-    })
+    @is_inside(number, from_even, sheet => if sheet == number { none } else { some(0) })
   }))
 }
 
-// The chosen sheets that are within any piece's skin, however deep.
-fn Nest.within(self, skins: [Size], chosen: [Size]) -> Set<Size> {
-  windings = @windings(skins, chosen)
+// The shells that are within any piece's skin, however deep, apart from the skins themselves.
+fn Nest.within(self, skins: [Size], shells: [Size]) -> Set<Size> {
+  if skins.is_empty() { return Set() }
+
   var skin_of = Map<Size, Size>()
   for index in skins { skin_of[@sheets.group_of[index]] = @by_piece.group_of[index] }
+  chosen = shells.filter(number => not skin_of.has(number))
+  windings = @windings(skins, chosen)
   Set.of(chosen.filter(number => {
-    @is_inside(
-      number,
-      windings.get(number).map(turns => turns.abs()),
-      index => skin_of.get(@sheets.group_of[index]),
-    )
+    @is_inside(number, windings.get(number).map(turns => turns.abs()), sheet => skin_of.get(sheet))
   }))
 }
 
@@ -105,7 +102,7 @@ fn Nest.spot_count(self, number: Size) -> Size {
   min(@sheets.groups[number].size.ceil_div(4), most_spots)
 }
 
-// Whether the sheet is inside any wall. `wall_of` numbers the wall that a triangle is in, if it's
+// Whether the sheet is inside any wall. `wall_of` numbers the wall that a sheet is in, if it's
 // in one, and `surrounded` is how much of the sheet's view they fill, if there are gaps.
 fn Nest.is_inside(self, number: Size, surrounded: F64?, wall_of: fn(Size) -> Size?) -> Bool {
   if surrounded is some(share) {
@@ -124,7 +121,7 @@ fn Nest.is_inside(self, number: Size, surrounded: F64?, wall_of: fn(Size) -> Siz
     @tree.query_box(Bounds { low: start - reach, high: start + reach }, edit near)
     meetings.clear()
     for index in near {
-      wall = wall_of(index) else continue
+      wall = wall_of(@sheets.group_of[index]) else continue
       meetings.increment((contact.way_to(@surface.mesh.face(index), start, axis), wall))
     }
 
