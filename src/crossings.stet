@@ -3,7 +3,7 @@ import graph { UnionFind }
 import parallel
 import extra/space/bvh
 import ./contact { Facet }
-import ./copies { Copies }
+import ./copies { Copies, lists_a_copy }
 import ./mesh { Mesh, PointId }
 
 // A triangle, and one of the triangles that it crosses. Keeping every pair could take memory
@@ -36,11 +36,20 @@ pub fn Crossings.faults(self, mesh: Mesh) -> List<Fault> {
 
 // Turns the crossings of the mesh's originals into those of all its triangles.
 pub fn Crossings.with_copies(self, mesh: Mesh, copies: Copies) -> Crossings {
+  // A copy is always a defect.
+  claim if lists_a_copy(copies.original_of, copies.indexes) {
+    not (result.clusters.is_empty() and result.flat.is_empty())
+  }
+
   flat_originals = Set.of(@flat)
   var flat = List<Size>()
   var crossed =
     Map.of(@clusters.flatten(), hit => (copies.indexes[hit.triangle], copies.indexes[hit.crossed]))
   for triangle, original in copies.original_of {
+    invariant if lists_a_copy(copies.original_of[..triangle], copies.indexes) {
+      flat.size + crossed.size > 0
+    }
+
     first = copies.indexes[original]
     if flat_originals.has(original) {
       flat.push(triangle)
@@ -92,6 +101,8 @@ fn search(mesh: Mesh, tree: bvh.Tree, start: Size, end: Size) -> Batch {
 }
 
 fn cluster(mesh: Mesh, hits: [Hit]) -> List<List<Hit>> {
+  claim result.is_empty() == hits.is_empty()
+
   var sets = UnionFind(), first_at = Map<PointId, Size>()
   for hit in hits {
     _ = sets.union(hit.triangle, hit.crossed)

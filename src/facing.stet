@@ -96,6 +96,14 @@ pub fn Facing.with_copies(
   repeats: Copies,
   table: EdgeTable,
 ) -> Facing {
+  proved require copies.are_matched(triangles, repeats.original_of, repeats.originals)
+  claim result.twisted == @twisted
+  claim every index, original in repeats.original_of {
+    result.is_flipped(index)
+      == (@is_flipped(original)
+        != copies.is_reversed(triangles[index], repeats.originals[original]))
+  }
+
   flipped_originals = Set.of(@flipped.flatten())
   all: List<Size> = List.filled_by(triangles.size, index => index)
   wrong = all.filter(index => {
@@ -104,25 +112,36 @@ pub fn Facing.with_copies(
       != copies.is_reversed(triangles[index], repeats.originals[original])
   })
 
-  // Wrong triangles on one edge face the same way, unless it's twisted.
-  has_wrong = Set.of(wrong.map(index => repeats.original_of[index]))
-  twisted = Set.of(@twisted)
-  var patches = UnionFind()
-  for edge, usage in table {
-    if joins(usage, joins_clashing: true)
-        and has_wrong.has(usage.first)
-        and has_wrong.has(usage.last)
-        and not twisted.has(edge) {
-      _ = patches.union(usage.first, usage.last)
-    }
-  }
-
-  patch_of = patches.labels(repeats.originals.size)
+  prove every original: Size { flipped_originals.has(original) == @is_flipped(original) }
   Facing {
-    flipped: wrong.group_by(index => patch_of[repeats.original_of[index]]).values(),
+    flipped: patches_of(wrong, repeats, table, Set.of(@twisted)),
     twisted: @twisted,
     lines_cavity: repeats.original_of.map(original => @lines_cavity[original]),
   }
+}
+
+// Groups the wrong triangles whose originals are the same, or adjoin at an edge that isn't twisted.
+fn patches_of(
+  wrong: [Size],
+  repeats: Copies,
+  table: EdgeTable,
+  twisted: Set<Edge>,
+) -> List<List<Size>> {
+  claim every index: Size {
+    (any patch in result { patch.has(index) }) == wrong.has(index)
+  }
+
+  has_wrong = Set.of(wrong.map(index => repeats.original_of[index]))
+  var sets = UnionFind()
+  for edge, usage in table {
+    if not joins(usage, joins_clashing: true) or twisted.has(edge) { continue }
+    if has_wrong.has(usage.first) and has_wrong.has(usage.last) {
+      _ = sets.union(usage.first, usage.last)
+    }
+  }
+
+  labels = sets.labels(repeats.originals.size)
+  wrong.group_by(index => labels[repeats.original_of[index]]).values()
 }
 
 // A piece may have several sheets, and is a cavity if most of its area lines one.

@@ -10,6 +10,8 @@ import ./pieces { Piece, Role }
 import ./rims { Tracing }
 import ./spikes { Spike }
 
+part proofs/inspection
+
 pub data Inspection {
   open_edges: List<Edge>,
   branching_edges: List<Edge>,
@@ -62,6 +64,13 @@ pub fn inspect(mesh: Mesh) -> Inspection {
   }
 
   claim are_openings(result.openings, mesh.triangles)
+
+  // The holes are found from the originals alone.
+  claim result.openings.rims == match copies.find(mesh.triangles) {
+    some(repeats) => survey(Mesh { ..mesh, triangles: repeats.originals }).openings.rims
+    none => survey(mesh).openings.rims
+  }
+
   claim every edge: Edge {
     result.branching_edges.count_of(edge) == Int(user_count(mesh.triangles, edge) > 2)
   }
@@ -81,6 +90,11 @@ pub fn inspect(mesh: Mesh) -> Inspection {
       and result.crossings.clusters.is_empty()
       and result.crossings.flat.is_empty() {
     pieces.is_consistent(mesh.triangles)
+  }
+
+  // If no piece is a fragment and no spike is reported, there's no spike.
+  claim if result.spikes.is_empty() and result.roles.count_of(:fragment) == 0 {
+    every piece in result.pieces { piece.tips.is_empty() }
   }
 
   Survey { table, by_piece, openings, facings, crossed } = match copies.find(mesh.triangles) {
@@ -105,12 +119,26 @@ pub fn inspect(mesh: Mesh) -> Inspection {
   }
 }
 
+// Listing a face again never hides or changes a hole.
+pub proof fn copies_change_no_hole(mesh: Mesh, plain: Mesh) {
+  require identical(plain, Mesh { ..mesh, triangles: plain.triangles })
+  require plain.triangles == without_copies(mesh.triangles)
+  claim if inspect(mesh) returns found {
+    if inspect(plain) returns expected { found.openings.rims == expected.openings.rims }
+  }
+}
+
 // Whether a piece's tips are defects. A loose fragment is one already.
 pub fn has_spikes(piece: Piece, role: Role) -> Bool {
   role != :fragment and not piece.tips.is_empty()
 }
 
 fn find_spikes(mesh: Mesh, measured: [Piece], roles: [Role]) -> List<Spike> {
+  proved require roles.size == measured.size
+  claim if result.is_empty() {
+    every index, piece in measured { not has_spikes(piece, roles[index]) }
+  }
+
   var chosen = List<PointId>()
   for index, piece in measured {
     if has_spikes(piece, roles[index]) { chosen.extend(piece.tips) }
@@ -128,8 +156,16 @@ data Survey {
   crossed: Crossings,
 }
 
-// The mesh has no copies.
 fn survey(mesh: Mesh) -> Survey {
+  proved require copies.has_no_copies(mesh.triangles)
+  claim edges.is_table_of(result.table, mesh.triangles)
+  claim pieces.are_pieces(result.by_piece, mesh.triangles)
+  claim are_openings(result.openings, mesh.triangles)
+  claim is_mended(result.facings, mesh.triangles)
+  claim if result.facings.flipped.is_empty() and result.facings.twisted.is_empty() {
+    every edge: Edge { result.table.get(edge)?.joint() != :clashing }
+  }
+
   table = edges.tabulate(mesh.triangles)
   tree = mesh.box_tree()
   by_piece = pieces.split(mesh, table)
@@ -143,8 +179,19 @@ fn survey(mesh: Mesh) -> Survey {
 // A copy would break up a rim and cut its face off from its neighbors, so the originals are
 // surveyed first.
 fn survey_with_copies(mesh: Mesh, repeats: Copies) -> Survey {
+  proved require repeats.originals == without_copies(mesh.triangles)
+  proved require copies.are_matched(mesh.triangles, repeats.original_of, repeats.originals)
+  proved require copies.lists_a_copy(repeats.original_of, repeats.indexes)
+  claim edges.is_table_of(result.table, mesh.triangles)
+  claim pieces.are_pieces(result.by_piece, mesh.triangles)
+  claim are_openings(result.openings, mesh.triangles)
+  claim is_mended(result.facings, mesh.triangles)
+  claim result.openings.rims == survey(Mesh { ..mesh, triangles: repeats.originals }).openings.rims
+  claim not (result.crossed.clusters.is_empty() and result.crossed.flat.is_empty())
+
   plain = survey(Mesh { ..mesh, triangles: repeats.originals })
   facings = plain.facings.with_copies(mesh.triangles, repeats, plain.table)
+  proof copies_are_mended(plain.facings, facings, mesh.triangles, repeats)
   crossed = plain.crossed.with_copies(mesh, repeats)
   table = edges.tabulate(mesh.triangles)
   by_piece = pieces.split(mesh, table)
@@ -159,6 +206,15 @@ fn survey_with_copies(mesh: Mesh, repeats: Copies) -> Survey {
 }
 
 fn trace_openings(table: EdgeTable, sheets: Partition, by_piece: Partition) -> Tracing {
+  claim every rim in result.rims {
+    rims.is_loop(rim) and every step in rim.steps { rims.times_traced(result, step.edge) > 0 }
+  }
+
+  claim every edge: Edge {
+    rims.times_traced(result, edge)
+      == Int(table.get(edge) is some(usage) and usage.joint() == :open)
+  }
+
   // A flap is a small sheet, so its edges come first.
   flaps_first = edges.with_joint(table, :open)
     .sorted_by(edge => sheets.groups[sheets.group_of[table[edge].first]].size)

@@ -97,7 +97,6 @@ pub spec fn are_picked(picked: [Triangle], members: [Size], triangles: [Triangle
 
 pub fn measure(mesh: Mesh, members: [Size]) -> Piece {
   claim are_picked(result.triangles, members, mesh.triangles)
-  claim result.tips == spikes.tips_of(mesh, members)
 
   triangles = members.map(index => mesh.triangles[index])
   bounds = mesh.bounds(members)

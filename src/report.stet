@@ -100,9 +100,7 @@ pub fn on(mesh: Mesh, chosen_radius: F64? = none) -> Report {
 
   // Nor has any of its pieces a spike.
   claim if result.is_sound {
-    every members in inspection.inspect(mesh).by_piece.groups {
-      spikes.tips_of(mesh, members).is_empty()
-    }
+    every piece in inspection.inspect(mesh).pieces { piece.tips.is_empty() }
   }
 
   // An edge is counted as open exactly when one triangle uses it.

@@ -44,6 +44,8 @@ pub fn tips_of(mesh: Mesh, members: [Size]) -> List<PointId> {
 
 // Returns one spike for each chosen tip, in the order of the file's points.
 pub fn at_tips(mesh: Mesh, chosen: [PointId], all_tips: Set<PointId>) -> List<Spike> {
+  claim result.is_empty() == chosen.is_empty()
+
   if chosen.is_empty() { return [] }
 
   var users = Map.of(chosen.sorted(), tip => (tip, List<Size>()))
