@@ -1,29 +1,7 @@
 # Notes
 
 ## Open questions
-- **Is a turntable that was scanned with the fossil the bone?** It is if it has more area, and the
-  fossil is then a loose fragment. The alternative is to prefer a closed piece.
-- **Should a file that may have been cut short be refused?** It isn't, if what's left is valid. One that
-  ends after a sound bone, among a second object's points or in zero bytes after a name or a comment,
-  is called sound. Nor is a face seen that a lost line break has joined to a name or a comment.
-  Refusing unused points or zero bytes would catch most cuts, and refuse some harmless exports.
-- **Are holes that touch corner to corner all around a shaft many small holes or two large ones?** The
-  order of the file's faces decides. They have the same open edges either way.
-- **Do scans with huge fans or many missed points have to be fast?** They take minutes, as README.md
-  says. Avoiding that needs a different search for crossings.
-- **What should be said when holes hide which side is bone?** Rules 8 and 9 can't be met for every
-  shape. If most of a bone's area is within it, as in a sponge or a tight scroll, a tenth can be half
-  of its outer skin or more. What's left may then seem too open to judge, or even look like the wall
-  of a cavity and be judged the wrong way round.
-- **Is a shell at the mouth of a hole in the bone or outside it?** The scan doesn't say where the
-  missing wall ran. It's inside if the bone surrounds more than half of it, and outside if less than a
-  tenth. In between, it's inside if it's walled in along four of the six directions of the axes.
-- **Does an island that holes have cut off count as part of the bone?** We say no. It's a piece of
-  its own, so a flat one is a loose fragment, and is never called inside-out as a whole. A deeply
-  hollow one that faces the right way is listed as a cavity.
-- **Should a scan with absurdly small coordinates be refused, as one beyond 1e60 is?** It isn't. A face
-  under about 1e-80 across gets an area of 0, so its defects aren't ranked, and an open bone under
-  about 1e-100 across has no inside. A closed one still does.
+None.
 
 ## Rules that must always hold
 1. An edge is called open exactly when one triangle uses it.
@@ -34,9 +12,11 @@
 6. Every defect is in exactly one place, near that place's coordinates, and larger places come first.
 7. A file with a defect, or one that can't be read in full, is never called sound.
 8. On a bone that lacks at most a tenth of its surface, the faces called inside-out are exactly those
-   that face into it.
+   that face into it. The limit is a bone with most of its area within it, as in a sponge or a tight
+   scroll, where a tenth can be half of its outer skin or more. What's left may then seem too open to
+   judge, or even look like the wall of a cavity and be judged the wrong way round.
 9. Holes of that size never get a bone that faces the right way called inside-out, even a thin, curved
-   one such as a skull cap.
+   one such as a skull cap. Sponges and scrolls are the limit here too, as in rule 8.
 10. Listing a face again never hides or changes a hole.
 11. A scan with a spike is never called sound.
 12. Turning over every face of a sound scan gets every face called inside-out, and changes no piece's
@@ -63,17 +43,24 @@
 - A piece that's wholly inside-out, or has crossings, still gets its volume. With crossings it's
   marked unreliable for those, and otherwise for a spike if it has one.
 - A piece's volume is all that it encloses. Cavities are listed separately, and aren't subtracted.
-- The bone is the piece with the most area that isn't a cavity.
+- The bone is the piece with the most area that isn't a cavity. So a turntable that was scanned with
+  the fossil is the bone if it has more area, and the fossil is then a loose fragment.
+- An island that holes have cut off is a piece of its own. A flat one is a loose fragment, and is never
+  called inside-out as a whole. A deeply hollow one that faces the right way is listed as a cavity.
+- A shell at the mouth of a hole is inside the bone if the bone surrounds more than half of it, and
+  outside if less than a tenth. In between, it's inside if it's walled in along four of the six
+  directions of the axes.
 - A shell inside the bone is a cavity if it faces its own interior, and a fragment if it faces out. One
-  in a cavity's hollow, or in such a fragment, is a fragment either way.
+  that's directly in a cavity's hollow, or in such a fragment, is a fragment whichever way it faces,
+  even in a mirrored bone.
 - Where over half of a piece's area is inside-out, every shell within it is taken as turned over with
   it. One that faces out is a cavity whose wall is inside-out, and one that faces its own interior is
   a loose fragment that's inside-out. Spikes, copies and cavities that touch the piece's skin don't
   count toward that half. A shell that's too open to have an inside stays as it is.
 - Parts of a piece that meet only at branching edges are each judged for an inside by themselves.
 - A spike's tip is a point over 20 times as far from its piece's middle as two thirds of the piece's
-  corners are. Distances are along the axis on which they're greatest, and a large piece's middle and
-  corners are taken from 500 of its faces.
+  corners are, copies included. Distances are along the axis on which they're greatest, and a large
+  piece's middle and corners are taken from 500 of its faces.
 - Each tip on the bone or on a cavity's wall is one defect, even if pieces share it. A loose fragment
   gets none, and its `has_spikes` is false. The defect names the tip, and has the area of the faces
   that use it. It's marked at the mean of the points that edges join to the tip, other tips aside, or
@@ -85,6 +72,8 @@
   unless there are no others. So a spike through the bone is a crossing, and isn't called inside-out.
 - Where open edges could close a rim in two ways, as at a flap beside a hole, the flap edges are those
   of the part with the fewest faces.
+- Holes that touch corner to corner all around a shaft are many small holes or two large ones, as the
+  order of the file's faces decides. They have the same open edges either way.
 - The outline of an open fragment is a hole too.
 - A surface that's pinched together at a single point isn't faulted for that.
 - A hole's area is that of the smallest lid that would close it. That's exact for a flat hole, and
@@ -96,4 +85,10 @@
   refused. So are a face that comes before its points, a coordinate beyond ±1e60, where areas could
   overflow, a lone CR within a line, a `vn`, `vt`, `vp` or `s` line with over three values, and a file
   with no triangles. Otherwise, only the first word of an ignored line is checked.
+- A file that was cut short isn't refused if what's left is valid. One that ends after a sound bone,
+  among a second object's points or in zero bytes after a name or a comment, is called sound. Nor is a
+  face seen that a lost line break has joined to a name or a comment.
+- Tiny coordinates aren't refused. A face under about 1e-80 across gets an area of 0, so its defects
+  aren't ranked, and an open bone under about 1e-100 across has no inside. A closed one still does.
+- A scan with a huge fan of faces or many missed points may take minutes.
 - Points that no face uses are counted, and otherwise ignored.

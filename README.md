@@ -32,7 +32,7 @@ units, and counts its points and faces from 1.
 | `--radius N` | How far a place reaches. The default is 5% of the diagonal of the bone's box, without spikes. |
 | `--weld` | Treats points with exactly the same coordinates as one, as a file converted from STL needs. |
 | `--all` | Lists every place, defect and piece, and not just the largest. |
-| `--json` | Prints everything as JSON, including each hole's rim in order and each patch's faces. |
+| `--json` | Prints everything as JSON, including each hole's rim in order, each patch's faces, and each piece's `has_crossings` and `has_spikes`. |
 
 It exits with 0 if the surface is sound, 1 if it has defects, 2 if the file or an option can't be
 read, and 3 if the report can't be written.
@@ -40,7 +40,7 @@ read, and 3 if the report can't be written.
 ## What it reports
 | Defect | Meaning |
 |-|-|
-| hole | A loop of edges that are open, or would be if no face were listed again. An edge is open when one triangle uses it. |
+| hole | A loop of edges that are open, or would be without any copies. An edge is open when one triangle uses it. |
 | inside-out patch | Adjoining faces that face into the bone. |
 | crossing | Faces that meet anywhere but at a corner or an edge that both have. |
 | loose fragment | A piece that shares no edge with the bone. A sealed cavity's wall isn't one. |
@@ -51,13 +51,17 @@ read, and 3 if the report can't be written.
 | doubled point | Points in use that have exactly the same coordinates. |
 | spike | A point of the bone or of a cavity's wall that's over 20 times as far from its piece's middle as two thirds of the piece's corners are. |
 
+A *copy* is a face with the same three points as an earlier one, in any order. It's reported as a
+crossing with that face, and counts toward open and branching edges, areas and volumes.
+
 Shorter spikes aren't found, though they change the volume: a 6 mm cube with one corner at z = 100 is
 sound. And a real spine that's drawn with a few very long faces is reported as a spike.
 
 ### Which side is the inside
 A piece that lacks up to a tenth of its surface has an inside, however long, thin or curved it is.
-NOTES.md has the exception: a sponge-like bone that has lost much of its outer skin. Spikes to
-misplaced points, and faces at a crossing, have no say in which side that is.
+The exception is a sponge or a tight scroll that has lost much of its outer skin, which may seem too
+open to judge, or be judged the wrong way round. Spikes, a face's copies and faces at a crossing have
+no say in which side is the inside.
 
 What's missing can't be seen, so the limit is set by how *enclosed* a piece is: how much of the view
 from the hollow side of its faces the piece itself fills, on average. That's 100% if it's closed, 80%
@@ -71,22 +75,34 @@ Where most of a piece is inside-out, as in a mirrored bone, every shell within i
 over with it, so its cavities stay cavities. But if only the skin was turned, cavities are taken for
 loose fragments. Turn the skin back and check again before you delete any.
 
+### Where a report can mislead
+- The bone is the piece with the most area. If a turntable in the scan has more, the fossil is called a
+  loose fragment.
+- An island of bone that holes have cut off is called a loose fragment, or a cavity if it's deeply
+  hollow. A shell at the mouth of a hole may be taken as either in the bone or outside it.
+- Holes that touch corner to corner all around a shaft may be listed as many small ones or as two large
+  ones.
+- A file that's cut short is called sound if what's left is. A face that a lost line break has joined
+  to a name or a comment isn't read. Compare the counts of points and faces with the scanner's.
+- Faces under about 1e-80 across have an area of 0, so their defects aren't ranked, and an open bone
+  under about 1e-100 across has no inside.
+
 ### Speed
 On four cores, a million faces take about 2 seconds and 320 MB, and ten million about 22 seconds and
 3 GB. An inside-out bone with holes takes about half as long again, and a closed one with a spike to a
-wildly distant point up to twice as long.
+wildly distant point up to twice as long. Listing faces again adds about a fifth.
 
 Long faces are slow. Time grows with the square of the number that meet at one point: a cone with
 5,000 sides takes 10 seconds, and one with 20,000 takes 2.5 minutes. Among a million faces, each spike
-adds about a tenth of a second.
+adds about a tenth of a second, so 1,000 missed points take 2 minutes.
 
 ## What's proved, and what's tested
 These are proved of the report for any triangles, whenever the check runs to its end:
 - **Open edges.** An edge is counted as open exactly when one triangle uses it. Each is shown just
-  once, in a hole's rim or as a flap edge.
-- **Holes.** A hole's points are all different, and an open edge leads from each to the next, and
-  from the last to the first. So no hole runs along a tunnel's complete wall, whose edges each have
-  two triangles.
+  once, in a hole's rim or as a flap edge, and a flap edge is always open.
+- **Holes.** A hole's points are all different, and an edge leads from each to the next, and from the
+  last to the first, that's open once the copies are left out. So no hole runs along a tunnel's
+  complete wall, whose edges each have two different triangles.
 - **Pieces.** Each triangle is in one piece, along with all that are joined to it through edges and
   no others. Each piece is listed once, with its number of faces, and has a volume exactly when it's
   closed and consistently oriented.
@@ -94,15 +110,17 @@ These are proved of the report for any triangles, whenever the check runs to its
   and the others' positions are within the radius of that. Places with more area come first, and in a
   tie those with more defects.
 - **The verdict.** A scan is called sound exactly when no defect is found. It's never sound if it has
-  an open or branching edge, two neighbors that face opposite ways, or a face that names a point
-  twice.
+  an open or branching edge, two neighbors that face opposite ways, a face that names a point
+  twice, or a piece on which a spike's tip was found.
 - **The command.** If a line is refused or a read fails, there's no report. What's printed is made
   from the report on what was read, and the text begins with that report's verdict. Once the options
   are accepted, the exit code is 0 exactly when a sound report was written, and 1 exactly when an
   unsound one was.
 
-One more is proved of the findings, before they get the file's numbers: once the inside-out patches
-are turned over, the two triangles on an edge face the same way, unless it's listed as twisted.
+Two more are proved of the findings, before they get the file's numbers:
+- The holes have the same rims, in the same order, as those of the same triangles without their copies.
+- Once the inside-out patches are turned over, the two faces on an edge face the same way, and so do
+  their copies, unless the edge is listed as twisted.
 
 The proofs rely on the claims of Stet's own libraries. The rest is only tested:
 - What each line of the file means, which lines are refused or ignored, welding, and passing the
@@ -113,6 +131,9 @@ The proofs rely on the claims of Stet's own libraries. The rest is only tested:
   tests draw blades, ribs, skull caps, rings and scrolls with up to a tenth missing, and expect
   exactly the faces that they turned over. How enclosed a piece is comes from a sample of up to 128
   spots on it, so one that's near a limit may fall on either side.
+- That shells turn over with a mirrored bone. The tests mirror sound scans, and nest shells four deep.
+- Which points are spikes' tips, and which pieces are marked for them. The tests misplace points on
+  bones, cavities and fragments, and expect exactly those on the first two.
 - Crossings. They're decided with no tolerance or rounding, once the coordinates have been read as
   64-bit floats, and the tests compare them with a different method.
 - Finding doubled points and faces whose corners are on one line, and which points or faces a defect
@@ -125,5 +146,6 @@ The proofs rely on the claims of Stet's own libraries. The rest is only tested:
 
 test/large_scan.py plants 4,000 defects among a million faces, and expects as many of each kind. It
 also turns a thin ring of that size inside-out, and riddles it with holes. test/large_spike.py pulls a
-spike out of a closed one, and test/even_speed.py times scans that are awkward for floats. Indexes
-and overflow are checked at run time where they aren't proved.
+spike out of a closed one, test/large_mirror.py mirrors a damaged one and repeats its faces, and
+test/even_speed.py times scans that are awkward for floats. Indexes and overflow are checked at run
+time where they aren't proved.
