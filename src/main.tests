@@ -54,6 +54,14 @@ test "a seam is open unless --weld joins it, and every face is counted" with sce
   })
 }
 
+test "a face is a copy if welding gives it the points of an earlier one" with scenarios {
+  with_tool(() => {
+    scan = tetrahedron.replace("f 2 3 4", "v 0 0 6\nf 1 2 5")
+    expect run_command("--weld -", input: scan).stdout
+      .contains("  1 hole, 1 crossing, 2 branching edges\n")
+  })
+}
+
 test "a file that's cut short is never sound" with scenarios {
   with_tool(() => {
     for size in 0..tetrahedron.size - 1 {
