@@ -1,0 +1,70 @@
+import random
+import vectors { vec3 }
+import ./report
+import ./samples
+
+fn roles(mended: Mended) -> List<Role> { report.on(mended.mesh).pieces.map(piece => piece.role) }
+
+test "copies and faces that name a point twice are dropped, and the first listing stays" {
+  var scan = samples.cube(10.0)
+  samples.add(edit scan, 3, 2, 0)
+  samples.add(edit scan, 1, 1, 2)
+  mended = mend(scan)
+  expect mended.mesh == samples.cube(10.0)
+  expect mended.summary == Summary { up_to: 0.6, spare_faces: 2 }
+}
+
+test "the default limit leaves out a spike's faces" {
+  var scan = samples.cube(6.0)
+  scan.points[7].z = 9999.0
+  mended = mend(scan)
+  expect mended.summary == Summary { up_to: 0.108 } and mended.mesh == scan
+}
+
+test "a fragment is dropped up to the limit, and the bone and a cavity at any limit stay" {
+  cavity = samples.inverted(samples.cube(0.5, vec3(4.0, 4.0, 4.0)))
+  scan = samples.together([samples.cube(1.0, vec3(20.0, 0.0, 0.0)), samples.cube(10.0), cavity])
+  expect roles(mend(scan, 5.999)) == [:bone, :fragment, :cavity]
+  expect roles(mend(scan, each(6.0, 1e9))) == [:bone, :cavity]
+  expect mend(scan, 6.0).summary == Summary { up_to: 6.0, specks: 1 }
+}
+
+test "a speck is measured without its copies, and isn't counted as turned" {
+  speck = samples.inverted(samples.cube(1.0, vec3(20.0, 0.0, 0.0)))
+  var scan = samples.together([speck, samples.cube(10.0)])
+  samples.add(edit scan, 0, 2, 3)
+  expect mend(scan, 6.0).summary == Summary { up_to: 6.0, spare_faces: 1, specks: 1 }
+}
+
+test "a fragment that its copies make the largest piece doesn't get the bone dropped" {
+  var scan = samples.together([samples.cube(9.0, vec3(20.0, 0.0, 0.0)), samples.cube(10.0)])
+  for triangle in samples.cube(9.0).triangles {
+    samples.add(edit scan, triangle.a, triangle.b, triangle.c)
+  }
+
+  expect report.on(mend(scan, 1e9).mesh).pieces.map(piece => piece.area) == [600.0]
+}
+
+test "a mirrored bone is turned back with its cavity" {
+  sound =
+    samples.together([samples.cube(10.0), samples.inverted(samples.cube(0.1, vec3(4.0, 4.0, 4.0)))])
+  mended = mend(samples.inverted(sound))
+  expect mended.mesh == sound and mended.summary == Summary { up_to: 0.6, turned_faces: 24 }
+}
+
+test "a bone with any faces turned and listed again is restored" (shape: samples.Shape, seed: u32) {
+  var rng = random.new(seed)
+  bone = samples.thin_bone(shape, edit rng)
+  var scan = bone
+  share = rng.float()
+  for index in 0..scan.triangles.size {
+    if rng.chance(share) { samples.flip(edit scan, index) }
+  }
+
+  mended = mend(samples.with_copies(scan, edit rng))
+  expect mended.mesh.points == bone.points and mended.mesh.triangles.size == bone.triangles.size
+  for index, triangle in mended.mesh.triangles {
+    expect triangle.corners() == bone.triangles[index].corners()
+    expect mended.is_turned[index] == (scan.triangles[index] != bone.triangles[index])
+  }
+}
