@@ -22,11 +22,7 @@ pub fn weld(edit mesh: Mesh) {
 
 // For each point in use, the first one in use at its position. Any other point is its own original.
 fn originals(mesh: Mesh) -> List<PointId> {
-  var is_used = List.filled(mesh.points.size, false)
-  for triangle in mesh.triangles {
-    for id in triangle.corners() { is_used[id] = true }
-  }
-
+  is_used = mesh.used_points()
   var first_at = Map<(u64, u64, u64), PointId>()
   List.filled_by(mesh.points.size, id => {
     if not is_used[id] { return u32(id) }

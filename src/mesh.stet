@@ -42,6 +42,16 @@ pub fn Mesh.face(self, index: Size) -> Face {
   Face { a: @points[triangle.a], b: @points[triangle.b], c: @points[triangle.c] }
 }
 
+// Whether any triangle uses each point.
+pub fn Mesh.used_points(self) -> List<Bool> {
+  var is_used = List.filled(@points.size, false)
+  for triangle in @triangles {
+    for id in triangle.corners() { is_used[id] = true }
+  }
+
+  is_used
+}
+
 // For finding the triangles that are near a box or a ray.
 pub fn Mesh.box_tree(self) -> bvh.Tree {
   bvh.new(List.filled_by(@triangles.size, index => @face(index).bounds()))

@@ -10,6 +10,8 @@ const max_coordinate = 1e60
 const drawing_keywords: List<Text> = ["vn", "vt", "vp", "s"]
 const naming_keywords: List<Text> = ["g", "o", "usemtl", "mtllib"]
 
+pub const byte_order_mark = "\u{feff}"
+
 pub table Problem | message: Str {
   unknown_line    | "expected a point (v X Y Z) or a triangle (f A B C)"
   bad_point       | "a point needs three numbers, as in: v 1.5 0 -2"
@@ -39,8 +41,7 @@ pub fn Parser.add_line(edit self, line: [u8]) {
   // A comment or a group's name would hide the points and faces that follow it.
   if line.trim().has('\r') { fail Invalid.line(@line_number, :lone_return) }
 
-  (statement, _) = line.cut('#')
-  add_statement(edit @mesh, statement.words().list()) catch problem {
+  add_statement(edit @mesh, statement(line).words().list()) catch problem {
     fail Invalid.line(@line_number, problem)
   }
 }
@@ -49,6 +50,16 @@ pub fn Parser.finish(take self) -> Mesh {
   if @mesh.triangles.is_empty() { fail Invalid.no_triangles }
   @mesh
 }
+
+// Reads a whole file that's in memory.
+pub fn parse(text: [u8]) -> Mesh {
+  var parser = Parser()
+  for line in (text.strip_prefix(byte_order_mark) else text).split('\n') { parser.add_line(line) }
+  parser.finish()
+}
+
+// A line without its comment.
+pub fn statement(line: [u8]) -> [u8] { line.cut('#').0 }
 
 fn add_statement(edit mesh: Mesh, words: [[u8]]) {
   keyword = words.first() else return

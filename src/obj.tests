@@ -1,11 +1,5 @@
 const three_points = "v 0 0 0\nv 1 0 0\nv 0 1 0\n"
 
-fn parse(text: [u8]) -> Mesh {
-  var parser = Parser()
-  for line in text.split('\n') { parser.add_line(line) }
-  parser.finish()
-}
-
 const exported = """
   # from a scanner
   mtllib bone.mtl
@@ -22,6 +16,11 @@ test "reads what scanning software exports" {
   mesh = parse(exported)
   expect mesh.points == [vec3(0.0, 0.0, 0.0), vec3(15.0, -2.0, 3.0), vec3(0.0, 1.0, 0.0)]
   expect mesh.triangles.map(triangle => triangle.corners()) == [[0, 1, 2], [2, 1, 0]]
+}
+
+test "a byte-order mark is skipped, but only at the start" {
+  expect parse("\u{feff}{exported}") == parse(exported)
+  expect parse("\n\u{feff}{exported}") fails Invalid.line(2, :unknown_line)
 }
 
 test "lines about normals, textures, materials and groups change nothing" {
