@@ -1,12 +1,15 @@
-// The command line. Only this module reads or prints anything.
+// The command line. Only this module reads, writes or prints anything.
 import cli
+import format { Flat }
 import io
-import json
+import json { Json }
 import system
 import ./doubles
+import ./mending { Summary }
 import ./mesh { Mesh }
 import ./obj
-import ./report
+import ./report { Report }
+import ./rewriting
 import ./text_report
 
 const exit_defects = 1
@@ -21,11 +24,23 @@ data Options {
   radius: Radius?,       // how far a place reaches, in the file's units (default: 5% of the bone)
   all: Bool,             // list every place, defect and piece, and not just the largest
   json: Bool,            // print everything as JSON
-}
+  mend: cli.File?,       // write a mended copy to this new file, and report on that
+  up_to: Area?,          // the largest speck or hole to mend (default: a thousandth of the bone)
+} where up_to is none or mend is not none, "--up-to needs --mend"
 
 type Radius = F64 where it.is_finite() and it >= 0.0, "has to be a distance of 0 or more"
+type Area = F64 where it.is_finite() and it >= 0.0, "has to be an area of 0 or more"
 
-Options is cli.Cli { file as "FILE" }
+Options is cli.Cli {
+  file as "FILE", mend as "--mend OUT", up_to as "--up-to AREA"
+}
+
+// The mesh to report on, and if it's a mended copy, what was done to it.
+data Subject { mesh: Mesh, mended: Summary? = none }
+
+data MendedReport is Json { report: Flat<Report>, mended: Summary }
+
+data Unwritten { error: io.Error }
 
 fn read_mesh(file: Path?, should_weld: Bool) -> Mesh {
   // No line is refused, and no read fails, without the whole file being refused.
@@ -35,7 +50,10 @@ fn read_mesh(file: Path?, should_weld: Bool) -> Mesh {
 
   var parser = obj.Parser()
   io.reader_or_stdin(file).each_line(line => parser.add_line(line))
-  var mesh = parser.finish()
+  welded(parser.finish(), should_weld)
+}
+
+fn welded(take mesh: Mesh, should_weld: Bool) -> Mesh {
   if should_weld { doubles.weld(edit mesh) }
 
   // Welding may have collapsed the last of them.
@@ -43,23 +61,48 @@ fn read_mesh(file: Path?, should_weld: Bool) -> Mesh {
   mesh
 }
 
+fn write_mended(options: Options, out: Path) -> Subject {
+  scan = io.reader_or_stdin(options.file.path()).read_all()
+  mended = mending.mend(welded(obj.parse(scan), options.weld), options.up_to)
+  text = rewriting.apply(scan, mended)
+
+  // Reading the copy back makes its report the one that a later check of the file gives.
+  mesh = obj.parse(text) catch e { panic("the mended copy can't be read: {e.message()}") }
+  io.save_new(out, text) catch error { fail Unwritten { error } }
+  Subject { mesh, mended: mended.summary }
+}
+
+fn subject_of(options: Options) -> Subject {
+  match options.mend {
+    some(out) => write_mended(options, out.path())
+    none => Subject { mesh: read_mesh(options.file.path(), options.weld) }
+  }
+}
+
+fn output_of(findings: Report, mended: Summary?, options: Options) -> Text {
+  match mended {
+    none if options.json => "{json.encode(findings)}\n"
+    none => text_report.write(findings, options.all)
+    some(summary) if options.json =>
+      "{json.encode(MendedReport { report: Flat(findings), mended: summary })}\n"
+    some(summary) =>
+      "{text_report.write_summary(summary)}\n{text_report.write(findings, options.all)}"
+  }
+}
+
 fn report_error(exit_code: u8, message: Str) -> u8 {
   io.report(exit_code, "fossilcheck: {system.unquoted_line(message)}")
 }
 
 fn main() -> u8 {
-  // The only thing that's inspected is the file that was read, and the output is its report.
+  // The report is on the file that was read, or on its mended copy, and it's all the output.
   claim before report.on(inspected, _) {
-    last read_mesh returned scan and identical(inspected, scan)
+    last subject_of returned subject and identical(inspected, subject.mesh)
   }
 
   claim before io.write_stdout(written) {
     last report.on returned given and any cli.read<Options>(_, _, _, _, _) returned asked {
-      if asked.json {
-        written == "{json.encode(given)}\n".bytes
-      } else {
-        written == text_report.write(given, asked.all).bytes
-      }
+      last subject_of returned subject and written == output_of(given, subject.mended, asked).bytes
     }
   }
 
@@ -76,21 +119,17 @@ fn main() -> u8 {
   }
 
   options = cli.read<Options>("fossilcheck") catch e { return cli.report(e) }
-  mesh = read_mesh(options.file.path(), options.weld) catch e {
+  subject = subject_of(options) catch e {
     return match e {
       obj.Invalid(invalid) => report_error(exit_unreadable, invalid.message())
       io.Error(error) => report_error(exit_unreadable, "{error}")
+      Unwritten(unwritten) =>
+        report_error(exit_output_lost, "the mended copy wasn't written: {unwritten.error}")
     }
   }
 
-  findings = report.on(mesh, options.radius)
-  output = if options.json {
-    "{json.encode(findings)}\n"
-  } else {
-    text_report.write(findings, options.all)
-  }
-
-  io.write_stdout(output) catch e {
+  findings = report.on(subject.mesh, options.radius)
+  io.write_stdout(output_of(findings, subject.mended, options)) catch e {
     return report_error(exit_output_lost, "the report is incomplete: {e}")
   }
 

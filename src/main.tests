@@ -1,5 +1,5 @@
 // These tests run the real main on a simulated machine.
-import server/scenarios { CommandResult, run_command, start_command, write_file }
+import server/scenarios { CommandResult, read_file, run_command, start_command, write_file }
 
 const tetrahedron = "v 0 0 0\nv 6 0 0\nv 0 6 0\nv 0 0 6\nf 1 3 2\nf 1 2 4\nf 1 4 3\nf 2 3 4\n"
 
@@ -473,4 +473,209 @@ test "a mirrored bone keeps its cavity even if it has a hole" with scenarios {
     cavity      4  187.292  (33, 25.5, 21)  108
 
     """)
+}
+
+const chipped = """
+  # A block with its top missing, one face flipped, and a speck above the gap.
+  v 0 0 0
+  v 30 0 0
+  v 0 30 0
+  v 30 30 0
+  v 0 0 30
+  v 30 0 30
+  v 0 30 30
+  v 30 30 30
+  f 1 4 3
+  f 1 4 2
+  f 1 2 6
+  f 1 6 5
+  f 3 7 8
+  f 3 8 4
+  f 1 5 7
+  f 1 7 3
+  f 2 4 8
+  f 2 8 6
+
+  v 15 15 31
+  v 15.6 15 31
+  v 15 15.6 31
+  v 15 15 31.6
+  f 9 11 10
+  f 9 10 12
+  f 9 12 11
+  f 10 11 12
+
+  """
+
+test "a mended copy gets the report that checking it gives, and a large hole stays" with scenarios {
+  with_tool(() => {
+    summary = """
+      Mended up to area 4.5
+        0 spare faces dropped, 1 speck dropped, 1 face turned, 0 holes filled (area 0)
+
+
+      """
+    report = """
+      NOT SOUND: 1 defect in 1 place
+        1 hole
+        8 points, 10 faces, 4 open edges
+
+      Places, largest first (radius 2.59808)
+
+      1. At (15, 15, 30), area 900: 1 hole
+           hole  area 900  at (15, 15, 30)  points 5, 7, 8, 6
+
+      Piece  Faces  Area  Center        Volume
+      bone      10  4500  (15, 15, 15)  none (not closed)
+
+      """
+    write_file("chipped.obj", chipped)
+    expect run_command("chipped.obj --mend mended.obj")
+      == CommandResult { exit_code: 1, stdout: summary + report }
+    expect run_command("mended.obj") == CommandResult { exit_code: 1, stdout: report }
+    expect read_file("chipped.obj") == chipped
+  })
+}
+
+test "mending a mirrored bone keeps its cavity and a large fragment" with scenarios {
+  points = "20 30 70, 21 30 70, 20 31 70, 20 30 71, 0 0 0, 0 50 0, 0 50 60, 0 0 60, 40 0 0, "
+    + "40 50 0, 40 50 60, 40 0 60, 10 10 10, 11 10 10, 10 11 10, 10 10 11, 50 0 0, "
+    + "56 0 0, 50 9 0, 50 0 12"
+  faces = "2 3 1, 4 2 1, 4 3 2, 3 4 1, 7 8 5, 6 7 5, 10 6 5, 9 10 5, 11 7 6, 10 11 6, "
+    + "12 8 7, 11 12 7, 11 10 9, 12 11 9, 9 5 8, 12 9 8, 13 15 14, 13 14 16, 14 15 16, "
+    + "13 16 15, 18 19 17, 20 18 17, 20 19 18, 19 20 17, 5 6 10, 5 5 6"
+  report = """
+    Mended up to area 14.8
+      2 spare faces dropped, 1 speck dropped, 20 faces turned, 0 holes filled (area 0)
+
+    NOT SOUND: 1 defect in 1 place
+      1 loose fragment
+      16 points, 20 faces, 0 open edges
+
+    Places, largest first (radius 4.38748)
+
+    1. At (52, 3, 4), area 187.292: 1 loose fragment
+         loose fragment  area 187.292  at (52, 3, 4)  faces 17, 18, 19, 20
+
+    Piece     Faces     Area  Center              Volume
+    bone         12    14800  (20, 25, 30)        120000
+    fragment      4  187.292  (53, 4.5, 6)        108
+    cavity        4  2.36603  (10.5, 10.5, 10.5)  0.166667
+
+    """
+  expect_defects(points, faces, report, options: "--mend out.obj")
+}
+
+test "a spike stays, and doesn't raise the limit for specks" with scenarios {
+  points = "0 0 0, 0 6 0, 0 6 6, 0 0 6, 6 0 0, 6 6 0, 6 6 9999, 6 0 6, -2 0 0, -1.8 0 0, "
+    + "-2 0.2 0, -2 0 0.2, -4 0 0, -3 0 0, -4 1 0, -4 0 1"
+  faces = "1 4 3, 1 3 2, 1 2 6, 1 6 5, 2 3 7, 2 7 6, 3 4 8, 3 8 7, 5 6 7, 5 7 8, 4 1 5, "
+    + "4 5 8, 9 11 10, 9 10 12, 10 11 12, 9 12 11, 13 15 14, 13 14 16, 14 15 16, "
+    + "13 16 15"
+  report = """
+    Mended up to area 0.126
+      0 spare faces dropped, 1 speck dropped, 0 faces turned, 0 holes filled (area 0)
+
+    NOT SOUND: 2 defects in 2 places
+      1 loose fragment, 1 spike
+      12 points, 16 faces, 0 open edges
+
+    Places, largest first (radius 0.519615)
+
+    1. At (3.6, 3.6, 2.4), area 102427: 1 spike
+         spike  area 102427  at (3.6, 3.6, 2.4)  point 7
+
+    2. At (-3.6667, 0.3333, 0.3333), area 2.36603: 1 loose fragment
+         loose fragment  area 2.36603  at (-3.6667, 0.3333, 0.3333)  faces 13, 14, 15, 16
+
+    Piece     Faces     Area  Center            Volume
+    bone         12   102553  (3, 3, 4999.5)    60174 (unreliable: spike)
+    fragment      4  2.36603  (-3.5, 0.5, 0.5)  0.166667
+
+    """
+  expect_defects(points, faces, report, options: "--mend out.obj")
+}
+
+test "--radius, --all and --json apply to the report on the copy" with scenarios {
+  with_tool(() => {
+    scan = chipped + "v 90 0 0\nv 99 0 0\nv 90 9 0\nf -3 -2 -1\n".repeat(12)
+    options = "--radius 7 {each("", "--all")}"
+    expect run_command("- --mend a.obj {options}", input: scan).stdout.cut_text("\n\n").1
+      == run_command("a.obj {options}").stdout
+
+    mended = run_command("- --mend b.obj --up-to 0.9 --json {options}", input: scan)
+    summary = `"up_to":0.9,"spare_faces":0,"specks":1,"turned_faces":1,"filled_holes":0,`
+      + `"filled_area":0`
+    report = run_command("b.obj --json {options}").stdout.trim_suffix("}\n")
+    expect mended == CommandResult { exit_code: 1, stdout: "{report},\"mended\":\{{summary}}}\n" }
+  })
+}
+
+test "the copy is written even if nothing needed mending" with scenarios {
+  with_tool(() => {
+    scan = "\u{feff}" + tetrahedron.replace("\n", "\r\n")
+    summary = "Mended up to area 0\n"
+      + "  0 spare faces dropped, 0 specks dropped, 0 faces turned, 0 holes filled (area 0)\n\n"
+    expect run_command("- --mend out.obj --up-to={each("0", "-0")}", input: scan)
+      == CommandResult { stdout: summary + run_command("sound.obj").stdout }
+    expect read_file("out.obj") == scan
+  })
+}
+
+test "a bad scan or option ends with 2, and writes nothing" with scenarios {
+  with_tool(() => {
+    write_file("bad.obj", "{tetrahedron}f 1 2 x")
+    write_file("collapsed.obj", "v 0 0 0\nv 0 0 0\nv 1 0 0\nf 1 2 3")
+    result = run_command(
+      each(
+        "missing.obj --mend out.obj",
+        "bad.obj --mend out.obj",
+        "collapsed.obj --weld --mend out.obj",
+        "sound.obj --mend -",
+        "sound.obj --up-to 1",
+        "sound.obj --mend out.obj --up-to -1",
+        "sound.obj --mend out.obj --up-to nan",
+        "sound.obj --mend out.obj --up-to inf",
+        "sound.obj --mend out.obj --up-to x",
+      )
+    )
+    expect result.exit_code == 2 and result.stdout == "" and result.stderr != ""
+    expect file_names() == ["bad.obj", "collapsed.obj", "sound.obj"]
+  })
+}
+
+fn file_names() -> List<Text> {
+  scenarios.main_host().edit_disk(disk => disk.files.keys().sorted())
+}
+
+test "a file that exists is never replaced, even if it's the scan" with scenarios {
+  with_tool(() => {
+    write_file("chipped.obj", chipped)
+    out = each("chipped.obj", "sound.obj")
+    result = run_command("chipped.obj --mend {out} --up-to 900")
+    expect result.exit_code == 3 and result.stdout == "" and result.stderr.contains("exists")
+    expect read_file("chipped.obj") == chipped and read_file("sound.obj") == tetrahedron
+  })
+}
+
+test "a full disk ends with 3, and leaves no report and no file" with scenarios {
+  with_tool(() => {
+    scenarios.main_host().edit_disk(disk => disk.free_bytes = 10)
+    result = run_command("sound.obj --mend out.obj")
+    expect result.exit_code == 3
+      and result.stdout == ""
+      and result.stderr.contains("wasn't written")
+    expect file_names() == ["sound.obj"]
+  })
+}
+
+test "whatever fails, the copy is whole or missing" with scenarios {
+  with_tool(() => scenarios.check_all_or_nothing("sound.obj --mend out.obj"))
+}
+
+test "two runs that name one copy don't both write it" with scenarios {
+  with_tool(() => {
+    write_file("chipped.obj", chipped)
+    scenarios.check_concurrent("sound.obj --mend out.obj", "chipped.obj --mend out.obj")
+  })
 }

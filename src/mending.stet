@@ -32,7 +32,7 @@ pub fn mend(take scan: Mesh, up_to: F64? = none) -> Mended {
   spare_faces = face_count - mesh.face_count()
 
   var found = inspection.inspect(mesh)
-  limit = up_to else default_limit(found)
+  limit = up_to?.abs() else default_limit(found)  // A limit of -0 is written as 0.
   specks = drop_specks(edit mesh, found, limit)
   if specks > 0 { found = inspection.inspect(mesh) }
 

@@ -2,6 +2,7 @@
 import printf
 import unicode
 import ./defects { Defect, Kind }
+import ./mending { Summary }
 import ./mesh { Point }
 import ./report { PieceEntry, PlaceEntry, Report }
 
@@ -25,6 +26,16 @@ pub fn write(report: Report, lists_all: Bool) -> Text {
   var text = summary(report)
   if not report.places.is_empty() { text.add("\n{style.places(report)}") }
   text + "\n{style.pieces(report.pieces)}"
+}
+
+pub fn write_summary(done: Summary) -> Text {
+  counts = [
+    "{counted(done.spare_faces, "spare face", "spare faces")} dropped",
+    "{counted(done.specks, "speck", "specks")} dropped",
+    "{counted(done.turned_faces, "face", "faces")} turned",
+    "{counted(done.filled_holes, "hole", "holes")} filled (area {measure(done.filled_area)})",
+  ].join(", ")
+  "Mended up to area {measure(done.up_to)}\n  {counts}\n"
 }
 
 fn summary(report: Report) -> Text {
