@@ -104,7 +104,8 @@ fn nudged_turn(a: FlatPoint, b: FlatPoint, spot: FlatPoint) -> Int {
   }
 }
 
-fn shadow(point: Point, axis: Axis) -> FlatPoint {
+// Where a point is, seen along the axis.
+pub fn shadow(point: Point, axis: Axis) -> FlatPoint {
   match axis {
     0 => vec2(point.y, point.z)
     1 => vec2(point.z, point.x)

@@ -59,7 +59,7 @@ fn stretched_area(rim: [Point]) -> F64 {
 }
 
 // The area vector of the polygon that has these corners.
-fn polygon(corners: [Point]) -> Point {
+pub fn polygon(corners: [Point]) -> Point {
   var total = vec3(0.0, 0.0, 0.0)
   for index in 2..corners.size {
     total += Face { a: corners[0], b: corners[index - 1], c: corners[index] }.area_vector()

@@ -253,3 +253,28 @@ pub fn with_copies(take mesh: Mesh, edit rng: random.Rng) -> Mesh {
 
   together([mesh])
 }
+
+// The corners of a flat shape at z = 0, counterclockwise. It's a row of columns of whole squares,
+// each of which overlaps the last, so it's concave and has many points in line.
+pub fn skyline(width: Int, edit rng: random.Rng) -> List<Point> {
+  var columns: List<(Int, Int)> = [(0, 1 + rng.below(6))]
+  while columns.size < width {
+    (low, high) = columns[columns.size - 1]
+    common = low + rng.below(high - low)
+    columns.push((common - rng.below(4), common + 1 + rng.below(4)))
+  }
+
+  var corners = List<(Int, Int)>(), y = 0
+  for x, (low, _) in columns {
+    for step in 0..=(low - y).abs() { corners.push((x, y + step * (low - y).sign())) }
+    y = low
+  }
+
+  for x, (_, high) in reverse columns {
+    for step in 0..=(high - y).abs() { corners.push((x + 1, y + step * (high - y).sign())) }
+    y = high
+  }
+
+  for step in 0..y { corners.push((0, y - step)) }
+  corners.map(((x, height)) => vec3(F64(x), F64(height), 0.0))
+}
