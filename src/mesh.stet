@@ -37,8 +37,9 @@ pub fn Mesh.add_face(edit self, corners: [PointId; 3], number: u32) {
 pub fn Triangle.corners(self) -> [PointId; 3] { [@a, @b, @c] }
 pub fn Triangle.turned(self) -> Triangle { Triangle { ..self, b: @c, c: @b } }
 
-pub fn Mesh.face(self, index: Size) -> Face {
-  triangle = @triangles[index]
+pub fn Mesh.face(self, index: Size) -> Face { @face_of(@triangles[index]) }
+
+pub fn Mesh.face_of(self, triangle: Triangle) -> Face {
   Face { a: @points[triangle.a], b: @points[triangle.b], c: @points[triangle.c] }
 }
 
