@@ -1,7 +1,6 @@
 import random
 import vectors { vec3 }
 import ./inspection
-import ./mesh { Point }
 import ./report
 import ./samples
 
@@ -11,25 +10,12 @@ fn with_lids(mesh: Mesh, filling: Filling) -> Mesh {
   Mesh { ..mesh, triangles: mesh.triangles + filling.triangles }
 }
 
-// A wall 1 high that hangs from a flat loop, and is open at both ends.
-fn tube_below(rim: [Point]) -> Mesh {
-  var mesh = Mesh { points: rim + rim.map(point => point - vec3(0.0, 0.0, 1.0)) }
-  count = u32(rim.size)
-  for id in 0..count {
-    next = (id + 1) % count
-    samples.add(edit mesh, next, id, count + id)
-    samples.add(edit mesh, next, count + id, count + next)
-  }
-
-  mesh
-}
-
 test "flat holes in any pose are filled, though they're concave or have points in line" (
   width: u8,
   seed: u32,
 ) {
   var rng = random.new(seed)
-  tube = samples.posed(tube_below(samples.skyline(1 + width % 12, edit rng)), edit rng)
+  tube = samples.posed(samples.tube_below(samples.skyline(1 + width % 12, edit rng)), edit rng)
   filling = fill_all(tube)
   closed = report.on(with_lids(tube, filling))
   expect filling.hole_count == 2 and closed.is_sound

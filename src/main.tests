@@ -679,3 +679,129 @@ test "two runs that name one copy don't both write it" with scenarios {
     scenarios.check_concurrent("sound.obj --mend out.obj", "chipped.obj --mend out.obj")
   })
 }
+
+test "a hole stays open if something passes through it" with scenarios {
+  points = "0 0 0, 0 30 0, 0 30 10, 0 0 10, 20 0 0, 20 30 0, 20 30 10, 20 0 10, 10 13 3, "
+    + "10 17 3, 10 17 7, 10 13 7, 50 13 3, 50 17 3, 50 17 7, 50 13 7"
+  faces = "1 2 6, 1 6 5, 2 3 7, 2 7 6, 3 4 8, 3 8 7, 4 1 5, 4 5 8, 9 12 11, 9 11 10, "
+    + "9 10 14, 9 14 13, 10 11 15, 10 15 14, 11 12 16, 11 16 15, 13 14 15, 13 15 16, "
+    + "12 9 13, 12 13 16"
+  report = """
+    Mended up to area 400
+      0 spare faces dropped, 0 specks dropped, 0 faces turned, 1 hole filled (area 300)
+
+    NOT SOUND: 2 defects in 2 places
+      1 hole, 1 loose fragment
+      16 points, 22 faces, 4 open edges
+
+    Places, largest first (radius 1.87083)
+
+    1. At (36.6667, 14.3333, 3), area 672: 1 loose fragment
+         loose fragment  area 672  at (36.6667, 14.3333, 3)  faces 9, 10, 11, 12 and 8 more
+
+    2. At (20, 15, 5), area 300: 1 hole
+         hole  area 300  at (20, 15, 5)  points 5, 8, 7, 6
+
+    Piece     Faces  Area  Center       Volume
+    bone         10  1900  (10, 15, 5)  none (not closed)
+    fragment     12   672  (30, 15, 5)  640
+
+    """
+  expect_defects(points, faces, report, options: "--mend out.obj --up-to 400")
+}
+
+test "a larger limit gets the block a lid, and makes it sound" with scenarios {
+  with_tool(() => {
+    expected = """
+      Mended up to area 900
+        0 spare faces dropped, 1 speck dropped, 1 face turned, 1 hole filled (area 900)
+
+      SOUND: no defects
+        8 points, 12 faces, 0 open edges
+
+      Piece  Faces  Area  Center        Volume
+      bone      12  5400  (15, 15, 15)  27000
+
+      """
+    expect run_command("- --mend whole.obj --up-to 900", input: chipped)
+      == CommandResult { stdout: expected }
+  })
+}
+
+const l_block = """
+  # An L-shaped block with no top.
+  mtllib block.mtl
+  v 0 0 0 0.8 0.7 0.5
+  v 10 0 0 0.8 0.7 0.5
+  v 20 0 0 0.8 0.7 0.5
+  v 20 10 0 0.8 0.7 0.5
+  v 10 10 0 0.8 0.7 0.5
+  v 10 20 0 0.8 0.7 0.5
+  v 0 20 0 0.8 0.7 0.5
+  v 0 0 15 0.8 0.7 0.5
+  v 10 0 15 0.8 0.7 0.5
+  v 20 0 15 0.8 0.7 0.5
+  v 20 10 15 0.8 0.7 0.5
+  v 10 10 15 0.8 0.7 0.5
+  v 10 20 15 0.8 0.7 0.5
+  v 0 20 15 0.8 0.7 0.5
+  v 0 0 0 0.8 0.7 0.5
+  v 10 0 0 0.8 0.7 0.5
+  v 20 0 0 0.8 0.7 0.5
+  v 20 10 0 0.8 0.7 0.5
+  v 10 10 0 0.8 0.7 0.5
+  v 10 20 0 0.8 0.7 0.5
+  v 0 20 0 0.8 0.7 0.5
+  vt 0 0
+  vt 1 0
+  vt 0 1
+  vn 0 0 -1
+  g walls
+  usemtl bone
+  f 1/1 2/2 9/3
+  f 1/1 9/2 8/3
+  f 2/1 3/2 10/3
+  f 9/1 10/2 2/3
+  f 3/1 4/2 11/3
+  f 3/1 11/2 10/3
+  f 4/1 5/2 12/3
+  f 4/1 12/2 11/3
+  f 5/1 6/2 13/3
+  f 5/1 13/2 12/3
+  f 6/1 7/2 14/3
+  f 6/1 14/2 13/3
+  f 7/1 1/2 8/3
+  f 7/1 8/2 14/3
+  g floor
+  f 19/1/1 16/2/1 15/3/1
+  f 18/1/1 17/2/1 16/3/1
+  f 19/1/1 18/2/1 16/3/1
+  f 21/1/1 19/2/1 15/3/1
+  f 21/1/1 20/2/1 19/3/1
+
+  """
+
+test "a welded block gets a concave lid, and keeps its colors, groups and materials"
+    with scenarios {
+  with_tool(() => {
+    expected = """
+      Mended up to area 350
+        0 spare faces dropped, 0 specks dropped, 1 face turned, 1 hole filled (area 300)
+
+      SOUND: no defects
+        14 points, 24 faces, 0 open edges
+
+      Piece  Faces  Area  Center         Volume
+      bone      24  1800  (10, 10, 7.5)  4500
+
+      """
+    expect run_command("- --weld --mend out.obj --up-to 350", input: l_block)
+      == CommandResult { stdout: expected }
+
+    written = read_file("out.obj") else panic("the copy was written")
+    (bone, some(lid)) = written.cut_text("g filled\n") else panic("the lid has a group")
+    expect bone.lines()[..16] == l_block.lines()[..16] and lid.lines().size == 5
+    expect bone.contains("vn 0 0 -1\ng walls\nusemtl bone\n") and bone.contains("f 9/1 2/3 10/2\n")
+    expect bone.contains("g floor\nf 5/1/1 2/2/1 1/3/1\n")
+  })
+}

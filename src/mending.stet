@@ -1,11 +1,15 @@
 // Does the routine repairs on a scan, and leaves what needs judgment.
 import ./copies
+import ./filling
 import ./inspection { Inspection }
 import ./mesh { Mesh, Triangle }
 import ./pieces { Piece, Role }
+import ./rims { Rim }
 
 // Unless the user gives one, the limit for specks and holes is the bone's area over this.
 const bone_to_limit = 1000.0
+
+const most_rim_points = 500
 
 pub data Summary {
   up_to: F64,
@@ -38,8 +42,19 @@ pub fn mend(take scan: Mesh, up_to: F64? = none) -> Mended {
 
   is_turned = turn_over(edit mesh, found.facing.flipped)
   turned_faces = is_turned.count(each => each)
-  summary = Summary { up_to: limit, spare_faces, specks, turned_faces }
-  Mended { mesh, is_turned, lids: [], summary }
+  if turned_faces > 0 { found = inspection.inspect(mesh) }
+
+  filled = filling.fill(mesh, found.openings.rims.filter(rim => is_small(rim, mesh, limit)))
+  summary = Summary {
+    up_to: limit,
+    spare_faces,
+    specks,
+    turned_faces,
+    filled_holes: filled.hole_count,
+    filled_area: filled.area,
+  }
+
+  Mended { mesh, is_turned, lids: filled.triangles, summary }
 }
 
 fn without_spares(take scan: Mesh) -> Mesh {
@@ -58,6 +73,10 @@ fn default_limit(found: Inspection) -> F64 {
 
 fn is_speck(piece: Piece, role: Role, limit: F64) -> Bool {
   role == :fragment and piece.area <= limit
+}
+
+fn is_small(hole: Rim, mesh: Mesh, limit: F64) -> Bool {
+  hole.steps.size <= most_rim_points and hole.area(mesh.points) <= limit
 }
 
 // Returns how many there were.

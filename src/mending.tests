@@ -1,3 +1,4 @@
+import math { tau }
 import random
 import vectors { vec3 }
 import ./report
@@ -67,4 +68,66 @@ test "a bone with any faces turned and listed again is restored" (shape: samples
     expect triangle.corners() == bone.triangles[index].corners()
     expect mended.is_turned[index] == (scan.triangles[index] != bone.triangles[index])
   }
+}
+
+fn is_sound(mended: Mended) -> Bool {
+  report.on(Mesh { ..mended.mesh, triangles: mended.mesh.triangles + mended.lids }).is_sound
+}
+
+test "a hole is filled up to the limit, and faces out once its neighbors are turned" {
+  holed = samples.without(samples.cube(2.0), [2, 3])
+  scan = each(holed, samples.inverted(holed))
+  expect mend(scan, 3.999).lids.is_empty()
+
+  mended = mend(scan, 4.0)
+  expect mended.summary.filled_holes == 1 and mended.summary.filled_area == 4.0 and is_sound(mended)
+}
+
+test "a speck that was in a lid's way is dropped first" {
+  holed = samples.without(samples.cube(4.0), [2, 3])
+  expect is_sound(mend(samples.together([holed, samples.cube(1.0, vec3(1.0, 1.0, 3.5))]), 16.0))
+}
+
+test "an island is dropped, and the holes around it are filled as one" {
+  // These are the three neighbors of the first face.
+  scan = samples.without(samples.torus(12, 8), [1, 15, 17])
+  mended = mend(scan, 100.0)
+  expect mended.summary.specks == 1 and mended.summary.filled_holes == 1 and is_sound(mended)
+}
+
+test "a hole in a cavity's wall is filled, and the cavity stays" {
+  cavity = samples.inverted(samples.without(samples.cube(1.0, vec3(4.0, 4.0, 4.0)), [0]))
+  mended = mend(samples.together([samples.cube(10.0), cavity]), 100.0)
+  expect roles(mended) == [:bone, :cavity] and is_sound(mended)
+}
+
+test "a rim may have 500 points, and no more" {
+  set_time_limit(120s)
+  count = each(500, 501)
+  rim = List.filled_by(count, i => {
+    angle = tau * F64(i) / F64(count)
+    vec3(angle.cos(), angle.sin(), 0.0)
+  })
+
+  expect mend(samples.tube_below(rim), 4.0).summary.filled_holes == if count == 500 { 2 } else { 0 }
+}
+
+test "a smooth bone that has lost faces at random comes out sound, with all the rest" (seed: u32) {
+  var rng = random.new(seed), scan = samples.posed(samples.torus(30, 12), edit rng)
+  scan.triangles.retain(_ => not rng.chance(0.05))
+  mended = mend(scan, 100.0)
+  expect is_sound(mended) and mended.mesh.points == scan.points
+
+  bone = report.on(scan).pieces[0]
+  expect mended.mesh.triangles.size == bone.face_count and mended.summary.turned_faces == 0
+}
+
+test "a shallow bowl that faces inward gets its lid, and is only then seen to be inside-out" {
+  var bowl = Mesh { points: samples.cube(6.0).points }
+  for [a, b, c] in [[u32(0), 1, 2], [0, 4, 1], [0, 2, 4]] { samples.add(edit bowl, a, b, c) }
+  once = mend(bowl, 100.0)
+  expect once.summary.turned_faces == 0 and once.summary.filled_holes == 1
+
+  twice = mend(Mesh { ..once.mesh, triangles: once.mesh.triangles + once.lids })
+  expect twice.summary.turned_faces == 4 and is_sound(twice)
 }

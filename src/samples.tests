@@ -278,3 +278,16 @@ pub fn skyline(width: Int, edit rng: random.Rng) -> List<Point> {
   for step in 0..y { corners.push((0, y - step)) }
   corners.map(((x, height)) => vec3(F64(x), F64(height), 0.0))
 }
+
+// A wall 1 high that hangs from a flat loop, and is open at both ends.
+pub fn tube_below(rim: [Point]) -> Mesh {
+  var mesh = Mesh { points: rim + rim.map(point => point - vec3(0.0, 0.0, 1.0)) }
+  count = u32(rim.size)
+  for id in 0..count {
+    next = (id + 1) % count
+    add(edit mesh, next, id, count + id)
+    add(edit mesh, next, count + id, count + next)
+  }
+
+  mesh
+}
