@@ -26,6 +26,23 @@ sed '$d' sound.obj > holed.obj
 expect_exit 1 "$PROGRAM" - < holed.obj
 expect_text out '1. At (2, 2, 2), area 31.1769: 1 hole'
 
+expect_exit 0 "$PROGRAM" holed.obj --mend mended.obj --up-to 32
+expect_text out '1 hole filled (area 31.1769)'
+expect_text mended.obj 'g filled'
+
+# A link is never followed to the scan, or to a new file.
+ln -s holed.obj to_scan.obj
+ln -s new.obj to_nothing.obj
+for taken in mended.obj to_scan.obj to_nothing.obj; do
+  expect_exit 3 "$PROGRAM" holed.obj --mend "$taken" --up-to 32
+  expect_text err exists
+done
+sed '$d' sound.obj | cmp - holed.obj
+[ ! -e new.obj ]
+
+expect_exit 3 "$PROGRAM" holed.obj --mend missing/mended.obj
+[ ! -s out ]
+
 expect_exit 2 "$PROGRAM" missing
 expect_text err 'no such file or folder'
 
