@@ -95,14 +95,46 @@ fn report_error(exit_code: u8, message: Str) -> u8 {
 }
 
 fn main() -> u8 {
-  // The report is on the file that was read, or on its mended copy, and it's all the output.
+  // The report is on the file that was read, or with --mend, on the very bytes that were saved.
   claim before report.on(inspected, _) {
-    last subject_of returned subject and identical(inspected, subject.mesh)
+    any cli.read<Options>(_, _, _, _, _) returned asked {
+      if asked.mend is none {
+        last read_mesh returned scan and identical(inspected, scan)
+      } else {
+        last io.save_new(_, saved) returned _
+          and last obj.parse(text) returned written
+          and text == saved
+          and identical(inspected, written)
+      }
+    }
   }
 
+  // No file is changed. The only one that's made is the mended copy, and only with --mend.
+  claim never uses files except [
+    io.reader_or_stdin,
+    io.Reader.each_line,
+    io.Reader.read_all,
+    io.save_new,
+  ]
+  claim io.save_new.calls.size <= 1 and if result == exit_unreadable { io.save_new never called }
+  claim before io.save_new(_, saved) {
+    (any cli.read<Options>(_, _, _, _, _) returned asked { asked.mend is not none })
+      and last io.Reader.read_all returned scan
+      and last mending.mend returned mended
+      and saved == rewriting.apply(scan, mended)
+  }
+
+  // The output is that report.
   claim before io.write_stdout(written) {
     last report.on returned given and any cli.read<Options>(_, _, _, _, _) returned asked {
-      last subject_of returned subject and written == output_of(given, subject.mended, asked).bytes
+      if asked.mend is not none {
+        last mending.mend returned mended
+          and written == output_of(given, mended.summary, asked).bytes
+      } else if asked.json {
+        written == "{json.encode(given)}\n".bytes
+      } else {
+        written == text_report.write(given, asked.all).bytes
+      }
     }
   }
 

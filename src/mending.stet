@@ -1,8 +1,8 @@
 // Does the routine repairs on a scan, and leaves what needs judgment.
-import ./copies
-import ./filling
+import ./copies { without_copies }
+import ./filling { Filling }
 import ./inspection { Inspection }
-import ./mesh { Mesh, Triangle }
+import ./mesh { Mesh, Point, Triangle }
 import ./pieces { Piece, Role }
 import ./rims { Rim }
 
@@ -27,9 +27,51 @@ pub data Mended {
   summary: Summary,
 }
 
+// Whether the triangle at that index is in a loose fragment whose area is at most the limit.
+spec fn is_in_speck(found: Inspection, index: Size, limit: F64) -> Bool {
+  found.by_piece.group_of.get(index) is some(number)
+    and found.roles.get(number) == :fragment
+    and found.pieces.get(number) is some(piece)
+    and piece.area <= limit
+}
+
+// Whether they're one face of the file, either way round.
+spec fn is_same_face(one: Triangle, other: Triangle) -> Bool {
+  one.number == other.number and copies.have_same_points(one, other)
+}
+
+spec fn are_on_small_holes(lids: [Triangle], holes: [Rim], points: [Point], limit: F64) -> Bool {
+  every triangle in lids {
+    any rim in holes {
+      filling.spans(triangle, rim) and rim.steps.size <= 500 and rim.area(points) <= limit
+    }
+  }
+}
+
 // Each step works on what the one before left, so the mesh is inspected again after any change.
 pub fn mend(take scan: Mesh, up_to: F64? = none) -> Mended {
   require not scan.triangles.is_empty()
+
+  // No point moves, and the only faces that are dropped are spare ones and specks.
+  claim identical(result.mesh.points, scan.points)
+  claim every index, triangle in without_spares(scan).triangles {
+    is_in_speck(inspection.inspect(without_spares(scan)), index, result.summary.up_to)
+      or any kept in result.mesh.triangles { is_same_face(kept, triangle) }
+  }
+
+  // Nothing but the lids is invented, and each is on a small hole in what the other steps left.
+  claim every kept in result.mesh.triangles {
+    any triangle in scan.triangles { is_same_face(kept, triangle) }
+  }
+
+  claim are_on_small_holes(
+    result.lids,
+    inspection.inspect(result.mesh).openings.rims,
+    scan.points,
+    result.summary.up_to,
+  )
+  claim filling.are_joined(result.lids, result.mesh.triangles)
+  claim if up_to is some(chosen) { identical(result.summary.up_to, chosen.abs()) }
 
   face_count = scan.face_count()
   var mesh = without_spares(scan)
@@ -44,7 +86,7 @@ pub fn mend(take scan: Mesh, up_to: F64? = none) -> Mended {
   turned_faces = is_turned.count(each => each)
   if turned_faces > 0 { found = inspection.inspect(mesh) }
 
-  filled = filling.fill(mesh, found.openings.rims.filter(rim => is_small(rim, mesh, limit)))
+  filled = fill_small_holes(mesh, found.openings.rims, limit)
   summary = Summary {
     up_to: limit,
     spare_faces,
@@ -58,6 +100,9 @@ pub fn mend(take scan: Mesh, up_to: F64? = none) -> Mended {
 }
 
 fn without_spares(take scan: Mesh) -> Mesh {
+  claim identical(result.points, scan.points) and result.collapsed.is_empty()
+  claim result.triangles == without_copies(scan.triangles)
+
   triangles = match copies.find(scan.triangles) {
     some(repeats) => repeats.originals
     none => scan.triangles
@@ -75,12 +120,15 @@ fn is_speck(piece: Piece, role: Role, limit: F64) -> Bool {
   role == :fragment and piece.area <= limit
 }
 
-fn is_small(hole: Rim, mesh: Mesh, limit: F64) -> Bool {
-  hole.steps.size <= most_rim_points and hole.area(mesh.points) <= limit
-}
-
 // Returns how many there were.
 fn drop_specks(edit mesh: Mesh, found: Inspection, limit: F64) -> Int {
+  claim identical(mesh, Mesh { ..old mesh, triangles: mesh.triangles })
+  claim result >= 0 and if result == 0 { identical(mesh, old mesh) }
+  claim every kept in mesh.triangles { (old mesh.triangles).has(kept) }
+  claim every index, triangle in old mesh.triangles {
+    is_in_speck(found, index, limit) or mesh.triangles.has(triangle)
+  }
+
   is_dropped = List.filled_by(
     found.pieces.size,
     number => is_speck(found.pieces[number], found.roles[number], limit),
@@ -96,6 +144,13 @@ fn drop_specks(edit mesh: Mesh, found: Inspection, limit: F64) -> Int {
 
 // Returns whether each triangle was turned.
 fn turn_over(edit mesh: Mesh, patches: [List<Size>]) -> List<Bool> {
+  claim identical(mesh, Mesh { ..old mesh, triangles: mesh.triangles })
+  claim if result.count(each => each) == 0 { identical(mesh, old mesh) }
+  claim result.size == mesh.triangles.size == (old mesh.triangles).size
+  claim every index, before in old mesh.triangles {
+    mesh.triangles[index] == if result[index] { before.turned() } else { before }
+  }
+
   var is_turned = List.filled(mesh.triangles.size, false)
   for index in patches.flatten() { is_turned[index] = true }
   for index, is_wrong in is_turned {
@@ -103,4 +158,12 @@ fn turn_over(edit mesh: Mesh, patches: [List<Size>]) -> List<Bool> {
   }
 
   is_turned
+}
+
+fn fill_small_holes(mesh: Mesh, holes: [Rim], limit: F64) -> Filling {
+  claim are_on_small_holes(result.triangles, holes, mesh.points, limit)
+  claim filling.are_joined(result.triangles, mesh.triangles)
+
+  small = holes.filter(rim => rim.steps.size <= most_rim_points and rim.area(mesh.points) <= limit)
+  filling.fill(mesh, small)
 }

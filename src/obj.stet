@@ -53,6 +53,8 @@ pub fn Parser.finish(take self) -> Mesh {
 
 // Reads a whole file that's in memory.
 pub fn parse(text: [u8]) -> Mesh {
+  claim if succeeds { Parser.add_line never failed }
+
   var parser = Parser()
   for line in (text.strip_prefix(byte_order_mark) else text).split('\n') { parser.add_line(line) }
   parser.finish()
