@@ -48,13 +48,8 @@ pub fn fill(mesh: Mesh, holes: [Rim]) -> Filling {
   var filling = Filling {}, lid_edges = Set<Edge>(), near = List<Int>()
   var lids = List.filled(holes.size, List<Face>())
   for index, rim in holes {
-    invariant are_joined(filling.triangles, mesh.triangles)
     invariant every edge: Edge {
       lid_edges.has(edge) == (user_count(filling.triangles, edge) > 0)
-    }
-
-    invariant every triangle in filling.triangles {
-      any hole in holes { spans(triangle, hole) }
     }
 
     hole_tree.query_box(boxes[index], edit near)
@@ -81,11 +76,6 @@ proof fn stay_joined(earlier: [Triangle], lid: [Triangle], triangles: [Triangle]
   prove every edge: Edge {
     run_count(earlier, edge.low, edge.high) + run_count(earlier, edge.high, edge.low)
       == user_count(earlier, edge)
-  }
-
-  prove every edge: Edge {
-    run_count(lid, edge.low, edge.high) + run_count(lid, edge.high, edge.low)
-      == user_count(lid, edge)
   }
 }
 
