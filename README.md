@@ -2,7 +2,7 @@
 
 Inspects a scanned fossil's triangle surface for holes, inside-out patches, crossing faces, spikes
 and loose fragments. It groups nearby defects into places, ranks those by area and gives their
-coordinates.
+coordinates. It can also write a copy with the routine faults mended.
 
     $ stet build -o tmp/fossilcheck
     $ tmp/fossilcheck examples/chipped.obj
@@ -33,9 +33,11 @@ units, and counts its points and faces from 1.
 | `--weld` | Treats points with exactly the same coordinates as one, as a file converted from STL needs. |
 | `--all` | Lists every place, defect and piece, and not just the largest. |
 | `--json` | Prints everything as JSON, including each hole's rim in order, each patch's faces, and each piece's `has_crossings` and `has_spikes`. |
+| `--mend OUT` | Writes a mended copy to the new file OUT, and reports on that. |
+| `--up-to AREA` | The largest speck or hole that `--mend` deals with. The default is a thousandth of the bone's area, without its copies and spikes' faces. |
 
 It exits with 0 if the surface is sound, 1 if it has defects, 2 if the file or an option can't be
-read, and 3 if the report can't be written.
+read, and 3 if the report or the mended copy can't be written.
 
 ## What it reports
 | Defect | Meaning |
@@ -87,7 +89,46 @@ loose fragments. Turn the skin back and check again before you delete any.
 - Faces under about 1e-80 across have an area of 0, so their defects aren't ranked, and an open bone
   under about 1e-100 across has no inside.
 
-### Speed
+## Mending
+    $ tmp/fossilcheck examples/chipped.obj --mend tmp/whole.obj --up-to 900
+    Mended up to area 900
+      0 spare faces dropped, 1 speck dropped, 1 face turned, 1 hole filled (area 900)
+
+    SOUND: no defects
+      8 points, 12 faces, 0 open edges
+
+    Piece  Faces  Area  Center        Volume
+    bone      12  5400  (15, 15, 15)  27000
+
+After any welding, each step works on what the one before left:
+1. *Spare faces* are dropped: copies, and faces that name a point twice.
+2. *Specks* are dropped: loose fragments whose area is at most the limit. Cavities always stay.
+3. Inside-out faces are turned.
+4. Each hole whose area is at most the limit gets a *lid* of triangles between its rim's points. It
+   stays open if its rim has over 500 points, or if the lid would cross something, have a face with no
+   area, or leave one of its edges open, branching or twisted.
+
+All other defects are left alone. The report and the exit code are those of OUT, with OUT's numbers for
+points and faces. With `--json`, the report gains `mended`, an object of `up_to`, `spare_faces`,
+`specks`, `turned_faces`, `filled_holes` and `filled_area`.
+
+OUT has the scan's lines in their order, less the dropped faces and the points that no face then uses.
+Only faces' lines change: they get their points' new numbers, and a turned face swaps its last two
+corners, with their textures, and loses its normals. Lids come last, after a line `g filled`, so that a
+borrower can tell invented surface from bone. If OUT exists or can't be written, there's no report and
+no partial file, though a run that's killed as it saves may leave a hidden one beside OUT.
+
+### Where mending can go wrong
+- A small real opening that the scanner couldn't see into looks like a hole, and gets filled.
+- A small cavity that's taken for a fragment gets dropped, as where only the skin was turned over.
+- Without `--weld`, each small part of the bone that an unjoined seam cuts off is a speck, and gets
+  dropped. In a file converted from STL, every face is such a part.
+- A piece that's too open to have an inside isn't turned. If a lid closes it, the report may then call
+  it inside-out, and mending OUT turns it.
+- A lid adds no points, so it's flatter than the bone was. On a long rim that isn't flat, only a few
+  lids are tried, so a hole may stay open that could be closed by hand.
+
+## Speed
 On four cores, a million faces take about 2 seconds and 320 MB, and ten million about 22 seconds and
 3 GB. An inside-out bone with holes takes about half as long again, and a closed one with a spike to a
 wildly distant point up to twice as long. Listing faces again adds about a fifth.
@@ -95,6 +136,9 @@ wildly distant point up to twice as long. Listing faces again adds about a fifth
 Long faces are slow. Time grows with the square of the number that meet at one point: a cone with
 5,000 sides takes 10 seconds, and one with 20,000 takes 2.5 minutes. Among a million faces, each spike
 adds about a tenth of a second, so 1,000 missed points take 2 minutes.
+
+Mending takes up to four times as long as checking, and about a fifth more memory. A rim of 500 points
+adds up to a second, or about two if something is in its lid's way.
 
 ## What's proved, and what's tested
 These are proved of the report for any triangles, whenever the check runs to its end:
@@ -113,14 +157,24 @@ These are proved of the report for any triangles, whenever the check runs to its
   an open or branching edge, two neighbors that face opposite ways, a face that names a point
   twice, or a piece on which a spike's tip was found.
 - **The command.** If a line is refused or a read fails, there's no report. What's printed is made
-  from the report on what was read, and the text begins with that report's verdict. Once the options
-  are accepted, the exit code is 0 exactly when a sound report was written, and 1 exactly when an
-  unsound one was.
+  from the report on what was read, or with `--mend`, on the very bytes that were saved, read back.
+  A report's text begins with its verdict. Once the options are accepted, the exit code is 0 exactly
+  when a sound report was written, and 1 exactly when an unsound one was.
+- **Files.** No file is ever replaced. At most one is made, only with `--mend`, and none if the exit
+  code is 2.
 
 Two more are proved of the findings, before they get the file's numbers:
 - The holes have the same rims, in the same order, as those of the same triangles without their copies.
 - Once the inside-out patches are turned over, the two faces on an edge face the same way, and so do
   their copies, unless the edge is listed as twisted.
+
+And these are proved of the mended surface, before it's written as lines:
+- No point moves. Each triangle stays, either way round, unless it's a copy or in a piece that's
+  called a loose fragment and whose area is at most the limit. Apart from lids, none is added.
+- A lid's triangles have their corners on the rim of a hole that has at most 500 points, and whose
+  area is at most the limit.
+- Just one triangle runs each way along each edge of a lid, so none is open, branching or twisted.
+  That's checked of each lid before it's used.
 
 The proofs rely on the claims of Stet's own libraries. The rest is only tested:
 - What each line of the file means, which lines are refused or ignored, welding, and passing the
@@ -142,10 +196,17 @@ The proofs rely on the claims of Stet's own libraries. The rest is only tested:
   for the areas that the report gives, and not that they're right. A volume is worked out in whole
   numbers wherever rounding could spoil it.
 - That a place takes in all that it could, and the order of the pieces and of a place's other defects.
+- That a lid crosses nothing and has no face without area. Each is checked before it's used, and the
+  tests inspect the whole surface again.
+- That specks do go, that the right faces are turned, and that holes do get lids, including flat ones
+  that are concave or have points in line. The same goes for the default limit and the counts.
+- That OUT's lines hold the mended surface and keep the rest of the scan, and that a file in memory is
+  read as one on disk is.
 - The rest of the printed text, and the form of the JSON.
 
 test/large_scan.py plants 4,000 defects among a million faces, and expects as many of each kind. It
 also turns a thin ring of that size inside-out, and riddles it with holes. test/large_spike.py pulls a
 spike out of a closed one, test/large_mirror.py mirrors a damaged one and repeats its faces, and
-test/even_speed.py times scans that are awkward for floats. Indexes and overflow are checked at run
-time where they aren't proved.
+test/even_speed.py times scans that are awkward for floats. test/large_mend.py mends the damaged one,
+and bones of 30,000 faces that have lost 2% of them. Indexes and overflow are checked at run time where
+they aren't proved.
