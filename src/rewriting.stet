@@ -1,6 +1,5 @@
 // Writes the mended copy of an OBJ file. It's made from the file's own lines, so that all that the
 // mesh leaves out, such as colors and materials, survives.
-import arrays
 import ./mending { Mended }
 import ./mesh { Triangle }
 import ./obj { byte_order_mark }
@@ -34,8 +33,8 @@ pub fn apply(scan: [u8], mended: Mended) -> List<u8> {
     if not out.ends_with("\n") { out.extend(ending) }
     out.extend("g filled{ending}")
     for triangle in mended.lids {
-      [a, b, c] = renumbered(triangle, numbers)
-      out.extend("f {a} {b} {c}{ending}")
+      corners = renumbered(triangle, numbers).map(number => "{number}")
+      out.extend("f {corners.join(" ")}{ending}")
     }
   }
 
@@ -52,12 +51,12 @@ fn new_numbers(mended: Mended) -> List<u32?> {
   })
 }
 
-fn renumbered(triangle: Triangle, numbers: [u32?]) -> [u32; 3] {
-  arrays.map(triangle.corners(), id => numbers[id] else panic("a face's points are in use"))
+fn renumbered(triangle: Triangle, numbers: [u32?]) -> List<u32> {
+  triangle.corners().map(id => numbers[id] else panic("a face's points are in use"))
 }
 
 // Copies a face's line with new corners, whose `numbers` are already in their new order.
-fn add_face(edit out: List<u8>, line: [u8], numbers: [u32; 3], is_turned: Bool) {
+fn add_face(edit out: List<u8>, line: [u8], numbers: [u32], is_turned: Bool) {
   corners = obj.statement(line).words().list()[1..]
   order = if is_turned { [0, 2, 1] } else { [0, 1, 2] }
   var rest = line
