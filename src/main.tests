@@ -100,8 +100,12 @@ test "a report that can't be written ends with 3" with scenarios {
 }
 
 // `points` and `faces` have the numbers of an OBJ file's lines, with commas between the lines.
+fn obj_text(points: Str, faces: Str) -> Text {
+  "v {points.replace(", ", "\nv ")}\nf {faces.replace(", ", "\nf ")}\n"
+}
+
 fn expect_defects(points: Str, faces: Str, report: Str, options: Str = "", exit_code: u8 = 1) {
-  scan = "v {points.replace(", ", "\nv ")}\nf {faces.replace(", ", "\nf ")}\n"
+  scan = obj_text(points, faces)
   with_tool(() => {
     expect run_command("- {options}", input: scan) == CommandResult { exit_code, stdout: report }
   })
@@ -804,4 +808,95 @@ test "a welded block gets a concave lid, and keeps its colors, groups and materi
     expect bone.contains("vn 0 0 -1\ng walls\nusemtl bone\n") and bone.contains("f 9/1 2/3 10/2\n")
     expect bone.contains("g floor\nf 5/1/1 2/2/1 1/3/1\n")
   })
+}
+
+const seam_refusal = CommandResult {
+  exit_code: 2,
+  stderr: "fossilcheck: the scan has an unjoined seam, and needs --weld to be mended\n",
+}
+
+fn expect_seam_refused(scan: Str, options: Str = "") {
+  with_tool(() => {
+    expect run_command("- --mend out.obj {options}", input: scan) == seam_refusal
+    expect file_names() == ["sound.obj"]
+  })
+}
+
+// The tip is the last four faces, which are on their own copies of four points.
+const spine_points = "0 0 0, 0 2 0, 0 2 2, 0 0 2, 3000 0 0, 3000 2 0, 3000 2 2, 3000 0 2, "
+  + "3000 0 0, 3000 2 0, 3000 2 2, 3000 0 2, 3002 1 1"
+
+const spine_faces = "1 4 3, 1 3 2, 1 2 6, 1 6 5, 2 3 7, 2 7 6, 3 4 8, 3 8 7, 4 1 5, 4 5 8, "
+  + "9 10 13, 10 11 13, 11 12 13, 12 9 13"
+
+test "a spine whose tip is on a seam is mended only with --weld, and keeps its tip" with scenarios {
+  with_tool(() => {
+    write_file("spine.obj", obj_text(spine_points, spine_faces))
+    expect run_command("spine.obj --mend out.obj") == seam_refusal
+    expect file_names() == ["sound.obj", "spine.obj"]
+
+    expected = """
+      Mended up to area 24.0129
+        0 spare faces dropped, 0 specks dropped, 0 faces turned, 0 holes filled (area 0)
+
+      SOUND: no defects
+        9 points, 14 faces, 0 open edges
+
+      Piece  Faces     Area  Center        Volume
+      bone      14  24012.9  (1501, 1, 1)  12002.7
+
+      """
+    expect run_command("spine.obj --mend out.obj --weld") == CommandResult { stdout: expected }
+
+    // The seam is what's reported, though OUT now exists too.
+    written = read_file("out.obj")
+    expect run_command("spine.obj --mend out.obj") == seam_refusal
+    expect read_file("out.obj") == written
+  })
+}
+
+test "a scan whose faces each have their own points is refused, with no JSON" with scenarios {
+  points = "0 0 0, 0 4 0, 3 0 0, 0 0 0, 3 0 0, 0 0 5, 3 0 0, 0 4 0, 0 0 5, 0 0 0, 0 0 5, 0 4 0"
+  expect_seam_refused(obj_text(points, "1 2 3, 4 5 6, 7 8 9, 10 11 12"), "--up-to 20 --json")
+}
+
+test "copies don't hide a seam, and it's refused even at a limit of 0" with scenarios {
+  expect_seam_refused(obj_text(spine_points, "{spine_faces}, {spine_faces}"), "--up-to 0")
+}
+
+const block_points = "0 0 0, 0 30 0, 0 30 30, 0 0 30, 30 0 0, 30 30 0, 30 30 30, 30 0 30"
+
+const block_faces =
+  "1 4 3, 1 3 2, 1 2 6, 1 6 5, 2 3 7, 2 7 6, 3 4 8, 3 8 7, 5 6 7, 5 7 8, " + "4 1 5, 4 5 8"
+
+test "a slit in one piece is a seam, though its sides share their ends" with scenarios {
+  faces = block_faces.replace("5 6 7, 5 7 8", "5 6 9, 5 9 8")
+  expect_seam_refused(obj_text("{block_points}, 30 30 30", faces))
+}
+
+test "a speck whose doubled points make no seam is still dropped" with scenarios {
+  // One touches the block's corner, and the other lies on one of its faces.
+  (points, faces, option, limit) = each(
+    ("30 30 30, 31 30 30, 30 31 30, 30 30 31", "9 11 10, 9 10 12, 10 11 12, 9 12 11", "", "5.4"),
+    ("0 0 0, 0 0 30, 0 30 30", "9 10 11", "--up-to 450", "450"),
+  )
+  report = """
+    Mended up to area {limit}
+      0 spare faces dropped, 1 speck dropped, 0 faces turned, 0 holes filled (area 0)
+
+    SOUND: no defects
+      8 points, 12 faces, 0 open edges
+
+    Piece  Faces  Area  Center        Volume
+    bone      12  5400  (15, 15, 15)  27000
+
+    """
+  options = "--mend out.obj {option}"
+  expect_defects(
+    "{block_points}, {points}",
+    "{block_faces}, {faces}",
+    report,
+    options,
+    exit_code: 0,
+  )
 }
