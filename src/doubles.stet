@@ -1,5 +1,34 @@
 // Points that are listed more than once, as they are along a seam between two scans.
-import ./mesh { Mesh, PointId }
+import ./edges { Edge, user_count }
+import ./mesh { Mesh, Point, PointId }
+
+// 0 and -0 are the same. `identical` only adds NaN, which no scan has.
+spec fn is_same_coordinate(a: F64, b: F64) -> Bool { a == b or identical(a, b) }
+
+spec fn is_same_place(points: [Point], a: PointId, b: PointId) -> Bool {
+  points.get(a) is some(one)
+    and points.get(b) is some(other)
+    and is_same_coordinate(one.x, other.x)
+    and is_same_coordinate(one.y, other.y)
+    and is_same_coordinate(one.z, other.z)
+}
+
+spec fn lie_together(points: [Point], one: Edge, other: Edge) -> Bool {
+  (is_same_place(points, one.low, other.low) and is_same_place(points, one.high, other.high))
+    or (is_same_place(points, one.low, other.high) and is_same_place(points, one.high, other.low))
+}
+
+// Whether two different open edges lie in the same place.
+pub spec fn has_unjoined_seam(mesh: Mesh) -> Bool {
+  any one: Edge {
+    any other: Edge {
+      one != other
+        and user_count(mesh.triangles, one) == 1
+        and user_count(mesh.triangles, other) == 1
+        and lie_together(mesh.points, one, other)
+    }
+  }
+}
 
 // Returns each set of points that triangles use and that have exactly the same coordinates.
 pub fn find(mesh: Mesh) -> List<List<PointId>> {

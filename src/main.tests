@@ -1,5 +1,8 @@
 // These tests run the real main on a simulated machine.
+import random
 import server/scenarios { CommandResult, read_file, run_command, start_command, write_file }
+import ./mesh { Face }
+import ./samples
 
 const tetrahedron = "v 0 0 0\nv 6 0 0\nv 0 6 0\nv 0 0 6\nf 1 3 2\nf 1 2 4\nf 1 4 3\nf 2 3 4\n"
 
@@ -899,4 +902,34 @@ test "a speck whose doubled points make no seam is still dropped" with scenarios
     options,
     exit_code: 0,
   )
+}
+
+fn text_of(mesh: Mesh) -> Text {
+  points = mesh.points.map(point => "{point.x} {point.y} {point.z}")
+  faces = mesh.triangles.map(face => "{face.a + 1} {face.b + 1} {face.c + 1}")
+  obj_text(points.join(", "), faces.join(", "))
+}
+
+fn faces_of(mesh: Mesh) -> List<Face> { mesh.triangles.map(triangle => mesh.face_of(triangle)) }
+
+test "any copy that's made of a sound bone has just its faces, wherever its seams are" (
+  shape: samples.Shape,
+  seams: samples.Seams,
+  seed: u32,
+) with scenarios {
+  var rng = random.new(seed)
+  bone = samples.thin_bone(shape, edit rng)
+  var scan = samples.with_seams(bone, seams, edit rng)
+  if rng.chance(0.25) { scan = samples.with_copies(scan, edit rng) }
+  limit = ["", "--up-to 0", "--up-to 10", "--up-to 1e9"][rng.below(4)]
+  with_tool(() => {
+    write_file("scan.obj", text_of(scan))
+    for out, weld in Map.of_pairs([("apart.obj", ""), ("welded.obj", "--weld")]) {
+      result = run_command("scan.obj --mend {out} {weld} {limit}")
+      match read_file(out) {
+        some(written) => expect faces_of(obj.parse(written)) == faces_of(bone)
+        none => expect weld == "" and result == seam_refusal
+      }
+    }
+  })
 }

@@ -1,5 +1,6 @@
 // Does the routine repairs on a scan, and leaves what needs judgment.
 import ./copies { without_copies }
+import ./doubles
 import ./filling { Filling }
 import ./inspection { Inspection }
 import ./mesh { Mesh, Point, Triangle }
@@ -51,6 +52,10 @@ spec fn are_on_small_holes(lids: [Triangle], holes: [Rim], points: [Point], limi
 // Each step works on what the one before left, so the mesh is inspected again after any change.
 pub fn mend(take scan: Mesh, up_to: F64? = none) -> Mended {
   require not scan.triangles.is_empty()
+
+  // Bone that a seam cuts off would pass for a speck, and the seam's two sides for holes. So no
+  // such scan is mended, and every other one is.
+  claim fails == doubles.has_unjoined_seam(without_spares(scan))
 
   // No point moves, and the only faces that are dropped are spare ones and specks.
   claim identical(result.mesh.points, scan.points)

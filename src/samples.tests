@@ -291,3 +291,44 @@ pub fn tube_below(rim: [Point]) -> Mesh {
 
   mesh
 }
+
+pub type Seams =
+  | patch       // Around whatever is near one face, as for a texture.
+  | scattered   // Around many single faces.
+  | everywhere  // Around every face, as in STL.
+  | slit        // On either side of one corner of one face, which cuts nothing off.
+
+// The same faces in the same places, with some on their own copies of their points. The points are
+// listed in any order.
+pub fn with_seams(bone: Mesh, seams: Seams, edit rng: random.Rng) -> Mesh {
+  target = rng.below(bone.triangles.size)
+  (center, share) = (bone.face(target).center(), rng.float())
+  reach = share * share * (bone.face(rng.below(bone.triangles.size)).center() - center).length()
+
+  // Each corner is a point of the bone, and which listing of that point it uses.
+  var corners = List<(PointId, Int)>()
+  for index, triangle in bone.triangles {
+    is_cut_off = match seams {
+      :patch => (bone.face(index).center() - center).length() <= reach
+      :scattered => index == target or rng.chance(0.1 * share)
+      :everywhere => true
+      :slit => index == target
+    }
+
+    listing = if not is_cut_off { 0 } else if seams == :patch { 1 } else { 1 + index }
+    for id in triangle.corners() {
+      corners.push((id, if seams == :slit and id != triangle.a { 0 } else { listing }))
+    }
+  }
+
+  var listed = Set.of(corners).keys()
+  rng.shuffle(edit listed)
+  var mesh = Mesh {}, ids = Map<(PointId, Int), PointId>()
+  for corner in listed {
+    ids[corner] = u32(mesh.points.size)
+    mesh.points.push(bone.points[corner.0])
+  }
+
+  for face in corners.chunks(3) { add(edit mesh, ids[face[0]], ids[face[1]], ids[face[2]]) }
+  mesh
+}
