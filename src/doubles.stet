@@ -49,16 +49,53 @@ pub fn weld(edit mesh: Mesh) {
   }
 }
 
+// Whether any two of the edges lie in the same place, so that welding would make them one.
+pub fn would_join(points: [Point], chosen: [Edge]) -> Bool {
+  claim result == any later, one in chosen {
+    any earlier in 0..later { lie_together(points, chosen[earlier], one) }
+  }
+
+  var seen = Set<(Position, Position)>()
+  for index, edge in chosen {
+    invariant every done in chosen[..index] { done.high < points.size }
+    invariant every ends: (Position, Position) {
+      seen.has(ends) == any earlier in 0..index { ends_of(points, chosen[earlier]) == ends }
+    }
+
+    invariant every later in 0..index {
+      every earlier in 0..later { not lie_together(points, chosen[earlier], chosen[later]) }
+    }
+
+    (low, high) = ends_of(points, edge)
+    prove every earlier in 0..index {
+      ends = ends_of(points, chosen[earlier])
+      lie_together(points, chosen[earlier], edge) == (ends == (low, high) or ends == (high, low))
+    }
+
+    if seen.has((high, low)) or not seen.add((low, high)) { return true }
+  }
+
+  false
+}
+
 // For each point in use, the first one in use at its position. Any other point is its own original.
 fn originals(mesh: Mesh) -> List<PointId> {
   is_used = mesh.used_points()
-  var first_at = Map<(u64, u64, u64), PointId>()
+  var first_at = Map<Position, PointId>()
   List.filled_by(mesh.points.size, id => {
     if not is_used[id] { return u32(id) }
-    point = mesh.points[id]
-    first_at.get_or_insert((key(point.x), key(point.y), key(point.z)), u32(id))
+    first_at.get_or_insert(position_of(mesh.points[id]), u32(id))
   })
 }
+
+// A point's coordinates as a key.
+type Position = (u64, u64, u64)
+
+fn ends_of(points: [Point], edge: Edge) -> (Position, Position) {
+  (position_of(points[edge.low]), position_of(points[edge.high]))
+}
+
+fn position_of(point: Point) -> Position { (key(point.x), key(point.y), key(point.z)) }
 
 // 0 and -0 are the same coordinate, but have different bits.
 fn key(coordinate: F64) -> u64 {

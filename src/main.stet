@@ -124,6 +124,9 @@ fn main() -> u8 {
       and saved == rewriting.apply(scan, mended)
   }
 
+  // A scan that mending refuses gets no report, and ends with 2 even if OUT exists too.
+  claim if mending.mend failed _ { result == exit_unreadable and io.write_stdout never called }
+
   // The output is that report.
   claim before io.write_stdout(written) {
     last report.on returned given and any cli.read<Options>(_, _, _, _, _) returned asked {
@@ -155,6 +158,10 @@ fn main() -> u8 {
     return match e {
       obj.Invalid(invalid) => report_error(exit_unreadable, invalid.message())
       io.Error(error) => report_error(exit_unreadable, "{error}")
+      mending.UnjoinedSeam(_) => report_error(
+        exit_unreadable,
+        "the scan has an unjoined seam, and needs --weld to be mended",
+      )
       Unwritten(unwritten) =>
         report_error(exit_output_lost, "the mended copy wasn't written: {unwritten.error}")
     }

@@ -605,7 +605,8 @@ test "a spike stays, and doesn't raise the limit for specks" with scenarios {
 
 test "--radius, --all and --json apply to the report on the copy" with scenarios {
   with_tool(() => {
-    scan = chipped + "v 90 0 0\nv 99 0 0\nv 90 9 0\nf -3 -2 -1\n".repeat(12)
+    flakes = List.filled_by(12, z => "v 90 0 {z}e-1\nv 99 0 {z}e-1\nv 90 9 {z}e-1\nf -3 -2 -1\n")
+    scan = chipped + flakes.join("")
     options = "--radius 7 {each("", "--all")}"
     expect run_command("- --mend a.obj {options}", input: scan).stdout.cut_text("\n\n").1
       == run_command("a.obj {options}").stdout
@@ -875,6 +876,10 @@ const block_faces =
 test "a slit in one piece is a seam, though its sides share their ends" with scenarios {
   faces = block_faces.replace("5 6 7, 5 7 8", "5 6 9, 5 9 8")
   expect_seam_refused(obj_text("{block_points}, 30 30 30", faces))
+}
+
+test "loose faces that lie on each other have a seam, though the bone has none" with scenarios {
+  expect_seam_refused(chipped + "v 90 0 0\nv 99 0 0\nv 90 9 0\nf -3 -2 -1\n".repeat(12))
 }
 
 test "a speck whose doubled points make no seam is still dropped" with scenarios {

@@ -28,6 +28,8 @@ pub data Mended {
   summary: Summary,
 }
 
+pub data UnjoinedSeam {}
+
 // Whether the triangle at that index is in a loose fragment whose area is at most the limit.
 spec fn is_in_speck(found: Inspection, index: Size, limit: F64) -> Bool {
   found.by_piece.group_of.get(index) is some(number)
@@ -58,31 +60,40 @@ pub fn mend(take scan: Mesh, up_to: F64? = none) -> Mended {
   claim fails == doubles.has_unjoined_seam(without_spares(scan))
 
   // No point moves, and the only faces that are dropped are spare ones and specks.
-  claim identical(result.mesh.points, scan.points)
-  claim every index, triangle in without_spares(scan).triangles {
-    is_in_speck(inspection.inspect(without_spares(scan)), index, result.summary.up_to)
-      or any kept in result.mesh.triangles { is_same_face(kept, triangle) }
+  claim if succeeds { identical(result.mesh.points, scan.points) }
+  claim if succeeds {
+    every index, triangle in without_spares(scan).triangles {
+      is_in_speck(inspection.inspect(without_spares(scan)), index, result.summary.up_to)
+        or any kept in result.mesh.triangles { is_same_face(kept, triangle) }
+    }
   }
 
   // Nothing but the lids is invented, and each is on a small hole in what the other steps left.
-  claim every kept in result.mesh.triangles {
-    any triangle in scan.triangles { is_same_face(kept, triangle) }
+  claim if succeeds {
+    every kept in result.mesh.triangles {
+      any triangle in scan.triangles { is_same_face(kept, triangle) }
+    }
   }
 
-  claim are_on_small_holes(
-    result.lids,
-    inspection.inspect(result.mesh).openings.rims,
-    scan.points,
-    result.summary.up_to,
-  )
-  claim filling.are_joined(result.lids, result.mesh.triangles)
-  claim if up_to is some(chosen) { identical(result.summary.up_to, chosen.abs()) }
+  claim if succeeds {
+    are_on_small_holes(
+      result.lids,
+      inspection.inspect(result.mesh).openings.rims,
+      scan.points,
+      result.summary.up_to,
+    )
+  }
+
+  claim if succeeds { filling.are_joined(result.lids, result.mesh.triangles) }
+  claim if succeeds and up_to is some(chosen) { identical(result.summary.up_to, chosen.abs()) }
 
   face_count = scan.face_count()
   var mesh = without_spares(scan)
   spare_faces = face_count - mesh.face_count()
 
   var found = inspection.inspect(mesh)
+  if doubles.would_join(mesh.points, found.open_edges) { fail UnjoinedSeam {} }
+
   limit = up_to?.abs() else default_limit(found)  // A limit of -0 is written as 0.
   specks = drop_specks(edit mesh, found, limit)
   if specks > 0 { found = inspection.inspect(mesh) }

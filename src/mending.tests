@@ -131,3 +131,39 @@ test "a shallow bowl that faces inward gets its lid, and is only then seen to be
   twice = mend(Mesh { ..once.mesh, triangles: once.mesh.triangles + once.lids })
   expect twice.summary.turned_faces == 4 and is_sound(twice)
 }
+
+// The top is on its own points, which `shift` may move.
+fn cube_with_loose_top(shift: fn(Point) -> Point) -> Mesh {
+  var top = samples.without(samples.cube(2.0), [0, 1, 4, 5, 6, 7, 8, 9, 10, 11])
+  for edit point in top.points { point = shift(point) }
+  samples.together([samples.without(samples.cube(2.0), [2, 3]), top])
+}
+
+test "a seam is seen whichever way its sides face, and though one has -0 for 0" {
+  var scan =
+    cube_with_loose_top(point => point.map(value => if value == 0.0 { -0.0 } else { value }))
+  if each(false, true) {
+    for index in 10..12 { samples.flip(edit scan, index) }
+  }
+
+  expect mend(scan) fails UnjoinedSeam {}
+}
+
+test "a seam whose sides differ slightly isn't seen, and what it cuts off is a speck" {
+  scan = cube_with_loose_top(point => point + vec3(0.0, 0.0, 1e-15))
+  expect mend(scan, 4.0).summary
+    == Summary { up_to: 4.0, specks: 1, filled_holes: 1, filled_area: 4.0 }
+}
+
+test "welding leaves no seam among any faces on a small grid" (
+  faces: [[samples.FewPoints; 3]],
+  seed: u32,
+) {
+  var rng = random.new(seed), scan = samples.tangle(faces.first_items(2 + rng.below(6)))
+  for edit point in scan.points {
+    point = vec3(F64(rng.below(2)), F64(rng.below(2)), [0.0, -0.0][rng.below(2)])
+  }
+
+  doubles.weld(edit scan)
+  if not scan.triangles.is_empty() { _ = mend(scan) }
+}
