@@ -1,10 +1,7 @@
 # Notes
 
 ## Open questions
-- Should a lid go on a piece that's too open to have an inside, if the closed piece then turns out to be
-  inside-out, as a shallow bowl that faces inward does? Today it does, since a flat hole must be filled,
-  and that isn't among the defects that rule 14 lists. The report on OUT shows the patch, and mending
-  OUT turns it.
+None.
 
 ## Rules that must always hold
 1. An edge is called open exactly when one triangle uses it.
@@ -29,6 +26,8 @@
 14. A lid never makes a defect: it crosses nothing, has no face without area, and leaves none of its
     edges open, branching or twisted.
 15. What's reported after mending is exactly what checking OUT reports.
+16. Mending never drops or covers over a part of the bone that only an unjoined seam cuts off. Without
+    `--weld` it refuses a scan with such a seam, and other doubled points never stop it.
 
 ## Other rules
 - The only format is Wavefront OBJ.
@@ -102,14 +101,18 @@
 - Points that no face uses are counted, and otherwise ignored.
 - The default limit for mending comes from the piece that's the bone once the spare faces are gone.
   Areas are compared with the limit in full, as the JSON gives them, and not as the text rounds them.
+- An unjoined seam stops mending wherever it is, even between loose fragments, or between two open
+  sides of a face that has two corners in one place.
 - A speck's area includes any spike that it has.
 - A flat hole with nothing in the way is always filled, and a smooth bone that has lost 2% of its faces
   at random comes out sound.
 - A lid has about the least area that it can without slivers. If something is in its way, others are
   tried, but only a few on a long rim. Where two holes' lids would cross, the first to be traced wins.
+- A piece that's too open to have an inside still gets its lid, even if it then turns out to be
+  inside-out, as a shallow bowl that faces inward does.
 - A hole stays open if the faces around it don't all face the same way, as on a Möbius strip.
 - OUT keeps the scan's line endings and byte-order mark, and a face's spacing and comment. A dropped
   line takes its comment with it. New lines end as the scan's first line does.
 - A face in OUT counts its points from 1, even if the scan counted back from the latest.
-- If the scan is unreadable and OUT exists too, the exit code is 2. If only the report can't be written,
-  it's 3, and OUT stays.
+- If the scan is unreadable or has an unjoined seam, and OUT exists too, the exit code is 2. If only the
+  report can't be written, it's 3, and OUT stays.

@@ -37,7 +37,7 @@ units, and counts its points and faces from 1.
 | `--up-to AREA` | The largest speck or hole that `--mend` deals with. The default is a thousandth of the bone's area, without its copies and spikes' faces. |
 
 It exits with 0 if the surface is sound, 1 if it has defects, 2 if the file or an option can't be
-read, and 3 if the report or the mended copy can't be written.
+read or mending needs `--weld`, and 3 if the report or the mended copy can't be written.
 
 ## What it reports
 | Defect | Meaning |
@@ -108,6 +108,10 @@ After any welding, each step works on what the one before left:
    stays open if its rim has over 500 points, or if the lid would cross something, have a face with no
    area, or leave one of its edges open, branching or twisted.
 
+A scan has an *unjoined seam* if, after step 1, two different open edges lie in the same place, as they
+do in a file from STL or from a texturing tool. Bone that such a seam cuts off would pass for a speck,
+so without `--weld` the scan is refused at any limit: there's a message, but no report and no file.
+
 All other defects are left alone. The report and the exit code are those of OUT, with OUT's numbers for
 points and faces. With `--json`, the report gains `mended`, an object of `up_to`, `spare_faces`,
 `specks`, `turned_faces`, `filled_holes` and `filled_area`.
@@ -121,8 +125,8 @@ no partial file, though a run that's killed as it saves may leave a hidden one b
 ### Where mending can go wrong
 - A small real opening that the scanner couldn't see into looks like a hole, and gets filled.
 - A small cavity that's taken for a fragment gets dropped, as where only the skin was turned over.
-- Without `--weld`, each small part of the bone that an unjoined seam cuts off is a speck, and gets
-  dropped. In a file converted from STL, every face is such a part.
+- A seam whose two sides differ even slightly isn't seen, and `--weld` doesn't join it. So a small part
+  that it cuts off is still a speck, and gets dropped.
 - A piece that's too open to have an inside isn't turned. If a lid closes it, the report may then call
   it inside-out, and mending OUT turns it.
 - A lid adds no points, so it's flatter than the bone was. On a long rim that isn't flat, only a few
@@ -162,6 +166,8 @@ These are proved of the report for any triangles, whenever the check runs to its
   when a sound report was written, and 1 exactly when an unsound one was.
 - **Files.** No file is ever replaced. At most one is made, only with `--mend`, and none if the exit
   code is 2.
+- **Seams.** Mending refuses exactly the scans that have an unjoined seam. The command then prints no
+  report, makes no file and exits with 2.
 
 Two more are proved of the findings, before they get the file's numbers:
 - The holes have the same rims, in the same order, as those of the same triangles without their copies.
@@ -200,6 +206,8 @@ The proofs rely on the claims of Stet's own libraries. The rest is only tested:
   tests inspect the whole surface again.
 - That specks do go, that the right faces are turned, and that holes do get lids, including flat ones
   that are concave or have points in line. The same goes for the default limit and the counts.
+- That `--weld` leaves no unjoined seam, and the words of the refusal. The tests cut sound bones into
+  patches, single faces and slits, and expect any copy to have just the bone's faces.
 - That OUT's lines hold the mended surface and keep the rest of the scan, and that a file in memory is
   read as one on disk is.
 - The rest of the printed text, and the form of the JSON.
@@ -208,5 +216,6 @@ test/large_scan.py plants 4,000 defects among a million faces, and expects as ma
 also turns a thin ring of that size inside-out, and riddles it with holes. test/large_spike.py pulls a
 spike out of a closed one, test/large_mirror.py mirrors a damaged one and repeats its faces, and
 test/even_speed.py times scans that are awkward for floats. test/large_mend.py mends the damaged one,
-and bones of 30,000 faces that have lost 2% of them. Indexes and overflow are checked at run time where
+and bones of 30,000 faces that have lost 2% of them. test/large_seam.py gives a million faces their own
+points, and mends them with and without `--weld`. Indexes and overflow are checked at run time where
 they aren't proved.
