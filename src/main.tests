@@ -922,6 +922,7 @@ test "any copy that's made of a sound bone has just its faces, wherever its seam
   seams: samples.Seams,
   seed: u32,
 ) with scenarios {
+  set_time_limit(120s)
   var rng = random.new(seed)
   bone = samples.thin_bone(shape, edit rng)
   var scan = samples.with_seams(bone, seams, edit rng)
