@@ -1,7 +1,8 @@
 # Notes
 
 ## Open questions
-None.
+- Should `--replace` ever mend a scan in place? The ticket has it replace OUT "whatever it held", but
+  rule 13 says that the scan's own file is never changed. The rule is kept, so such a run exits with 3.
 
 ## Rules that must always hold
 1. An edge is called open exactly when one triangle uses it.
@@ -21,13 +22,15 @@ None.
 11. A scan with a spike is never called sound.
 12. Turning over every face of a sound scan gets every face called inside-out, and changes no piece's
     role.
-13. Mending loses no bone. The scan's own file is never changed, no point moves, and the only faces
-    dropped are spare ones and specks.
+13. Mending loses no bone. The scan's own file is never changed, even with `--replace`, no point moves,
+    and the only faces dropped are spare ones and specks.
 14. A lid never makes a defect: it crosses nothing, has no face without area, and leaves none of its
     edges open, branching or twisted.
 15. What's reported after mending is exactly what checking OUT reports.
 16. Mending never drops or covers over a part of the bone that only an unjoined seam cuts off. Without
     `--weld` it refuses a scan with such a seam, and other doubled points never stop it.
+17. OUT is only ever the whole old file or the whole new copy, even if the run fails or is killed.
+18. Without `--replace`, no file is ever replaced.
 
 ## Other rules
 - The only format is Wavefront OBJ.
@@ -115,4 +118,12 @@ None.
   line takes its comment with it. New lines end as the scan's first line does.
 - A face in OUT counts its points from 1, even if the scan counted back from the latest.
 - If the scan is unreadable or has an unjoined seam, and OUT exists too, the exit code is 2. If only the
-  report can't be written, it's 3, and OUT stays.
+  report can't be written, it's 3, and OUT is the new copy.
+- OUT is the scan's own file under any name: another spelling, a symbolic or hard link, or the file that
+  standard input is redirected from. Another file with the same contents isn't. Where a pipe's contents
+  came from can't be seen, so a scan that's piped in has no file of its own.
+- With `--replace`, a link that leads nowhere gets its file made. A pipe, a device, a descriptor such as
+  /dev/stdout or a file that the user may not write can't be replaced, but /dev/null discards the copy.
+- A replaced OUT keeps its permissions. Any other hard link to it still has the old file.
+- If two runs replace one OUT at once, the last to save wins, and each reports on its own copy.
+- If the disk fails just after the copy has taken OUT's place, the exit code is 3 though OUT is new.
