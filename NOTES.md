@@ -125,5 +125,6 @@
 - With `--replace`, a link that leads nowhere gets its file made. A pipe, a device, a descriptor such as
   /dev/stdout or a file that the user may not write can't be replaced, but /dev/null discards the copy.
 - A replaced OUT keeps its permissions. Any other hard link to it still has the old file.
-- If two runs replace one OUT at once, the last to save wins, and each reports on its own copy.
+- If two runs replace one OUT at once, the last to save wins, and each reports on its own copy. But a
+  run that meets one without `--replace` in the middle of saving gives way, and exits with 3.
 - If the disk fails just after the copy has taken OUT's place, the exit code is 3 though OUT is new.

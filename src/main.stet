@@ -25,8 +25,11 @@ data Options {
   all: Bool,             // list every place, defect and piece, and not just the largest
   json: Bool,            // print everything as JSON
   mend: cli.File?,       // write a mended copy to this new file, and report on that
+  replace: Bool,         // let the mended copy replace OUT if it exists, unless that's the scan
   up_to: Area?,          // the largest speck or hole to mend (default: a thousandth of the bone)
-} where up_to is none or mend is not none, "--up-to needs --mend"
+}
+  where up_to is none or mend is not none, "--up-to needs --mend",
+    not replace or mend is not none, "--replace needs --mend"
 
 type Radius = F64 where it.is_finite() and it >= 0.0, "has to be a distance of 0 or more"
 type Area = F64 where it.is_finite() and it >= 0.0, "has to be an area of 0 or more"
@@ -41,6 +44,8 @@ data Subject { mesh: Mesh, mended: Summary? = none }
 data MendedReport is Json { report: Flat<Report>, mended: Summary }
 
 data Unwritten { error: io.Error }
+
+data OutIsScan {}
 
 fn read_mesh(file: Path?, should_weld: Bool) -> Mesh {
   // No line is refused, and no read fails, without the whole file being refused.
@@ -61,6 +66,32 @@ fn welded(take mesh: Mesh, should_weld: Bool) -> Mesh {
   mesh
 }
 
+// This leads to the scan's file, if standard input is redirected from one.
+fn stdin_path() -> Path { "/dev/stdin" }
+
+fn replace_file(out: Path, text: [u8]) {
+  // Unlike io.save, this never writes in place, even to a path such as /dev/fd/3.
+  io.save_with(out, add => add(text))
+}
+
+fn save_copy(options: Options, out: Path, text: [u8]) {
+  // It writes those bytes once, all or nothing, and hides no failure.
+  claim never uses files except [io.is_same_file, io.save_new, io.save_with]
+  claim io.save_new.calls.size + io.save_with.calls.size <= 1
+  claim before io.save_new(_, saved) { saved == text }
+  claim before replace_file(_, saved) { saved == text }
+  claim if succeeds {
+    io.save_new returned _ or (replace_file returned _ and io.save_with returned _)
+  }
+
+  if options.replace {
+    if io.is_same_file(options.file.path() else stdin_path(), out) { fail OutIsScan {} }
+    replace_file(out, text)
+  } else {
+    io.save_new(out, text)
+  }
+}
+
 fn write_mended(options: Options, out: Path) -> Subject {
   scan = io.reader_or_stdin(options.file.path()).read_all()
   mended = mending.mend(welded(obj.parse(scan), options.weld), options.up_to)
@@ -68,7 +99,7 @@ fn write_mended(options: Options, out: Path) -> Subject {
 
   // Reading the copy back makes its report the one that a later check of the file gives.
   mesh = obj.parse(text) catch e { panic("the mended copy can't be read: {e.message()}") }
-  io.save_new(out, text) catch error { fail Unwritten { error } }
+  save_copy(options, out, text) catch io.Error(error) { fail Unwritten { error } }
   Subject { mesh, mended: mended.summary }
 }
 
@@ -101,7 +132,7 @@ fn main() -> u8 {
       if asked.mend is none {
         last read_mesh returned scan and identical(inspected, scan)
       } else {
-        last io.save_new(_, saved) returned _
+        last save_copy(_, _, saved) returned _
           and last obj.parse(text) returned written
           and text == saved
           and identical(inspected, written)
@@ -109,23 +140,36 @@ fn main() -> u8 {
     }
   }
 
-  // No file is changed. The only one that's made is the mended copy, and only with --mend.
+  // The only file that's written is the mended copy, and only with --mend.
   claim never uses files except [
     io.reader_or_stdin,
     io.Reader.each_line,
     io.Reader.read_all,
-    io.save_new,
+    save_copy,
   ]
-  claim io.save_new.calls.size <= 1 and if result == exit_unreadable { io.save_new never called }
-  claim before io.save_new(_, saved) {
+  claim save_copy.calls.size <= 1 and if result == exit_unreadable { save_copy never called }
+  claim before save_copy(_, _, saved) {
     (any cli.read<Options>(_, _, _, _, _) returned asked { asked.mend is not none })
       and last io.Reader.read_all returned scan
       and last mending.mend returned mended
       and saved == rewriting.apply(scan, mended)
   }
 
+  // Without --replace, no file is replaced. With it, OUT has first been found not to be the scan.
+  claim before io.save_with(replaced) {
+    any cli.read<Options>(_, _, _, _, _) returned asked {
+      asked.replace
+        and asked.mend is some(out)
+        and replaced == out.path()
+        and last io.is_same_file(asked.file.path() else stdin_path(), replaced) returned false
+    }
+  }
+
   // A scan that mending refuses gets no report, and ends with 2 even if OUT exists too.
   claim if mending.mend failed _ { result == exit_unreadable and io.write_stdout never called }
+
+  // Nor does a copy that wasn't saved, which ends with 3.
+  claim if save_copy failed _ { result == exit_output_lost and io.write_stdout never called }
 
   // The output is that report.
   claim before io.write_stdout(written) {
@@ -164,6 +208,10 @@ fn main() -> u8 {
       )
       Unwritten(unwritten) =>
         report_error(exit_output_lost, "the mended copy wasn't written: {unwritten.error}")
+      OutIsScan(_) => report_error(
+        exit_output_lost,
+        "the mended copy wasn't written: OUT is the scan's own file, which is never replaced",
+      )
     }
   }
 

@@ -939,3 +939,158 @@ test "any copy that's made of a sound bone has just its faces, wherever its seam
     }
   })
 }
+
+const specked_points = "0 0 0, 0 20 0, 0 20 10, 0 0 10, 40 0 0, 40 20 0, 40 20 10, 40 0 10, "
+  + "10 10 12, 11 10 12, 10 11 12, 10 10 13"
+
+const specked_faces = "1 4 3, 1 3 2, 1 2 6, 1 6 5, 2 3 7, 2 7 6, 3 4 8, 3 8 7, 5 6 7, 4 1 5, "
+  + "4 5 8, 9 11 10, 9 10 12, 10 11 12, 9 12 11"
+
+// A block with a speck, and a hole that's too large for the default limit.
+const specked_block = obj_text(specked_points, specked_faces)
+
+const specked_report = """
+  Mended up to area 2.7
+    0 spare faces dropped, 1 speck dropped, 0 faces turned, 0 holes filled (area 0)
+
+  NOT SOUND: 1 defect in 1 place
+    1 hole
+    8 points, 11 faces, 3 open edges
+
+  Places, largest first (radius 2.29129)
+
+  1. At (40, 6.6667, 6.6667), area 100: 1 hole
+       hole  area 100  at (40, 6.6667, 6.6667)  points 7, 5, 8
+
+  Piece  Faces  Area  Center       Volume
+  bone      11  2700  (20, 10, 5)  none (not closed)
+
+  """
+
+const not_a_scan = "This was never a scan.\n".repeat(20)
+
+fn expect_refused(result: CommandResult, exit_code: Int, words: Str) {
+  expect result.exit_code == exit_code and result.stdout == "" and result.stderr.contains(words)
+}
+
+test "a second try at a limit takes the first one's place, but only with --replace" with scenarios {
+  with_tool(() => {
+    write_file("block.obj", specked_block)
+    expect run_command("block.obj --mend out.obj --replace")
+      == CommandResult { exit_code: 1, stdout: specked_report }
+    expect_refused(run_command("block.obj --mend out.obj --up-to 100"), 3, "exists")
+
+    summary = """
+      Mended up to area 100
+        0 spare faces dropped, 1 speck dropped, 0 faces turned, 1 hole filled (area 100)
+
+
+      """
+    report = """
+      SOUND: no defects
+        8 points, 12 faces, 0 open edges
+
+      Piece  Faces  Area  Center       Volume
+      bone      12  2800  (20, 10, 5)  8000
+
+      """
+    expect run_command("block.obj --mend out.obj --up-to 100 --replace")
+      == CommandResult { stdout: summary + report }
+
+    points = "0 0 0, 6 0 0, 0 6 0, 0 0 6, 0 0 0, 6 0 0, 0 6 0"
+    write_file("seam.obj", obj_text(points, "5 7 6, 1 2 4, 2 3 4, 1 4 3"))
+    expect run_command("seam.obj --mend out.obj --replace") == seam_refusal
+    expect run_command("out.obj") == CommandResult { stdout: report }
+  })
+}
+
+test "a scan from standard input replaces a file that was never a scan" with scenarios {
+  with_tool(() => {
+    write_file("out.obj", not_a_scan)
+    expect run_command("- --replace --mend out.obj", input: specked_block)
+      == CommandResult { exit_code: 1, stdout: specked_report }
+  })
+}
+
+test "whatever OUT held, the copy and the report are as if it hadn't existed" with scenarios {
+  with_tool(() => {
+    write_file("block.obj", specked_block)
+    if each(none, some(""), some(not_a_scan), some(specked_block)) is some(held) {
+      write_file("out.obj", held)
+    }
+
+    command = "block.obj {each("", "--json", "--up-to 100")} --mend"
+    expect run_command("{command} out.obj --replace") == run_command("{command} fresh.obj")
+    expect read_file("out.obj") == read_file("fresh.obj")
+    expect file_names() == ["block.obj", "fresh.obj", "out.obj", "sound.obj"]
+  })
+}
+
+test "--replace needs --mend" with scenarios {
+  with_tool(() => expect_refused(run_command("sound.obj --replace"), 2, "--replace needs --mend"))
+}
+
+test "the old OUT stays if the scan can't be read" with scenarios {
+  with_tool(() => {
+    write_file("out.obj", not_a_scan)
+    write_file("bad.obj", "{tetrahedron}f 1 2 x")
+    scan = each("missing.obj", "bad.obj", "out.obj")
+    expect_refused(run_command("{scan} --mend out.obj --replace"), 2, "fossilcheck: ")
+    expect read_file("out.obj") == not_a_scan
+  })
+}
+
+test "a folder isn't replaced" with scenarios {
+  with_tool(() => {
+    write_file("block.obj", specked_block)
+    write_file("copies/label.txt", "Tray 4\n")
+    expect_refused(run_command("block.obj --mend copies --replace"), 3, "folder")
+    expect read_file("copies/label.txt") == "Tray 4\n"
+  })
+}
+
+test "the old OUT stays if the disk is full" with scenarios {
+  with_tool(() => {
+    write_file("out.obj", not_a_scan)
+    scenarios.main_host().edit_disk(disk => disk.free_bytes = 10)
+    expect_refused(run_command("sound.obj --mend out.obj --replace"), 3, "wasn't written")
+    expect read_file("out.obj") == not_a_scan and file_names() == ["out.obj", "sound.obj"]
+  })
+}
+
+test "--replace never replaces the scan, however it's spelled" with scenarios {
+  with_tool(() => {
+    write_file("tray/block.obj", specked_block)
+    out = each(
+      "tray/block.obj",
+      "./tray/block.obj",
+      "tray/../tray/block.obj",
+      "/here/tray/block.obj",
+    )
+    expect_refused(run_command("tray/block.obj --mend {out} --replace"), 3, "scan's own file")
+    expect read_file("tray/block.obj") == specked_block
+  })
+}
+
+test "whatever fails, OUT is the whole old file or the whole new copy" with scenarios {
+  with_tool(() => {
+    write_file("out.obj", not_a_scan)
+    scenarios.check_all_or_nothing("sound.obj --mend out.obj --replace")
+  })
+}
+
+test "two runs that name one copy act as if they took turns, if one may replace it" with scenarios {
+  with_tool(() => {
+    write_file("chipped.obj", chipped)
+    if each(false, true) { write_file("out.obj", not_a_scan) }
+    (first, second) = each(("--replace", "--replace"), ("--replace", ""), ("", "--replace"))
+
+    // A run gives way to one without --replace that's in the middle of making OUT.
+    busy: List<Text> = if first == "" { ["busy"] } else { [] }
+    scenarios.check_concurrent(
+      "sound.obj --mend out.obj {first}",
+      "chipped.obj --mend out.obj {second}",
+      busy: busy,
+    )
+  })
+}
