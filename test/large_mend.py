@@ -10,9 +10,9 @@ import subprocess
 from large_scan import inspect, planned_damage, ring, surface
 
 
-def mend(lines, out, exit_code):
+def mend(lines, out, exit_code, options=()):
     """Returns what was mended, the report, and the copy's lines before the lids."""
-    command = [os.environ["PROGRAM"], "--json", "-", "--mend", out]
+    command = [os.environ["PROGRAM"], "--json", "-", "--mend", out, *options]
     run = subprocess.run(command, input="\n".join(lines), text=True, capture_output=True)
     assert run.returncode == exit_code, (run.returncode, run.stderr)
     report = json.loads(run.stdout)
@@ -45,7 +45,9 @@ def check_pinholes(seed):
 def check_damaged():
     lines = ring(planned_damage()).splitlines()
     copies = [line for line in lines if line[0] == "f"][::10]
-    mended, report, kept = mend(lines + copies, "large.obj", exit_code=1)
+    with open("large.obj", "w") as old:
+        old.write("This is longer than the copy that replaces it.\n" * 2_000_000)
+    mended, report, kept = mend(lines + copies, "large.obj", exit_code=1, options=["--replace"])
     counts = [mended[name] for name in ["spare_faces", "specks", "turned_faces", "filled_holes"]]
     assert counts == [len(copies), 1000, 2000, 1000], mended
     assert math.isclose(mended["up_to"], report["pieces"][0]["area"] / 1000, rel_tol=0.01)

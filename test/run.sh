@@ -40,6 +40,45 @@ done
 sed '$d' sound.obj | cmp - holed.obj
 [ ! -e new.obj ]
 
+# With --replace, a link stays, and the file that it leads to is replaced or made, in any folder.
+mkdir tray links
+seq 1000 > tray/old.obj
+chmod 640 tray/old.obj
+for name in old.obj new.obj; do
+  ln -s "../tray/$name" "links/$name"
+  expect_exit 0 "$PROGRAM" holed.obj --mend "links/$name" --up-to 32 --replace
+  [ -L "links/$name" ]
+  cmp mended.obj "tray/$name"
+done
+ls -l tray/old.obj > out
+expect_text out '-rw-r-----'
+
+# But the scan's own file isn't, by whatever name it's read or written.
+ln holed.obj hard.obj
+for own in holed.obj to_scan.obj hard.obj; do
+  for scan in holed.obj to_scan.obj -; do
+    expect_exit 3 "$PROGRAM" "$scan" --mend "$own" --up-to 32 --replace < holed.obj
+    expect_text err "scan's own file"
+    [ ! -s out ]
+  done
+done
+expect_exit 3 "$PROGRAM" - --mend holed.obj --up-to 32 --replace <> holed.obj
+sed '$d' sound.obj | cmp - holed.obj
+
+# A redirected input protects only its own file, and only if it's the scan.
+expect_exit 0 "$PROGRAM" - --mend tray/old.obj --replace < sound.obj
+cmp sound.obj tray/old.obj
+expect_exit 0 "$PROGRAM" holed.obj --mend tray/old.obj --up-to 32 --replace < tray/old.obj
+cmp mended.obj tray/old.obj
+
+# Nothing is written in place, where a kill would leave a part.
+mkfifo pipe
+for stream in pipe /dev/stdout /dev/fd/3; do
+  expect_exit 3 "$PROGRAM" sound.obj --mend "$stream" --replace 3<> tray/old.obj
+  [ ! -s out ]
+done
+cmp mended.obj tray/old.obj
+
 expect_exit 3 "$PROGRAM" holed.obj --mend missing/mended.obj
 [ ! -s out ]
 
@@ -48,3 +87,4 @@ expect_text err 'no such file or folder'
 
 expect_exit 0 "$PROGRAM" --help
 expect_text out usage
+expect_text out --replace
