@@ -34,6 +34,7 @@ units, and counts its points and faces from 1.
 | `--all` | Lists every place, defect and piece, and not just the largest. |
 | `--json` | Prints everything as JSON, including each hole's rim in order, each patch's faces, and each piece's `has_crossings` and `has_spikes`. |
 | `--mend OUT` | Writes a mended copy to the new file OUT, and reports on that. |
+| `--replace` | Lets the mended copy replace OUT if it exists, unless that's the scan. It needs `--mend`. |
 | `--up-to AREA` | The largest speck or hole that `--mend` deals with. The default is a thousandth of the bone's area, without its copies and spikes' faces. |
 
 It exits with 0 if the surface is sound, 1 if it has defects, 2 if the file or an option can't be
@@ -119,8 +120,24 @@ points and faces. With `--json`, the report gains `mended`, an object of `up_to`
 OUT has the scan's lines in their order, less the dropped faces and the points that no face then uses.
 Only faces' lines change: they get their points' new numbers, and a turned face swaps its last two
 corners, with their textures, and loses its normals. Lids come last, after a line `g filled`, so that a
-borrower can tell invented surface from bone. If OUT exists or can't be written, there's no report and
-no partial file, though a run that's killed as it saves may leave a hidden one beside OUT.
+borrower can tell invented surface from bone. If OUT can't be written, or exists and there's no
+`--replace`, there's no report and no partial file, though a run that's killed as it saves may leave a
+hidden one beside OUT.
+
+### Trying again
+    $ tmp/fossilcheck examples/chipped.obj --mend tmp/whole.obj --up-to 1000 --replace
+
+With `--replace`, the copy takes the place of whatever OUT held. The copy, the report and the exit code
+are the same as if OUT hadn't existed. If OUT is a symbolic link, the file that it leads to is replaced,
+and the link stays. OUT is only ever the whole old file or the whole new copy, so the disk needs room
+for both.
+
+The old OUT stays, with a message and no report, if the scan is refused (exit code 2) or OUT can't be
+replaced (3), as when it's a folder or the disk is full.
+
+The scan's own file is never replaced, under any name, even if it's given as `- < scan.obj`. That exits
+with 3 too. But the tool can't see where a pipe's contents came from, so
+`cat scan.obj | fossilcheck - --mend scan.obj --replace` does replace it.
 
 ### Where mending can go wrong
 - A small real opening that the scanner couldn't see into looks like a hole, and gets filled.
@@ -161,11 +178,13 @@ These are proved of the report for any triangles, whenever the check runs to its
   an open or branching edge, two neighbors that face opposite ways, a face that names a point
   twice, or a piece on which a spike's tip was found.
 - **The command.** If a line is refused or a read fails, there's no report. What's printed is made
-  from the report on what was read, or with `--mend`, on the very bytes that were saved, read back.
+  from the report on what was read, or with `--mend`, on the very bytes that were given to be saved,
+  read back. If saving fails, there's no report, and the exit code is 3.
   A report's text begins with its verdict. Once the options are accepted, the exit code is 0 exactly
   when a sound report was written, and 1 exactly when an unsound one was.
-- **Files.** No file is ever replaced. At most one is made, only with `--mend`, and none if the exit
-  code is 2.
+- **Files.** At most one file is saved, only with `--mend`, and none if the exit code is 2. Without
+  `--replace`, no file is ever replaced. With it, only OUT is, and only once the system has said that
+  it's a different file from the scan.
 - **Seams.** Mending refuses exactly the scans that have an unjoined seam. The command then prints no
   report, makes no file and exits with 2.
 
@@ -210,12 +229,15 @@ The proofs rely on the claims of Stet's own libraries. The rest is only tested:
   patches, single faces and slits, and expect any copy to have just the bone's faces.
 - That OUT's lines hold the mended surface and keep the rest of the scan, and that a file in memory is
   read as one on disk is.
+- That `--replace` does replace OUT, with just the bytes that it was given, and leaves a link in place.
+- That OUT is always whole. The tests try a kill, a power cut and a failing disk at each step of a save.
+- That the scan's own file is recognized through links, other spellings and redirected input.
 - The rest of the printed text, and the form of the JSON.
 
 test/large_scan.py plants 4,000 defects among a million faces, and expects as many of each kind. It
 also turns a thin ring of that size inside-out, and riddles it with holes. test/large_spike.py pulls a
 spike out of a closed one, test/large_mirror.py mirrors a damaged one and repeats its faces, and
-test/even_speed.py times scans that are awkward for floats. test/large_mend.py mends the damaged one,
-and bones of 30,000 faces that have lost 2% of them. test/large_seam.py gives a million faces their own
-points, and mends them with and without `--weld`. Indexes and overflow are checked at run time where
-they aren't proved.
+test/even_speed.py times scans that are awkward for floats. test/large_mend.py mends the damaged one
+over an old file, and bones of 30,000 faces that have lost 2% of them. test/large_seam.py gives a million
+faces their own points, and mends them with and without `--weld`. Indexes and overflow are checked at
+run time where they aren't proved.
