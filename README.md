@@ -162,12 +162,13 @@ Mending takes up to four times as long as checking, and about a fifth more memor
 adds up to a second, or about two if something is in its lid's way.
 
 ## What's proved, and what's tested
-These are proved of the report for any triangles, whenever the check runs to its end:
+These are proved of the full report for any triangles, whenever the check runs to its end. The text shows
+only part of that report, even with `--all`, and `--json` prints the whole.
 - **Open edges.** An edge is counted as open exactly when one triangle uses it. Each is shown just
   once, in a hole's rim or as a flap edge, and a flap edge is always open.
-- **Holes.** A hole's points are all different, and an edge leads from each to the next, and from the
-  last to the first, that's open once the copies are left out. So no hole runs along a tunnel's
-  complete wall, whose edges each have two different triangles.
+- **Holes.** A hole's rim is a loop that passes no point twice. Each of its edges is open, or would be
+  without any copies. So no hole runs along a tunnel's complete wall, whose edges each have two
+  different triangles.
 - **Pieces.** Each triangle is in one piece, along with all that are joined to it through edges and
   no others. Each piece is listed once, with its number of faces, and has a volume exactly when it's
   closed and consistently oriented.
@@ -177,25 +178,29 @@ These are proved of the report for any triangles, whenever the check runs to its
 - **The verdict.** A scan is called sound exactly when no defect is found. It's never sound if it has
   an open or branching edge, two neighbors that face opposite ways, a face that names a point
   twice, or a piece on which a spike's tip was found.
-- **The command.** If a line is refused or a read fails, there's no report. What's printed is made
-  from the report on what was read, or with `--mend`, on the very bytes that were given to be saved,
-  read back. If saving fails, there's no report, and the exit code is 3.
-  A report's text begins with its verdict. Once the options are accepted, the exit code is 0 exactly
-  when a sound report was written, and 1 exactly when an unsound one was.
+
+These are proved of the command:
+- **Reading.** There's no report if a read fails or a line is refused. That a refused line also stops
+  `--mend` is only tested.
+- **Printing.** What's printed is made from the report on the scan, or with `--mend`, on the very bytes
+  that were given to be saved. Without `--mend` or `--json`, it begins with the verdict.
+- **Exit codes.** Once the options are accepted, the exit code is 0 exactly when a sound report was
+  written, and 1 exactly when an unsound one was. If saving fails, it's 3, and there's no report.
 - **Files.** At most one file is saved, only with `--mend`, and none if the exit code is 2. Without
   `--replace`, no file is ever replaced. With it, only OUT is, and only once the system has said that
-  it's a different file from the scan.
+  it isn't the scan's file. That doesn't protect a scan that's piped in.
 - **Seams.** Mending refuses exactly the scans that have an unjoined seam. The command then prints no
   report, makes no file and exits with 2.
 
-Two more are proved of the findings, before they get the file's numbers:
+Two more are proved of what the check finds, and only tested of how the report lists it:
 - The holes have the same rims, in the same order, as those of the same triangles without their copies.
 - Once the inside-out patches are turned over, the two faces on an edge face the same way, and so do
-  their copies, unless the edge is listed as twisted.
+  their copies, unless the edge is listed as twisted. They may both face into the bone.
 
 And these are proved of the mended surface, before it's written as lines:
-- No point moves. Each triangle stays, either way round, unless it's a copy or in a piece that's
-  called a loose fragment and whose area is at most the limit. Apart from lids, none is added.
+- No point moves, and apart from lids, no new triangle is added.
+- Each triangle stays, either way round, unless it's a copy or in a speck. That's any piece that's called
+  a loose fragment and whose area is at most the limit, so a speck may be real bone or a cavity.
 - A lid's triangles have their corners on the rim of a hole that has at most 500 points, and whose
   area is at most the limit.
 - Just one triangle runs each way along each edge of a lid, so none is open, branching or twisted.
@@ -203,16 +208,18 @@ And these are proved of the mended surface, before it's written as lines:
 
 The proofs rely on the claims of Stet's own libraries. The rest is only tested:
 - What each line of the file means, which lines are refused or ignored, welding, and passing the
-  options on. The proofs begin with the triangles that come out of that.
+  triangles and the options on. The proofs begin with the triangles that the check or mending is given.
 - That open edges which form a loop are called a hole, and not flap edges, which loop it is where
   there's a choice, and that an edge is called twisted only if it has to be.
 - Which side of a surface is its outside, and which piece is the bone, a cavity or a fragment. The
   tests draw blades, ribs, skull caps, rings and scrolls with up to a tenth missing, and expect
   exactly the faces that they turned over. How enclosed a piece is comes from a sample of up to 128
-  spots on it, so one that's near a limit may fall on either side.
+  spots on it, so one that's near a limit may fall on either side. A cavity that crosses another wall
+  can be misjudged, along with the bone around it (bug 1 in REVIEWS.md).
 - That shells turn over with a mirrored bone. The tests mirror sound scans, and nest shells four deep.
 - Which points are spikes' tips, and which pieces are marked for them. The tests misplace points on
-  bones, cavities and fragments, and expect exactly those on the first two.
+  bones, cavities and fragments, and expect exactly those on the first two. A scan that's listed in 500
+  or 1,000 strips can get false spikes, or the wrong piece as its bone (bug 2 in REVIEWS.md).
 - Crossings. They're decided with no tolerance or rounding, once the coordinates have been read as
   64-bit floats, and the tests compare them with a different method.
 - Finding doubled points and faces whose corners are on one line, and which points or faces a defect
@@ -223,8 +230,9 @@ The proofs rely on the claims of Stet's own libraries. The rest is only tested:
 - That a place takes in all that it could, and the order of the pieces and of a place's other defects.
 - That a lid crosses nothing and has no face without area. Each is checked before it's used, and the
   tests inspect the whole surface again.
-- That specks do go, that the right faces are turned, and that holes do get lids, including flat ones
-  that are concave or have points in line. The same goes for the default limit and the counts.
+- That spare faces and specks do go, that the right faces are turned, and that holes do get lids,
+  including flat ones that are concave or have points in line. The same goes for the default limit and
+  the counts.
 - That `--weld` leaves no unjoined seam, and the words of the refusal. The tests cut sound bones into
   patches, single faces and slits, and expect any copy to have just the bone's faces.
 - That OUT's lines hold the mended surface and keep the rest of the scan, and that a file in memory is
