@@ -92,3 +92,81 @@ user. The first five end with SOUND and exit code 0, at the default limit.
 - **`cat scan.obj | fossilcheck - --mend scan.obj --replace` replaces the scan,** dropped faces and all.
 - **These are called sound:** a file cut short among a second object's points, one with a face joined to
   an `o` line, and a 6 mm cube with a corner at z = 100, whose volume is then 1344 in place of 216.
+
+## 2027-01-08, second review, of b3dce84
+I looked where the first review didn't, and found three more bugs, numbered on from its three. Nothing
+went wrong in these:
+- Porous bones like a CT scanner's, from 400 random seeds. I mirrored them, turned a fifth of their faces,
+  cut 8% away at random or in one hole, and mended a 2% loss, and compared each with the known answer.
+- 1,200 voxel solids full of branching edges, facing the right way. 400 ragged flat holes, tilted, scaled,
+  moved far off and shuffled, all got lids and the right volume.
+- 5,000 meshes with coordinates from 5e-324 to 1e60, checked and mended. None caused a panic.
+- Odd options, a closed or full standard output, a 255-byte name for OUT, SIGINT, SIGTERM and SIGHUP
+  while mending, and a scan that's deleted during the run.
+- Scans of 250,000 to 920,000 faces: sheared, made of voxels, or with a second scan through every hole.
+  The slowest took 15 seconds.
+
+This script writes the inputs. It needs `ball` and `save` from the one above.
+
+```python
+def cap(r, above):  # The part of a ball that's above a height.
+    points, faces = ball(60, 30, r)
+    return points, [f for f in faces if all(points[i][2] > above for i in f)]
+
+bone = ball(40, 20, 50), ball(16, 8, 1, 46, True), ball(16, 8, 5, 38, True)
+save("plain.obj", *bone)
+save("patch.obj", *bone, cap(51, 25))
+save("whole.obj", ball(40, 20, 50))
+text = open("whole.obj").read()
+for name, z in ("qnan", "1.#QNAN0"), ("nan", "nan"):
+    open(f"{name}.obj", "w").write(text.replace(" 50.000000\n", f" {z}\n", 1))
+save("grain.obj", ball(40, 20, 50), ball(16, 8, 1.5, 70), ball(16, 8, 1, 70, True))
+```
+
+### Bug 4. A stray patch outside the bone gets its cavities called fragments, and mending destroys them
+**Input.** plain.obj is a sound bone with two cavities. patch.obj adds an open patch that floats 1 above
+a quarter of the skin, as an unmerged second pass or a wrapping would. Unlike in bug 1, nothing crosses or
+touches, and the bone is closed.
+
+**Right answer.** One loose fragment and its outline, with both cavities kept. NOTES.md says "A shell
+inside the bone is a cavity if it faces its own interior", and rule 8 leaves no face to call inside-out.
+
+**What it did.** It calls each cavity an inside-out patch and a loose fragment. `--mend` drops the small
+one as a speck, and turns the large one into a solid. It's the same if the patch faces the other way.
+A patch over a fifteenth of the skin did it to a cavity 2 below the skin, and one over more than half did
+it to a cavity at the bone's middle. A closed fragment that overlaps the bone did it to a cavity within both.
+
+### Bug 5. A z that isn't a number is read as 1 or -1 if it's in Windows' spelling, and the scan is SOUND
+**Input.** qnan.obj has the line `v 0.000000 0.000000 1.#QNAN0`. Programs built with Microsoft's C library
+from before 2015 print a failed measurement that way, or as `-1.#IND00` or `1.#INF00`.
+
+**Right answer.** The line is refused, with exit code 2, as nan.obj's is. The point has no z, and a file
+that can't be read in full is never called sound (rule 7).
+
+**What it did.** SOUND, with exit code 0, for all three spellings. The point is put at z = 1 or -1, which
+makes a pit 49 or 51 deep, and the volume is 515112 or 514984 with no warning, in place of 518238. `--mend`
+copies the line into OUT and says SOUND too. On a cube of side 30, one such corner gave 18300 for 27000.
+
+### Bug 6 (minor). Mending turns the hollow of a speck into a new solid speck
+**Input.** grain.obj is a bone beside a loose grain of area 27, under the default limit of 31. The grain has
+a pore, which the report lists as a cavity. Every face faces the right way.
+
+**Right answer.** No face is turned, and OUT has no solid where the scan had air. Most likely the pore
+should go with its grain, which leaves OUT sound.
+
+**What it did.** "1 speck dropped, 224 faces turned". OUT has the pore as a solid grain, and is NOT SOUND
+for that loose fragment, though its area of 12 is under the limit. It takes a second mending to drop it.
+
+### More known gaps, for the owner to decide
+These follow from rules in README.md or NOTES.md too. The first three end with SOUND, at the default limit.
+- **A speck with missed points can become the bone, and mending then drops the whole fossil.** If two of a
+  four-faced speck's points are at z = 1e9 or 3.4e38, neither is a spike's tip. Beside a ball of radius
+  50, OUT had just the speck's 4 faces.
+- **If faces face either way at random, mending drops about half of the small cavities.** It dropped 58
+  of 121. Any cavity with most of its wall turned is taken for a fragment.
+- **Mending seals a pit whose lip is missing.** The skin and the pit each get a lid, so OUT has a cavity
+  where the fossil has an open pit.
+- **Small parts between branching edges are never called inside-out.** In a mirrored voxel scan of 566,112
+  faces, 2,012 weren't listed or turned, though rule 8 asks for all.
+- **Many blocked holes make mending slower than README.md says.** With pins through some 450 holes of 40
+  points, it took 10 seconds, which is 17 times as long as checking, and not up to four times.
