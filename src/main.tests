@@ -1094,3 +1094,34 @@ test "two runs that name one copy act as if they took turns, if one may replace 
     )
   })
 }
+
+test "a tooth above a coarse turntable stays, and a speck beside it goes" with scenarios {
+  points = "0 0 0, 0 300 0, 0 300 10, 0 0 10, 300 0 0, 300 300 0, 300 300 10, 300 0 10, "
+    + "100 100 12, 100 104 12, 100 104 16, 100 100 16, 104 100 12, 104 104 12, 104 104 16, "
+    + "104 100 16, 102 102 19, 200 200 12, 200 202 12, 200 202 14, 200 200 14, 202 200 12, "
+    + "202 202 12, 202 202 14, 202 200 14"
+  faces = "1 4 3, 1 3 2, 1 2 6, 1 6 5, 2 3 7, 2 7 6, 3 4 8, 3 8 7, 5 6 7, 5 7 8, 4 1 5, 4 5 8, "
+    + "9 12 11, 9 11 10, 9 10 14, 9 14 13, 10 11 15, 10 15 14, 13 14 15, 13 15 16, 12 9 13, "
+    + "12 13 16, 12 16 17, 16 15 17, 15 11 17, 11 12 17, 18 21 20, 18 20 19, 18 19 23, 18 23 22, "
+    + "19 20 24, 19 24 23, 20 21 25, 20 25 24, 22 23 24, 22 24 25, 21 18 22, 21 22 25, 18 21 20, "
+    + "18 20 19, 18 19 23"
+  report = """
+    Mended up to area 192
+      3 spare faces dropped, 1 speck dropped, 0 faces turned, 0 holes filled (area 0)
+
+    NOT SOUND: 1 defect in 1 place
+      1 loose fragment
+      17 points, 26 faces, 0 open edges
+
+    Places, largest first (radius 21.2191)
+
+    1. At (102, 100.667, 17), area 108.844: 1 loose fragment
+         loose fragment  area 108.844  at (102, 100.667, 17)  faces 13, 14, 15, 16 and 10 more
+
+    Piece     Faces     Area  Center            Volume
+    bone         12   192000  (150, 150, 5)     900000
+    fragment     14  108.844  (102, 102, 15.5)  80
+
+    """
+  expect_defects(points, faces, report, options: "--mend out.obj")
+}

@@ -167,3 +167,16 @@ test "welding leaves no seam among any faces on a small grid" (
   doubles.weld(edit scan)
   if not scan.triangles.is_empty() { _ = mend(scan) }
 }
+
+test "a fossil stays beside a speck whose two missed points make it the bone" {
+  var speck = samples.tangle([[0, 2, 1], [0, 1, 3], [0, 3, 2], [1, 2, 3]])
+  speck.points = [
+    vec3(60.0, 0.0, 0.0),
+    vec3(61.0, 0.0, 0.0),
+    vec3(60.0, 1.0, 1e9),
+    vec3(60.0, 0.0, 1e9),
+  ]
+  scan = samples.together([samples.torus(24, 8), speck])
+  expect report.on(scan).pieces.map(piece => piece.face_count) == [4, 384]
+  expect mend(scan).mesh == scan
+}
