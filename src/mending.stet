@@ -30,12 +30,25 @@ pub data Mended {
 
 pub data UnjoinedSeam {}
 
-// Whether the triangle at that index is in a loose fragment whose area is at most the limit.
+// Whether the triangle at that index is in a loose fragment that has no more area than the limit,
+// and no more faces than the bone.
 spec fn is_in_speck(found: Inspection, index: Size, limit: F64) -> Bool {
   found.by_piece.group_of.get(index) is some(number)
     and found.roles.get(number) == :fragment
     and found.pieces.get(number) is some(piece)
     and piece.area <= limit
+    and found.roles.find(:bone) is some(bone_number)
+    and found.pieces.get(bone_number) is some(bone)
+    and piece.triangles.size <= bone.triangles.size
+}
+
+// Whether the triangle at that index is in a piece that has more faces than any other.
+spec fn is_in_finest_piece(found: Inspection, index: Size) -> Bool {
+  found.by_piece.group_of.get(index) is some(number)
+    and found.pieces.get(number) is some(piece)
+    and every other_number, other in found.pieces {
+      other_number == number or other.triangles.size < piece.triangles.size
+    }
 }
 
 // Whether they're one face of the file, either way round.
@@ -65,6 +78,15 @@ pub fn mend(take scan: Mesh, up_to: F64? = none) -> Mended {
     every index, triangle in without_spares(scan).triangles {
       is_in_speck(inspection.inspect(without_spares(scan)), index, result.summary.up_to)
         or any kept in result.mesh.triangles { is_same_face(kept, triangle) }
+    }
+  }
+
+  // The piece with the most faces is likely to be the fossil, so it stays whatever it's called.
+  claim if succeeds {
+    every index, triangle in without_spares(scan).triangles {
+      if is_in_finest_piece(inspection.inspect(without_spares(scan)), index) {
+        any kept in result.mesh.triangles { is_same_face(kept, triangle) }
+      }
     }
   }
 

@@ -180,3 +180,18 @@ test "a fossil stays beside a speck whose two missed points make it the bone" {
   expect report.on(scan).pieces.map(piece => piece.face_count) == [4, 384]
   expect mend(scan).mesh == scan
 }
+
+test "of two pieces, the one with less area is dropped just if it has no more faces" {
+  (fragment_rings, bone_rings) = (each(5..8), 6)
+  var fragment = samples.torus(fragment_rings, 4)
+  for edit point in fragment.points { point = point * 0.01 + vec3(0.0, 0.0, 20.0) }
+  parts: List<Mesh> = [fragment, samples.torus(bone_rings, 4)]
+  var scan = samples.together(each(parts, parts.reversed()))
+
+  // Spare faces count for neither.
+  for triangle in copy each(scan.triangles[..0], scan.triangles[..20], scan.triangles[60..]) {
+    samples.add(edit scan, triangle.a, triangle.b, triangle.c)
+  }
+
+  expect mend(scan, each(none, some(1e9))).summary.specks == Int(fragment_rings <= bone_rings)
+}
