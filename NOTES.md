@@ -31,6 +31,7 @@
     `--weld` it refuses a scan with such a seam, and other doubled points never stop it.
 17. OUT is only ever the whole old file or the whole new copy, even if the run fails or is killed.
 18. Without `--replace`, no file is ever replaced.
+19. Mending never drops a loose fragment that has more faces than the bone, once spare faces are gone.
 
 ## Other rules
 - The only format is Wavefront OBJ.

@@ -103,7 +103,8 @@ loose fragments. Turn the skin back and check again before you delete any.
 
 After any welding, each step works on what the one before left:
 1. *Spare faces* are dropped: copies, and faces that name a point twice.
-2. *Specks* are dropped: loose fragments whose area is at most the limit. Cavities always stay.
+2. *Specks* are dropped: loose fragments whose area is at most the limit, and that have no more faces
+   than the bone. Cavities always stay.
 3. Inside-out faces are turned.
 4. Each hole whose area is at most the limit gets a *lid* of triangles between its rim's points. It
    stays open if its rim has over 500 points, or if the lid would cross something, have a face with no
@@ -140,6 +141,9 @@ with 3 too. But the tool can't see where a pipe's contents came from, so
 `cat scan.obj | fossilcheck - --mend scan.obj --replace` does replace it.
 
 ### Where mending can go wrong
+- **A fossil can be dropped if it has no more faces than its turntable.** The turntable is the bone if it
+  has more area, and such a fossil is then a speck if its area is at most the limit. Cut the turntable
+  away first.
 - A small real opening that the scanner couldn't see into looks like a hole, and gets filled.
 - A small cavity that's taken for a fragment gets dropped, as where only the skin was turned over.
 - A seam whose two sides differ even slightly isn't seen, and `--weld` doesn't join it. So a small part
@@ -200,7 +204,9 @@ Two more are proved of what the check finds, and only tested of how the report l
 And these are proved of the mended surface, before it's written as lines:
 - No point moves, and apart from lids, no new triangle is added.
 - Each triangle stays, either way round, unless it's a copy or in a speck. That's any piece that's called
-  a loose fragment and whose area is at most the limit, so a speck may be real bone or a cavity.
+  a loose fragment, whose area is at most the limit, and that has no more faces than the piece that's
+  called the bone. So a speck may be real bone or a cavity, but a piece with more faces than any other
+  always stays.
 - A lid's triangles have their corners on the rim of a hole that has at most 500 points, and whose
   area is at most the limit.
 - Just one triangle runs each way along each edge of a lid, so none is open, branching or twisted.

@@ -149,13 +149,16 @@ fn without_spares(take scan: Mesh) -> Mesh {
   Mesh { points: scan.points, triangles }
 }
 
-fn default_limit(found: Inspection) -> F64 {
-  bone = found.roles.find(:bone) else panic("one piece is the bone")
-  found.pieces[bone].area_without_spikes / bone_to_limit
+fn bone_of(found: Inspection) -> read Piece {
+  found.pieces[found.roles.find(:bone) else panic("one piece is the bone")]
 }
 
-fn is_speck(piece: Piece, role: Role, limit: F64) -> Bool {
-  role == :fragment and piece.area <= limit
+fn default_limit(found: Inspection) -> F64 { bone_of(found).area_without_spikes / bone_to_limit }
+
+// A fragment with more faces than the bone may be the fossil, beside a turntable or a spiked speck
+// that has more area.
+fn is_speck(piece: Piece, role: Role, bone: Piece, limit: F64) -> Bool {
+  role == :fragment and piece.area <= limit and piece.triangles.size <= bone.triangles.size
 }
 
 // Returns how many there were.
@@ -167,9 +170,10 @@ fn drop_specks(edit mesh: Mesh, found: Inspection, limit: F64) -> Int {
     is_in_speck(found, index, limit) or mesh.triangles.has(triangle)
   }
 
+  bone = bone_of(found)
   is_dropped = List.filled_by(
     found.pieces.size,
-    number => is_speck(found.pieces[number], found.roles[number], limit),
+    number => is_speck(found.pieces[number], found.roles[number], bone, limit),
   )
   var kept = List<Triangle>()
   for index, triangle in mesh.triangles {

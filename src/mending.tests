@@ -83,9 +83,19 @@ test "a hole is filled up to the limit, and faces out once its neighbors are tur
   expect mended.summary.filled_holes == 1 and mended.summary.filled_area == 4.0 and is_sound(mended)
 }
 
+fn tetrahedron(points: [Point]) -> Mesh {
+  Mesh { ..samples.tangle([[0, 2, 1], [0, 1, 3], [0, 3, 2], [1, 2, 3]]), points }
+}
+
 test "a speck that was in a lid's way is dropped first" {
   holed = samples.without(samples.cube(4.0), [2, 3])
-  expect is_sound(mend(samples.together([holed, samples.cube(1.0, vec3(1.0, 1.0, 3.5))]), 16.0))
+  speck = tetrahedron([
+    vec3(1.0, 1.0, 3.5),
+    vec3(2.0, 1.0, 3.5),
+    vec3(1.0, 2.0, 3.5),
+    vec3(1.0, 1.0, 4.5),
+  ])
+  expect is_sound(mend(samples.together([holed, speck]), 16.0))
 }
 
 test "an island is dropped, and the holes around it are filled as one" {
@@ -169,13 +179,12 @@ test "welding leaves no seam among any faces on a small grid" (
 }
 
 test "a fossil stays beside a speck whose two missed points make it the bone" {
-  var speck = samples.tangle([[0, 2, 1], [0, 1, 3], [0, 3, 2], [1, 2, 3]])
-  speck.points = [
+  speck = tetrahedron([
     vec3(60.0, 0.0, 0.0),
     vec3(61.0, 0.0, 0.0),
     vec3(60.0, 1.0, 1e9),
     vec3(60.0, 0.0, 1e9),
-  ]
+  ])
   scan = samples.together([samples.torus(24, 8), speck])
   expect report.on(scan).pieces.map(piece => piece.face_count) == [4, 384]
   expect mend(scan).mesh == scan
