@@ -1125,3 +1125,29 @@ test "a tooth above a coarse turntable stays, and a speck beside it goes" with s
     """
   expect_defects(points, faces, report, options: "--mend out.obj")
 }
+
+test "a failed measurement in Windows' spelling is refused as nan is" with scenarios {
+  (corner, failed, options) =
+    each(("30 30 30", "30 30 1.#QNAN0", ""), ("0 0 30", "0 0 -1.#IND00", "--mend out.obj"))
+  scan = obj_text(block_points.replace(", {corner},", ", {failed},"), block_faces)
+  line = if options == "" { 7 } else { 4 }
+  with_tool(() => {
+    expect run_command("- {options}", input: scan)
+      == refusal("line {line}: a point needs three numbers, as in: v 1.5 0 -2")
+    expect file_names() == ["sound.obj"]
+  })
+}
+
+test "such a spelling is no fault in a color, a normal or a comment" with scenarios {
+  points = "0 0 0, 0 30 0 0.5 0.5 1.#QNAN0, 0 30 30, 0. 0. 30. # was 1.#INF00, 30 0 0, 30 30 0, "
+    + "30 30 30#top\nvn -1.#IND00 -1.#IND00 -1.#IND00, 30 0 30"
+  report = """
+    SOUND: no defects
+      8 points, 12 faces, 0 open edges
+
+    Piece  Faces  Area  Center        Volume
+    bone      12  5400  (15, 15, 15)  27000
+
+    """
+  expect_defects(points, block_faces, report, exit_code: 0)
+}
