@@ -97,3 +97,19 @@ test "a sloppy normal is still no reason to refuse a file" {
     each("vn nan nan nan", "vn -1.#IND -1.#IND -1.#IND", "vn", "vt 0 1 0", "g left lower jaw bone")
   expect parse("{three_points}{line}\nf 1 2 3") == parse("{three_points}f 1 2 3")
 }
+
+test "a # anywhere in a point's line starts a comment, unless it's after a coordinate's point" {
+  coordinates = "v {each("1.5 -2. 3.25", "1 2 -1.", ".5 2.e1 0.", "1. 2. 3.e2")}"
+  line = coordinates + each("", " 1.", " 0.5 1. 1.")
+  cut = each(0..=line.size)
+  (before, rest) = (line[..cut], "\n{three_points}f 1 2 3")
+  marked = "{before}#{each("", "QNAN0", "SNAN", "IND00e+000", "INF00 1 1 1", " a remark")}{rest}"
+  expected = parse("{before}{rest}") catch _ { return expect_first_line_refused(marked) }
+  if cut <= coordinates.size and before.ends_with(".") {
+    expect_first_line_refused(marked)
+  } else {
+    expect parse(marked) == expected
+  }
+}
+
+fn expect_first_line_refused(text: Str) { expect parse(text) fails Invalid.line(1, :bad_point) }
