@@ -96,6 +96,8 @@
   refused. So are a face that comes before its points, a coordinate beyond ±1e60, where areas could
   overflow, a lone CR within a line, a `vn`, `vt`, `vp` or `s` line with over three values, and a file
   with no triangles. Otherwise, only the first word of an ignored line is checked.
+- A coordinate with `#` straight after its decimal point, as in `1.#QNAN0`, is refused as `nan` is.
+  Anywhere else, even in a color or a normal, `#` starts a comment.
 - A file that was cut short isn't refused if what's left is valid. One that ends after a sound bone,
   among a second object's points or in zero bytes after a name or a comment, is called sound. Nor is a
   face seen that a lost line break has joined to a name or a comment.

@@ -41,6 +41,7 @@ pub fn Parser.add_line(edit self, line: [u8]) {
   // A comment or a group's name would hide the points and faces that follow it.
   if line.trim().has('\r') { fail Invalid.line(@line_number, :lone_return) }
 
+  if has_failed_measurement(line) { fail Invalid.line(@line_number, :bad_point) }
   add_statement(edit @mesh, statement(line).words().list()) catch problem {
     fail Invalid.line(@line_number, problem)
   }
@@ -62,6 +63,13 @@ pub fn parse(text: [u8]) -> Mesh {
 
 // A line without its comment.
 pub fn statement(line: [u8]) -> [u8] { line.cut('#').0 }
+
+// Older Windows programs write nan as 1.#QNAN0 or -1.#IND00, which would pass for a number and a
+// comment.
+fn has_failed_measurement(line: [u8]) -> Bool {
+  (before, some(_)) = line.cut('#') else return false
+  before.ends_with(".") and before.words().first() == "v".bytes and before.words().count() <= 4
+}
 
 fn add_statement(edit mesh: Mesh, words: [[u8]]) {
   keyword = words.first() else return
