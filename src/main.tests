@@ -1151,3 +1151,58 @@ test "such a spelling is no fault in a color, a normal or a comment" with scenar
     """
   expect_defects(points, block_faces, report, exit_code: 0)
 }
+
+test "a cavity that breaks through the skin is a crossing, and stays a cavity" with scenarios {
+  points = "0 0 0, 0 40 0, 0 40 40, 0 0 40, 40 0 0, 40 40 0, 40 40 40, 40 0 40, 24 6 -1, "
+    + "24 16 -1, 24 16 29, 24 6 29, 34 6 -1, 34 16 -1, 34 16 29, 34 6 29"
+  faces = "1 4 3, 1 3 2, 1 2 6, 1 6 5, 2 3 7, 2 7 6, 3 4 8, 3 8 7, 5 6 7, 5 7 8, 4 1 5, 4 5 8, "
+    + "14 10 9, 13 14 9, 11 12 9, 10 11 9, 15 11 10, 14 15 10, 15 14 13, 16 15 13, 13 9 12, "
+    + "16 13 12, 16 12 11, 15 16 11"
+  report = """
+    NOT SOUND: 1 defect in 1 place
+      1 crossing
+      16 points, 24 faces, 0 open edges
+
+    Places, largest first (radius 3.4641)
+
+    1. At (24, 9.3333, 19), area 2000: 1 crossing
+         crossing  area 2000  at (24, 9.3333, 19)  faces 4, 15, 16, 17 and 5 more
+
+    Piece   Faces  Area  Center        Volume
+    bone       12  9600  (20, 20, 20)  64000 (unreliable: faces cross)
+    cavity     12  1400  (29, 11, 14)  3000 (unreliable: faces cross)
+
+    """
+  expect_defects(points, faces, report)
+}
+
+test "mending keeps two cavities that overlap" with scenarios {
+  points = "0 0 0, 0 40 0, 0 40 40, 0 0 40, 40 0 0, 40 40 0, 40 40 40, 40 0 40, 18 18 18, "
+    + "18 19 18, 18 19 19, 18 18 19, 19 18 18, 19 19 18, 19 19 19, 19 18 19, "
+    + "18.75 18.125 18.625, 18.75 18.625 18.625, 18.75 18.625 18.875, 18.75 18.125 18.875, "
+    + "19.75 18.125 18.625, 19.75 18.625 18.625, 19.75 18.625 18.875, 19.75 18.125 18.875"
+  faces = "1 4 3, 1 3 2, 1 2 6, 1 6 5, 2 3 7, 2 7 6, 3 4 8, 3 8 7, 5 6 7, 5 7 8, 4 1 5, 4 5 8, "
+    + "11 12 9, 10 11 9, 14 10 9, 13 14 9, 15 11 10, 14 15 10, 16 12 11, 15 16 11, 15 14 13, "
+    + "16 15 13, 13 9 12, 16 13 12, 19 20 17, 18 19 17, 22 18 17, 21 22 17, 23 19 18, 22 23 18, "
+    + "24 20 19, 23 24 19, 21 17 20, 24 21 20, 23 22 21, 24 23 21"
+  report = """
+    Mended up to area 9.6
+      0 spare faces dropped, 0 specks dropped, 0 faces turned, 0 holes filled (area 0)
+
+    NOT SOUND: 1 defect in 1 place
+      1 crossing
+      24 points, 36 faces, 0 open edges
+
+    Places, largest first (radius 3.4641)
+
+    1. At (19.0833, 18.625, 18.7917), area 2.5: 1 crossing
+         crossing  area 2.5  at (19.0833, 18.625, 18.7917)  faces 21, 22, 27, 28 and 6 more
+
+    Piece   Faces  Area  Center                  Volume
+    bone       12  9600  (20, 20, 20)            64000
+    cavity     12     6  (18.5, 18.5, 18.5)      1 (unreliable: faces cross)
+    cavity     12  1.75  (19.25, 18.375, 18.75)  0.125 (unreliable: faces cross)
+
+    """
+  expect_defects(points, faces, report, options: "--mend out.obj")
+}

@@ -54,6 +54,27 @@ pub fn torus(around: Int, across: Int, radius: F64 = 3.0) -> Mesh {
   mesh
 }
 
+// A ball around the z axis. Its faces go from pole to pole, one strip at a time.
+pub fn ball(strips: Int, rings: Int, radius: F64, height: F64 = 0.0) -> Mesh {
+  var mesh = Mesh { points: [vec3(0.0, 0.0, height - radius), vec3(0.0, 0.0, height + radius)] }
+  for strip in 0..strips {
+    (own, next) = (u32(1 + strip * (rings - 1)), u32(1 + (strip + 1) % strips * (rings - 1)))
+    add(edit mesh, 0, next + 1, own + 1)
+    for ring in 1..u32(rings) {
+      (tilt, turn) = (tau / 2.0 * F64(ring) / F64(rings), tau * F64(strip) / F64(strips))
+      mesh.points.push(on_cylinder(radius * tilt.sin(), turn, height - radius * tilt.cos()))
+      if ring == rings - 1 {
+        add(edit mesh, own + ring, next + ring, 1)
+      } else {
+        add(edit mesh, own + ring, next + ring, next + ring + 1)
+        add(edit mesh, own + ring, next + ring + 1, own + ring + 1)
+      }
+    }
+  }
+
+  mesh
+}
+
 // The skin of a solid made of unit cubes, as from a CT scan.
 pub fn voxels(solid: Set<(Int, Int, Int)>) -> Mesh {
   outward = [(0, 0, -1), (0, 0, 1), (0, -1, 0), (0, 1, 0), (-1, 0, 0), (1, 0, 0)]
