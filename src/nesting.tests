@@ -1,5 +1,9 @@
+import random
+import vectors { vec3 }
 import ./inspection
-import ./samples { ball, inverted, together }
+import ./mesh { Mesh }
+import ./pieces { Role }
+import ./samples { ball, cube, inverted, moved, together }
 
 test "a cavity that breaks through the top or the bottom of a ball has only that fault" {
   found = inspection.inspect(together([
@@ -15,4 +19,127 @@ test "so have two small cavities that overlap by a quarter" {
   found = inspection.inspect(together([ball(40, 20, 50.0)] + pores))
   expect found.roles == [:bone, :cavity, :cavity]
   expect found.crossings.clusters.size == 1 and found.facing.flipped.is_empty()
+}
+
+// What a part of a scan is called, and whether its faces are called inside-out.
+data Verdict { role: Role, is_inside_out: Bool = false }
+
+// Checks the parts as one scan, in any pose and with its faces in any order. Each is one piece.
+fn verdicts(parts: [Mesh], edit rng: random.Rng) -> List<Verdict> {
+  mesh = samples.shuffled(samples.posed(together(parts), edit rng), edit rng)
+  found = inspection.inspect(mesh)
+  flipped = Set.of(found.facing.flipped.flatten())
+  var first_point = 0
+  parts.map(each => {
+    own = List.filled_by(mesh.triangles.size, index => index).filter(index => {
+      first_point <= mesh.triangles[index].a < first_point + each.points.size
+    })
+
+    first_point += each.points.size
+    is_inside_out = flipped.has(own[0])
+    expect own.all(index => flipped.has(index) == is_inside_out)
+    Verdict { role: found.roles[found.by_piece.group_of[own[0]]], is_inside_out }
+  })
+}
+
+// The parts all face the right way. Turning them all over changes none of their roles.
+fn expect_roles(parts: [Mesh], roles: [Role], edit rng: random.Rng) {
+  expect verdicts(parts, edit rng) == roles.map(role => Verdict { role })
+  expect verdicts(parts.map(each => inverted(each)), edit rng)
+    == roles.map(role => Verdict { role, is_inside_out: true })
+}
+
+fn area_below(mesh: Mesh, height: F64) -> F64 {
+  mesh.triangles.sum(triangle => {
+    face = mesh.face_of(triangle)
+    [low, middle, high] = face.corners().map(corner => corner.z).sorted_by(z => z)
+      else panic("a face has three corners")
+    face.area()
+      * if height <= low {
+        0.0
+      } else if height <= middle {
+        (height - low).powi(2) / ((middle - low) * (high - low))
+      } else if height < high {
+        1.0 - (high - height).powi(2) / ((high - middle) * (high - low))
+      } else {
+        1.0
+      }
+  })
+}
+
+// Moves the mesh up or down until that share of its area is below z = 0.
+fn sunk(mesh: Mesh, share: F64) -> Mesh {
+  var low = -1e4, high = 1e4
+  goal = share * area_below(mesh, high)
+  for _ in 0..40 {
+    middle = (low + high) / 2.0
+    if area_below(mesh, middle) < goal { low = middle } else { high = middle }
+  }
+
+  moved(mesh, vec3(0.0, 0.0, -low))
+}
+
+// A closed shell that's at most 300 across, with no face level.
+fn any_shell(shape: samples.Shape?, edit rng: random.Rng) -> Mesh {
+  var shell = if shape is some(thin) { samples.thin_bone(thin, edit rng) } else { cube(100.0) }
+  (origin, tilt) = (shell.points[0], vec3(rng.normal(), rng.normal(), 0.0))
+  for edit point in shell.points {
+    point -= origin
+    point.z += point.dot(tilt) / 4.0
+  }
+
+  shell
+}
+
+// What's above z = 0, where the solid bone ends.
+type Beyond = air | hollow
+
+test "a shell that crosses a wall lies where most of its area does" (
+  shape: samples.Shape?,
+  beyond: Beyond,
+  has_hole: Bool,
+  seed: u32,
+) {
+  var rng = random.new(seed)
+  var walls: List<Mesh> = match beyond {
+    :air => [cube(4e3, vec3(-2e3, -1e3, -4e3))]
+    :hollow => [cube(1e4, vec3(-5e3, -5e3, -5e3)), inverted(cube(4e3, vec3(-2e3, -1e3, 0.0)))]
+  }
+
+  // The hole is never in the top or the bottom, which the shell crosses.
+  if has_hole {
+    _ = walls[rng.below(walls.size)].triangles.remove(4 + rng.below(8))
+  }
+
+  roles = [Role.bone, :cavity][..walls.size]
+  (shell, share) = (any_shell(shape, edit rng), 0.55 + 0.44 * rng.float().powi(2))
+  expect_roles(walls + [inverted(sunk(shell, share))], roles + [:cavity], edit rng)
+  expect_roles(walls + [sunk(shell, 1.0 - share)], roles + [:fragment], edit rng)
+  expect verdicts(walls + [inverted(sunk(shell, 1.0 - share))], edit rng).last()
+    == Verdict { role: :fragment, is_inside_out: true }
+}
+
+test "every pore in a chain of overlapping ones is a cavity, even those that break the skin" (
+  seed: u32,
+) {
+  // No pore has over a fifth of its area in the next, or a quarter of it outside.
+  var rng = random.new(seed), parts: List<Mesh> = [cube(12.0, vec3(-6.0, -6.0, 0.0))]
+  var height = 0.5 + rng.float()
+  while height < 11.5 {
+    parts.push(inverted(ball(8, 6, 1.0, height)))
+    height += 1.3 + 0.6 * rng.float()
+  }
+
+  expect_roles(parts, [Role.bone] + List.filled(parts.size - 1, Role.cavity), edit rng)
+}
+
+test "a cavity stays one where the bone passes through itself" (seed: u32) {
+  // The ring winds twice around the z axis, and its two turns overlap.
+  var rng = random.new(seed), bone = samples.torus(48, 8)
+  for edit point in bone.points {
+    (angle, reach) = (point.y.atan2(point.x), point.xy().length())
+    point = vec3(reach * (2.0 * angle).cos(), reach * (2.0 * angle).sin(), point.z + angle.cos())
+  }
+
+  expect_roles([bone, inverted(cube(0.5, vec3(-10.0, 0.0, 0.0)))], [:bone, :cavity], edit rng)
 }

@@ -230,6 +230,17 @@ pub fn together(parts: [Mesh]) -> Mesh {
   mesh
 }
 
+// The same faces in any order, numbered afresh.
+pub fn shuffled(take mesh: Mesh, edit rng: random.Rng) -> Mesh {
+  rng.shuffle(edit mesh.triangles)
+  together([mesh])
+}
+
+pub fn moved(take mesh: Mesh, by: Point) -> Mesh {
+  for edit point in mesh.points { point += by }
+  mesh
+}
+
 pub fn flip(edit mesh: Mesh, index: Size) {
   before = mesh.triangles[index]
   mesh.triangles[index] = Triangle { ..before, b: before.c, c: before.b }
