@@ -32,6 +32,7 @@
 17. OUT is only ever the whole old file or the whole new copy, even if the run fails or is killed.
 18. Without `--replace`, no file is ever replaced.
 19. Mending never drops a loose fragment that has more faces than the bone, once spare faces are gone.
+20. A cavity that's mostly in solid bone stays one, despite crossings.
 
 ## Other rules
 - The only format is Wavefront OBJ.
@@ -59,8 +60,13 @@
 - An island that holes have cut off is a piece of its own. A flat one is a loose fragment, and is never
   called inside-out as a whole. A deeply hollow one that faces the right way is listed as a cavity.
 - A shell at the mouth of a hole is inside the bone if the bone surrounds more than half of it, and
-  outside if less than a tenth. In between, it's inside if it's walled in along four of the six
-  directions of the axes.
+  outside if less than a tenth. In between, it's inside if most of it is walled in along four of the
+  six directions of the axes.
+- A shell that crosses several walls is weighed against each by itself, without its spikes. So a pore
+  that many others overlap is a cavity unless one of them holds most of it.
+- Where a skin passes through itself, what it encloses twice is solid, unless it has branching edges.
+- A shell that no one piece holds is still in the solid if several open pieces surround it together, as
+  where holes or seams have cut a skin apart.
 - A shell inside the bone is a cavity if it faces its own interior, and a fragment if it faces out. One
   that's directly in a cavity's hollow, or in such a fragment, is a fragment whichever way it faces,
   even in a mirrored bone.

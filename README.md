@@ -78,6 +78,10 @@ Where most of a piece is inside-out, as in a mirrored bone, every shell within i
 over with it, so its cavities stay cavities. But if only the skin was turned, cavities are taken for
 loose fragments. Turn the skin back and check again before you delete any.
 
+A shell that crosses another lies where most of its area does, so a cavity that breaks through the skin
+or into another cavity is just a crossing. The share comes from a sample, so one between 45% and 55% may
+be taken either way. Each wall that it crosses is weighed by itself.
+
 ### Where a report can mislead
 - The bone is the piece with the most area. If a turntable in the scan has more, the fossil is called a
   loose fragment.
@@ -220,8 +224,9 @@ The proofs rely on the claims of Stet's own libraries. The rest is only tested:
 - Which side of a surface is its outside, and which piece is the bone, a cavity or a fragment. The
   tests draw blades, ribs, skull caps, rings and scrolls with up to a tenth missing, and expect
   exactly the faces that they turned over. How enclosed a piece is comes from a sample of up to 128
-  spots on it, so one that's near a limit may fall on either side. A cavity that crosses another wall
-  can be misjudged, along with the bone around it (bug 1 in REVIEWS.md).
+  spots on it, so one that's near a limit may fall on either side.
+- Where a shell lies if it crosses a wall. The tests sink shells of many shapes through a skin or a
+  cavity's wall, and compare the answer with the exact share of their area.
 - That shells turn over with a mirrored bone. The tests mirror sound scans, and nest shells four deep.
 - Which points are spikes' tips, and which pieces are marked for them. The tests misplace points on
   bones, cavities and fragments, and expect exactly those on the first two. A scan that's listed in 500

@@ -14,7 +14,8 @@ import ./partition { Partition }
 import ./rims
 import ./spikes
 import ./volumes { Side }
-import ./winding { Surface, most_spots }
+import ./walls { Layout }
+import ./winding { Scatter, Surface, most_spots }
 
 part proofs/facing
 
@@ -65,7 +66,9 @@ pub fn inspect(
   border = Set.of(edges.with_joint(table, :open) + edges.with_joint(table, :branching))
 
   faults = crossings.faults(mesh)
-  witnesses = sheets.groups.map(sheet => witnesses_of(mesh, sheet, faults))
+  bodies = sheets.groups.map(sheet => spikes.body(mesh, sheet))
+  witnesses = bodies.map(body => witnesses_of(body, faults))
+  outlines = sheets.groups.map(sheet => outline_of(mesh, sheet, border))
   camps = patches.group_of.map(patch => camp_of_patch[patch])
   larger_camps = witnesses.map(members => {
     mesh.area(members.filter(index => camps[index])) >= mesh.area(members) / 2.0
@@ -75,11 +78,12 @@ pub fn inspect(
   is_turned = List.filled_by(count, index => camps[index] != larger_camps[sheets.group_of[index]])
   surface = Surface { mesh, is_turned }
   sides = List.filled_by(sheets.groups.size, number => {
-    side_of(surface, sheets.groups[number], witnesses[number], border, faults)
+    side_of(surface, sheets.groups[number], witnesses[number], outlines[number], faults)
   })
 
-  nest = Nest { surface, tree, sheets, by_piece, witnesses, sides, has_gaps: not border.is_empty() }
-  is_cavity = nest.cavities()
+  has_gaps = outlines.map(outline => not outline.is_empty())
+  layout = Layout { surface, tree, sheets, faults, bodies, witnesses, has_gaps }
+  is_cavity = Nest { layout, by_piece, sides }.cavities()
   is_inside_out =
     List.filled_by(sheets.groups.size, number => (sides[number] == :inward) != is_cavity[number])
   is_wrong =
@@ -285,8 +289,7 @@ fn sort_into_camps(table: EdgeTable, patches: Partition) -> (List<Camp>, List<Ed
 }
 
 // The triangles that a sheet is judged from: those that are clearest of its crossings.
-fn witnesses_of(mesh: Mesh, sheet: [Size], faults: [Fault]) -> List<Size> {
-  body = spikes.body(mesh, sheet)
+fn witnesses_of(body: [Size], faults: [Fault]) -> List<Size> {
   for fault in [Fault.apart, Fault.beside] {
     chosen = body.filter(index => faults[index] == fault)
     if not chosen.is_empty() { return chosen }
@@ -299,11 +302,10 @@ fn side_of(
   surface: Surface,
   sheet: [Size],
   witnesses: [Size],
-  border: Set<Edge>,
+  outline: [Edge],
   faults: [Fault],
 ) -> Side {
   mesh = surface.mesh
-  outline = outline_of(mesh, sheet, border)
 
   // What pokes through a sheet has a negative volume, which can be larger than the bone's. So one
   // with crossings is judged like an open one, if any of it is clear of them.
@@ -324,7 +326,7 @@ fn side_of(
 // How much of the view from behind the witnesses a sheet fills, on average. That's 1 if it's
 // closed, 0.64 for a hemisphere and 0 if it's flat. It's negative if the sheet faces inward.
 fn enclosure(surface: Surface, sheet: [Size], witnesses: [Size]) -> F64 {
-  spots = winding.scatter(surface.mesh, witnesses, min(4 * sheet.size, most_spots))
+  spots = Scatter(surface.mesh, witnesses).spots(surface.mesh, min(4 * sheet.size, most_spots))
   2.0 * surface.around(sheet, spots).sum() / F64(spots.size)
 }
 

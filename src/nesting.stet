@@ -1,134 +1,155 @@
-// Works out which sheets of a surface lie inside others, and so which are the walls of cavities.
-import vectors { vec3 }
-import extra/space { Bounds }
-import extra/space/bvh
-import ./contact
+// Works out which pieces of a surface lie inside others, and so which sheets line cavities.
+import parallel
 import ./partition { Partition }
 import ./spikes
 import ./volumes { Side }
-import ./winding { Spot, Surface, most_spots }
+import ./walls { Layout, Shell }
 
-// On `surface`, all of a sheet faces one way. A sheet's witnesses are the triangles that it's
-// judged from.
-pub data Nest {
-  surface: Surface,
-  tree: read bvh.Tree,
-  sheets: read Partition,
-  by_piece: read Partition,
-  witnesses: [List<Size>],
-  sides: [Side],
+// `sides` has one for each of the layout's sheets.
+pub data Nest { layout: Layout, by_piece: read Partition, sides: [Side] }
+
+// What's known of a piece before it's compared with the others.
+data Part {
+  sheets: List<Size>,
+  buried: Set<Size>,  // Those that are inside the rest, as a cavity that touches its skin is.
+  faces_in: Bool,     // Whether most of the rest faces its own interior.
+  area: F64,          // Without spikes.
+  width: F64,         // The diagonal of its box, without spikes.
   has_gaps: Bool,
 }
 
-// Returns whether each sheet is the wall of a cavity. That's one in the solid that faces inward, or
-// outward if it's been turned over with a piece around it.
+// Returns whether each sheet is the wall of a cavity.
 pub fn Nest.cavities(self) -> List<Bool> {
-  numbers: List<Size> = List.filled_by(@sides.size, number => number)
-  shells = numbers.filter(number => @sides[number] != :neither)
+  if @sides.size == 1 or not @sides.has(:inward) { return List.filled(@sides.size, false) }
 
-  // The search is slow on a large sheet. So one that faces outward is only tried if it shares a
-  // piece with one that faces inward, or once it's known to be turned.
-  inward =
-    Set.of(shells.filter(number => @sides[number] == :inward).map(number => @piece_of(number)))
-  var buried = @buried(shells.filter(number => inward.has(@piece_of(number))))
-  turned = @within(@inside_out_skins(buried), shells)
-  buried.add_all(@buried(turned.keys().filter(number => not inward.has(@piece_of(number)))))
-  numbers.map(number => buried.has(number) and (@sides[number] == :inward) != turned.has(number))
+  var sheets_of = List.filled(@by_piece.groups.size, List<Size>())
+  for sheet in 0..@sides.size { sheets_of[@piece_of(sheet)].push(sheet) }
+  parts = parallel.map(sheets_of, sheets => @part(sheets))
+  shells = parallel.map(parts, part => @layout.shell(part.sheets, part.faces_in))
+  layers = @holders(parts, shells).map(holders => widest_first(holders, parts))
+  List.filled_by(@sides.size, sheet => {
+    piece = @piece_of(sheet)
+    around = if parts[piece].buried.has(sheet) { layers[piece] + [piece] } else { layers[piece] }
+    @sides[sheet] != :neither and is_cavity(@sides[sheet] == :inward, around, parts)
+  })
 }
 
-fn Nest.piece_of(self, number: Size) -> Size { @by_piece.group_of[@sheets.groups[number][0]] }
+// A cavity is in the solid and faces inward, or outward if it's been turned over with a piece
+// around it. `around` lists those from the outermost in, so every other one is the skin of a solid.
+fn is_cavity(faces_in: Bool, around: [Size], parts: [Part]) -> Bool {
+  is_turned = around.chunks(2).any(pair => parts[pair[0]].faces_in)
+  around.size % 2 == 1 and faces_in != is_turned
+}
 
-// The triangles of each piece that's mostly inside-out. A cavity that touches a piece's skin at an
-// edge is part of that piece, but is left out, since how it should face isn't known yet.
-fn Nest.inside_out_skins(self, buried: Set<Size>) -> List<Size> {
-  @by_piece.groups.flat_map(piece => {
-    skin = piece.filter(index => not buried.has(@sheets.group_of[index]))
-    if spikes.is_mostly(@surface.mesh, skin, index => @faces_in(index)) { skin } else { [] }
-  })
+// This puts a piece before those within it.
+fn widest_first(pieces: [Size], parts: [Part]) -> List<Size> {
+  pieces.sorted_by(piece => -parts[piece].width)
+}
+
+fn largest(pieces: [Size], parts: [Part]) -> Size? { pieces.max_by(piece => parts[piece].area) }
+
+fn numbers(count: Size) -> List<Size> { List.filled_by(count, number => number) }
+
+fn Nest.piece_of(self, sheet: Size) -> Size { @by_piece.group_of[@layout.sheets.groups[sheet][0]] }
+
+fn Nest.part(self, sheets: [Size]) -> Part {
+  mesh = @layout.surface.mesh
+  buried = @buried(sheets)
+  skin = @layout.triangles_of(sheets.filter(sheet => not buried.has(sheet)))
+  body = sheets.flat_map(sheet => @layout.bodies[sheet])
+  Part {
+    sheets,
+    buried,
+    faces_in: spikes.is_mostly(mesh, skin, index => @faces_in(index)),
+    area: mesh.area(body),
+    width: mesh.bounds(body).size().length(),
+    has_gaps: sheets.any(sheet => @layout.has_gaps[sheet]),
+  }
 }
 
 // Whether the triangle faces its sheet's interior, as the file has it.
 fn Nest.faces_in(self, index: Size) -> Bool {
-  (@sides[@sheets.group_of[index]] == :inward) != @surface.is_turned[index]
+  (@sides[@layout.sheets.group_of[index]] == :inward) != @layout.surface.is_turned[index]
 }
 
-// The chosen sheets that are inside the solid that the others enclose.
-fn Nest.buried(self, chosen: [Size]) -> Set<Size> {
-  if chosen.is_empty() { return Set() }
+fn Nest.has_inward(self, sheets: [Size]) -> Bool { sheets.any(sheet => @sides[sheet] == :inward) }
 
-  windings = @windings(@sheets.groups.flatten(), chosen)
-  Set.of(chosen.filter(number => {
-    own_winding = if @sides[number] == :inward { -0.5 } else { 0.5 }
+// Those of a piece's sheets that are inside the solid that the others enclose.
+fn Nest.buried(self, sheets: [Size]) -> Set<Size> {
+  if sheets.size == 1 or not @has_inward(sheets) { return Set() }
 
-    // This is how many shells are around the sheet. It's odd in the solid.
-    depth = windings.get(number).map(turns => turns - own_winding)
-    from_even = depth.map(turns => (turns - 2.0 * (turns / 2.0).round()).abs())
-    @is_inside(number, from_even, sheet => if sheet == number { none } else { some(0) })
-  }))
+  chosen = sheets.filter(sheet => @sides[sheet] != :neither)
+  shells = chosen.map(sheet => @layout.shell([sheet], @sides[sheet] == :inward))
+  Set.of(@layout.within(@layout.wall(sheets), shells, numbers(shells.size)).map(nth => chosen[nth]))
 }
 
-// The shells that are within any piece's skin, however deep, apart from the skins themselves.
-fn Nest.within(self, skins: [Size], shells: [Size]) -> Set<Size> {
-  if skins.is_empty() { return Set() }
+// For each piece, the others that it lies within. They're left out where they can't matter.
+fn Nest.holders(self, parts: [Part], shells: [Shell]) -> List<List<Size>> {
+  has_inward = parts.map(part => @has_inward(part.sheets))
+  inward = numbers(parts.size).filter(piece => has_inward[piece])
+  var holders = List.filled(parts.size, List<Size>())
+  @add_holders(edit holders, inward, parts, shells)
 
-  var skin_of = Map<Size, Size>()
-  for index in skins { skin_of[@sheets.group_of[index]] = @by_piece.group_of[index] }
-  chosen = shells.filter(number => not skin_of.has(number))
-  windings = @windings(skins, chosen)
-  Set.of(chosen.filter(number => {
-    @is_inside(number, windings.get(number).map(turns => turns.abs()), sheet => skin_of.get(sheet))
-  }))
+  // If those are all plain cavities, nothing has been turned over, so no other piece is a cavity.
+  if inward.all(piece => holders[piece] is [only] and not has_inward[only]) { return holders }
+  @add_holders(
+    edit holders,
+    numbers(parts.size).filter(piece => not has_inward[piece]),
+    parts,
+    shells,
+  )
+  holders
 }
 
-// How far the triangles wind around each chosen sheet, which gaps can make any fraction. On a
-// surface with no gaps, rays are exact and this isn't needed.
-fn Nest.windings(self, triangles: [Size], chosen: [Size]) -> Map<Size, F64> {
-  var spots = List<Spot>(), windings = Map<Size, F64>()
-  if not @has_gaps or chosen.is_empty() { return windings }
+fn Nest.add_holders(
+  self,
+  edit holders: [List<Size>],
+  pieces: [Size],
+  parts: [Part],
+  shells: [Shell],
+) {
+  // A patch that's too open to have an inside is no cavity.
+  likely_bone = largest(numbers(parts.size), parts) else panic("a sheet faces inward")
+  is_patch = List.filled_by(parts.size, piece => {
+    parts[piece].sheets is [sheet] and @sides[sheet] == :neither
+  })
 
-  for number in chosen {
-    spots.extend(winding.scatter(@surface.mesh, @witnesses[number], @spot_count(number)))
-  }
+  chosen = pieces.filter(piece => not is_patch[piece])
+  near = parallel.map(chosen, piece => {
+    Set.of(@layout.sheets_near(shells[piece]).map(sheet => @piece_of(sheet)))
+      .keys()
+      .filter(other => other != piece)
+  })
 
-  for index, turns in @surface.around(triangles, spots) {
-    number = @sheets.group_of[spots[index].triangle]
-    windings.get_or_insert(number, 0.0) += turns / F64(@spot_count(number))
-  }
-
-  windings
-}
-
-fn Nest.spot_count(self, number: Size) -> Size {
-  min(@sheets.groups[number].size.ceil_div(4), most_spots)
-}
-
-// Whether the sheet is inside any wall. `wall_of` numbers the wall that a sheet is in, if it's
-// in one, and `surrounded` is how much of the sheet's view they fill, if there are gaps.
-fn Nest.is_inside(self, number: Size, surrounded: F64?, wall_of: fn(Size) -> Size?) -> Bool {
-  if surrounded is some(share) {
-    // Between these, the sheet is at the mouth of a hole, and could be on either side of it.
-    if share > 0.5 { return true }
-    if share < 0.1 { return false }
-  }
-
-  // A ray from inside a wall meets it an odd number of times. Since a ray may leave by a hole, the
-  // six along the axes vote.
-  start = @surface.mesh.face(@witnesses[number][0]).center()
-  far = F64.infinity()
-  var votes = 0, near = List<Int>(), meetings = Map<(Int, Size), Int>()
-  for axis, reach in [vec3(far, 0.0, 0.0), vec3(0.0, far, 0.0), vec3(0.0, 0.0, far)] {
-    // The tree's search for a ray is slow if the scan has one wildly distant point.
-    @tree.query_box(Bounds { low: start - reach, high: start + reach }, edit near)
-    meetings.clear()
-    for index in near {
-      wall = wall_of(@sheets.group_of[index]) else continue
-      meetings.increment((contact.way_to(@surface.mesh.face(index), start, axis), wall))
-    }
-
-    for way in [1, -1] {
-      if meetings.any((key, count) => key.0 == way and count % 2 == 1) { votes += 1 }
+  var candidates = Map<Size, List<Size>>()
+  for nth, piece in chosen {
+    // Every ray may have left the bone by a hole.
+    for other in Set.of(near[nth] + [likely_bone]) {
+      if other != piece { candidates.get_or_insert(other, []).push(piece) }
     }
   }
 
-  votes > 3
+  held = parallel.map(candidates.keys(), holder => {
+    @layout.within(@layout.wall(parts[holder].sheets), shells, candidates[holder])
+  })
+
+  for nth, holder in candidates.keys() {
+    for piece in held[nth] { holders[piece].push(holder) }
+  }
+
+  // Holes or seams can cut a skin into open pieces, none of which holds a shell by itself. If
+  // together they do, the largest that's near it stands for them.
+  var stand_ins = Map<Size, Size>()
+  for nth, piece in chosen {
+    open = near[nth].filter(other => parts[other].has_gaps)
+    if holders[piece].is_empty() and open.size + Int(parts[piece].has_gaps) > 1 {
+      stand_ins[piece] = largest(open, parts) else panic("one is near")
+    }
+  }
+
+  if stand_ins.is_empty() { return }
+  skin = @layout.wall(parts.filter(part => part.has_gaps).flat_map(part => part.sheets))
+  for piece in @layout.within(skin, shells, stand_ins.keys()) {
+    holders[piece].push(stand_ins[piece])
+  }
 }

@@ -20,26 +20,30 @@ pub data Surface { mesh: read Mesh, is_turned: [Bool] }
 // An average over this many spots on a sheet is good to a few hundredths.
 pub const most_spots = 128
 
+// Triangles to put spots on. For each, `area_to` has its area plus that of the earlier ones.
+pub type Scatter { pub readonly members: List<Size>, area_to: List<F64> }
+
+pub fn Scatter.new(mesh: Mesh, members: [Size]) -> Scatter {
+  var area = 0.0
+  area_to = members.map(index => {
+    area += mesh.face(index).area()
+    area
+  })
+
+  Scatter { members, area_to }
+}
+
 // Puts a spot in each of `count` equal parts of the triangles' area, the same way on every run.
-pub fn scatter(mesh: Mesh, members: [Size], count: Size) -> List<Spot> {
+pub fn Scatter.spots(self, mesh: Mesh, count: Size) -> List<Spot> {
   // Even steps could keep time with the rows of a scan, and put every spot under one long hole.
-  var rng = random.new(0), spots = List<Spot>(), position = 0, area_before = 0.0
-  step = mesh.area(members) / F64(count)
-  for nth in 0..count {
-    goal = (F64(nth) + rng.float()) * step
-    while position + 1 < members.size {
-      area_after = area_before + mesh.face(members[position]).area()
-      if area_after > goal { break }
-      area_before = area_after
-      position += 1
-    }
-
-    face = mesh.face(members[position])
-    at = face.a.mix(face.b.mix(face.c, rng.float()), rng.float().sqrt())
-    spots.push(Spot { at, triangle: members[position] })
-  }
-
-  spots
+  var rng = random.new(0)
+  last = @members.size - 1
+  List.filled_by(count, nth => {
+    goal = (F64(nth) + rng.float()) / F64(count) * @area_to[last]
+    triangle = @members[@area_to[..last].partition_point(area => area <= goal)]
+    face = mesh.face(triangle)
+    Spot { at: face.a.mix(face.b.mix(face.c, rng.float()), rng.float().sqrt()), triangle }
+  })
 }
 
 // How far the triangles wind around each spot, to within a few hundredths.

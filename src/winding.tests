@@ -17,14 +17,14 @@ test "from a cube's center, each side fills a sixth of the view" {
 test "a closed bone winds halfway around a spot on it" (shape: samples.Shape, seed: u32) {
   var rng = random.new(seed)
   bone = samples.thin_bone(shape, edit rng)
-  for winding in windings(bone, scatter(bone, all_of(bone), 10)) {
+  for winding in windings(bone, Scatter(bone, all_of(bone)).spots(bone, 10)) {
     expect (winding - 0.5).abs() < 0.04
   }
 }
 
 test "spots are shared out by area" {
   mesh = samples.together([samples.cube(1.0), samples.cube(3.0, vec3(5.0, 0.0, 0.0))])
-  spots = scatter(mesh, all_of(mesh), 100)
+  spots = Scatter(mesh, all_of(mesh)).spots(mesh, 100)
   expect spots.count(spot => spot.triangle < 12) == 10
   expect spots.all(spot => mesh.face(spot.triangle).bounds().expand(1e-9).contains_point(spot.at))
 }
