@@ -1206,3 +1206,40 @@ test "mending keeps two cavities that overlap" with scenarios {
     """
   expect_defects(points, faces, report, options: "--mend out.obj")
 }
+
+test "a stray patch above the bone is one loose fragment, and the cavities beneath it stay"
+    with scenarios {
+  points = "0 0 0, 0 40 0, 0 40 40, 0 0 40, 40 0 0, 40 40 0, 40 40 40, 40 0 40, 20 20 37, "
+    + "20 21 37, 20 21 38, 20 20 38, 21 20 37, 21 21 37, 21 21 38, 21 20 38, 10 10 34, 10 14 34, "
+    + "10 14 38, 10 10 38, 14 10 34, 14 14 34, 14 14 38, 14 10 38, -1 -1 29, -1 41 29, -1 41 41, "
+    + "-1 -1 41, 41 -1 29, 41 41 29, 41 41 41, 41 -1 41"
+  faces = "1 4 3, 1 3 2, 1 2 6, 1 6 5, 2 3 7, 2 7 6, 3 4 8, 3 8 7, 5 6 7, 5 7 8, 4 1 5, 4 5 8, "
+    + "11 12 9, 10 11 9, 14 10 9, 13 14 9, 15 11 10, 14 15 10, 16 12 11, 15 16 11, 15 14 13, "
+    + "16 15 13, 13 9 12, 16 13 12, 19 20 17, 18 19 17, 22 18 17, 21 22 17, 23 19 18, 22 23 18, "
+    + "24 20 19, 23 24 19, 23 22 21, 24 23 21, 21 17 20, 24 21 20, 25 28 27, 25 27 26, 26 27 31, "
+    + "26 31 30, 27 28 32, 27 32 31, 29 30 31, 29 31 32, 28 25 29, 28 29 32"
+  report = """
+    Mended up to area 9.6
+      0 spare faces dropped, 0 specks dropped, 0 faces turned, 0 holes filled (area 0)
+
+    NOT SOUND: 2 defects in 2 places
+      1 hole, 1 loose fragment
+      32 points, 46 faces, 4 open edges
+
+    Places, largest first (radius 3.4641)
+
+    1. At (13, 13, 41), area 3780: 1 loose fragment
+         loose fragment  area 3780  at (13, 13, 41)  faces 37, 38, 39, 40 and 6 more
+
+    2. At (20, 20, 29), area 1764: 1 hole
+         hole  area 1764  at (20, 20, 29)  points 25, 29, 30, 26
+
+    Piece     Faces  Area  Center              Volume
+    bone         12  9600  (20, 20, 20)        64000
+    fragment     10  3780  (20, 20, 35)        none (not closed)
+    cavity       12    96  (12, 12, 36)        64
+    cavity       12     6  (20.5, 20.5, 37.5)  1
+
+    """
+  expect_defects(points, faces, report, options: "--mend out.obj")
+}

@@ -143,3 +143,23 @@ test "a cavity stays one where the bone passes through itself" (seed: u32) {
 
   expect_roles([bone, inverted(cube(0.5, vec3(-10.0, 0.0, 0.0)))], [:bone, :cavity], edit rng)
 }
+
+// The part of a ball that's above a height.
+fn cap(radius: F64, above: F64) -> Mesh {
+  whole = ball(24, 16, radius)
+  Mesh {
+    ..whole,
+    triangles: whole.triangles.filter(each => whole.face_of(each).center().z > above),
+  }
+}
+
+test "a patch that floats above a quarter of a ball, facing either way, leaves it its cavities" {
+  found = inspection.inspect(together([
+    ball(40, 20, 50.0),
+    inverted(ball(16, 8, 1.0, 46.0)),
+    inverted(ball(16, 8, 5.0, 38.0)),
+    each(cap(51.0, 25.0), inverted(cap(51.0, 25.0))),
+  ]))
+  expect found.roles == [:bone, :cavity, :cavity, :fragment]
+  expect found.openings.rims.size == 1 and found.facing.flipped.is_empty()
+}
