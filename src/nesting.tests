@@ -163,3 +163,99 @@ test "a patch that floats above a quarter of a ball, facing either way, leaves i
   expect found.roles == [:bone, :cavity, :cavity, :fragment]
   expect found.openings.rims.size == 1 and found.facing.flipped.is_empty()
 }
+
+// These are all mostly outside a ball of radius 50, and have less area than it has.
+type Stray =
+  | patch        // It floats above up to 40% of the ball, and faces either way.
+  | wrapping     // It floats above up to 85% of the ball, and faces away from it.
+  | overlapping  // It's a closed ball that's up to 35% inside, and faces either way.
+  | piercing     // It's the top of such a ball.
+
+fn stray(kind: Stray, edit rng: random.Rng) -> Mesh {
+  radius = 15.0 + 25.0 * rng.float()
+  height = 50.0 + radius * (0.6 * rng.float() - 0.1)
+  mesh = match kind {
+    :patch => cap(51.0 + rng.float(), 10.0 + 35.0 * rng.float())
+    :wrapping => return cap(51.0, -35.0 * rng.float())
+    :overlapping => ball(12, 8, radius, height)
+    :piercing => moved(cap(radius, -0.8 * radius), vec3(0.0, 0.0, height))
+  }
+
+  if rng.chance(0.5) { inverted(mesh) } else { mesh }
+}
+
+test "loose fragments outside the bone change nothing about what's in it" (
+  first: Stray,
+  second: Stray?,
+  has_holes: Bool,
+  seed: u32,
+) {
+  var rng = random.new(seed), bone = ball(24, 16, 50.0)
+  if has_holes { bone = samples.holed(bone, :scattered, edit rng) }
+
+  // The shells are at every depth beneath the fragments. The last is in a cavity's hollow.
+  var parts: List<Mesh> = [bone], roles: List<Role> = [:bone]
+  for height in [43.0, 37.0, 25.0, 10.0, -10.0] {
+    is_cavity = rng.chance(0.8)
+    shell = cube(2.0, vec3(8.0 * rng.float(), 0.0, height))
+    parts.push(if is_cavity { inverted(shell) } else { shell })
+    roles.push(if is_cavity { :cavity } else { :fragment })
+  }
+
+  parts.extend([inverted(ball(8, 6, 6.0, -30.0)), ball(8, 6, 2.0, -30.0)])
+  roles.extend([Role.cavity, :fragment])
+  var strays: List<Mesh> = [stray(first, edit rng)]
+  if second is some(kind) { strays.push(stray(kind, edit rng)) }
+
+  expected = roles.map(role => Verdict { role })
+  expect verdicts(parts + strays, edit rng)[..parts.size] == expected
+  mirrored = verdicts((parts + strays).map(each => inverted(each)), edit rng)
+  expect mirrored[..parts.size] == roles.map(role => Verdict { role, is_inside_out: true })
+  expect mirrored[parts.size..].all(verdict => verdict.role == :fragment)
+}
+
+test "nor about a cavity that has more area than the bone, or what's in its hollow" (seed: u32) {
+  var rng = random.new(seed)
+  comb = moved(inverted(samples.voxels(samples.comb())), vec3(-6.5, -6.5, -6.5))
+  parts = [cube(15.0, vec3(-7.5, -7.5, -7.5)), comb, cube(0.5, vec3(-0.25, 0.0, 5.0))]
+  expect_roles(parts[..] + [cap(13.2, -2.5)], [:bone, :cavity, :fragment, :fragment], edit rng)
+}
+
+test "nor does one in a hollow, about a cavity that it reaches in the solid" (seed: u32) {
+  var rng = random.new(seed)
+  parts = [cube(200.0, vec3(-100.0, -100.0, -100.0)), inverted(ball(24, 16, 50.0))]
+  strayed = [ball(12, 8, 20.0, 38.0), inverted(ball(8, 6, 1.0, 54.0))]
+  expect_roles(parts[..] + strayed, [:bone, :cavity, :fragment, :cavity], edit rng)
+}
+
+test "a fossil keeps its cavities under a patch, even if its turntable is the bone" (seed: u32) {
+  var rng = random.new(seed)
+  turntable = cube(300.0, vec3(-150.0, -150.0, -360.0))
+  parts: List<Mesh> = [
+    turntable,
+    ball(24, 16, 50.0),
+    inverted(ball(8, 6, 1.0, 46.0)),
+    cap(51.0, 10.0),
+  ]
+  for scan in [parts, parts.map(each => inverted(each))] {
+    expect verdicts(scan, edit rng).map(each => each.role) == [:bone, :fragment, :cavity, :fragment]
+  }
+}
+
+test "a speck between the bone and a patch isn't a cavity" (seed: u32) {
+  var rng = random.new(seed)
+  parts = [ball(24, 16, 50.0), cap(53.0, 30.0), inverted(ball(8, 6, 0.5, 51.5))]
+  expect verdicts(parts, edit rng).last() == Verdict { role: :fragment, is_inside_out: true }
+}
+
+test "a cavity stays one in a skin that's cut into flat sides, or in halves" (seed: u32) {
+  var rng = random.new(seed)
+  (block, half) = (cube(100.0, vec3(-50.0, -50.0, -50.0)), cap(50.0, 5.0))
+  sides = List.filled_by(6, side => Mesh { ..block, triangles: block.triangles[2 * side..][..2] })
+  other_half = inverted(Mesh { ..half, points: half.points.map(at => vec3(at.x, at.y, -at.z)) })
+  cavity = inverted(cube(1.0, vec3(rng.float(), rng.float(), rng.float() - 1.0) * 10.0))
+  expect verdicts([cavity] + sides, edit rng)[0] == Verdict { role: :cavity }
+  expect verdicts([cavity, half, other_half], edit rng)[0] == Verdict { role: :cavity }
+  expect verdicts([cavity, half, other_half].map(each => inverted(each)), edit rng)[0]
+    == Verdict { role: :cavity, is_inside_out: true }
+}
