@@ -32,7 +32,8 @@
 17. OUT is only ever the whole old file or the whole new copy, even if the run fails or is killed.
 18. Without `--replace`, no file is ever replaced.
 19. Mending never drops a loose fragment that has more faces than the bone, once spare faces are gone.
-20. A cavity that's mostly in solid bone stays one, despite crossings.
+20. A cavity that's mostly in solid bone stays one, despite crossings or loose fragments outside. The limit
+    is a dome that faces the fossil and surrounds most of it, or the mirror image of such a scan.
 
 ## Other rules
 - The only format is Wavefront OBJ.
@@ -65,6 +66,8 @@
 - A shell that crosses several walls is weighed against each by itself, without its spikes. So a pore
   that many others overlap is a cavity unless one of them holds most of it.
 - Where a skin passes through itself, what it encloses twice is solid, unless it has branching edges.
+- A loose fragment may have cavities of its own, which other fragments outside it have no say in. But one
+  that's too open to have an inside holds nothing by itself, even in the bone.
 - A shell that no one piece holds is still in the solid if several open pieces surround it together, as
   where holes or seams have cut a skin apart.
 - A shell inside the bone is a cavity if it faces its own interior, and a fragment if it faces out. One

@@ -82,6 +82,12 @@ A shell that crosses another lies where most of its area does, so a cavity that 
 or into another cavity is just a crossing. The share comes from a sample, so one between 45% and 55% may
 be taken either way. Each wall that it crosses is weighed by itself.
 
+A loose fragment that's mostly outside the bone, open or closed, has no say in what's a cavity of the
+bone. The limit is a dome that faces the fossil and surrounds about half of it or more. That looks like a
+mirrored bone with a cavity, so the fossil is taken for the cavity, mending turns it inside-out, and its
+own cavities may be dropped. So it is with a mirrored fossil in a dome that faces away from it. Cut the
+dome away first.
+
 ### Where a report can mislead
 - The bone is the piece with the most area. If a turntable in the scan has more, the fossil is called a
   loose fragment.
@@ -227,6 +233,8 @@ The proofs rely on the claims of Stet's own libraries. The rest is only tested:
   spots on it, so one that's near a limit may fall on either side.
 - Where a shell lies if it crosses a wall. The tests sink shells of many shapes through a skin or a
   cavity's wall, and compare the answer with the exact share of their area.
+- That fragments outside the bone have no say. The tests put patches, wrappings and overlapping balls
+  over a bone, and expect every shell in it to keep its role.
 - That shells turn over with a mirrored bone. The tests mirror sound scans, and nest shells four deep.
 - Which points are spikes' tips, and which pieces are marked for them. The tests misplace points on
   bones, cavities and fragments, and expect exactly those on the first two. A scan that's listed in 500

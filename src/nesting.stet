@@ -26,7 +26,7 @@ pub fn Nest.cavities(self) -> List<Bool> {
   for sheet in 0..@sides.size { sheets_of[@piece_of(sheet)].push(sheet) }
   parts = parallel.map(sheets_of, sheets => @part(sheets))
   shells = parallel.map(parts, part => @layout.shell(part.sheets, part.faces_in))
-  layers = @holders(parts, shells).map(holders => widest_first(holders, parts))
+  layers = layers_of(parts, @holders(parts, shells))
   List.filled_by(@sides.size, sheet => {
     piece = @piece_of(sheet)
     around = if parts[piece].buried.has(sheet) { layers[piece] + [piece] } else { layers[piece] }
@@ -39,6 +39,24 @@ pub fn Nest.cavities(self) -> List<Bool> {
 fn is_cavity(faces_in: Bool, around: [Size], parts: [Part]) -> Bool {
   is_turned = around.chunks(2).any(pair => parts[pair[0]].faces_in)
   around.size % 2 == 1 and faces_in != is_turned
+}
+
+// The pieces around each piece, from the outermost in. They begin with the holder that would be
+// chosen as the bone, and each lies within all the earlier ones. So a holder that's mostly outside
+// the bone has no say in what the bone holds.
+fn layers_of(parts: [Part], holders: [List<Size>]) -> List<List<Size>> {
+  var layers = List.filled(parts.size, List<Size>())
+  for piece in widest_first(numbers(parts.size), parts) {
+    solids = holders[piece].filter(each => not is_cavity(parts[each].faces_in, layers[each], parts))
+    var around: List<Size> = [largest(solids, parts) else continue]
+    for holder in widest_first(holders[piece], parts) {
+      if layers[holder] == around { around.push(holder) }
+    }
+
+    layers[piece] = around
+  }
+
+  layers
 }
 
 // This puts a piece before those within it.
@@ -108,10 +126,10 @@ fn Nest.add_holders(
   parts: [Part],
   shells: [Shell],
 ) {
-  // A patch that's too open to have an inside is no cavity.
+  // A patch that's too open to have an inside is no cavity, and holds nothing unless it's the bone.
   likely_bone = largest(numbers(parts.size), parts) else panic("a sheet faces inward")
   is_patch = List.filled_by(parts.size, piece => {
-    parts[piece].sheets is [sheet] and @sides[sheet] == :neither
+    piece != likely_bone and parts[piece].sheets is [sheet] and @sides[sheet] == :neither
   })
 
   chosen = pieces.filter(piece => not is_patch[piece])
@@ -125,7 +143,7 @@ fn Nest.add_holders(
   for nth, piece in chosen {
     // Every ray may have left the bone by a hole.
     for other in Set.of(near[nth] + [likely_bone]) {
-      if other != piece { candidates.get_or_insert(other, []).push(piece) }
+      if other != piece and not is_patch[other] { candidates.get_or_insert(other, []).push(piece) }
     }
   }
 
