@@ -1243,3 +1243,27 @@ test "a stray patch above the bone is one loose fragment, and the cavities benea
     """
   expect_defects(points, faces, report, options: "--mend out.obj")
 }
+
+// The point that's so many steps around a square of side 125.
+fn around_square(steps: Int) -> Text {
+  along = steps % 125
+  ["{along} 0", "125 {along}", "{125 - along} 125", "0 {125 - along}"][steps / 125]
+}
+
+test "a rod in 500 strips has no spikes" with scenarios {
+  rim = List.filled_by(500, strip => "{around_square(strip)} 0, {around_square(strip)} 2000")
+  strips = List.filled_by(500, strip => {
+    (own, next) = (3 + 2 * strip, 3 + (strip + 1) % 500 * 2)
+    "1 {next} {own}, {own} {next} {next + 1}, {own} {next + 1} {own + 1}, 2 {own + 1} {next + 1}"
+  })
+
+  report = """
+    SOUND: no defects
+      1,002 points, 2,000 faces, 0 open edges
+
+    Piece  Faces         Area  Center              Volume
+    bone   2,000  1.03125e+06  (62.5, 62.5, 1000)  3.125e+07
+
+    """
+  expect_defects("60 60 0, 60 60 2000, {rim.join(", ")}", strips.join(", "), report, exit_code: 0)
+}

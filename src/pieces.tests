@@ -53,3 +53,14 @@ test "a spike's area doesn't depend on which corner of its faces comes first" {
   expected = 0.7 * 2.0.sqrt() * height * 3.0.sqrt() / 2.0
   expect (pieces_of(mesh)[0].area / expected).is_near(1.0, 1e-9)
 }
+
+test "a flawless ball has no spike, however many strips it's listed in" {
+  set_time_limit(120s)
+  expect pieces_of(samples.ball(each(499, 500), 100, 50.0))[0].tips.is_empty()
+}
+
+test "a finer ball in 500 strips is the bone, and a chip beside it isn't" {
+  set_time_limit(120s)
+  mesh = samples.together([samples.ball(500, 300, 50.0), samples.ball(16, 8, 7.0, 80.0)])
+  expect assign_roles(pieces_of(mesh), [false, false]) == [:bone, :fragment]
+}
