@@ -259,3 +259,25 @@ test "a cavity stays one in a skin that's cut into flat sides, or in halves" (se
   expect verdicts([cavity, half, other_half].map(each => inverted(each)), edit rng)[0]
     == Verdict { role: :cavity, is_inside_out: true }
 }
+
+test "the order of the faces doesn't decide even a close call, or the spikes that follow from it" (
+  is_crossing: Bool,
+  seed: u32,
+) {
+  // One shell is half in the bone, and the other is just about enclosed enough to have an inside.
+  var rng = random.new(seed)
+  var shell = inverted(
+    if is_crossing { ball(12, 8, 9.0) } else { moved(cap(9.0, 2.0), vec3(0.0, 0.0, -50.0)) }
+  )
+  for edit point in shell.points {
+    point += vec3(rng.normal(), rng.normal(), rng.normal()) * 0.05
+  }
+
+  shell.points[1].z = 1e6
+  mesh = together([cube(100.0, vec3(-50.0, -40.0, -100.0)), shell])
+  tips = inspection.inspect(mesh).spikes.map(spike => spike.tip)
+  for _ in 0..4 {
+    expect inspection.inspect(samples.shuffled(mesh, edit rng)).spikes.map(spike => spike.tip)
+      == tips
+  }
+}

@@ -25,3 +25,36 @@ test "a piece that's nothing but a spike is its own body" {
   mesh.points[each(0..3)] = vec3(1e9, 0.0, 0.0)
   expect trimmed(mesh, [0]) == [] and body(mesh, [0]) == [0]
 }
+
+// README.md's rule, taken from every corner of every face.
+fn tips_by_rule(mesh: Mesh) -> List<PointId> {
+  ids = mesh.triangles.flat_map(triangle => [triangle.a, triangle.b, triangle.c])
+  corners = ids.map(id => mesh.points[id])
+  middle_of = [corners.map(at => at.x), corners.map(at => at.y), corners.map(at => at.z)].map(
+    values => values.sorted_by(value => value)[values.size / 2]
+  )
+  middle = vec3(middle_of[0], middle_of[1], middle_of[2])
+  distances = mesh.points.map(point => (point - middle).max_abs_component())
+  two_thirds = ids.map(id => distances[id]).sorted_by(each => each)[2 * mesh.triangles.size - 1]
+  Set.of(ids.filter(id => distances[id] > 20.0 * two_thirds)).keys().sorted()
+}
+
+type Strips = Int where 3 <= it <= 600
+
+test "the tips are just those that the rule gives, in any order of the faces" (
+  strips: Strips,
+  seed: u32,
+) {
+  // Many points are moved to about the limit, so that any error in it shows.
+  var rng = random.new(seed), mesh = samples.ball(strips, 2 + rng.below(4), 1.0)
+  for edit point in mesh.points {
+    point *= if rng.chance(0.1) { 10.0 + 30.0 * rng.float() } else { 0.5 + rng.float() }
+  }
+
+  expected = tips_by_rule(mesh)
+  for scan in [mesh, samples.shuffled(mesh, edit rng)] {
+    expect tips_of(scan, all_of(scan)).sorted() == expected
+    expect trimmed(scan, all_of(scan)) == all_of(scan)
+      .filter(index => not scan.triangles[index].corners().any(id => expected.has(id)))
+  }
+}
