@@ -1,8 +1,10 @@
 # Notes
 
 ## Open questions
-- Should `--replace` ever mend a scan in place? The ticket has it replace OUT "whatever it held", but
-  rule 13 says that the scan's own file is never changed. The rule is kept, so such a run exits with 3.
+- Should a face that's listed both ways round still face as its first listing does? If most of a cavity's
+  wall is listed so, the order of the listings decides whether it's a cavity or a loose fragment, and a
+  fragment's spikes aren't reported. That's an exception to rule 21. It's kept, since a later copy has
+  never had a say, and such a scan is never sound either way.
 
 ## Rules that must always hold
 1. An edge is called open exactly when one triangle uses it.
@@ -34,6 +36,8 @@
 19. Mending never drops a loose fragment that has more faces than the bone, once spare faces are gone.
 20. A cavity that's mostly in solid bone stays one, despite crossings or loose fragments outside. The limit
     is a dome that faces the fossil and surrounds most of it, or the mirror image of such a scan.
+21. Reordering a scan's faces never changes its spikes, or which piece is the bone, except between equal
+    areas.
 
 ## Other rules
 - The only format is Wavefront OBJ.
@@ -79,8 +83,8 @@
   count toward that half. A shell that's too open to have an inside stays as it is.
 - Parts of a piece that meet only at branching edges are each judged for an inside by themselves.
 - A spike's tip is a point over 20 times as far from its piece's middle as two thirds of the piece's
-  corners are, copies included. Distances are along the axis on which they're greatest, and a large
-  piece's middle and corners are taken from 500 of its faces.
+  corners are, copies included. The middle is the corners' median on each axis, and distances are along
+  the axis on which they're greatest.
 - Each tip on the bone or on a cavity's wall is one defect, even if pieces share it. A loose fragment
   gets none, and its `has_spikes` is false. The defect names the tip, and has the area of the faces
   that use it. It's marked at the mean of the points that edges join to the tip, other tips aside, or
@@ -131,9 +135,9 @@
 - A face in OUT counts its points from 1, even if the scan counted back from the latest.
 - If the scan is unreadable or has an unjoined seam, and OUT exists too, the exit code is 2. If only the
   report can't be written, it's 3, and OUT is the new copy.
-- OUT is the scan's own file under any name: another spelling, a symbolic or hard link, or the file that
-  standard input is redirected from. Another file with the same contents isn't. Where a pipe's contents
-  came from can't be seen, so a scan that's piped in has no file of its own.
+- A scan is never mended in place. OUT is the scan's own file under any name: another spelling, a
+  symbolic or hard link, or the file that standard input is redirected from. Another file with the same
+  contents isn't, and a scan that's piped in has no file of its own.
 - With `--replace`, a link that leads nowhere gets its file made. A pipe, a device, a descriptor such as
   /dev/stdout or a file that the user may not write can't be replaced, but /dev/null discards the copy.
 - A replaced OUT keeps its permissions. Any other hard link to it still has the old file.

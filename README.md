@@ -60,6 +60,10 @@ crossing with that face, and counts toward open and branching edges, areas and v
 Shorter spikes aren't found, though they change the volume: a 6 mm cube with one corner at z = 100 is
 sound. And a real spine that's drawn with a few very long faces is reported as a spike.
 
+The order of the faces doesn't decide which points are spikes, or which piece is the bone, except between
+equal areas. But a face that's listed both ways round faces as its first listing does, which can decide
+whether its shell is a cavity.
+
 ### Which side is the inside
 A piece that lacks up to a tenth of its surface has an inside, however long, thin or curved it is.
 The exception is a sponge or a tight scroll that has lost much of its outer skin, which may seem too
@@ -237,8 +241,8 @@ The proofs rely on the claims of Stet's own libraries. The rest is only tested:
   over a bone, and expect every shell in it to keep its role.
 - That shells turn over with a mirrored bone. The tests mirror sound scans, and nest shells four deep.
 - Which points are spikes' tips, and which pieces are marked for them. The tests misplace points on
-  bones, cavities and fragments, and expect exactly those on the first two. A scan that's listed in 500
-  or 1,000 strips can get false spikes, or the wrong piece as its bone (bug 2 in REVIEWS.md).
+  bones, cavities and fragments, and expect exactly those on the first two. They also compare the tips
+  with a plain version of the rule, and shuffle the faces.
 - Crossings. They're decided with no tolerance or rounding, once the coordinates have been read as
   64-bit floats, and the tests compare them with a different method.
 - Finding doubled points and faces whose corners are on one line, and which points or faces a defect

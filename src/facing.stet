@@ -345,5 +345,6 @@ fn outline_of(mesh: Mesh, sheet: [Size], border: Set<Edge>) -> List<Edge> {
     }
   }
 
-  outline
+  // Where rims touch, the order of their edges decides how they're traced.
+  outline.sorted_by(edge => (edge.low, edge.high))
 }

@@ -99,7 +99,7 @@ pub fn measure(mesh: Mesh, members: [Size]) -> Piece {
   claim are_picked(result.triangles, members, mesh.triangles)
 
   triangles = members.map(index => mesh.triangles[index])
-  bounds = mesh.bounds(members)
+  (bounds, area, tips) = (mesh.bounds(members), mesh.area(members), spikes.tips_of(mesh, members))
 
   // With its own table, the rule on volume holds for any triangles, and doesn't depend on `split`.
   table = edges.tabulate(triangles)
@@ -107,9 +107,13 @@ pub fn measure(mesh: Mesh, members: [Size]) -> Piece {
   Piece {
     triangles,
     bounds,
-    area: mesh.area(members),
-    area_without_spikes: mesh.area(spikes.trimmed(mesh, members)),
-    tips: spikes.tips_of(mesh, members),
+    area,
+    area_without_spikes: if tips.is_empty() {
+      area
+    } else {
+      mesh.area(spikes.trimmed(mesh, members))
+    },
+    tips,
     is_closed: table.all((_, usage) => usage.joint() is :agreeing | :clashing),
     volume: if is_watertight {
       volumes.enclosed(members, bounds.center(), index => mesh.face(index)).size

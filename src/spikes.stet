@@ -1,13 +1,12 @@
 // Some scanners put a point that they missed wildly far away. The few faces that reach it have more
 // area and length than all the rest, so they're left out wherever most of a surface has to decide.
+import parallel
+import sorted
 import vectors { vec3 }
 import ./mesh { Mesh, Point, PointId }
 
 // A spike's tip is over this many times as far from the middle as two thirds of the corners are.
 const tip_ratio = 20.0
-
-// The middle and that distance are found from about this many triangles, at most.
-const sample_size = 500
 
 // `triangles` are those that use the tip. `base` is the mean of the points that edges join to it,
 // other tips aside, or the tip itself if there are none.
@@ -16,15 +15,27 @@ pub data Spike { tip: PointId, triangles: List<Size>, base: Point }
 // The space that a surface keeps within, but for its spikes.
 data Extent { middle: Point, reach: F64 }
 
+// Every corner counts, since a sample could keep time with the order of the faces.
 fn extent_of(mesh: Mesh, members: [Size]) -> Extent {
-  var corners = List<Point>()
-  for nth in 0..min(members.size, sample_size) {
-    corners.extend(mesh.face(members[max(nth, nth * members.size / sample_size)]).corners())
+  medians = parallel.filled_by(3, axis => {
+    ranked(mesh, members, 3 * members.size / 2, corner => corner.component(axis))
+  })
+
+  middle = vec3(medians[0], medians[1], medians[2])
+  two_thirds = ranked(mesh, members, 2 * members.size - 1, corner => distance(corner, middle))
+  Extent { middle, reach: tip_ratio * two_thirds }
+}
+
+// Measures each corner of the members, and returns the value that a sort would put at that rank.
+fn ranked(mesh: Mesh, members: [Size], rank: Int, measure: fn(Point) -> F64) -> F64 {
+  var values = List<F64>()
+  values.reserve(3 * members.size)
+  for index in members {
+    for corner in mesh.face(index).corners() { values.push(measure(corner)) }
   }
 
-  middle = vec3(median(corners, 0), median(corners, 1), median(corners, 2))
-  distances = corners.map(corner => distance(corner, middle)).sorted_by(each => each)
-  Extent { middle, reach: tip_ratio * distances[2 * corners.size / 3 - 1] }
+  sorted.select_nth(edit values, rank, (a, b) => a < b)
+  values[rank]
 }
 
 fn Extent.holds(self, point: Point) -> Bool { distance(point, @middle) <= @reach }
@@ -82,10 +93,6 @@ pub fn is_mostly(mesh: Mesh, members: [Size], passes: fn(Size) -> Bool) -> Bool 
   if not members.any(index => passes(index)) { return false }
   rest = body(mesh, members)
   mesh.area(rest.filter(index => passes(index))) > mesh.area(rest) / 2.0
-}
-
-fn median(points: [Point], axis: vectors.Axis) -> F64 {
-  points.map(point => point.component(axis)).sorted_by(each => each)[points.size / 2]
 }
 
 fn distance(a: Point, b: Point) -> F64 { (a - b).max_abs_component() }

@@ -6,6 +6,7 @@
 // is (Jacobson and others, "Robust Inside-Outside Segmentation using Generalized Winding Numbers",
 // 2013).
 import math { tau }
+import parallel
 import random
 import vectors { vec3 }
 import extra/space { Bounds }
@@ -23,7 +24,12 @@ pub const most_spots = 128
 // Triangles to put spots on. For each, `area_to` has its area plus that of the earlier ones.
 pub type Scatter { pub readonly members: List<Size>, area_to: List<F64> }
 
-pub fn Scatter.new(mesh: Mesh, members: [Size]) -> Scatter {
+pub fn Scatter.new(mesh: Mesh, triangles: [Size]) -> Scatter {
+  // They go in order of position, so that the order of the file's faces decides nothing.
+  var centers = triangles.map(index => (mesh.face(index).center(), index))
+  parallel.sort_by(edit centers, ((at, _)) => (at.x, at.y, at.z))
+  members = centers.map(((_, index)) => index)
+
   var area = 0.0
   area_to = members.map(index => {
     area += mesh.face(index).area()
