@@ -3,7 +3,7 @@ import parallel
 import ./partition { Partition }
 import ./spikes
 import ./volumes { Side }
-import ./walls { Layout, Shell }
+import ./walls { Layout }
 
 // `sides` has one for each of the layout's sheets.
 pub data Nest { layout: Layout, by_piece: read Partition, sides: [Side] }
@@ -25,8 +25,7 @@ pub fn Nest.cavities(self) -> List<Bool> {
   var sheets_of = List.filled(@by_piece.groups.size, List<Size>())
   for sheet in 0..@sides.size { sheets_of[@piece_of(sheet)].push(sheet) }
   parts = parallel.map(sheets_of, sheets => @part(sheets))
-  shells = parallel.map(parts, part => @layout.shell(part.sheets, part.faces_in))
-  layers = layers_of(parts, @holders(parts, shells))
+  layers = layers_of(parts, @holders(parts))
   List.filled_by(@sides.size, sheet => {
     piece = @piece_of(sheet)
     around = if parts[piece].buried.has(sheet) { layers[piece] + [piece] } else { layers[piece] }
@@ -102,72 +101,59 @@ fn Nest.buried(self, sheets: [Size]) -> Set<Size> {
 }
 
 // For each piece, the others that it lies within. They're left out where they can't matter.
-fn Nest.holders(self, parts: [Part], shells: [Shell]) -> List<List<Size>> {
+fn Nest.holders(self, parts: [Part]) -> List<List<Size>> {
   has_inward = parts.map(part => @has_inward(part.sheets))
   inward = numbers(parts.size).filter(piece => has_inward[piece])
   var holders = List.filled(parts.size, List<Size>())
-  @add_holders(edit holders, inward, parts, shells)
+  @add_holders(edit holders, inward, parts)
 
   // If those are all plain cavities, nothing has been turned over, so no other piece is a cavity.
   if inward.all(piece => holders[piece] is [only] and not has_inward[only]) { return holders }
-  @add_holders(
-    edit holders,
-    numbers(parts.size).filter(piece => not has_inward[piece]),
-    parts,
-    shells,
-  )
+  @add_holders(edit holders, numbers(parts.size).filter(piece => not has_inward[piece]), parts)
   holders
 }
 
-fn Nest.add_holders(
-  self,
-  edit holders: [List<Size>],
-  pieces: [Size],
-  parts: [Part],
-  shells: [Shell],
-) {
+fn Nest.add_holders(self, edit holders: [List<Size>], pieces: [Size], parts: [Part]) {
   // A patch that's too open to have an inside is no cavity, and holds nothing unless it's the bone.
   likely_bone = largest(numbers(parts.size), parts) else panic("a sheet faces inward")
   is_patch = List.filled_by(parts.size, piece => {
     piece != likely_bone and parts[piece].sheets is [sheet] and @sides[sheet] == :neither
   })
 
+  // Below, `nth` is a position in these three lists.
   chosen = pieces.filter(piece => not is_patch[piece])
-  near = parallel.map(chosen, piece => {
-    Set.of(@layout.sheets_near(shells[piece]).map(sheet => @piece_of(sheet)))
-      .keys()
-      .filter(other => other != piece)
-  })
+  shells = parallel.map(chosen, piece => @layout.shell(parts[piece].sheets, parts[piece].faces_in))
+  near = parallel.map(shells, shell => @layout.sheets_near(shell).map(sheet => @piece_of(sheet)))
 
   var candidates = Map<Size, List<Size>>()
   for nth, piece in chosen {
     // Every ray may have left the bone by a hole.
     for other in Set.of(near[nth] + [likely_bone]) {
-      if other != piece and not is_patch[other] { candidates.get_or_insert(other, []).push(piece) }
+      if other != piece and not is_patch[other] { candidates.get_or_insert(other, []).push(nth) }
     }
   }
 
   held = parallel.map(candidates.keys(), holder => {
-    @layout.within(@layout.wall(parts[holder].sheets), shells, candidates[holder])
+    (holder, @layout.within(@layout.wall(parts[holder].sheets), shells, candidates[holder]))
   })
 
-  for nth, holder in candidates.keys() {
-    for piece in held[nth] { holders[piece].push(holder) }
+  for (holder, found) in held {
+    for nth in found { holders[chosen[nth]].push(holder) }
   }
 
   // Holes or seams can cut a skin into open pieces, none of which holds a shell by itself. If
   // together they do, the largest that's near it stands for them.
   var stand_ins = Map<Size, Size>()
   for nth, piece in chosen {
-    open = near[nth].filter(other => parts[other].has_gaps)
-    if holders[piece].is_empty() and open.size + Int(parts[piece].has_gaps) > 1 {
-      stand_ins[piece] = largest(open, parts) else panic("one is near")
+    open = Set.of(near[nth] + [piece]).keys().filter(each => parts[each].has_gaps)
+    if holders[piece].is_empty() and open.size > 1 {
+      stand_ins[nth] = largest(open.filter(each => each != piece), parts) else panic("one is left")
     }
   }
 
   if stand_ins.is_empty() { return }
   skin = @layout.wall(parts.filter(part => part.has_gaps).flat_map(part => part.sheets))
-  for piece in @layout.within(skin, shells, stand_ins.keys()) {
-    holders[piece].push(stand_ins[piece])
+  for nth in @layout.within(skin, shells, stand_ins.keys()) {
+    holders[chosen[nth]].push(stand_ins[nth])
   }
 }
