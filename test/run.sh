@@ -79,6 +79,11 @@ for stream in pipe /dev/stdout /dev/fd/3; do
 done
 cmp mended.obj tray/old.obj
 
+# The report goes to the file out, so replacing that would lose it.
+expect_exit 3 "$PROGRAM" sound.obj --mend out --replace
+expect_text err 'the report would go to'
+[ ! -s out ]
+
 expect_exit 3 "$PROGRAM" holed.obj --mend missing/mended.obj
 [ ! -s out ]
 
