@@ -69,6 +69,9 @@ fn welded(take mesh: Mesh, should_weld: Bool) -> Mesh {
 // This leads to the scan's file, if standard input is redirected from one.
 fn stdin_path() -> Path { "/dev/stdin" }
 
+// And this leads to the report's, if standard output is redirected to one.
+fn stdout_path() -> Path { "/dev/stdout" }
+
 fn replace_file(out: Path, text: [u8]) {
   // Unlike io.save, this never writes in place, even to a path such as /dev/fd/3.
   io.save_with(out, add => add(text))
@@ -163,6 +166,12 @@ fn main() -> u8 {
         and replaced == out.path()
         and last io.is_same_file(asked.file.path() else stdin_path(), replaced) returned false
     }
+  }
+
+  // Nor is it an ordinary file that the report would go to.
+  claim before io.save_with(replaced) {
+    last io.stat(replaced) returned found
+      and (found?.kind != :file or last io.is_same_file(stdout_path(), replaced) returned false)
   }
 
   // A scan that mending refuses gets no report, and ends with 2 even if OUT exists too.

@@ -84,6 +84,27 @@ expect_exit 3 "$PROGRAM" sound.obj --mend out --replace
 expect_text err 'the report would go to'
 [ ! -s out ]
 
+# That's so under any of its names, and what it held stays.
+echo 'an earlier report' > log
+ln -s log to_log
+ln log hard_log
+for own in log ./log to_log hard_log; do
+  for option in --all --json; do
+    code=0
+    "$PROGRAM" sound.obj --mend "$own" --replace "$option" >> log 2> err || code=$?
+    [ "$code" = 3 ]
+    expect_text err 'the report would go to'
+    echo 'an earlier report' | cmp - "$own"
+  done
+done
+
+# An unreadable scan is still what's reported, and a report that goes anywhere else is no obstacle.
+expect_exit 2 "$PROGRAM" missing --mend out --replace
+"$PROGRAM" sound.obj --mend log --replace | grep -q SOUND
+"$PROGRAM" sound.obj --mend log --replace > /dev/null
+"$PROGRAM" sound.obj --mend /dev/null --replace > /dev/null
+cmp sound.obj log
+
 expect_exit 3 "$PROGRAM" holed.obj --mend missing/mended.obj
 [ ! -s out ]
 
