@@ -138,6 +138,8 @@
 - A scan is never mended in place. OUT is the scan's own file under any name: another spelling, a
   symbolic or hard link, or the file that standard input is redirected from. Another file with the same
   contents isn't, and a scan that's piped in has no file of its own.
+- OUT is the report's file under any name too, even a hard link. That's refused with 3, unless the scan
+  is refused first.
 - With `--replace`, a link that leads nowhere gets its file made. A pipe, a device, a descriptor such as
   /dev/stdout or a file that the user may not write can't be replaced, but /dev/null discards the copy.
 - A replaced OUT keeps its permissions. Any other hard link to it still has the old file.

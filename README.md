@@ -34,7 +34,7 @@ units, and counts its points and faces from 1.
 | `--all` | Lists every place, defect and piece, and not just the largest. |
 | `--json` | Prints everything as JSON, including each hole's rim in order, each patch's faces, and each piece's `has_crossings` and `has_spikes`. |
 | `--mend OUT` | Writes a mended copy to the new file OUT, and reports on that. |
-| `--replace` | Lets the mended copy replace OUT if it exists, unless that's the scan. It needs `--mend`. |
+| `--replace` | Lets the mended copy replace OUT if it exists, unless that's the scan or the report's file. It needs `--mend`. |
 | `--up-to AREA` | The largest speck or hole that `--mend` deals with. The default is a thousandth of the bone's area, without its copies and spikes' faces. |
 
 It exits with 0 if the surface is sound, 1 if it has defects, 2 if the file or an option can't be
@@ -154,6 +154,10 @@ The scan's own file is never replaced, under any name, even if it's given as `- 
 with 3 too. But the tool can't see where a pipe's contents came from, so
 `cat scan.obj | fossilcheck - --mend scan.obj --replace` does replace it.
 
+Nor is OUT replaced if it's the ordinary file that the report would go to, as in
+`--mend out.obj --replace > out.obj`. That exits with 3, and nothing is written, though with `>` the
+shell has already emptied the file.
+
 ### Where mending can go wrong
 - **A fossil can be dropped if it has no more faces than its turntable.** The turntable is the bone if it
   has more area, and such a fossil is then a speck if its area is at most the limit. Cut the turntable
@@ -206,7 +210,8 @@ These are proved of the command:
   written, and 1 exactly when an unsound one was. If saving fails, it's 3, and there's no report.
 - **Files.** At most one file is saved, only with `--mend`, and none if the exit code is 2. Without
   `--replace`, no file is ever replaced. With it, only OUT is, and only once the system has said that
-  it isn't the scan's file. That doesn't protect a scan that's piped in.
+  it isn't the scan's file, or an ordinary file that the report would go to. That doesn't protect a scan
+  that's piped in.
 - **Seams.** Mending refuses exactly the scans that have an unjoined seam. The command then prints no
   report, makes no file and exits with 2.
 
@@ -262,7 +267,7 @@ The proofs rely on the claims of Stet's own libraries. The rest is only tested:
   read as one on disk is.
 - That `--replace` does replace OUT, with just the bytes that it was given, and leaves a link in place.
 - That OUT is always whole. The tests try a kill, a power cut and a failing disk at each step of a save.
-- That the scan's own file is recognized through links, other spellings and redirected input.
+- That the scan's own file and the report's are recognized through links, other spellings and redirects.
 - The rest of the printed text, and the form of the JSON.
 
 test/large_scan.py plants 4,000 defects among a million faces, and expects as many of each kind. It

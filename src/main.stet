@@ -47,6 +47,8 @@ data Unwritten { error: io.Error }
 
 data OutIsScan {}
 
+data OutIsReport {}
+
 fn read_mesh(file: Path?, should_weld: Bool) -> Mesh {
   // No line is refused, and no read fails, without the whole file being refused.
   claim if succeeds {
@@ -79,7 +81,7 @@ fn replace_file(out: Path, text: [u8]) {
 
 fn save_copy(options: Options, out: Path, text: [u8]) {
   // It writes those bytes once, all or nothing, and hides no failure.
-  claim never uses files except [io.is_same_file, io.save_new, io.save_with]
+  claim never uses files except [io.is_same_file, io.stat, io.save_new, io.save_with]
   claim io.save_new.calls.size + io.save_with.calls.size <= 1
   claim before io.save_new(_, saved) { saved == text }
   claim before replace_file(_, saved) { saved == text }
@@ -89,6 +91,7 @@ fn save_copy(options: Options, out: Path, text: [u8]) {
 
   if options.replace {
     if io.is_same_file(options.file.path() else stdin_path(), out) { fail OutIsScan {} }
+    if io.stat(out)?.kind == :file and io.is_same_file(stdout_path(), out) { fail OutIsReport {} }
     replace_file(out, text)
   } else {
     io.save_new(out, text)
@@ -220,6 +223,10 @@ fn main() -> u8 {
       OutIsScan(_) => report_error(
         exit_output_lost,
         "the mended copy wasn't written: OUT is the scan's own file, which is never replaced",
+      )
+      OutIsReport(_) => report_error(
+        exit_output_lost,
+        "the mended copy wasn't written: OUT is the file that the report would go to",
       )
     }
   }
