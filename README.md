@@ -205,7 +205,8 @@ These are proved of the command:
 - **Reading.** There's no report if a read fails or a line is refused. That a refused line also stops
   `--mend` is only tested.
 - **Printing.** What's printed is made from the report on the scan, or with `--mend`, on the very bytes
-  that were given to be saved. Without `--mend` or `--json`, it begins with the verdict.
+  that were saved, with or without `--replace`, unless OUT is /dev/null. Without `--mend` or `--json`, it
+  begins with the verdict.
 - **Exit codes.** Once the options are accepted, the exit code is 0 exactly when a sound report was
   written, and 1 exactly when an unsound one was. If saving fails, it's 3, and there's no report.
 - **Files.** At most one file is saved, only with `--mend`, and none if the exit code is 2. Without
@@ -265,7 +266,7 @@ The proofs rely on the claims of Stet's own libraries. The rest is only tested:
   patches, single faces and slits, and expect any copy to have just the bone's faces.
 - That OUT's lines hold the mended surface and keep the rest of the scan, and that a file in memory is
   read as one on disk is.
-- That `--replace` does replace OUT, with just the bytes that it was given, and leaves a link in place.
+- That `--replace` does replace OUT, and leaves a link in place.
 - That OUT is always whole. The tests try a kill, a power cut and a failing disk at each step of a save.
 - That the scan's own file and the report's are recognized through links, other spellings and redirects.
 - The rest of the printed text, and the form of the JSON.

@@ -1,5 +1,6 @@
 // The command line. Only this module reads, writes or prints anything.
 import cli
+import file_changes
 import format { Flat }
 import io
 import json { Json }
@@ -74,25 +75,35 @@ fn stdin_path() -> Path { "/dev/stdin" }
 // And this leads to the report's, if standard output is redirected to one.
 fn stdout_path() -> Path { "/dev/stdout" }
 
-fn replace_file(out: Path, text: [u8]) {
-  // Unlike io.save, this never writes in place, even to a path such as /dev/fd/3.
-  io.save_with(out, add => add(text))
-}
+fn is_discarded(out: Path) -> Bool { out.display() == "/dev/null" }
 
 fn save_copy(options: Options, out: Path, text: [u8]) {
   // It writes those bytes once, all or nothing, and hides no failure.
-  claim never uses files except [io.is_same_file, io.stat, io.save_new, io.save_with]
-  claim io.save_new.calls.size + io.save_with.calls.size <= 1
+  claim never uses files except [
+    io.is_same_file,
+    io.stat,
+    io.save_new,
+    file_changes.save_by_writer,
+    file_changes.Writer.add,
+  ]
+  claim io.save_new.calls.size + file_changes.save_by_writer.calls.size <= 1
   claim before io.save_new(_, saved) { saved == text }
-  claim before replace_file(_, saved) { saved == text }
+  claim before file_changes.Writer.add(_, saved) { saved == text }
+  claim file_changes.Writer.add.calls.size <= 1
   claim if succeeds {
-    io.save_new returned _ or (replace_file returned _ and io.save_with returned _)
+    io.save_new returned _
+      or (file_changes.save_by_writer returned _ and file_changes.Writer.add returned _)
+      or (options.replace and is_discarded(out))
   }
 
   if options.replace {
     if io.is_same_file(options.file.path() else stdin_path(), out) { fail OutIsScan {} }
     if io.stat(out)?.kind == :file and io.is_same_file(stdout_path(), out) { fail OutIsReport {} }
-    replace_file(out, text)
+    if is_discarded(out) { return }
+
+    // io.save would write in place to a path such as /dev/fd/3, and a claim can't see what
+    // io.save_with is given.
+    file_changes.save_by_writer(out, writer => writer.add(text))
   } else {
     io.save_new(out, text)
   }
@@ -162,7 +173,7 @@ fn main() -> u8 {
   }
 
   // Without --replace, no file is replaced. With it, OUT has first been found not to be the scan.
-  claim before io.save_with(replaced) {
+  claim before file_changes.save_by_writer(replaced) {
     any cli.read<Options>(_, _, _, _, _) returned asked {
       asked.replace
         and asked.mend is some(out)
@@ -172,7 +183,7 @@ fn main() -> u8 {
   }
 
   // Nor is it an ordinary file that the report would go to.
-  claim before io.save_with(replaced) {
+  claim before file_changes.save_by_writer(replaced) {
     last io.stat(replaced) returned found
       and (found?.kind != :file or last io.is_same_file(stdout_path(), replaced) returned false)
   }
