@@ -5,6 +5,9 @@ import ./spikes
 import ./volumes { Side }
 import ./walls { Layout }
 
+// A skin that has lost a tenth of its surface still fills this much of the view from within.
+const least_share_of_skin = 0.8
+
 // `sides` has one for each of the layout's sheets.
 pub data Nest { layout: Layout, by_piece: read Partition, sides: [Side] }
 
@@ -153,7 +156,13 @@ fn Nest.add_holders(self, edit holders: [List<Size>], pieces: [Size], parts: [Pa
 
   if stand_ins.is_empty() { return }
   skin = @layout.wall(parts.filter(part => part.has_gaps).flat_map(part => part.sheets))
-  for nth in @layout.within(skin, shells, stand_ins.keys()) {
+  held_together = @layout.within(skin, shells, stand_ins.keys())
+
+  // A piece with more area than that one may be the bone, beneath several stray patches.
+  doubtful = held_together.filter(nth => parts[chosen[nth]].area > parts[stand_ins[nth]].area)
+  shares = @layout.surrounded(skin, shells, doubtful)
+  for nth in held_together {
+    if shares.get(nth) is some(share) and share < least_share_of_skin { continue }
     holders[chosen[nth]].push(stand_ins[nth])
   }
 }

@@ -252,7 +252,7 @@ test "a cavity stays one in a skin that's cut into flat sides, or in halves" (se
   var rng = random.new(seed)
   (block, half) = (cube(100.0, vec3(-50.0, -50.0, -50.0)), cap(50.0, 5.0))
   sides = List.filled_by(6, side => Mesh { ..block, triangles: block.triangles[2 * side..][..2] })
-  other_half = inverted(Mesh { ..half, points: half.points.map(at => vec3(at.x, at.y, -at.z)) })
+  other_half = upside_down(half)
   cavity = inverted(cube(1.0, vec3(rng.float(), rng.float(), rng.float() - 1.0) * 10.0))
   expect verdicts([cavity] + sides, edit rng)[0] == Verdict { role: :cavity }
   expect verdicts([cavity, half, other_half], edit rng)[0] == Verdict { role: :cavity }
@@ -280,4 +280,24 @@ test "the order of the faces doesn't decide even a close call, or the spikes tha
     expect inspection.inspect(samples.shuffled(mesh, edit rng)).spikes.map(spike => spike.tip)
       == tips
   }
+}
+
+fn upside_down(mesh: Mesh) -> Mesh {
+  inverted(Mesh { ..mesh, points: mesh.points.map(at => vec3(at.x, at.y, -at.z)) })
+}
+
+test "two patches that face the bone don't make it a cavity, but two halves of a skin do" (
+  seed: u32,
+) {
+  var rng = random.new(seed)
+  patch = inverted(cap(51.0, 15.0))
+  parts: List<Mesh> = [ball(24, 16, 50.0), patch, upside_down(patch)]
+  for scan in [parts, parts.map(each => inverted(each))] {
+    expect verdicts(scan, edit rng).map(each => each.role) == [:bone, :fragment, :fragment]
+  }
+
+  // This cavity has more area than either half.
+  halves = [cap(50.0, 5.0), upside_down(cap(50.0, 5.0))]
+  expect verdicts([inverted(ball(24, 16, 40.0))] + halves[..], edit rng)[0]
+    == Verdict { role: :cavity }
 }

@@ -113,7 +113,7 @@ pub fn Layout.within(self, wall: Wall, shells: [Shell], chosen: [Size]) -> List<
 fn Wall.is_crossed_by(self, shell: Shell) -> Bool { shell.crossed.any(sheet => @sheets.has(sheet)) }
 
 // How much of each chosen shell's view the wall fills, from 0 outside it to 1 inside.
-fn Layout.surrounded(self, wall: Wall, shells: [Shell], chosen: [Size]) -> Map<Size, F64> {
+pub fn Layout.surrounded(self, wall: Wall, shells: [Shell], chosen: [Size]) -> Map<Size, F64> {
   if chosen.is_empty() { return Map() }
 
   counts = chosen.map(number => min(shells[number].scatter.members.size.ceil_div(4), most_spots))
