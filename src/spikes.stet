@@ -17,6 +17,10 @@ data Extent { middle: Point, reach: F64 }
 
 // Every corner counts, since a sample could keep time with the order of the faces.
 fn extent_of(mesh: Mesh, members: [Size]) -> Extent {
+  if is_spread_out(mesh, members) {
+    return Extent { middle: vec3(0.0, 0.0, 0.0), reach: F64.infinity() }
+  }
+
   medians = parallel.filled_by(3, axis => {
     ranked(mesh, members, 3 * members.size / 2, corner => corner.component(axis))
   })
@@ -24,6 +28,25 @@ fn extent_of(mesh: Mesh, members: [Size]) -> Extent {
   middle = vec3(medians[0], medians[1], medians[2])
   two_thirds = ranked(mesh, members, 2 * members.size - 1, corner => distance(corner, middle))
   Extent { middle, reach: tip_ratio * two_thirds }
+}
+
+// Rules spikes out of most surfaces, without a list of their corners. A tip is at most the box's
+// length from the middle, so there's one only if two thirds of the corners are within a tenth of
+// that length of each other. They'd then be in two adjacent eighths of the box.
+fn is_spread_out(mesh: Mesh, members: [Size]) -> Bool {
+  bounds = mesh.bounds(members)
+  axis = bounds.size().dominant_axis()
+  (start, length) = (bounds.low.component(axis), bounds.size().component(axis))
+  if length == 0.0 { return false }
+
+  var counts = [0; 8]
+  for index in members {
+    for corner in mesh.face(index).corners() {
+      counts[((corner.component(axis) - start) / length * 8.0).to_int_clamped(0, 7)] += 1
+    }
+  }
+
+  [0, 1, 2, 3, 4, 5, 6].all(eighth => counts[eighth] + counts[eighth + 1] < 2 * members.size)
 }
 
 // Measures each corner of the members, and returns the value that a sort would put at that rank.

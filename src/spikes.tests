@@ -58,3 +58,14 @@ test "the tips are just those that the rule gives, in any order of the faces" (
       .filter(index => not scan.triangles[index].corners().any(id => expected.has(id)))
   }
 }
+
+test "so is a single tip that's near the limit, however the other points bunch" (seed: u32) {
+  var rng = random.new(seed), mesh = samples.ball(3 + rng.below(9), 2 + rng.below(4), 1.0)
+  stretch = vec3(rng.float(), rng.float(), rng.float())
+  for edit point in mesh.points { point = point.times(stretch) * rng.float() }
+  tip = rng.below(mesh.points.size)
+  for _ in 0..40 {
+    mesh.points[tip] *= 1.2
+    expect tips_of(mesh, all_of(mesh)).sorted() == tips_by_rule(mesh)
+  }
+}

@@ -26,10 +26,14 @@ pub type Scatter { pub readonly members: List<Size>, area_to: List<F64> }
 
 pub fn Scatter.new(mesh: Mesh, triangles: [Size]) -> Scatter {
   // They go in order of position, so that the order of the file's faces decides nothing.
-  var centers = triangles.map(index => (mesh.face(index).center(), index))
-  parallel.sort_by(edit centers, ((at, _)) => (at.x, at.y, at.z))
-  members = centers.map(((_, index)) => index)
+  var by_x = triangles.map(index => (mesh.face(index).center().x, index))
+  parallel.sort_with(edit by_x, ((x, one), (other_x, other)) => {
+    if x != other_x { return x < other_x }
+    (at, other_at) = (mesh.face(one).center(), mesh.face(other).center())
+    (at.y, at.z) < (other_at.y, other_at.z)
+  })
 
+  members = by_x.map(((_, index)) => index)
   var area = 0.0
   area_to = members.map(index => {
     area += mesh.face(index).area()
