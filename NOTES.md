@@ -5,6 +5,8 @@
   wall is listed so, the order of the listings decides whether it's a cavity or a loose fragment, and a
   fragment's spikes aren't reported. That's an exception to rule 21. It's kept, since a later copy has
   never had a say, and such a scan is never sound either way.
+- Is a dome that faces away from a mirrored fossil, and surrounds most of it, an acceptable limit too? It
+  can't be told from a holed bone with a large cavity, so it's taken for one.
 
 ## Rules that must always hold
 1. An edge is called open exactly when one triangle uses it.

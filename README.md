@@ -61,8 +61,8 @@ Shorter spikes aren't found, though they change the volume: a 6 mm cube with one
 sound. And a real spine that's drawn with a few very long faces is reported as a spike.
 
 The order of the faces doesn't decide which points are spikes, or which piece is the bone, except between
-equal areas. But a face that's listed both ways round faces as its first listing does, which can decide
-whether its shell is a cavity.
+equal areas, as where just half of a shell is turned over. But a face that's listed both ways round faces
+as its first listing does, which can decide whether its shell is a cavity, and so has its spikes reported.
 
 ### Which side is the inside
 A piece that lacks up to a tenth of its surface has an inside, however long, thin or curved it is.
@@ -276,5 +276,6 @@ also turns a thin ring of that size inside-out, and riddles it with holes. test/
 spike out of a closed one, test/large_mirror.py mirrors a damaged one and repeats its faces, and
 test/even_speed.py times scans that are awkward for floats. test/large_mend.py mends the damaged one
 over an old file, and bones of 30,000 faces that have lost 2% of them. test/large_seam.py gives a million
-faces their own points, and mends them with and without `--weld`. Indexes and overflow are checked at
-run time where they aren't proved.
+faces their own points, and mends them with and without `--weld`. test/large_nest.py lists a million
+faces in 1,000 strips and then shuffled, with cavities that cross and a stray patch. Indexes and overflow
+are checked at run time where they aren't proved.

@@ -1,4 +1,6 @@
 # Reviews
+Bugs 1, 2, 4 and 5 below have since been fixed, and mending now keeps a fossil that has more faces than
+the piece that's called the bone. Bugs 3 and 6 are open.
 
 ## 2027-01-08, of 511a1c3
 I found three bugs. Nothing went wrong in these:
