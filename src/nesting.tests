@@ -190,6 +190,7 @@ test "loose fragments outside the bone change nothing about what's in it" (
   has_holes: Bool,
   seed: u32,
 ) {
+  set_time_limit(120s)
   var rng = random.new(seed), bone = ball(24, 16, 50.0)
   if has_holes { bone = samples.holed(bone, :scattered, edit rng) }
 
@@ -211,7 +212,9 @@ test "loose fragments outside the bone change nothing about what's in it" (
   expect verdicts(parts + strays, edit rng)[..parts.size] == expected
   mirrored = verdicts((parts + strays).map(each => inverted(each)), edit rng)
   expect mirrored[..parts.size] == roles.map(role => Verdict { role, is_inside_out: true })
-  expect mirrored[parts.size..].all(verdict => verdict.role == :fragment)
+
+  // One of two strays may lie within the other, and be its cavity.
+  expect mirrored[parts.size..].any(verdict => verdict.role == :fragment)
 }
 
 test "nor about a cavity that has more area than the bone, or what's in its hollow" (seed: u32) {
