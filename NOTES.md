@@ -76,7 +76,7 @@
   that's too open to have an inside holds nothing by itself, even in the bone.
 - A shell that no one piece holds is still in the solid if several open pieces surround it together, as
   where holes or seams have cut a skin apart. If it has more area than they each have, they have to fill
-  four fifths of its view.
+  three quarters of its view.
 - A shell inside the bone is a cavity if it faces its own interior, and a fragment if it faces out. One
   that's directly in a cavity's hollow, or in such a fragment, is a fragment whichever way it faces,
   even in a mirrored bone.

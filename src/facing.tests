@@ -224,6 +224,20 @@ test "a bone that faces outward has nothing inside-out, even if its holes cut it
   expect facing_of(samples.without(bone, samples.pick_holes(bone, holes, edit rng))).flipped == []
 }
 
+test "nor has a folded plate whose troughs are cut off, and pass for cavities" {
+  var rng = random.new(each(65, 66, 155, 268, 1025))
+  bone = samples.thin_bone(:folded_plate, edit rng)
+  sides = samples.without(bone, samples.pick_holes(bone, :smallest, edit rng))
+  expect facing_of(sides).flipped == []
+}
+
+test "nor has a skull cap whose hollow side is cut off, and has more area than the rest" {
+  var rng = random.new(each(658, 764, 808))
+  bone = samples.thin_bone(:skull_cap, edit rng)
+  sides = samples.without(bone, samples.pick_holes(bone, :outermost, edit rng))
+  expect facing_of(sides).flipped == []
+}
+
 test "a shell at the mouth of a tube is a cavity just if it's walled in on four sides" {
   tube = samples.without(samples.cube(100.0), [0, 1, 2, 3])
   is_inside = each(true, false)

@@ -3,10 +3,10 @@ import parallel
 import ./partition { Partition }
 import ./spikes
 import ./volumes { Side }
-import ./walls { Layout }
+import ./walls { Layout, Shell }
 
 // A skin that has lost a tenth of its surface still fills this much of the view from within.
-const least_share_of_skin = 0.8
+const least_share_of_skin = 0.75
 
 // `sides` has one for each of the layout's sheets.
 pub data Nest { layout: Layout, by_piece: read Partition, sides: [Side] }
@@ -126,7 +126,11 @@ fn Nest.add_holders(self, edit holders: [List<Size>], pieces: [Size], parts: [Pa
   // Below, `nth` is a position in these three lists.
   chosen = pieces.filter(piece => not is_patch[piece])
   shells = parallel.map(chosen, piece => @layout.shell(parts[piece].sheets, parts[piece].faces_in))
-  near = parallel.map(shells, shell => @layout.sheets_near(shell).map(sheet => @piece_of(sheet)))
+  near = parallel.filled_by(chosen.size, nth => {
+    @layout.sheets_near(shells[nth])
+      .map(sheet => @piece_of(sheet))
+      .filter(other => other != chosen[nth])
+  })
 
   var candidates = Map<Size, List<Size>>()
   for nth, piece in chosen {
@@ -144,25 +148,43 @@ fn Nest.add_holders(self, edit holders: [List<Size>], pieces: [Size], parts: [Pa
     for nth in found { holders[chosen[nth]].push(holder) }
   }
 
-  // Holes or seams can cut a skin into open pieces, none of which holds a shell by itself. If
-  // together they do, the largest that's near it stands for them.
-  var stand_ins = Map<Size, Size>()
-  for nth, piece in chosen {
-    open = Set.of(near[nth] + [piece]).keys().filter(each => parts[each].has_gaps)
-    if holders[piece].is_empty() and open.size > 1 {
-      stand_ins[nth] = largest(open.filter(each => each != piece), parts) else panic("one is left")
-    }
-  }
+  @add_cut_skin(edit holders, chosen, shells, near, parts)
+}
 
-  if stand_ins.is_empty() { return }
-  skin = @layout.wall(parts.filter(part => part.has_gaps).flat_map(part => part.sheets))
-  held_together = @layout.within(skin, shells, stand_ins.keys())
+// Holes or seams can cut a skin into open pieces, none of which holds a shell by itself. This gives
+// a holder to each chosen piece that they hold together.
+fn Nest.add_cut_skin(
+  self,
+  edit holders: [List<Size>],
+  chosen: [Size],
+  shells: [Shell],
+  near: [List<Size>],
+  parts: [Part],
+) {
+  open = numbers(parts.size).filter(piece => parts[piece].has_gaps)
+  open_near = near.map(others => Set.of(others.filter(other => parts[other].has_gaps)))
+  unheld = numbers(chosen.size).filter(nth => {
+    holders[chosen[nth]].is_empty() and open_near[nth].size + Int(parts[chosen[nth]].has_gaps) > 1
+  })
 
-  // A piece with more area than that one may be the bone, beneath several stray patches.
-  doubtful = held_together.filter(nth => parts[chosen[nth]].area > parts[stand_ins[nth]].area)
-  shares = @layout.surrounded(skin, shells, doubtful)
-  for nth in held_together {
-    if shares.get(nth) is some(share) and share < least_share_of_skin { continue }
-    holders[chosen[nth]].push(stand_ins[nth])
+  if unheld.is_empty() { return }
+  skin = @layout.wall(open.flat_map(piece => parts[piece].sheets))
+  var within = @layout.within(skin, shells, unheld)
+
+  // A piece with more area than any of those near it may be the bone, beneath stray patches.
+  shares = @layout.surrounded(skin, shells, within.filter(nth => {
+    open_near[nth].all(other => parts[other].area < parts[chosen[nth]].area)
+  }))
+
+  within.retain(nth => not (shares.get(nth) is some(share) and share < least_share_of_skin))
+
+  // One piece stands for the whole skin. It mustn't be a pit that passes for a cavity itself.
+  inner = Set.of(within.map(nth => chosen[nth]))
+  outer = Set.of(open.filter(piece => holders[piece].is_empty() and not inner.has(piece)))
+  any_outer = largest(outer.keys(), parts) else return
+  for nth in within {
+    holders[chosen[nth]].push(
+      largest(open_near[nth].intersection(outer).keys(), parts) else any_outer
+    )
   }
 }
