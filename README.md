@@ -90,7 +90,7 @@ A loose fragment that's mostly outside the bone, open or closed, has no say in w
 bone. The limit is a dome that faces the fossil and surrounds about half of it or more. That looks like a
 mirrored bone with a cavity, so the fossil is taken for the cavity, mending turns it inside-out, and its
 own cavities may be dropped. So it is with a mirrored fossil in a dome that faces away from it, and
-several patches count as a dome if they add up to three quarters of one that's closed. Cut the dome away first.
+several patches count as a dome if they surround three quarters of it. Cut the dome away first.
 
 ### Where a report can mislead
 - The bone is the piece with the most area. If a turntable in the scan has more, the fossil is called a

@@ -21,6 +21,9 @@ data Part {
   has_gaps: Bool,
 }
 
+// The pieces that one lies within. If it's only within several together, one stands for them all.
+data Holders { pieces: List<Size> = [], is_stand_in: Bool = false }
+
 // Returns whether each sheet is the wall of a cavity.
 pub fn Nest.cavities(self) -> List<Bool> {
   if @sides.size == 1 or not @sides.has(:inward) { return List.filled(@sides.size, false) }
@@ -46,13 +49,14 @@ fn is_cavity(faces_in: Bool, around: [Size], parts: [Part]) -> Bool {
 // The pieces around each piece, from the outermost in. They begin with the holder that would be
 // chosen as the bone, and each lies within all the earlier ones. So a holder that's mostly outside
 // the bone has no say in what the bone holds.
-fn layers_of(parts: [Part], holders: [List<Size>]) -> List<List<Size>> {
+fn layers_of(parts: [Part], holders: [Holders]) -> List<List<Size>> {
   var layers = List.filled(parts.size, List<Size>())
   for piece in widest_first(numbers(parts.size), parts) {
-    solids = holders[piece].filter(each => not is_cavity(parts[each].faces_in, layers[each], parts))
+    solids =
+      holders[piece].pieces.filter(each => not is_cavity(parts[each].faces_in, layers[each], parts))
     var around: List<Size> = [largest(solids, parts) else continue]
-    for holder in widest_first(holders[piece], parts) {
-      if layers[holder] == around { around.push(holder) }
+    for holder in widest_first(holders[piece].pieces, parts) {
+      if layers[holder] == around and not holders[holder].is_stand_in { around.push(holder) }
     }
 
     layers[piece] = around
@@ -104,19 +108,22 @@ fn Nest.buried(self, sheets: [Size]) -> Set<Size> {
 }
 
 // For each piece, the others that it lies within. They're left out where they can't matter.
-fn Nest.holders(self, parts: [Part]) -> List<List<Size>> {
+fn Nest.holders(self, parts: [Part]) -> List<Holders> {
   has_inward = parts.map(part => @has_inward(part.sheets))
   inward = numbers(parts.size).filter(piece => has_inward[piece])
-  var holders = List.filled(parts.size, List<Size>())
+  var holders = List.filled(parts.size, Holders {})
   @add_holders(edit holders, inward, parts)
 
   // If those are all plain cavities, nothing has been turned over, so no other piece is a cavity.
-  if inward.all(piece => holders[piece] is [only] and not has_inward[only]) { return holders }
+  if inward.all(piece => holders[piece].pieces is [only] and not has_inward[only]) {
+    return holders
+  }
+
   @add_holders(edit holders, numbers(parts.size).filter(piece => not has_inward[piece]), parts)
   holders
 }
 
-fn Nest.add_holders(self, edit holders: [List<Size>], pieces: [Size], parts: [Part]) {
+fn Nest.add_holders(self, edit holders: [Holders], pieces: [Size], parts: [Part]) {
   // A patch that's too open to have an inside is no cavity, and holds nothing unless it's the bone.
   likely_bone = largest(numbers(parts.size), parts) else panic("a sheet faces inward")
   is_patch = List.filled_by(parts.size, piece => {
@@ -145,7 +152,7 @@ fn Nest.add_holders(self, edit holders: [List<Size>], pieces: [Size], parts: [Pa
   })
 
   for (holder, found) in held {
-    for nth in found { holders[chosen[nth]].push(holder) }
+    for nth in found { holders[chosen[nth]].pieces.push(holder) }
   }
 
   @add_cut_skin(edit holders, chosen, shells, near, parts)
@@ -155,7 +162,7 @@ fn Nest.add_holders(self, edit holders: [List<Size>], pieces: [Size], parts: [Pa
 // a holder to each chosen piece that they hold together.
 fn Nest.add_cut_skin(
   self,
-  edit holders: [List<Size>],
+  edit holders: [Holders],
   chosen: [Size],
   shells: [Shell],
   near: [List<Size>],
@@ -164,7 +171,8 @@ fn Nest.add_cut_skin(
   open = numbers(parts.size).filter(piece => parts[piece].has_gaps)
   open_near = near.map(others => Set.of(others.filter(other => parts[other].has_gaps)))
   unheld = numbers(chosen.size).filter(nth => {
-    holders[chosen[nth]].is_empty() and open_near[nth].size + Int(parts[chosen[nth]].has_gaps) > 1
+    holders[chosen[nth]].pieces.is_empty()
+      and open_near[nth].size + Int(parts[chosen[nth]].has_gaps) > 1
   })
 
   if unheld.is_empty() { return }
@@ -180,11 +188,10 @@ fn Nest.add_cut_skin(
 
   // One piece stands for the whole skin. It mustn't be a pit that passes for a cavity itself.
   inner = Set.of(within.map(nth => chosen[nth]))
-  outer = Set.of(open.filter(piece => holders[piece].is_empty() and not inner.has(piece)))
+  outer = Set.of(open.filter(piece => holders[piece].pieces.is_empty() and not inner.has(piece)))
   any_outer = largest(outer.keys(), parts) else return
   for nth in within {
-    holders[chosen[nth]].push(
-      largest(open_near[nth].intersection(outer).keys(), parts) else any_outer
-    )
+    stand_in = largest(open_near[nth].intersection(outer).keys(), parts) else any_outer
+    holders[chosen[nth]] = Holders { pieces: [stand_in], is_stand_in: true }
   }
 }

@@ -304,3 +304,16 @@ test "two patches that face the bone don't make it a cavity, but two halves of a
   expect verdicts([inverted(ball(24, 16, 40.0))] + halves[..], edit rng)[0]
     == Verdict { role: :cavity }
 }
+
+test "nor do patches that lie over each other, though they add up to most of a skin" (seed: u32) {
+  var rng = random.new(seed)
+  patches = [51.0, 52.0].map(radius => inverted(cap(radius, 8.0)))
+  expect verdicts([ball(24, 16, 50.0)] + patches, edit rng)[0] == Verdict { role: :bone }
+}
+
+test "a patch that's beneath another isn't taken to be within a bone that has holes" (seed: u32) {
+  var rng = random.new(seed)
+  bone = samples.holed(ball(24, 16, 50.0), :scattered, edit rng)
+  parts = [bone, inverted(ball(8, 6, 1.0, 46.0)), cap(51.0, 5.0), cap(52.0, 15.0)]
+  expect verdicts(parts, edit rng)[..2] == [Verdict { role: :bone }, Verdict { role: :cavity }]
+}

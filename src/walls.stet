@@ -126,7 +126,8 @@ pub fn Layout.surrounded(self, wall: Wall, shells: [Shell], chosen: [Size]) -> M
   for nth, number in chosen {
     shell = shells[number]
     own = if wall.sheets.has_all(shell.sheets) { shell.own_winding } else { 0.0 }
-    shares[number] = wall.depth(windings[first..first + counts[nth]].sum() / F64(counts[nth]) - own)
+    depths = windings[first..first + counts[nth]].map(turns => wall.depth(turns - own))
+    shares[number] = depths.sum() / F64(depths.size)
     first += counts[nth]
   }
 
