@@ -1,45 +1,33 @@
 # Notes
 
-## Open questions
-- Should a face that's listed both ways round still face as its first listing does? If most of a cavity's
-  wall is listed so, the order of the listings decides whether it's a cavity or a loose fragment, and a
-  fragment's spikes aren't reported. That's an exception to rule 21. It's kept, since a later copy has
-  never had a say, and such a scan is never sound either way.
-- Is a dome that faces away from a mirrored fossil, and surrounds most of it, an acceptable limit too? It
-  can't be told from a holed bone with a large cavity, so it's taken for one.
-
 ## Rules that must always hold
 1. An edge is called open exactly when one triangle uses it.
 2. A tunnel through the bone with a complete wall is never reported as a hole.
 3. Volume is given only for pieces that are closed and consistently oriented.
 4. Faces that pass through each other are always found, and faces that merely adjoin never are.
-5. Turning over the patches that are called inside-out leaves the surface facing the right way.
-6. Every defect is in exactly one place, near that place's coordinates, and larger places come first.
-7. A file with a defect, or one that can't be read in full, is never called sound.
-8. On a bone that lacks at most a tenth of its surface, the faces called inside-out are exactly those
-   that face into it. The limit is a bone with most of its area within it, as in a sponge or a tight
-   scroll, where a tenth can be half of its outer skin or more. What's left may then seem too open to
-   judge, or even look like the wall of a cavity and be judged the wrong way round.
-9. Holes of that size never get a bone that faces the right way called inside-out, even a thin, curved
-   one such as a skull cap. Sponges and scrolls are the limit here too, as in rule 8.
+5. Every defect is in exactly one place, near that place's coordinates, and larger places come first.
+6. A file with a spike or any other defect, or one that can't be read in full, is never called sound.
+7. Turning over the patches that are called inside-out leaves the surface facing the right way. On a bone
+   that lacks at most a tenth of its surface, even a thin, curved one such as a skull cap, they're exactly
+   the faces that face into it. The limits are sponges, tight scrolls and small parts between branching
+   edges, as README.md says.
+8. Turning over every face of a sound scan gets every face called inside-out, and changes no piece's role.
+9. A cavity that's mostly in solid bone stays one, despite crossings or loose fragments outside. The limit
+   is a dome that faces the fossil and surrounds most of it, or the mirror image of such a scan.
 10. Listing a face again never hides or changes a hole.
-11. A scan with a spike is never called sound.
-12. Turning over every face of a sound scan gets every face called inside-out, and changes no piece's
-    role.
-13. Mending loses no bone. The scan's own file is never changed, even with `--replace`, no point moves,
-    and the only faces dropped are spare ones and specks.
-14. A lid never makes a defect: it crosses nothing, has no face without area, and leaves none of its
+11. Reordering a scan's faces never changes its spikes, or which piece is the bone, except between equal
+    areas. The other exception is a face that's listed both ways round, which faces as its first listing
+    does.
+12. Mending loses no bone. No point moves, and the only faces dropped are spare ones and specks. It never
+    drops a loose fragment that has more faces than the bone, once spare faces are gone. Nor does it drop
+    or cover over a part that only an unjoined seam cuts off: without `--weld`, it refuses a scan with
+    such a seam, though never for other doubled points.
+13. A lid never makes a defect: it crosses nothing, has no face without area, and leaves none of its
     edges open, branching or twisted.
-15. What's reported after mending is exactly what checking OUT reports.
-16. Mending never drops or covers over a part of the bone that only an unjoined seam cuts off. Without
-    `--weld` it refuses a scan with such a seam, and other doubled points never stop it.
-17. OUT is only ever the whole old file or the whole new copy, even if the run fails or is killed.
-18. Without `--replace`, no file is ever replaced.
-19. Mending never drops a loose fragment that has more faces than the bone, once spare faces are gone.
-20. A cavity that's mostly in solid bone stays one, despite crossings or loose fragments outside. The limit
-    is a dome that faces the fossil and surrounds most of it, or the mirror image of such a scan.
-21. Reordering a scan's faces never changes its spikes, or which piece is the bone, except between equal
-    areas.
+14. What's reported after mending is exactly what checking OUT reports.
+15. No file is ever replaced without `--replace`, and the scan's own file is never changed even with it.
+    The limits are a scan that's piped in and a killed run's hidden file, as README.md says.
+16. OUT is only ever the whole old file or the whole new copy, even if the run fails or is killed.
 
 ## Other rules
 - The only format is Wavefront OBJ.
