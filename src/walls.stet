@@ -23,6 +23,7 @@ pub data Layout {
 
 // Some sheets, as a thing that may lie within a wall.
 pub data Shell {
+  number: Size,  // That of the piece or the single sheet that it's made of.
   sheets: Set<Size>,
   crossed: Set<Size>,  // The other sheets that it crosses.
   bounds: Bounds<F64>,
@@ -33,13 +34,14 @@ pub data Shell {
 // Some sheets, as a thing that shells may lie within.
 pub data Wall { sheets: Set<Size>, bounds: Bounds<F64>, has_gaps: Bool }
 
-pub fn Layout.shell(self, sheets: [Size], faces_in: Bool) -> Shell {
+pub fn Layout.shell(self, number: Size, sheets: [Size], faces_in: Bool) -> Shell {
   body = sheets.flat_map(sheet => @bodies[sheet])
   crossed = @crossed_by(body, Set.of(sheets))
 
   // Where a shell passes through itself, its own winding is a turn off.
   members = if crossed.is_empty() { sheets.flat_map(sheet => @witnesses[sheet]) } else { body }
   Shell {
+    number,
     sheets: Set.of(sheets),
     crossed,
     bounds: @surface.mesh.bounds(members),
@@ -94,45 +96,48 @@ pub fn Layout.sheets_near(self, shell: Shell) -> Set<Size> {
   sheets
 }
 
-// The numbers of the chosen shells that lie within the wall, with most of their area if they cross
-// it. A shell may be part of the wall, and then only the rest of the wall counts.
-pub fn Layout.within(self, wall: Wall, shells: [Shell], chosen: [Size]) -> List<Size> {
-  near = chosen.filter(number => shells[number].bounds.intersects(wall.bounds))
-  surrounded = @surrounded(wall, shells, near.filter(number => {
-    wall.has_gaps and not wall.is_crossed_by(shells[number])
-  }))
+// A shell is surely inside a wall with gaps that fills over this much of its view, and surely
+// outside one that fills under that much. In between, it's at the mouth of a hole, and rays decide.
+const share_surely_inside = 0.5
+const share_surely_outside = 0.1
 
-  parallel.filter(near, number => match surrounded.get(number) {
-    // Between these, the shell is at the mouth of a hole, and could be on either side of it.
-    some(share) if share > 0.5 => true
-    some(share) if share < 0.1 => false
-    else => @is_mostly_walled_in(shells[number], wall)
+// The numbers of the shells that lie within the wall, with most of their area if they cross it. A
+// shell may be part of the wall, and then only the rest of the wall counts.
+pub fn Layout.within(self, wall: Wall, shells: [read Shell]) -> List<Size> {
+  near = shells.filter(shell => shell.bounds.intersects(wall.bounds))
+  shares = @surrounded(wall, near.filter(shell => wall.has_gaps and not wall.is_crossed_by(shell)))
+  inside = parallel.filter(near, shell => match shares.get(shell.number) {
+    some(share) if share > share_surely_inside => true
+    some(share) if share < share_surely_outside => false
+    else => @is_mostly_walled_in(shell, wall)
   })
+
+  inside.map(shell => shell.number)
 }
 
 fn Wall.is_crossed_by(self, shell: Shell) -> Bool { shell.crossed.any(sheet => @sheets.has(sheet)) }
 
-// How much of each chosen shell's view the wall fills, from 0 outside it to 1 inside.
-pub fn Layout.surrounded(self, wall: Wall, shells: [Shell], chosen: [Size]) -> Map<Size, F64> {
-  if chosen.is_empty() { return Map() }
+// By each shell's number, how much of its view the wall fills, from 0 outside it to 1 inside.
+pub fn Layout.surrounded(self, wall: Wall, shells: [read Shell]) -> Map<Size, F64> {
+  if shells.is_empty() { return Map() }
 
-  counts = chosen.map(number => min(shells[number].scatter.members.size.ceil_div(4), most_spots))
   var spots = List<Spot>(), shares = Map<Size, F64>(), first = 0
-  for nth, number in chosen {
-    spots.extend(shells[number].scatter.spots(@surface.mesh, counts[nth]))
+  for shell in shells {
+    spots.extend(shell.scatter.spots(@surface.mesh, shell.spot_count()))
   }
 
   windings = @surface.around(@triangles_of(wall.sheets.keys()), spots)
-  for nth, number in chosen {
-    shell = shells[number]
+  for shell in shells {
     own = if wall.sheets.has_all(shell.sheets) { shell.own_winding } else { 0.0 }
-    depths = windings[first..first + counts[nth]].map(turns => wall.depth(turns - own))
-    shares[number] = depths.sum() / F64(depths.size)
-    first += counts[nth]
+    depths = windings[first..first + shell.spot_count()].map(turns => wall.depth(turns - own))
+    shares[shell.number] = depths.sum() / F64(depths.size)
+    first += depths.size
   }
 
   shares
 }
+
+fn Shell.spot_count(self) -> Size { min(@scatter.members.size.ceil_div(4), most_spots) }
 
 // How far inside the wall a spot is that it winds around so many times. Where a sheet passes
 // through itself, two turns are still inside. But a wall's sheets may each face either way, so
