@@ -1,21 +1,27 @@
-// Finds the patches of a surface that are inside-out.
+// Finds the patches of a surface that are inside-out, and the walls of its cavities. The two go
+// together, since a cavity's wall is right to face its own interior.
 //
-// A patch is a set of triangles joined through agreeing edges, and a sheet is a set of patches
-// joined through clashing ones. A sheet's patches fall into two camps that face opposite ways, and
-// one of the camps is wrong.
+// sheets.stet, nesting.stet and walls.stet help with that, and share these terms. Three are sets of
+// triangles, each of which lies within the next:
+// - A *patch* is joined through agreeing edges, so all of it faces one way.
+// - A *sheet* is joined through clashing edges too. Its patches fall into two *camps* that face
+//   opposite ways, and one of the camps is wrong. Its *body* is what's left without its spikes.
+// - A *piece* is joined through branching edges too. It's the bone, a cavity or a loose fragment.
+//
+// The other two are the roles in the question of whether some sheets lie within others:
+// - A *shell* is the sheets that may be inside.
+// - A *wall* is the sheets that may be around them.
 import graph { UnionFind }
 import extra/space/bvh
 import ./copies { Copies }
-import ./crossings { Crossings, Fault }
+import ./crossings { Crossings }
 import ./edges { Edge, EdgeTable, Usage }
 import ./mesh { Mesh, Triangle }
 import ./nesting { Nest }
 import ./partition { Partition }
-import ./rims
+import ./sheets { Camp }
 import ./spikes
-import ./volumes { Side }
 import ./walls { Layout }
-import ./winding { Scatter, Surface, most_spots }
 
 part proofs/facing
 
@@ -50,47 +56,32 @@ pub fn sheets_of(table: EdgeTable, count: Size) -> Partition {
 pub fn inspect(
   mesh: Mesh,
   table: EdgeTable,
-  sheets: Partition,
+  by_sheet: Partition,
   by_piece: Partition,
   tree: bvh.Tree,
   crossings: Crossings,
 ) -> Facing {
   proved require is_within(table, mesh.triangles.size)
-  proved require sheets.group_of.size == mesh.triangles.size
-  proved require spans(sheets.group_of, table, joins_clashing: true)
+  proved require by_sheet.group_of.size == mesh.triangles.size
+  proved require spans(by_sheet.group_of, table, joins_clashing: true)
   claim mends(result, table)
 
-  count = mesh.triangles.size
-  patches = group_triangles(table, count, joins_clashing: false)
+  patches = group_triangles(table, mesh.triangles.size, joins_clashing: false)
   (camp_of_patch, twisted) = sort_into_camps(table, patches)
-  border = Set.of(edges.with_joint(table, :open) + edges.with_joint(table, :branching))
-
-  faults = crossings.faults(mesh)
-  bodies = sheets.groups.map(sheet => spikes.body(mesh, sheet))
-  witnesses = bodies.map(body => witnesses_of(body, faults))
-  outlines = sheets.groups.map(sheet => outline_of(mesh, sheet, border))
   camps = patches.group_of.map(patch => camp_of_patch[patch])
-  larger_camps = witnesses.map(members => {
-    mesh.area(members.filter(index => camps[index])) >= mesh.area(members) / 2.0
+
+  layout = Layout(mesh, table, tree, crossings, by_sheet, camps)
+  is_cavity = Nest { layout, by_piece }.cavities()
+  is_wrong = List.filled_by(mesh.triangles.size, index => {
+    sheet = by_sheet.group_of[index]
+    camps[index] != layout.sheets[sheet].right_camp(is_cavity[sheet])
   })
 
-  // On this surface, all of a sheet faces the way that its larger camp does.
-  is_turned = List.filled_by(count, index => camps[index] != larger_camps[sheets.group_of[index]])
-  surface = Surface { mesh, is_turned }
-  sides = List.filled_by(sheets.groups.size, number => {
-    side_of(surface, sheets.groups[number], witnesses[number], outlines[number], faults)
-  })
-
-  has_gaps = outlines.map(outline => not outline.is_empty())
-  layout = Layout { surface, tree, sheets, faults, bodies, witnesses, has_gaps }
-  is_cavity = Nest { layout, by_piece, sides }.cavities()
-  is_inside_out =
-    List.filled_by(sheets.groups.size, number => (sides[number] == :inward) != is_cavity[number])
-  is_wrong =
-    List.filled_by(count, index => is_turned[index] != is_inside_out[sheets.group_of[index]])
-  flipped = patches_where(patches, is_wrong)
-  lines_cavity = sheets.group_of.map(sheet => is_cavity[sheet])
-  Facing { flipped, twisted, lines_cavity }
+  Facing {
+    flipped: patches_where(patches, is_wrong),
+    twisted,
+    lines_cavity: by_sheet.group_of.map(sheet => is_cavity[sheet]),
+  }
 }
 
 // Turns the facing of the originals, whose edges are in the table, into that of all the triangles.
@@ -152,9 +143,6 @@ fn patches_of(
 pub fn Facing.is_cavity(self, mesh: Mesh, piece: [Size]) -> Bool {
   spikes.is_mostly(mesh, piece, index => @lines_cavity[index])
 }
-
-// Which camp is true and which is false is arbitrary.
-type Camp = Bool
 
 spec fn is_within(table: EdgeTable, count: Size) -> Bool {
   every edge: Edge {
@@ -286,65 +274,4 @@ fn sort_into_camps(table: EdgeTable, patches: Partition) -> (List<Camp>, List<Ed
 
   roots = sides.labels(2 * patches.groups.size)
   (List.filled_by(patches.groups.size, patch => roots[2 * patch] % 2 == 0), twisted)
-}
-
-// The triangles that a sheet is judged from: those that are clearest of its crossings.
-fn witnesses_of(body: [Size], faults: [Fault]) -> List<Size> {
-  for fault in [Fault.apart, Fault.beside] {
-    chosen = body.filter(index => faults[index] == fault)
-    if not chosen.is_empty() { return chosen }
-  }
-
-  body
-}
-
-fn side_of(
-  surface: Surface,
-  sheet: [Size],
-  witnesses: [Size],
-  outline: [Edge],
-  faults: [Fault],
-) -> Side {
-  mesh = surface.mesh
-
-  // What pokes through a sheet has a negative volume, which can be larger than the bone's. So one
-  // with crossings is judged like an open one, if any of it is clear of them.
-  is_partly_faulty =
-    sheet.any(index => faults[index] == :faulty) and faults[witnesses[0]] != :faulty
-  if outline.is_empty() and not is_partly_faulty {
-    center = mesh.bounds(sheet).center()
-    return volumes.enclosed(sheet, center, index => surface.face(index)).side
-  }
-
-  // A volume is no guide here, since a lid on a hole can cut off more than a thin bone holds.
-  gap_area = rims.trace(outline).rims.sum(rim => rim.area(mesh.points))
-  enclosed = enclosure(surface, sheet, witnesses)
-  least = least_enclosure(gap_area, mesh.area(witnesses))
-  if enclosed < -least { :inward } else if enclosed > least { :outward } else { :neither }
-}
-
-// How much of the view from behind the witnesses a sheet fills, on average. That's 1 if it's
-// closed, 0.64 for a hemisphere and 0 if it's flat. It's negative if the sheet faces inward.
-fn enclosure(surface: Surface, sheet: [Size], witnesses: [Size]) -> F64 {
-  spots = Scatter(surface.mesh, witnesses).spots(surface.mesh, min(4 * sheet.size, most_spots))
-  2.0 * surface.around(sheet, spots).sum() / F64(spots.size)
-}
-
-// How enclosed a sheet has to be to have an inside. Little is asked if its gaps are small, since a
-// hole in a folded bone lays many layers bare. But gaps that measure large don't rule an inside
-// out: a narrow strip that's missing all around a ring has two rims as wide as the ring.
-fn least_enclosure(gap_area: F64, area: F64) -> F64 {
-  if gap_area <= area / 8.0 { 0.1 } else { 0.55 }
-}
-
-fn outline_of(mesh: Mesh, sheet: [Size], border: Set<Edge>) -> List<Edge> {
-  var outline = List<Edge>()
-  for index in sheet {
-    for edge in edges.sides(mesh.triangles[index]) {
-      if border.has(edge) { outline.push(edge) }
-    }
-  }
-
-  // Where rims touch, the order of their edges decides how they're traced.
-  outline.sorted_by(edge => (edge.low, edge.high))
 }

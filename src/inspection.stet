@@ -169,10 +169,10 @@ fn survey(mesh: Mesh) -> Survey {
   table = edges.tabulate(mesh.triangles)
   tree = mesh.box_tree()
   by_piece = pieces.split(mesh, table)
-  sheets = facing.sheets_of(table, mesh.triangles.size)
+  by_sheet = facing.sheets_of(table, mesh.triangles.size)
   crossed = crossings.find(mesh, tree)
-  facings = facing.inspect(mesh, table, sheets, by_piece, tree, crossed)
-  openings = trace_openings(table, sheets, by_piece)
+  facings = facing.inspect(mesh, table, by_sheet, by_piece, tree, crossed)
+  openings = trace_openings(table, by_sheet, by_piece)
   Survey { table, by_piece, openings, facings, crossed }
 }
 
@@ -205,7 +205,7 @@ fn survey_with_copies(mesh: Mesh, repeats: Copies) -> Survey {
   }
 }
 
-fn trace_openings(table: EdgeTable, sheets: Partition, by_piece: Partition) -> Tracing {
+fn trace_openings(table: EdgeTable, by_sheet: Partition, by_piece: Partition) -> Tracing {
   claim every rim in result.rims {
     rims.is_loop(rim) and every step in rim.steps { rims.times_traced(result, step.edge) > 0 }
   }
@@ -217,7 +217,7 @@ fn trace_openings(table: EdgeTable, sheets: Partition, by_piece: Partition) -> T
 
   // A flap is a small sheet, so its edges come first.
   flaps_first = edges.with_joint(table, :open)
-    .sorted_by(edge => sheets.groups[sheets.group_of[table[edge].first]].size)
+    .sorted_by(edge => by_sheet.groups[by_sheet.group_of[table[edge].first]].size)
   rims.trace_groups(group_edges(flaps_first, table, by_piece))
 }
 

@@ -1,4 +1,5 @@
 // Works out which pieces of a surface lie inside others, and so which sheets line cavities.
+// facing.stet explains the terms.
 import parallel
 import ./partition { Partition }
 import ./spikes
@@ -8,8 +9,7 @@ import ./walls { Layout, Shell }
 // A skin that has lost a tenth of its surface still fills this much of the view from within.
 const least_share_of_skin = 0.75
 
-// `sides` has one for each of the layout's sheets.
-pub data Nest { layout: Layout, by_piece: read Partition, sides: [Side] }
+pub data Nest { layout: read Layout, by_piece: read Partition }
 
 // What's known of a piece before it's compared with the others.
 data Profile {
@@ -40,17 +40,18 @@ fn Holders.has_by_itself(self, piece: Size) -> Bool { self is :pieces(all) and a
 
 // Returns whether each sheet is the wall of a cavity.
 pub fn Nest.cavities(self) -> List<Bool> {
-  if @sides.size == 1 or not @sides.has(:inward) { return List.filled(@sides.size, false) }
+  count = @layout.sheets.size
+  if count == 1 or not @has_inward(numbers(count)) { return List.filled(count, false) }
 
   var sheets_of = List.filled(@by_piece.groups.size, List<Size>())
-  for sheet in 0..@sides.size { sheets_of[@piece_of(sheet)].push(sheet) }
+  for sheet in 0..count { sheets_of[@piece_of(sheet)].push(sheet) }
   profiles = parallel.map(sheets_of, sheets => @profile(sheets))
   layers = layers_of(profiles, @holders(profiles))
-  List.filled_by(@sides.size, sheet => {
+  List.filled_by(count, sheet => {
     piece = @piece_of(sheet)
     is_buried = profiles[piece].buried.has(sheet)
     around = if is_buried { layers[piece] + [piece] } else { layers[piece] }
-    @sides[sheet] != :neither and is_cavity(@sides[sheet] == :inward, around, profiles)
+    @side(sheet) != :neither and is_cavity(@side(sheet) == :inward, around, profiles)
   })
 }
 
@@ -93,36 +94,40 @@ fn largest(pieces: [Size], profiles: [Profile]) -> Size? {
 
 fn numbers(count: Size) -> List<Size> { List.filled_by(count, number => number) }
 
-fn Nest.piece_of(self, sheet: Size) -> Size { @by_piece.group_of[@layout.sheets.groups[sheet][0]] }
+fn Nest.side(self, sheet: Size) -> Side { @layout.sheets[sheet].side }
+
+fn Nest.piece_of(self, sheet: Size) -> Size {
+  @by_piece.group_of[@layout.sheets[sheet].triangles[0]]
+}
 
 fn Nest.profile(self, sheets: [Size]) -> Profile {
   mesh = @layout.surface.mesh
   buried = @buried(sheets)
   skin = @layout.triangles_of(sheets.filter(sheet => not buried.has(sheet)))
-  body = sheets.flat_map(sheet => @layout.bodies[sheet])
+  body = sheets.flat_map(sheet => @layout.sheets[sheet].body)
   Profile {
     sheets,
     buried,
     faces_in: spikes.is_mostly(mesh, skin, index => @faces_in(index)),
     body_area: mesh.area(body),
     body_width: mesh.bounds(body).size().length(),
-    has_gaps: sheets.any(sheet => @layout.has_gaps[sheet]),
+    has_gaps: sheets.any(sheet => @layout.sheets[sheet].has_gaps),
   }
 }
 
 // Whether the triangle faces its sheet's interior, as the file has it.
 fn Nest.faces_in(self, index: Size) -> Bool {
-  (@sides[@layout.sheets.group_of[index]] == :inward) != @layout.surface.is_turned[index]
+  (@side(@layout.sheet_of[index]) == :inward) != @layout.surface.is_turned[index]
 }
 
-fn Nest.has_inward(self, sheets: [Size]) -> Bool { sheets.any(sheet => @sides[sheet] == :inward) }
+fn Nest.has_inward(self, sheets: [Size]) -> Bool { sheets.any(sheet => @side(sheet) == :inward) }
 
 // Those of a piece's sheets that are inside the solid that the others enclose.
 fn Nest.buried(self, sheets: [Size]) -> Set<Size> {
   if sheets.size == 1 or not @has_inward(sheets) { return Set() }
 
-  chosen = sheets.filter(sheet => @sides[sheet] != :neither)
-  shells = chosen.map(sheet => @layout.shell(sheet, [sheet], @sides[sheet] == :inward))
+  chosen = sheets.filter(sheet => @side(sheet) != :neither)
+  shells = chosen.map(sheet => @layout.shell(sheet, [sheet], @side(sheet) == :inward))
   Set.of(@layout.within(@layout.wall(sheets), shells.map(shell => shell)))
 }
 
@@ -165,7 +170,7 @@ fn Search.place(self, pieces: [Size], edit holders: Map<Size, Holders>) {
 // A piece that's too open to have an inside is no cavity, and holds nothing by itself. The largest
 // is let off, since it may be the bone.
 fn Search.is_too_open(self, piece: Size) -> Bool {
-  piece != @largest_piece and @profiles[piece].sheets is [sheet] and @nest.sides[sheet] == :neither
+  piece != @largest_piece and @profiles[piece].sheets is [sheet] and @nest.side(sheet) == :neither
 }
 
 fn Search.guest(self, piece: Size) -> Guest {
@@ -227,7 +232,8 @@ fn Search.within_cut_skin(self, open: [Size], guests: [Guest]) -> Set<Size> {
   within.filter(piece => not (shares.get(piece) is some(share) and share < least_share_of_skin))
 }
 
-// A piece with more area than any open one near it may be the bone, beneath stray patches.
+// A piece with more area than any open one near it may be the bone, beneath loose scraps of
+// surface.
 fn Search.may_be_bone(self, guest: Guest) -> Bool {
   @open_near(guest).all(other => @profiles[other].body_area < @profiles[guest.piece()].body_area)
 }

@@ -1,24 +1,43 @@
-// Decides whether one part of a surface lies within another.
+// Decides whether a shell lies within a wall. facing.stet explains the terms.
 import parallel
 import vectors { Axis, vec3 }
 import extra/space { Bounds }
 import extra/space/bvh
 import ./contact { Facet }
-import ./crossings { Fault }
+import ./crossings { Crossings, Fault }
+import ./edges { EdgeTable }
 import ./exact
-import ./mesh { Point }
+import ./mesh { Mesh, Point }
 import ./partition { Partition }
+import ./sheets { Camp, Sheet }
 import ./winding { Scatter, Spot, Surface, most_spots }
 
-// On `surface`, all of a sheet faces one way. The last three lists have an item for each sheet.
+// A mesh's sheets, and where they lie. Sheets are numbered by their position in the list.
 pub data Layout {
-  surface: Surface,
+  sheets: List<Sheet>,
+  surface: Surface,  // On this, all of a sheet faces the way that its larger camp does.
   tree: read bvh.Tree,
-  sheets: read Partition,
-  faults: [Fault],
-  bodies: [List<Size>],     // Its triangles, without spikes.
-  witnesses: [List<Size>],  // Those of them that are clearest of crossings.
-  has_gaps: [Bool],         // Whether it has an open or a branching edge.
+  // These two have an item for each triangle.
+  sheet_of: [Size],
+  faults: List<Fault>,
+}
+
+pub fn Layout.new(
+  mesh: Mesh,
+  table: EdgeTable,
+  tree: bvh.Tree,
+  crossings: Crossings,
+  by_sheet: Partition,
+  camps: [Camp],
+) -> Layout {
+  border = Set.of(edges.with_joint(table, :open) + edges.with_joint(table, :branching))
+  faults = crossings.faults(mesh)
+  var surface = Surface(mesh), judged = List<Sheet>()
+  for group in by_sheet.groups {
+    judged.push(sheets.judge(group, camps, faults, border, edit surface))
+  }
+
+  Layout { sheets: judged, surface, tree, sheet_of: by_sheet.group_of, faults }
 }
 
 // Some sheets, as a thing that may lie within a wall.
@@ -35,11 +54,16 @@ pub data Shell {
 pub data Wall { sheets: Set<Size>, bounds: Bounds<F64>, has_gaps: Bool }
 
 pub fn Layout.shell(self, number: Size, sheets: [Size], faces_in: Bool) -> Shell {
-  body = sheets.flat_map(sheet => @bodies[sheet])
+  body = sheets.flat_map(sheet => @sheets[sheet].body)
   crossed = @crossed_by(body, Set.of(sheets))
 
   // Where a shell passes through itself, its own winding is a turn off.
-  members = if crossed.is_empty() { sheets.flat_map(sheet => @witnesses[sheet]) } else { body }
+  members = if crossed.is_empty() {
+    sheets.flat_map(sheet => @sheets[sheet].witnesses)
+  } else {
+    body
+  }
+
   Shell {
     number,
     sheets: Set.of(sheets),
@@ -58,7 +82,7 @@ fn Layout.crossed_by(self, triangles: [Size], own_sheets: Set<Size>) -> Set<Size
     facet = Facet.of(face) else continue
     @tree.query_box(face.bounds(), edit near)
     for other in near {
-      sheet = @sheets.group_of[other]
+      sheet = @sheet_of[other]
       if own_sheets.has(sheet) or crossed.has(sheet) { continue }
       if Facet.of(@surface.mesh.face(other)) is some(theirs) and facet.crosses(theirs) {
         _ = crossed.add(sheet)
@@ -73,12 +97,12 @@ pub fn Layout.wall(self, sheets: [Size]) -> Wall {
   Wall {
     sheets: Set.of(sheets),
     bounds: @surface.mesh.bounds(@triangles_of(sheets)),
-    has_gaps: sheets.any(sheet => @has_gaps[sheet]),
+    has_gaps: sheets.any(sheet => @sheets[sheet].has_gaps),
   }
 }
 
 pub fn Layout.triangles_of(self, sheets: [Size]) -> List<Size> {
-  sheets.flat_map(sheet => @sheets.groups[sheet])
+  sheets.flat_map(sheet => @sheets[sheet].triangles)
 }
 
 // The sheets that may well be around a shell: those that it crosses, and those that a ray from it
@@ -88,7 +112,7 @@ pub fn Layout.sheets_near(self, shell: Shell) -> Set<Size> {
   var sheets = shell.crossed, near = List<Int>()
   for ray in rays {
     @tree.query_box(ray.box(start, @tree.bounds()), edit near)
-    for sheet, faces in near.group_by(index => @sheets.group_of[index]) {
+    for sheet, faces in near.group_by(index => @sheet_of[index]) {
       if faces.sum(index => @exits(ray, start, index)) != 0 { _ = sheets.add(sheet) }
     }
   }
@@ -102,7 +126,7 @@ const share_surely_inside = 0.5
 const share_surely_outside = 0.1
 
 // The numbers of the shells that lie within the wall, with most of their area if they cross it. A
-// shell may be part of the wall, and then only the rest of the wall counts.
+// shell may belong to the wall, and then only the rest of the wall counts.
 pub fn Layout.within(self, wall: Wall, shells: [read Shell]) -> List<Size> {
   near = shells.filter(shell => shell.bounds.intersects(wall.bounds))
   shares = @surrounded(wall, near.filter(shell => wall.has_gaps and not wall.is_crossed_by(shell)))
@@ -171,7 +195,7 @@ fn Layout.is_walled_in(self, start: Point, wall: Wall, shell: Shell, edit near: 
   votes = voters.count(ray => {
     @tree.query_box(ray.box(start, wall.bounds), edit near)
     exits = near.sum(index => {
-      sheet = @sheets.group_of[index]
+      sheet = @sheet_of[index]
       if wall.sheets.has(sheet) and not shell.sheets.has(sheet) {
         @exits(ray, start, index)
       } else {

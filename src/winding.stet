@@ -16,7 +16,11 @@ import ./mesh { Face, Mesh, Point }
 pub data Spot { at: Point, triangle: Size }
 
 // The triangles that `is_turned` marks count as if they faced the other way.
-pub data Surface { mesh: read Mesh, is_turned: [Bool] }
+pub data Surface { mesh: read Mesh, is_turned: List<Bool> }
+
+pub fn Surface.new(mesh: Mesh) -> Surface {
+  Surface { mesh, is_turned: List.filled(mesh.triangles.size, false) }
+}
 
 // An average over this many spots on a sheet is good to a few hundredths.
 pub const most_spots = 128
