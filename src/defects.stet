@@ -77,7 +77,7 @@ pub spec fn finding_count(mesh: Mesh, found: Inspection, kind: Kind) -> Int {
     :flipped_patch => found.facing.flipped.size
     :crossing => found.crossings.clusters.size
     :fragment => found.roles.count_of(:fragment)
-    :flap_edge => found.openings.strays.size
+    :flap_edge => found.openings.flap_edges.size
     :branching_edge => found.branching_edges.size
     :twisted_edge => found.facing.twisted.size
     :empty_face => found.crossings.flat.size + mesh.collapsed.size
@@ -115,7 +115,7 @@ pub fn list(mesh: Mesh, found: Inspection) -> List<Defect> {
     invariant every edge: Edge {
       defects.sum(defect => times_shown(defect, edge))
         == (if Int(Kind.hole) < done { times_in_rims(found.openings.rims, edge) } else { 0 })
-          + (if Int(Kind.flap_edge) < done { found.openings.strays.count_of(edge) } else { 0 })
+          + (if Int(Kind.flap_edge) < done { found.openings.flap_edges.count_of(edge) } else { 0 })
     }
 
     defects.append(of_kind(mesh, found, kind))
@@ -131,7 +131,7 @@ fn of_kind(mesh: Mesh, found: Inspection, kind: Kind) -> List<Defect> {
   claim every edge: Edge {
     result.sum(defect => times_shown(defect, edge)) == match kind {
       :hole => times_in_rims(found.openings.rims, edge)
-      :flap_edge => found.openings.strays.count_of(edge)
+      :flap_edge => found.openings.flap_edges.count_of(edge)
       else => 0
     }
   }
@@ -145,7 +145,7 @@ fn of_kind(mesh: Mesh, found: Inspection, kind: Kind) -> List<Defect> {
       of_triangles(mesh, kind, members, smallest(mesh, members))
     })
     :fragment => fragments(mesh, found)
-    :flap_edge => of_edges(mesh, kind, found.openings.strays)
+    :flap_edge => of_edges(mesh, kind, found.openings.flap_edges)
     :branching_edge => of_edges(mesh, kind, found.branching_edges)
     :twisted_edge => of_edges(mesh, kind, found.facing.twisted)
     :empty_face => found.crossings.flat.map(index => of_triangles(mesh, kind, [index], index))

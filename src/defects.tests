@@ -147,14 +147,14 @@ test "defects name the points and faces that a plain search finds" (scan: Scan) 
   by_position = in_use.group_by(point => scan.points[point - 1]).values()
   expect points_named(defects, :doubled_point) == by_position.filter(same => same.size > 1).sorted()
 
-  var mended = copy scan
-  for number in faces_named(defects, :flipped_patch) { mended.faces[number - 1].reverse() }
+  var turned = copy scan
+  for number in faces_named(defects, :flipped_patch) { turned.faces[number - 1].reverse() }
 
   // Once they're turned over, a face's copies are just like it, and don't twist its edges.
-  mended.faces = mended.faces.map(lowest_first).sorted()
-  mended.faces.dedup()
+  turned.faces = turned.faces.map(lowest_first).sorted()
+  turned.faces.dedup()
   expect points_named(defects, :twisted_edge)
-    == edges_where(ends => mended.directions(ends) is [one, other] and one == other)
+    == edges_where(ends => turned.directions(ends) is [one, other] and one == other)
 }
 
 test "a defect is at the middle of its points or of one of its faces, whose area it has" (

@@ -36,7 +36,7 @@ pub spec fn Facing.is_flipped(self, index: Size) -> Bool {
 }
 
 // Whether turning the flipped patches over makes two neighbors agree, unless their edge is twisted.
-pub spec fn mends(facing: Facing, table: EdgeTable) -> Bool {
+pub spec fn resolves_clashes(facing: Facing, table: EdgeTable) -> Bool {
   every edge: Edge {
     if table.get(edge) is some(usage) and usage.joint() is :agreeing | :clashing {
       (facing.is_flipped(usage.first) == facing.is_flipped(usage.last))
@@ -64,7 +64,7 @@ pub fn inspect(
   proved require is_within(table, mesh.triangles.size)
   proved require by_sheet.group_of.size == mesh.triangles.size
   proved require spans(by_sheet.group_of, table, joins_clashing: true)
-  claim mends(result, table)
+  claim resolves_clashes(result, table)
 
   patches = group_triangles(table, mesh.triangles.size, joins_clashing: false)
   (camp_of_patch, twisted) = sort_into_camps(table, patches)

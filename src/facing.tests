@@ -99,7 +99,7 @@ test "nor does a spike that's too thin for its faces' normals to be worked out" 
   expect facing_of(spiked_cube(63225381)).flipped.is_empty()
 }
 
-test "a Möbius strip has a clash that no flip mends" {
+test "a Möbius strip has a clash that no flip resolves" {
   facing = facing_of(samples.mobius_strip())
   expect facing.flipped.is_empty() and facing.twisted == [Edge.between(0, 1)]
 }

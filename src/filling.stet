@@ -110,7 +110,7 @@ fn Site.lid_for(self, rim: Rim) -> List<Triangle>? {
   proposal = try spanning.find(
     ids.map(id => @mesh.points[id]),
     (a, b) => @is_unused(Edge.between(ids[a], ids[b])),
-    tried => @crossing(tried, ids),
+    tried => @faulty_triangles(tried, ids),
   )
 
   lid = proposal.map(corners => triangle_at(corners, ids))
@@ -147,7 +147,7 @@ fn Site.is_joined(self, lid: [Triangle]) -> Bool {
 }
 
 // The triangles that have no area, or that cross the mesh, another lid or an earlier one of these.
-fn Site.crossing(self, tried: [Corners], ids: [PointId]) -> List<Corners> {
+fn Site.faulty_triangles(self, tried: [Corners], ids: [PointId]) -> List<Corners> {
   faces = tried.map(corners => @mesh.face_of(triangle_at(corners, ids)))
   var faulty = List<Corners>(), near = List<Int>()
   for index, face in faces {

@@ -26,12 +26,17 @@ pub data Inspection {
   roles: List<Role>,
 }
 
-// An open edge is in one rim or is a stray, and a stray is always open. But for copies, only one
-// triangle uses each edge of a rim. Every edge of a tunnel's complete wall has two, so no hole is
-// reported there, whatever is wrong with the rest of the bone.
+// The bone's position in the lists of pieces.
+pub fn Inspection.bone_number(self) -> Size {
+  @roles.find(:bone) else panic("one piece is the bone")
+}
+
+// An open edge is in one rim or is a flap edge, and a flap edge is always open. But for copies,
+// only one triangle uses each edge of a rim. Every edge of a tunnel's complete wall has two, so no
+// hole is reported there, whatever is wrong with the rest of the bone.
 pub spec fn are_openings(openings: Tracing, triangles: [Triangle]) -> Bool {
   (every rim in openings.rims { rims.is_open_rim(rim, without_copies(triangles)) })
-    and (every edge in openings.strays { user_count(triangles, edge) == 1 })
+    and (every edge in openings.flap_edges { user_count(triangles, edge) == 1 })
     and every edge: Edge {
       Int(user_count(triangles, edge) == 1)
         <= rims.times_traced(openings, edge)
@@ -41,7 +46,7 @@ pub spec fn are_openings(openings: Tracing, triangles: [Triangle]) -> Bool {
 
 // Once the inside-out patches are turned over, a face's copies run along an edge as it does, and
 // its neighbor runs the other way, unless the edge is twisted or more than two originals use it.
-spec fn is_mended(facings: Facing, triangles: [Triangle]) -> Bool {
+spec fn agree_once_turned(facings: Facing, triangles: [Triangle]) -> Bool {
   every edge: Edge {
     if user_count(without_copies(triangles), edge) <= 2 and not facings.twisted.has(edge) {
       every a, one in triangles {
@@ -83,7 +88,7 @@ pub fn inspect(mesh: Mesh) -> Inspection {
     pieces.are_picked(piece.triangles, result.by_piece.groups[index], mesh.triangles)
   }
 
-  claim is_mended(result.facing, mesh.triangles)
+  claim agree_once_turned(result.facing, mesh.triangles)
   claim if result.facing.flipped.is_empty()
       and result.facing.twisted.is_empty()
       and result.branching_edges.is_empty()
@@ -161,7 +166,7 @@ fn survey(mesh: Mesh) -> Survey {
   claim edges.is_table_of(result.table, mesh.triangles)
   claim pieces.are_pieces(result.by_piece, mesh.triangles)
   claim are_openings(result.openings, mesh.triangles)
-  claim is_mended(result.facings, mesh.triangles)
+  claim agree_once_turned(result.facings, mesh.triangles)
   claim if result.facings.flipped.is_empty() and result.facings.twisted.is_empty() {
     every edge: Edge { result.table.get(edge)?.joint() != :clashing }
   }
@@ -185,21 +190,21 @@ fn survey_with_copies(mesh: Mesh, repeats: Copies) -> Survey {
   claim edges.is_table_of(result.table, mesh.triangles)
   claim pieces.are_pieces(result.by_piece, mesh.triangles)
   claim are_openings(result.openings, mesh.triangles)
-  claim is_mended(result.facings, mesh.triangles)
+  claim agree_once_turned(result.facings, mesh.triangles)
   claim result.openings.rims == survey(Mesh { ..mesh, triangles: repeats.originals }).openings.rims
   claim not (result.crossed.clusters.is_empty() and result.crossed.flat.is_empty())
 
   plain = survey(Mesh { ..mesh, triangles: repeats.originals })
   facings = plain.facings.with_copies(mesh.triangles, repeats, plain.table)
-  proof copies_are_mended(plain.facings, facings, mesh.triangles, repeats)
+  proof copies_agree_once_turned(plain.facings, facings, mesh.triangles, repeats)
   crossed = plain.crossed.with_copies(mesh, repeats)
   table = edges.tabulate(mesh.triangles)
   by_piece = pieces.split(mesh, table)
-  strays = plain.openings.strays.filter(edge => table[edge].joint() is :open)
+  flap_edges = plain.openings.flap_edges.filter(edge => table[edge].joint() is :open)
   Survey {
     table,
     by_piece,
-    openings: Tracing { rims: plain.openings.rims, strays },
+    openings: Tracing { rims: plain.openings.rims, flap_edges },
     facings,
     crossed,
   }

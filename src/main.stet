@@ -14,7 +14,7 @@ import ./rewriting
 import ./text_report
 
 const exit_defects = 1
-const exit_unreadable = 2
+const exit_refused = 2  // The scan can't be read, or has a seam that stops mending.
 const exit_output_lost = 3
 
 // Inspects a scanned fossil's triangle surface. Exits with 0 if it's sound, and 1 if it has
@@ -134,7 +134,7 @@ fn output_of(findings: Report, mended: Summary?, options: Options) -> Text {
     some(summary) if options.json =>
       "{json.encode(MendedReport { report: Flat(findings), mended: summary })}\n"
     some(summary) =>
-      "{text_report.write_summary(summary)}\n{text_report.write(findings, options.all)}"
+      "{text_report.write_mending_summary(summary)}\n{text_report.write(findings, options.all)}"
   }
 }
 
@@ -164,7 +164,7 @@ fn main() -> u8 {
     io.Reader.read_all,
     save_copy,
   ]
-  claim save_copy.calls.size <= 1 and if result == exit_unreadable { save_copy never called }
+  claim save_copy.calls.size <= 1 and if result == exit_refused { save_copy never called }
   claim before save_copy(_, _, saved) {
     (any cli.read<Options>(_, _, _, _, _) returned asked { asked.mend is not none })
       and last io.Reader.read_all returned scan
@@ -189,7 +189,7 @@ fn main() -> u8 {
   }
 
   // A scan that mending refuses gets no report, and ends with 2 even if OUT exists too.
-  claim if mending.mend failed _ { result == exit_unreadable and io.write_stdout never called }
+  claim if mending.mend failed _ { result == exit_refused and io.write_stdout never called }
 
   // Nor does a copy that wasn't saved, which ends with 3.
   claim if save_copy failed _ { result == exit_output_lost and io.write_stdout never called }
@@ -223,12 +223,10 @@ fn main() -> u8 {
   options = cli.read<Options>("fossilcheck") catch e { return cli.report(e) }
   subject = subject_of(options) catch e {
     return match e {
-      obj.Invalid(invalid) => report_error(exit_unreadable, invalid.message())
-      io.Error(error) => report_error(exit_unreadable, "{error}")
-      mending.UnjoinedSeam(_) => report_error(
-        exit_unreadable,
-        "the scan has an unjoined seam, and needs --weld to be mended",
-      )
+      obj.Invalid(invalid) => report_error(exit_refused, invalid.message())
+      io.Error(error) => report_error(exit_refused, "{error}")
+      mending.UnjoinedSeam(_) =>
+        report_error(exit_refused, "the scan has an unjoined seam, and needs --weld to be mended")
       Unwritten(unwritten) =>
         report_error(exit_output_lost, "the mended copy wasn't written: {unwritten.error}")
       OutIsScan(_) => report_error(

@@ -149,9 +149,7 @@ fn without_spares(take scan: Mesh) -> Mesh {
   Mesh { points: scan.points, triangles }
 }
 
-fn bone_of(found: Inspection) -> read Piece {
-  found.pieces[found.roles.find(:bone) else panic("one piece is the bone")]
-}
+fn bone_of(found: Inspection) -> read Piece { found.pieces[found.bone_number()] }
 
 fn default_limit(found: Inspection) -> F64 { bone_of(found).area_without_spikes / bone_to_limit }
 

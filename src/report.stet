@@ -134,8 +134,8 @@ pub fn on(mesh: Mesh, chosen_radius: F64? = none) -> Report {
 
   found = inspection.inspect(mesh)
   entries = piece_entries(mesh, found)
-  bone = found.roles.find(:bone) else panic("one piece is the bone")
-  bone_size = mesh.bounds(spikes.body(mesh, found.by_piece.groups[bone])).size().length()
+  bone = found.by_piece.groups[found.bone_number()]
+  bone_size = mesh.bounds(spikes.body(mesh, bone)).size().length()
   radius = chosen_radius else (default_radius_share * bone_size)
   all_defects = defects.list(mesh, found)
   Report {

@@ -2,7 +2,7 @@
 import vectors { vec3 }
 import ./edges { Edge, user_count }
 import ./flaps
-import ./lids
+import ./hole_area
 import ./mesh { Point, PointId, Triangle }
 
 pub data Step { edge: Edge, from: PointId }
@@ -11,8 +11,8 @@ pub data Step { edge: Edge, from: PointId }
 // twice.
 pub data Rim { steps: List<Step> }
 
-// `strays` are the edges that close no loop, like the free edges of a flap on the surface.
-pub data Tracing { rims: List<Rim> = [], strays: List<Edge> = [] }
+// `flap_edges` are those that close no loop, like the free edges of a flap on the surface.
+pub data Tracing { rims: List<Rim> = [], flap_edges: List<Edge> = [] }
 
 pub fn Step.to(self) -> PointId {
   if @from == @edge.low { @edge.high } else { @edge.low }
@@ -44,11 +44,11 @@ pub spec fn times_in_rims(rims: [Rim], edge: Edge) -> Int {
 }
 
 pub spec fn times_traced(tracing: Tracing, edge: Edge) -> Int {
-  times_in_rims(tracing.rims, edge) + tracing.strays.count_of(edge)
+  times_in_rims(tracing.rims, edge) + tracing.flap_edges.count_of(edge)
 }
 
 // Traces each group of edges by itself, so that a rim can't wander from one piece to another that
-// touches it at a corner. If there's a choice, a group's earlier edges are the strays.
+// touches it at a corner. If there's a choice, a group's earlier edges are the flap edges.
 pub fn trace_groups(groups: [List<Edge>]) -> Tracing {
   claim every rim in result.rims { is_loop(rim) }
   claim every edge: Edge {
@@ -60,7 +60,7 @@ pub fn trace_groups(groups: [List<Edge>]) -> Tracing {
     (left_over, rest) = flaps.set_apart(group)
     tracing = trace(rest)
     all.rims.extend(tracing.rims)
-    all.strays.extend(left_over + tracing.strays)
+    all.flap_edges.extend(left_over + tracing.flap_edges)
   }
 
   all
@@ -93,7 +93,7 @@ pub fn trace(edges: [Edge]) -> Tracing {
       if untraced.take_one_at(walk.at) is some(edge) {
         if walk.follow(edge) is some(rim) { tracing.rims.push(rim) }
       } else {
-        tracing.strays.push(walk.back_up() else break)
+        tracing.flap_edges.push(walk.back_up() else break)
       }
     }
   }
@@ -226,4 +226,6 @@ pub fn Rim.center(self, points: [Point]) -> Point {
 }
 
 // The area of the smallest lid that would close the opening.
-pub fn Rim.area(self, points: [Point]) -> F64 { lids.area(@steps.map(step => points[step.from])) }
+pub fn Rim.area(self, points: [Point]) -> F64 {
+  hole_area.estimate(@steps.map(step => points[step.from]))
+}

@@ -45,7 +45,7 @@ test "pieces that touch at their corners keep their own rims" {
 test "a flap has open edges, but isn't a hole" {
   openings = inspect(samples.cube_with_flap()).openings
   expect openings.rims.is_empty()
-  expect Set.of(openings.strays) == Set.of([Edge.between(0, 8), Edge.between(1, 8)])
+  expect Set.of(openings.flap_edges) == Set.of([Edge.between(0, 8), Edge.between(1, 8)])
 }
 
 test "each edge is traced once, and each rim is a simple loop" (
@@ -53,7 +53,7 @@ test "each edge is traced once, and each rim is a simple loop" (
 ) {
   given = Set.of(pairs.filter(((a, b)) => a != b).map(((a, b)) => Edge.between(a, b)))
   tracing = trace(given.keys())
-  traced = tracing.strays + tracing.rims.flat_map(rim => rim.steps.map(step => step.edge))
+  traced = tracing.flap_edges + tracing.rims.flat_map(rim => rim.steps.map(step => step.edge))
   expect traced.size == given.size and Set.of(traced) == given
   for rim in tracing.rims {
     expect Set.of(rim.steps.map(step => step.from)).size == rim.steps.size
@@ -62,9 +62,9 @@ test "each edge is traced once, and each rim is a simple loop" (
     }
   }
 
-  // No loop is left among the strays.
+  // No loop is left among the flap edges.
   var joined = graph.UnionFind()
-  for edge in tracing.strays { expect joined.union(edge.low, edge.high) }
+  for edge in tracing.flap_edges { expect joined.union(edge.low, edge.high) }
 }
 
 test "a gap that runs nearly all around a shaft isn't ranked below a small one" {

@@ -1,7 +1,7 @@
 // Searches for triangles that span a loop of points, and that the caller has no objection to.
 import ./contact { shadow }
 import ./exact
-import ./lids
+import ./hole_area
 import ./mesh { Face, Point }
 
 // Three positions in the loop, in ascending order. So the triangle runs the way that the loop does.
@@ -25,7 +25,7 @@ pub fn find(
   require rim.size >= 3
 
   scaled = try in_edge_units(rim)
-  normal = lids.polygon(scaled)
+  normal = hole_area.area_vector(scaled)
   axis = normal.dominant_axis()
   winding = if normal.component(axis) < 0.0 { -1 } else { 1 }
   shadows = rim.map(point => shadow(point, axis))
@@ -65,7 +65,7 @@ fn in_edge_units(rim: [Point]) -> List<Point>? {
 // them has its third corner at `tip`.
 data Part { cost: F64, tip: Size = 0 }
 
-// The search is that of Barequet and Sharir, as in `lids`, but through every point.
+// The search is that of Barequet and Sharir, as in `hole_area`, but through every point.
 fn cheapest(
   rim: [Point],
   can_join: fn(Size, Size) -> Bool,

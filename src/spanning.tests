@@ -35,7 +35,7 @@ test "a flat loop in any pose is covered exactly, with no slivers" (width: u8, s
 
   // Each triangle between the corners of whole squares has at least half of one.
   expect lid.size == rim.size - 2 and lid.all(face => face.area() > 0.499)
-  expect lid.sum(face => face.area()).is_near(lids.polygon(flat).length(), 1e-6)
+  expect lid.sum(face => face.area()).is_near(hole_area.area_vector(flat).length(), 1e-6)
 }
 
 test "the lid is the same at any scale" {

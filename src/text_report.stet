@@ -23,12 +23,12 @@ pub fn write(report: Report, lists_all: Bool) -> Text {
   claim result.starts_with(if report.is_sound { "SOUND" } else { "NOT SOUND" })
 
   style = Style { lists_all, decimals: decimals_for(scale_of(report)) }
-  var text = summary(report)
+  var text = verdict_and_counts(report)
   if not report.places.is_empty() { text.add("\n{style.places(report)}") }
   text + "\n{style.pieces(report.pieces)}"
 }
 
-pub fn write_summary(done: Summary) -> Text {
+pub fn write_mending_summary(done: Summary) -> Text {
   counts = [
     "{counted(done.spare_faces, "spare face", "spare faces")} dropped",
     "{counted(done.specks, "speck", "specks")} dropped",
@@ -38,7 +38,7 @@ pub fn write_summary(done: Summary) -> Text {
   "Mended up to area {measure(done.up_to)}\n  {counts}\n"
 }
 
-fn summary(report: Report) -> Text {
+fn verdict_and_counts(report: Report) -> Text {
   counts = [
     counted(report.point_count, "point", "points"),
     counted(report.face_count, "face", "faces"),

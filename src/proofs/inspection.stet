@@ -1,17 +1,22 @@
 // Why what's true of a mesh's originals carries over to their copies.
 part of inspection
 
-proof fn copies_are_mended(plain: Facing, facings: Facing, triangles: [Triangle], repeats: Copies) {
+proof fn copies_agree_once_turned(
+  plain: Facing,
+  facings: Facing,
+  triangles: [Triangle],
+  repeats: Copies,
+) {
   require repeats.originals == without_copies(triangles)
   require copies.are_matched(triangles, repeats.original_of, repeats.originals)
-  require is_mended(plain, repeats.originals), facings.twisted == plain.twisted
+  require agree_once_turned(plain, repeats.originals), facings.twisted == plain.twisted
   require every index, original in repeats.original_of {
     facings.is_flipped(index)
       == (plain.is_flipped(original)
         != copies.is_reversed(triangles[index], repeats.originals[original]))
   }
 
-  claim is_mended(facings, triangles)
+  claim agree_once_turned(facings, triangles)
 
   prove without_copies(repeats.originals) == repeats.originals
   prove every edge: Edge {

@@ -1,4 +1,5 @@
-// Estimates the smallest lid that would close a loop of points.
+// Estimates a hole's area, as that of the smallest lid that would close its rim. No lid is made
+// here, as one is in filling.stet.
 //
 // Adding up a loop as one polygon is only right if it's flat. The two sides of a gap that wraps
 // around a shaft would cancel.
@@ -8,14 +9,14 @@ import ./mesh { Face, Point }
 // The search takes the cube of this many steps.
 const most_corners = 48
 
-pub fn area(rim: [Point]) -> F64 {
-  if rim.size == 3 { return polygon(rim).length() }
+pub fn estimate(rim: [Point]) -> F64 {
+  if rim.size == 3 { return area_vector(rim).length() }
   min(stretched_area(rim), flat_area(rim))
 }
 
 // The area of a flat lid, and of the wall that joins it to the rim.
 fn flat_area(rim: [Point]) -> F64 {
-  lid = polygon(rim)
+  lid = area_vector(rim)
   up = lid.normalize() else return F64.infinity()
   heights = rim.map(point => (point - rim[0]).dot(up).abs())
   var wall = 0.0
@@ -34,7 +35,7 @@ fn stretched_area(rim: [Point]) -> F64 {
   count = min(rim.size, most_corners)
   stops = List.filled_by(count + 1, nth => nth * rim.size / count)
   closed = rim + [rim[0]]
-  bulges = List.filled_by(count, nth => polygon(closed[stops[nth]..=stops[nth + 1]]))
+  bulges = List.filled_by(count, nth => area_vector(closed[stops[nth]..=stops[nth + 1]]))
 
   // `least[first * count + last]` closes the part of the rim between those two corners.
   var least = List.filled(count * count, 0.0)
@@ -59,7 +60,7 @@ fn stretched_area(rim: [Point]) -> F64 {
 }
 
 // The area vector of the polygon that has these corners.
-pub fn polygon(corners: [Point]) -> Point {
+pub fn area_vector(corners: [Point]) -> Point {
   var total = vec3(0.0, 0.0, 0.0)
   for index in 2..corners.size {
     total += Face { a: corners[0], b: corners[index - 1], c: corners[index] }.area_vector()
