@@ -1,6 +1,7 @@
 import random
 import vectors { vec3 }
 import ./samples
+import ./indexes
 
 fn crossings_of(mesh: Mesh) -> Crossings { find(mesh, mesh.box_tree()) }
 
@@ -33,7 +34,7 @@ test "finds the same triangles as trying every pair" (seed: u32) {
   }
 
   facets = List.filled_by(48, index => Facet.of(mesh.face(index)) else panic("none is flat"))
-  expected = List.filled_by(48, index => index).filter(index => {
+  expected = indexes.below(48).filter(index => {
     facets.count(other => facets[index].crosses(other)) > 1  // A face crosses itself.
   })
 
@@ -48,6 +49,5 @@ test "no triangle is skipped when the search's batches have several each" {
   ring = samples.torus(each(31, 32), 12)
   twice = samples.together([ring, ring])
   hits = crossings_of(twice).clusters.flatten()
-  expect hits.map(hit => hit.triangle).sorted()
-    == List.filled_by(twice.triangles.size, index => index)
+  expect hits.map(hit => hit.triangle).sorted() == indexes.of(twice.triangles)
 }

@@ -16,6 +16,7 @@ import extra/space/bvh
 import ./copies { Copies }
 import ./crossings { Crossings }
 import ./edges { Edge, EdgeTable, Usage }
+import ./indexes
 import ./mesh { Mesh, Triangle }
 import ./nesting { Nest }
 import ./partition { Partition }
@@ -100,7 +101,7 @@ pub fn Facing.with_copies(
   }
 
   flipped_originals = Set.of(@flipped.flatten())
-  all: List<Size> = List.filled_by(triangles.size, index => index)
+  all = indexes.of(triangles)
   wrong = all.filter(index => {
     original = repeats.original_of[index]
     flipped_originals.has(original)

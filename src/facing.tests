@@ -61,7 +61,7 @@ test "a wall that lacks up to a tenth lines a cavity if it faces inward" (
 
 // Flips about that share of the triangles, and returns their indexes.
 fn turn_some(edit mesh: Mesh, share: F64, edit rng: random.Rng) -> List<Int> {
-  turned = List.filled_by(mesh.triangles.size, index => index).filter(_ => rng.chance(share))
+  turned = indexes.of(mesh.triangles).filter(_ => rng.chance(share))
   for index in turned { samples.flip(edit mesh, index) }
   turned
 }
@@ -131,14 +131,14 @@ test "a shell that faces inward is inside-out beside the bone, in its tunnel or 
   ])
   bone = each(samples.cube(9.0, vec3(2.0, -4.0, -4.0)), samples.torus(12, 6), hollow)
   facing = facing_of(samples.together([speck, bone]))
-  expect facing.flipped == [List.filled_by(12, index => index)]
+  expect facing.flipped == [indexes.below(12)]
   expect not facing.lines_cavity[0]
 }
 
 // A cube of 5 by 5 by 5 voxels, which lacks the middle square of each of its first few sides.
 fn pierced_block(hole_count: Int) -> Mesh {
   block = samples.voxels(samples.block(5))
-  middles = List.filled_by(block.triangles.size, index => index).filter(index => {
+  middles = indexes.of(block.triangles).filter(index => {
     (block.face(index).center() - vec3(2.5, 2.5, 2.5)).length() < 2.6
   })
 
@@ -223,13 +223,12 @@ test "a cavity stays one until over half of the bone is turned, whichever half t
 }
 
 test "a flat chip in a mirrored bone is neither a cavity nor inside-out" {
-  chip = samples.without(samples.cube(1.0, vec3(4.0, 4.0, 4.0)), List.filled_by(10, nth => nth))
+  chip = samples.without(samples.cube(1.0, vec3(4.0, 4.0, 4.0)), indexes.below(10))
   facing = facing_of(samples.together([
     samples.inverted(samples.cube(9.0)),
     each(chip, samples.inverted(chip)),
   ]))
-  expect facing.flipped == [List.filled_by(12, index => index)]
-    and not facing.lines_cavity.has(true)
+  expect facing.flipped == [indexes.below(12)] and not facing.lines_cavity.has(true)
 }
 
 test "a cavity that touches a mirrored bone's skin turns with it, even if it has more area" {

@@ -1,6 +1,7 @@
 // Works out which pieces of a surface lie inside others, and so which sheets line cavities.
 // facing.stet explains the terms.
 import parallel
+import ./indexes
 import ./partition { Partition }
 import ./spikes
 import ./volumes { Side }
@@ -41,7 +42,7 @@ fn Holders.has_by_itself(self, piece: Size) -> Bool { self is :pieces(all) and a
 // Returns whether each sheet is the wall of a cavity.
 pub fn Nest.cavities(self) -> List<Bool> {
   count = @layout.sheets.size
-  if count == 1 or not @has_inward(numbers(count)) { return List.filled(count, false) }
+  if count == 1 or not @has_inward(indexes.below(count)) { return List.filled(count, false) }
 
   var sheets_of = List.filled(@by_piece.groups.size, List<Size>())
   for sheet in 0..count { sheets_of[@piece_of(sheet)].push(sheet) }
@@ -92,8 +93,6 @@ fn largest(pieces: [Size], profiles: [Profile]) -> Size? {
   pieces.max_by(piece => profiles[piece].body_area)
 }
 
-fn numbers(count: Size) -> List<Size> { List.filled_by(count, number => number) }
-
 fn Nest.side(self, sheet: Size) -> Side { @layout.sheets[sheet].side }
 
 fn Nest.piece_of(self, sheet: Size) -> Size {
@@ -135,10 +134,10 @@ fn Nest.buried(self, sheets: [Size]) -> Set<Size> {
 fn Nest.holders(self, profiles: [Profile]) -> Map<Size, Holders> {
   // This is usually the bone. But `pieces.assign_roles` passes over cavities, which aren't known
   // yet, so in spongy bone it may be one of those.
-  largest_piece = largest(numbers(profiles.size), profiles) else panic("a sheet faces inward")
+  largest_piece = largest(indexes.of(profiles), profiles) else panic("a sheet faces inward")
   search = Search { nest: self, profiles, largest_piece }
   has_inward = profiles.map(profile => @has_inward(profile.sheets))
-  inward = numbers(profiles.size).filter(piece => has_inward[piece])
+  inward = indexes.of(profiles).filter(piece => has_inward[piece])
   var holders = Map<Size, Holders>()
   search.place(inward, edit holders)
 
@@ -147,7 +146,7 @@ fn Nest.holders(self, profiles: [Profile]) -> Map<Size, Holders> {
     return holders
   }
 
-  search.place(numbers(profiles.size).filter(piece => not has_inward[piece]), edit holders)
+  search.place(indexes.of(profiles).filter(piece => not has_inward[piece]), edit holders)
   holders
 }
 
@@ -206,7 +205,7 @@ fn Search.single_holders(self, guests: [Guest]) -> Map<Size, List<Size>> {
 // Holes or seams can cut a skin into open pieces, none of which holds a guest by itself. This pairs
 // each piece that only such a skin holds with the one that stands for the skin.
 fn Search.stand_ins(self, guests: [Guest], held: Set<Size>) -> List<(Size, Size)> {
-  open = numbers(@profiles.size).filter(piece => @profiles[piece].has_gaps)
+  open = indexes.of(@profiles).filter(piece => @profiles[piece].has_gaps)
   inner = @within_cut_skin(open, guests.filter(guest => {
     not held.has(guest.piece())
       and @open_near(guest).size + Int(@profiles[guest.piece()].has_gaps) > 1

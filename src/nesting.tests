@@ -31,7 +31,7 @@ fn verdicts(parts: [Mesh], edit rng: random.Rng) -> List<Verdict> {
   flipped = Set.of(found.facing.flipped.flatten())
   var first_point = 0
   parts.map(each => {
-    own = List.filled_by(mesh.triangles.size, index => index).filter(index => {
+    own = indexes.of(mesh.triangles).filter(index => {
       first_point <= mesh.triangles[index].a < first_point + each.points.size
     })
 

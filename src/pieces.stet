@@ -2,6 +2,7 @@
 import graph { UnionFind }
 import extra/space { Bounds }
 import ./edges { Edge, EdgeTable, has_edge, run_count, user_count }
+import ./indexes
 import ./mesh { Mesh, PointId, Triangle }
 import ./partition { Partition }
 import ./spikes
@@ -126,9 +127,9 @@ pub fn measure(mesh: Mesh, members: [Size]) -> Piece {
 // The bone is the piece with the most area apart from spikes, leaving out cavities, which in spongy
 // bone may have more.
 pub fn assign_roles(pieces: [Piece], is_cavity: [Bool]) -> List<Role> {
-  indexes = List.filled_by(pieces.size, index => index)
-  bone = indexes.find_max_by(index => (not is_cavity[index], pieces[index].area_without_spikes))
-  indexes.map(index => {
+  all = indexes.of(pieces)
+  bone = all.find_max_by(index => (not is_cavity[index], pieces[index].area_without_spikes))
+  all.map(index => {
     if bone == index { Role.bone } else if is_cavity[index] { :cavity } else { :fragment }
   })
 }

@@ -6,6 +6,7 @@ import math
 import extra/space { Bounds }
 import extra/space/bvh
 import ./defects { Defect }
+import ./indexes
 import ./mesh { Point }
 
 // `members` are indexes of defects, with the largest first. The place is at that one, and its area
@@ -27,7 +28,7 @@ pub fn group(defects: [Defect], radius: F64) -> List<Place> {
   tree = bvh.new(defects.map(defect => Bounds.from_points([defect.at])))
 
   var places = List<Place>(), is_placed = List.filled(defects.size, false)
-  order = largest_first(defects, List.filled_by(defects.size, index => index))
+  order = largest_first(defects, indexes.of(defects))
   for done, leader in order {
     invariant every index in 0..defects.size {
       times_listed(places, index) == Int(is_placed[index])

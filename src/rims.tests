@@ -3,6 +3,7 @@ import random
 import ./inspection { inspect }
 import ./mesh { Mesh }
 import ./samples
+import ./indexes
 
 test "a tunnel with a complete wall isn't a hole, even where the wall is flipped" (
   flips: List<u8>,
@@ -106,7 +107,7 @@ test "a flat hole of any shape has the area that's missing" (seed: u32) {
   }
 
   plate = samples.voxels(Set.of(List.filled_by(256, i => (i % 16, i / 16, 0))))
-  missing = List.filled_by(plate.triangles.size, index => index).filter(index => {
+  missing = indexes.of(plate.triangles).filter(index => {
     at = plate.face(index).center()
     at.z == 1.0 and cells.has((at.x.to_int_clamped(0, 16), at.y.to_int_clamped(0, 16)))
   })
@@ -116,10 +117,7 @@ test "a flat hole of any shape has the area that's missing" (seed: u32) {
 
 // A ring with one large hole, whose rim has teeth. Those stand on the edges from point 48 to 54.
 fn ring_with_teeth() -> Mesh {
-  missing = List
-    .filled_by(96, index => index)
-    .filter(index => { index % 24 < 12 and (index < 72 or index % 2 == 1) })
-
+  missing = indexes.below(96).filter(index => index % 24 < 12 and (index < 72 or index % 2 == 1))
   samples.without(samples.torus(24, 12), missing)
 }
 

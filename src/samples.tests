@@ -6,6 +6,7 @@ import extra/space { Quat }
 import ./edges
 import ./mesh { Mesh, Point, PointId, Triangle }
 import ./pieces
+import ./indexes
 
 pub fn add(edit mesh: Mesh, a: PointId, b: PointId, c: PointId) {
   mesh.add_face([a, b, c], u32(mesh.face_count() + 1))
@@ -167,7 +168,7 @@ pub type Holes =
 
 // Picks triangles that have up to a tenth of the bone's area, and usually nearly that much.
 pub fn pick_holes(bone: Mesh, holes: Holes, edit rng: random.Rng) -> List<Size> {
-  all: List<Size> = List.filled_by(bone.triangles.size, index => index)
+  all = indexes.of(bone.triangles)
   (target, center) = (bone.face(rng.below(all.size)), bone.bounds(all).center())
   across = any_vector(edit rng)
   keys = all.map(index => {
@@ -194,7 +195,7 @@ pub fn pick_holes(bone: Mesh, holes: Holes, edit rng: random.Rng) -> List<Size> 
 // too, and while that's too much, faces are put back.
 pub fn holed(bone: Mesh, holes: Holes, edit rng: random.Rng) -> Mesh {
   var missing = pick_holes(bone, holes, edit rng)
-  least_area = 0.9 * bone.area(List.filled_by(bone.triangles.size, index => index))
+  least_area = 0.9 * bone.area(indexes.of(bone.triangles))
   loop {
     rest = without(bone, missing)
     groups = pieces.split(rest, edges.tabulate(rest.triangles)).groups
@@ -251,8 +252,8 @@ pub fn inverted(take mesh: Mesh) -> Mesh {
   mesh
 }
 
-pub fn without(take mesh: Mesh, indexes: [Int]) -> Mesh {
-  for index in reverse indexes.sorted() { _ = mesh.triangles.remove(index) }
+pub fn without(take mesh: Mesh, chosen: [Int]) -> Mesh {
+  for index in reverse chosen.sorted() { _ = mesh.triangles.remove(index) }
   mesh
 }
 

@@ -2,16 +2,19 @@ import vectors { vec3 }
 import ./facing { facing_of }
 import ./mesh { Point }
 import ./samples
+import ./indexes
 
 fn enclosure_of(mesh: Mesh) -> F64 {
-  all: List<Size> = List.filled_by(mesh.triangles.size, index => index)
+  all = indexes.of(mesh.triangles)
   enclosure(Surface(mesh), all, all)
 }
 
 // Keeps the faces whose centers pass the test.
 fn part_of(mesh: Mesh, keeps: fn(Point) -> Bool) -> Mesh {
-  indexes = List.filled_by(mesh.triangles.size, index => index)
-  samples.without(mesh, indexes.filter(index => not keeps(mesh.face(index).center())))
+  samples.without(
+    mesh,
+    indexes.of(mesh.triangles).filter(index => not keeps(mesh.face(index).center())),
+  )
 }
 
 // The expected shares were found by casting random rays.

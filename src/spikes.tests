@@ -1,7 +1,6 @@
 import random
 import ./samples
-
-fn all_of(mesh: Mesh) -> List<Size> { List.filled_by(mesh.triangles.size, index => index) }
+import ./indexes
 
 test "no part of a long or thin bone is a spike" (
   shape: samples.Shape,
@@ -10,14 +9,14 @@ test "no part of a long or thin bone is a spike" (
 ) {
   var rng = random.new(seed)
   bone = samples.holed(samples.thin_bone(shape, edit rng), holes, edit rng)
-  expect trimmed(bone, all_of(bone)) == all_of(bone)
+  expect trimmed(bone, indexes.of(bone.triangles)) == indexes.of(bone.triangles)
 }
 
 test "just the faces at the missed points are left out, even if a tenth are missed" {
   var mesh = samples.torus(each(12, 60), 10)
   for index in 0..mesh.points.size by 10 { mesh.points[index] = vec3(9999.0, 9999.0, 9999.0) }
-  expect trimmed(mesh, all_of(mesh))
-    == all_of(mesh).filter(index => mesh.triangles[index].corners().all(id => id % 10 != 0))
+  expect trimmed(mesh, indexes.of(mesh.triangles)) == indexes.of(mesh.triangles)
+    .filter(index => mesh.triangles[index].corners().all(id => id % 10 != 0))
 }
 
 test "a piece that's nothing but a spike is its own body" {
@@ -53,8 +52,8 @@ test "the tips are just those that the rule gives, in any order of the faces" (
 
   expected = tips_by_rule(mesh)
   for scan in [mesh, samples.shuffled(mesh, edit rng)] {
-    expect tips_of(scan, all_of(scan)).sorted() == expected
-    expect trimmed(scan, all_of(scan)) == all_of(scan)
+    expect tips_of(scan, indexes.of(scan.triangles)).sorted() == expected
+    expect trimmed(scan, indexes.of(scan.triangles)) == indexes.of(scan.triangles)
       .filter(index => not scan.triangles[index].corners().any(id => expected.has(id)))
   }
 }
@@ -66,6 +65,6 @@ test "so is a single tip that's near the limit, however the other points bunch" 
   tip = rng.below(mesh.points.size)
   for _ in 0..40 {
     mesh.points[tip] *= 1.2
-    expect tips_of(mesh, all_of(mesh)).sorted() == tips_by_rule(mesh)
+    expect tips_of(mesh, indexes.of(mesh.triangles)).sorted() == tips_by_rule(mesh)
   }
 }

@@ -1,5 +1,6 @@
 import random
 import ./samples
+import ./indexes
 
 test "floats and integers agree on an ordinary bone" (
   shape: samples.Shape,
@@ -9,7 +10,7 @@ test "floats and integers agree on an ordinary bone" (
   var rng = random.new(seed)
   bone = samples.thin_bone(shape, edit rng)
   mesh = if is_inward { samples.inverted(bone) } else { bone }
-  all: List<Size> = List.filled_by(mesh.triangles.size, index => index)
+  all = indexes.of(mesh.triangles)
 
   // The integers' apex is anywhere, since nothing rounds.
   quick = enclosed(all, mesh.bounds(all).center(), index => mesh.face(index))

@@ -10,6 +10,7 @@ import parallel
 import random
 import vectors { vec3 }
 import extra/space { Bounds }
+import ./indexes
 import ./mesh { Face, Mesh, Point }
 
 // A position on a triangle.
@@ -63,7 +64,7 @@ pub fn Scatter.spots(self, mesh: Mesh, count: Size) -> List<Spot> {
 // How far the triangles wind around each spot, to within a few hundredths.
 pub fn Surface.around(self, members: [Size], spots: [Spot]) -> List<F64> {
   var angles = List.filled(spots.size, 0.0), group = copy members
-  @add_angles(edit group, spots, List.filled_by(spots.size, index => index), edit angles)
+  @add_angles(edit group, spots, indexes.of(spots), edit angles)
   angles.map(angle => angle / (2.0 * tau))
 }
 

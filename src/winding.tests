@@ -1,15 +1,13 @@
 import ./samples
 
-fn all_of(mesh: Mesh) -> List<Size> { List.filled_by(mesh.triangles.size, index => index) }
-
 fn windings(mesh: Mesh, spots: [Spot], is_turned: Bool = false) -> List<F64> {
   marks = List.filled(mesh.triangles.size, is_turned)
-  Surface { mesh, is_turned: marks }.around(all_of(mesh), spots)
+  Surface { mesh, is_turned: marks }.around(indexes.of(mesh.triangles), spots)
 }
 
 test "from a cube's center, each side fills a sixth of the view" {
   center = Spot { at: vec3(1.0, 1.0, 1.0), triangle: 12 }
-  side = samples.without(samples.cube(2.0), List.filled_by(10, index => index))
+  side = samples.without(samples.cube(2.0), indexes.below(10))
   expect windings(side, [center])[0].is_near(1.0 / 6.0, 1e-12)
   expect windings(side, [center], is_turned: true)[0].is_near(-1.0 / 6.0, 1e-12)
 }
@@ -17,20 +15,20 @@ test "from a cube's center, each side fills a sixth of the view" {
 test "a closed bone winds halfway around a spot on it" (shape: samples.Shape, seed: u32) {
   var rng = random.new(seed)
   bone = samples.thin_bone(shape, edit rng)
-  for winding in windings(bone, Scatter(bone, all_of(bone)).spots(bone, 10)) {
+  for winding in windings(bone, Scatter(bone, indexes.of(bone.triangles)).spots(bone, 10)) {
     expect (winding - 0.5).abs() < 0.04
   }
 }
 
 test "spots are shared out by area" {
   mesh = samples.together([samples.cube(1.0), samples.cube(3.0, vec3(5.0, 0.0, 0.0))])
-  spots = Scatter(mesh, all_of(mesh)).spots(mesh, 100)
+  spots = Scatter(mesh, indexes.of(mesh.triangles)).spots(mesh, 100)
   expect spots.count(spot => spot.triangle < 12) == 10
   expect spots.all(spot => mesh.face(spot.triangle).bounds().expand(1e-9).contains_point(spot.at))
 }
 
 test "triangles that can't be divided are still measured" {
-  side = samples.without(samples.cube(2.0), List.filled_by(11, index => index))
+  side = samples.without(samples.cube(2.0), indexes.below(11))
   stack = samples.together(List.filled(24, side))
   expect windings(stack, [Spot { at: vec3(1.0, 1.0, 1.0), triangle: 24 }])[0].is_near(2.0, 1e-12)
 }
