@@ -75,24 +75,32 @@ test "a file that's cut short is never sound" with scenarios {
 
 test "a radius has to be a distance" with scenarios {
   with_tool(() => {
-    expect run_command("sound.obj --radius {each("-1", "nan", "inf", "x")}").exit_code == 2
+    expect run_command("sound.obj --radius -1")
+      == refusal(2, "--radius: has to be a distance of 0 or more (see --help)")
+    expect run_command("sound.obj --radius {each("nan", "inf", "x")}")
+      == refusal(2, "--radius {not_a_number}")
   })
 }
 
 test "input that can't be read gets a message and no report" with scenarios {
   with_tool(() => {
-    expect run_command("x") == refusal("\"x\": no such file or folder")
-    expect run_command("-", input: "") == refusal("there are no triangles to inspect")
+    expect run_command("x") == refusal(2, "\"x\": no such file or folder")
+    expect run_command("-", input: "") == refusal(2, "there are no triangles to inspect")
     expect run_command("--weld -", input: "v 0 0 0\nv 0 0 0\nv 1 0 0\nf 1 2 3")
-      == refusal("there are no triangles to inspect")
+      == refusal(2, "there are no triangles to inspect")
     expect run_command("-", input: "{tetrahedron}f 1 2 x")
-      == refusal("line 9: a corner has to be a point's number")
+      == refusal(2, "line 9: a corner has to be a point's number")
   })
 }
 
-fn refusal(message: Str) -> CommandResult {
-  CommandResult { exit_code: 2, stderr: "fossilcheck: {message}\n" }
+// A run that's refused prints a message, and no report.
+fn refusal(exit_code: Int, message: Str) -> CommandResult {
+  CommandResult { exit_code, stderr: "fossilcheck: {message}\n" }
 }
+
+const not_a_number = "has to be a number, such as 0.5 or 1e-8 (see --help)"
+const unjoined_seam = "the scan has an unjoined seam, and needs --weld to be mended"
+const unwritten = "the mended copy wasn't written"
 
 test "a report that can't be written ends with 3" with scenarios {
   with_tool(() => {
@@ -107,7 +115,7 @@ fn obj_text(points: Str, faces: Str) -> Text {
   "v {points.replace(", ", "\nv ")}\nf {faces.replace(", ", "\nf ")}\n"
 }
 
-fn expect_defects(points: Str, faces: Str, report: Str, options: Str = "", exit_code: u8 = 1) {
+fn expect_report(points: Str, faces: Str, report: Str, options: Str = "", exit_code: u8 = 1) {
   scan = obj_text(points, faces)
   with_tool(() => {
     expect run_command("- {options}", input: scan) == CommandResult { exit_code, stdout: report }
@@ -118,7 +126,7 @@ const blade_points = "0 0 0, 0 30 0, 0 30 3, 0 0 3, 120 0 0, 120 30 0, 120 30 3,
 
 test "a blade that lacks a side and faces inward is inside-out" with scenarios {
   faces = "1 3 4, 1 2 3, 1 6 2, 1 5 6, 2 7 3, 2 6 7, 3 8 4, 3 7 8, 5 7 6, 5 8 7"
-  expect_defects(blade_points, faces, """
+  expect_report(blade_points, faces, """
     NOT SOUND: 2 defects in 2 places
       1 hole, 1 inside-out patch
       8 points, 10 faces, 4 open edges
@@ -139,7 +147,7 @@ test "a blade that lacks a side and faces inward is inside-out" with scenarios {
 
 test "a blade's two good faces aren't blamed for its eight bad ones" with scenarios {
   faces = "1 3 4, 1 2 3, 1 6 2, 1 5 6, 2 7 3, 2 6 7, 3 8 4, 3 7 8, 5 6 7, 5 7 8"
-  expect_defects(blade_points, faces, """
+  expect_report(blade_points, faces, """
     NOT SOUND: 2 defects in 2 places
       1 hole, 1 inside-out patch
       8 points, 10 faces, 4 open edges
@@ -160,7 +168,7 @@ test "a blade's two good faces aren't blamed for its eight bad ones" with scenar
 
 test "a blade that faces outward has only its hole" with scenarios {
   faces = "1 4 3, 1 3 2, 1 2 6, 1 6 5, 2 3 7, 2 7 6, 3 4 8, 3 8 7, 5 6 7, 5 7 8"
-  expect_defects(blade_points, faces, """
+  expect_report(blade_points, faces, """
     NOT SOUND: 1 defect in 1 place
       1 hole
       8 points, 10 faces, 4 open edges
@@ -178,7 +186,7 @@ test "a blade that faces outward has only its hole" with scenarios {
 
 test "a blade's two bad faces are its only inside-out ones" with scenarios {
   faces = "1 4 3, 1 3 2, 1 2 6, 1 6 5, 2 3 7, 2 7 6, 3 4 8, 3 8 7, 5 7 6, 5 8 7"
-  expect_defects(blade_points, faces, """
+  expect_report(blade_points, faces, """
     NOT SOUND: 2 defects in 2 places
       1 hole, 1 inside-out patch
       8 points, 10 faces, 4 open edges
@@ -203,7 +211,7 @@ test "a rib with a small hole that faces inward is inside-out" with scenarios {
   faces = "1 3 4, 1 2 3, 1 6 2, 1 5 6, 2 7 3, 2 6 7, 3 8 4, 3 7 8, 4 5 1, 4 8 5, 6 11 7, "
     + "6 10 11, 7 12 8, 7 11 12, 8 9 5, 8 12 9, 9 14 10, 9 13 14, 10 15 11, 10 14 15, "
     + "11 16 12, 11 15 16, 12 13 9, 12 16 13, 13 15 14, 13 16 15"
-  expect_defects(points, faces, """
+  expect_report(points, faces, """
     NOT SOUND: 2 defects in 2 places
       1 hole, 1 inside-out patch
       16 points, 26 faces, 4 open edges
@@ -231,7 +239,7 @@ test "a narrow cavity with a gap in its wall is still a cavity" with scenarios {
     + "11 15 16, 12 13 9, 12 16 13, 14 19 15, 14 18 19, 15 20 16, 15 19 20, 16 17 13, "
     + "16 20 17, 17 22 18, 17 21 22, 18 23 19, 18 22 23, 19 24 20, 19 23 24, 20 21 17, "
     + "20 24 21, 21 23 22, 21 24 23"
-  expect_defects(points, faces, """
+  expect_report(points, faces, """
     NOT SOUND: 1 defect in 1 place
       1 hole
       24 points, 38 faces, 4 open edges
@@ -251,7 +259,7 @@ test "a narrow cavity with a gap in its wall is still a cavity" with scenarios {
 test "a block that lacks a sixth of its surface still has an inside" with scenarios {
   points = "0 0 0, 0 30 0, 0 30 30, 0 0 30, 30 0 0, 30 30 0, 30 30 30, 30 0 30"
   faces = "1 3 4, 1 2 3, 1 6 2, 1 5 6, 2 7 3, 2 6 7, 3 8 4, 3 7 8, 5 7 6, 5 8 7"
-  expect_defects(points, faces, """
+  expect_report(points, faces, """
     NOT SOUND: 2 defects in 2 places
       1 hole, 1 inside-out patch
       8 points, 10 faces, 4 open edges
@@ -273,7 +281,7 @@ test "a block that lacks a sixth of its surface still has an inside" with scenar
 test "a flat sheet has no inside" with scenarios {
   points = "0 0 0, 30 0 0, 30 30 0, 0 30 0"
   faces = "1 3 2, 1 4 3"
-  expect_defects(points, faces, """
+  expect_report(points, faces, """
     NOT SOUND: 1 defect in 1 place
       1 hole
       4 points, 2 faces, 4 open edges
@@ -292,7 +300,7 @@ test "a flat sheet has no inside" with scenarios {
 test "a copy that faces outward isn't inside-out, and leaves the hole beside it whole"
     with scenarios {
   faces = "1 4 3, 1 3 2, 1 2 6, 1 6 5, 2 3 7, 2 7 6, 3 4 8, 3 8 7, 5 6 7, 5 7 8, 1 4 3"
-  expect_defects(blade_points, faces, """
+  expect_report(blade_points, faces, """
     NOT SOUND: 4 defects in 2 places
       1 hole, 1 crossing, 2 branching edges
       8 points, 11 faces, 3 open edges
@@ -315,7 +323,7 @@ test "a copy that faces outward isn't inside-out, and leaves the hole beside it 
 
 test "a copy that faces inward is inside-out, and its face isn't" with scenarios {
   faces = "1 4 3, 1 3 2, 1 2 6, 1 6 5, 2 3 7, 2 7 6, 3 4 8, 3 8 7, 5 6 7, 5 7 8, 3 4 1"
-  expect_defects(
+  expect_report(
     blade_points,
     faces,
     """
@@ -345,7 +353,7 @@ test "a copy that faces inward is inside-out, and its face isn't" with scenarios
 test "on an inside-out bone, a face is in the patch even if it has a copy" with scenarios {
   faces =
     "3 4 1, 2 3 1, 6 2 1, 5 6 1, 7 3 2, 6 7 2, 8 4 3, 7 8 3, 7 6 5, 8 7 5, 5 1 4, 8 5 4, " + "1 4 3"
-  expect_defects(blade_points, faces, """
+  expect_report(blade_points, faces, """
     NOT SOUND: 5 defects in 3 places
       1 inside-out patch, 1 crossing, 3 branching edges
       8 points, 13 faces, 0 open edges
@@ -372,7 +380,7 @@ test "on an inside-out bone, a face is in the patch even if it has a copy" with 
 test "a closed cube with a spike isn't sound, and its volume is unreliable" with scenarios {
   points = "0 0 0, 0 6 0, 0 6 6, 0 0 6, 6 0 0, 6 6 0, 6 6 9999, 6 0 6"
   faces = "1 4 3, 1 3 2, 1 2 6, 1 6 5, 2 3 7, 2 7 6, 3 4 8, 3 8 7, 5 6 7, 5 7 8, 4 1 5, 4 5 8"
-  expect_defects(points, faces, """
+  expect_report(points, faces, """
     NOT SOUND: 1 defect in 1 place
       1 spike
       8 points, 12 faces, 0 open edges
@@ -391,7 +399,7 @@ test "a closed cube with a spike isn't sound, and its volume is unreliable" with
 test "a shorter spike isn't found" with scenarios {
   points = "0 0 0, 0 6 0, 0 6 6, 0 0 6, 6 0 0, 6 6 0, 6 6 100, 6 0 6"
   faces = "1 4 3, 1 3 2, 1 2 6, 1 6 5, 2 3 7, 2 7 6, 3 4 8, 3 8 7, 5 6 7, 5 7 8, 4 1 5, 4 5 8"
-  expect_defects(
+  expect_report(
     points,
     faces,
     """
@@ -412,7 +420,7 @@ const mirrored_points = "0 0 0, 0 60 0, 0 60 45, 0 0 45, 90 0 0, 90 60 0, 90 60 
 test "a mirrored bone keeps its cavity, whose wall is inside-out" with scenarios {
   faces = "3 4 1, 2 3 1, 6 2 1, 5 6 1, 7 3 2, 6 7 2, 8 4 3, 7 8 3, 7 6 5, 8 7 5, 5 1 4, 8 5 4, "
     + "9 11 10, 9 10 12, 10 11 12, 9 12 11"
-  expect_defects(mirrored_points, faces, """
+  expect_report(mirrored_points, faces, """
     NOT SOUND: 2 defects in 2 places
       2 inside-out patches
       12 points, 16 faces, 0 open edges
@@ -435,7 +443,7 @@ test "a mirrored bone keeps its cavity, whose wall is inside-out" with scenarios
 test "a speck in a mirrored bone is a fragment that's inside-out" with scenarios {
   faces = "3 4 1, 2 3 1, 6 2 1, 5 6 1, 7 3 2, 6 7 2, 8 4 3, 7 8 3, 7 6 5, 8 7 5, 5 1 4, 8 5 4, "
     + "10 11 9, 12 10 9, 12 11 10, 11 12 9"
-  expect_defects(mirrored_points, faces, """
+  expect_report(mirrored_points, faces, """
     NOT SOUND: 3 defects in 2 places
       2 inside-out patches, 1 loose fragment
       12 points, 16 faces, 0 open edges
@@ -459,7 +467,7 @@ test "a speck in a mirrored bone is a fragment that's inside-out" with scenarios
 test "a mirrored bone keeps its cavity even if it has a hole" with scenarios {
   faces = "3 4 1, 2 3 1, 6 2 1, 5 6 1, 7 3 2, 6 7 2, 8 4 3, 7 8 3, 8 7 5, 5 1 4, 8 5 4, "
     + "9 11 10, 9 10 12, 10 11 12, 9 12 11"
-  expect_defects(mirrored_points, faces, """
+  expect_report(mirrored_points, faces, """
     NOT SOUND: 3 defects in 3 places
       1 hole, 2 inside-out patches
       12 points, 15 faces, 3 open edges
@@ -570,7 +578,7 @@ test "mending a mirrored bone keeps its cavity and a large fragment" with scenar
     cavity        4  2.36603  (10.5, 10.5, 10.5)  0.166667
 
     """
-  expect_defects(points, faces, report, options: "--mend out.obj")
+  expect_report(points, faces, report, options: "--mend out.obj")
 }
 
 test "a spike stays, and doesn't raise the limit for specks" with scenarios {
@@ -600,7 +608,7 @@ test "a spike stays, and doesn't raise the limit for specks" with scenarios {
     fragment      4  2.36603  (-3.5, 0.5, 0.5)  0.166667
 
     """
-  expect_defects(points, faces, report, options: "--mend out.obj")
+  expect_report(points, faces, report, options: "--mend out.obj")
 }
 
 test "--radius, --all and --json apply to the report on the copy" with scenarios {
@@ -634,20 +642,22 @@ test "a bad scan or option ends with 2, and writes nothing" with scenarios {
   with_tool(() => {
     write_file("bad.obj", "{tetrahedron}f 1 2 x")
     write_file("collapsed.obj", "v 0 0 0\nv 0 0 0\nv 1 0 0\nf 1 2 3")
-    result = run_command(
-      each(
-        "missing.obj --mend out.obj",
-        "bad.obj --mend out.obj",
-        "collapsed.obj --weld --mend out.obj",
-        "sound.obj --mend -",
-        "sound.obj --up-to 1",
+    dash = "- isn't accepted in place of a file. For a file with that name, write ./-"
+    (command, message) = each(
+      ("missing.obj --mend out.obj", "\"missing.obj\": no such file or folder"),
+      ("bad.obj --mend out.obj", "line 9: a corner has to be a point's number"),
+      ("collapsed.obj --weld --mend out.obj", "there are no triangles to inspect"),
+      ("sound.obj --mend -", "--mend: {dash} (see --help)"),
+      ("sound.obj --up-to 1", "--up-to needs --mend (see --help)"),
+      (
         "sound.obj --mend out.obj --up-to -1",
-        "sound.obj --mend out.obj --up-to nan",
-        "sound.obj --mend out.obj --up-to inf",
-        "sound.obj --mend out.obj --up-to x",
-      )
+        "--up-to: has to be an area of 0 or more (see --help)",
+      ),
+      ("sound.obj --mend out.obj --up-to nan", "--up-to {not_a_number}"),
+      ("sound.obj --mend out.obj --up-to inf", "--up-to {not_a_number}"),
+      ("sound.obj --mend out.obj --up-to x", "--up-to {not_a_number}"),
     )
-    expect result.exit_code == 2 and result.stdout == "" and result.stderr != ""
+    expect run_command(command) == refusal(2, message)
     expect file_names() == ["bad.obj", "collapsed.obj", "sound.obj"]
   })
 }
@@ -660,8 +670,8 @@ test "a file that exists is never replaced, even if it's the scan" with scenario
   with_tool(() => {
     write_file("chipped.obj", chipped)
     out = each("chipped.obj", "sound.obj")
-    result = run_command("chipped.obj --mend {out} --up-to 900")
-    expect result.exit_code == 3 and result.stdout == "" and result.stderr.contains("exists")
+    expect run_command("chipped.obj --mend {out} --up-to 900")
+      == refusal(3, "{unwritten}: \"{out}\": it already exists")
     expect read_file("chipped.obj") == chipped and read_file("sound.obj") == tetrahedron
   })
 }
@@ -669,10 +679,8 @@ test "a file that exists is never replaced, even if it's the scan" with scenario
 test "a full disk ends with 3, and leaves no report and no file" with scenarios {
   with_tool(() => {
     scenarios.main_host().edit_disk(disk => disk.free_bytes = 10)
-    result = run_command("sound.obj --mend out.obj")
-    expect result.exit_code == 3
-      and result.stdout == ""
-      and result.stderr.contains("wasn't written")
+    expect run_command("sound.obj --mend out.obj")
+      == refusal(3, "{unwritten}: \"out.obj\": the disk is full")
     expect file_names() == ["sound.obj"]
   })
 }
@@ -715,7 +723,7 @@ test "a hole stays open if something passes through it" with scenarios {
     fragment     12   672  (30, 15, 5)  640
 
     """
-  expect_defects(points, faces, report, options: "--mend out.obj --up-to 400")
+  expect_report(points, faces, report, options: "--mend out.obj --up-to 400")
 }
 
 test "a larger limit gets the block a lid, and makes it sound" with scenarios {
@@ -814,14 +822,9 @@ test "a welded block gets a concave lid, and keeps its colors, groups and materi
   })
 }
 
-const seam_refusal = CommandResult {
-  exit_code: 2,
-  stderr: "fossilcheck: the scan has an unjoined seam, and needs --weld to be mended\n",
-}
-
-fn expect_seam_refused(scan: Str, options: Str = "") {
+fn expect_seam_stops_mending(scan: Str, options: Str = "") {
   with_tool(() => {
-    expect run_command("- --mend out.obj {options}", input: scan) == seam_refusal
+    expect run_command("- --mend out.obj {options}", input: scan) == refusal(2, unjoined_seam)
     expect file_names() == ["sound.obj"]
   })
 }
@@ -836,7 +839,7 @@ const spine_faces = "1 4 3, 1 3 2, 1 2 6, 1 6 5, 2 3 7, 2 7 6, 3 4 8, 3 8 7, 4 1
 test "a spine whose tip is on a seam is mended only with --weld, and keeps its tip" with scenarios {
   with_tool(() => {
     write_file("spine.obj", obj_text(spine_points, spine_faces))
-    expect run_command("spine.obj --mend out.obj") == seam_refusal
+    expect run_command("spine.obj --mend out.obj") == refusal(2, unjoined_seam)
     expect file_names() == ["sound.obj", "spine.obj"]
 
     expected = """
@@ -854,18 +857,18 @@ test "a spine whose tip is on a seam is mended only with --weld, and keeps its t
 
     // The seam is what's reported, though OUT now exists too.
     written = read_file("out.obj")
-    expect run_command("spine.obj --mend out.obj") == seam_refusal
+    expect run_command("spine.obj --mend out.obj") == refusal(2, unjoined_seam)
     expect read_file("out.obj") == written
   })
 }
 
 test "a scan whose faces each have their own points is refused, with no JSON" with scenarios {
   points = "0 0 0, 0 4 0, 3 0 0, 0 0 0, 3 0 0, 0 0 5, 3 0 0, 0 4 0, 0 0 5, 0 0 0, 0 0 5, 0 4 0"
-  expect_seam_refused(obj_text(points, "1 2 3, 4 5 6, 7 8 9, 10 11 12"), "--up-to 20 --json")
+  expect_seam_stops_mending(obj_text(points, "1 2 3, 4 5 6, 7 8 9, 10 11 12"), "--up-to 20 --json")
 }
 
 test "copies don't hide a seam, and it's refused even at a limit of 0" with scenarios {
-  expect_seam_refused(obj_text(spine_points, "{spine_faces}, {spine_faces}"), "--up-to 0")
+  expect_seam_stops_mending(obj_text(spine_points, "{spine_faces}, {spine_faces}"), "--up-to 0")
 }
 
 const block_points = "0 0 0, 0 30 0, 0 30 30, 0 0 30, 30 0 0, 30 30 0, 30 30 30, 30 0 30"
@@ -875,11 +878,11 @@ const block_faces =
 
 test "a slit in one piece is a seam, though its sides share their ends" with scenarios {
   faces = block_faces.replace("5 6 7, 5 7 8", "5 6 9, 5 9 8")
-  expect_seam_refused(obj_text("{block_points}, 30 30 30", faces))
+  expect_seam_stops_mending(obj_text("{block_points}, 30 30 30", faces))
 }
 
 test "loose faces that lie on each other have a seam, though the bone has none" with scenarios {
-  expect_seam_refused(chipped + "v 90 0 0\nv 99 0 0\nv 90 9 0\nf -3 -2 -1\n".repeat(12))
+  expect_seam_stops_mending(chipped + "v 90 0 0\nv 99 0 0\nv 90 9 0\nf -3 -2 -1\n".repeat(12))
 }
 
 test "a speck whose doubled points make no seam is still dropped" with scenarios {
@@ -900,13 +903,7 @@ test "a speck whose doubled points make no seam is still dropped" with scenarios
 
     """
   options = "--mend out.obj {option}"
-  expect_defects(
-    "{block_points}, {points}",
-    "{block_faces}, {faces}",
-    report,
-    options,
-    exit_code: 0,
-  )
+  expect_report("{block_points}, {points}", "{block_faces}, {faces}", report, options, exit_code: 0)
 }
 
 fn text_of(mesh: Mesh) -> Text {
@@ -934,7 +931,7 @@ test "any copy that's made of a sound bone has just its faces, wherever its seam
       result = run_command("scan.obj --mend {out} {weld} {limit}")
       match read_file(out) {
         some(written) => expect faces_of(obj.parse(written)) == faces_of(bone)
-        none => expect weld == "" and result == seam_refusal
+        none => expect weld == "" and result == refusal(2, unjoined_seam)
       }
     }
   })
@@ -969,16 +966,13 @@ const specked_report = """
 
 const not_a_scan = "This was never a scan.\n".repeat(20)
 
-fn expect_refused(result: CommandResult, exit_code: Int, words: Str) {
-  expect result.exit_code == exit_code and result.stdout == "" and result.stderr.contains(words)
-}
-
 test "a second try at a limit takes the first one's place, but only with --replace" with scenarios {
   with_tool(() => {
     write_file("block.obj", specked_block)
     expect run_command("block.obj --mend out.obj --replace")
       == CommandResult { exit_code: 1, stdout: specked_report }
-    expect_refused(run_command("block.obj --mend out.obj --up-to 100"), 3, "exists")
+    expect run_command("block.obj --mend out.obj --up-to 100")
+      == refusal(3, "{unwritten}: \"out.obj\": it already exists")
 
     summary = """
       Mended up to area 100
@@ -999,7 +993,7 @@ test "a second try at a limit takes the first one's place, but only with --repla
 
     points = "0 0 0, 6 0 0, 0 6 0, 0 0 6, 0 0 0, 6 0 0, 0 6 0"
     write_file("seam.obj", obj_text(points, "5 7 6, 1 2 4, 2 3 4, 1 4 3"))
-    expect run_command("seam.obj --mend out.obj --replace") == seam_refusal
+    expect run_command("seam.obj --mend out.obj --replace") == refusal(2, unjoined_seam)
     expect run_command("out.obj") == CommandResult { stdout: report }
   })
 }
@@ -1027,15 +1021,21 @@ test "whatever OUT held, the copy and the report are as if it hadn't existed" wi
 }
 
 test "--replace needs --mend" with scenarios {
-  with_tool(() => expect_refused(run_command("sound.obj --replace"), 2, "--replace needs --mend"))
+  with_tool(() => {
+    expect run_command("sound.obj --replace") == refusal(2, "--replace needs --mend (see --help)")
+  })
 }
 
 test "the old OUT stays if the scan can't be read" with scenarios {
   with_tool(() => {
     write_file("out.obj", not_a_scan)
     write_file("bad.obj", "{tetrahedron}f 1 2 x")
-    scan = each("missing.obj", "bad.obj", "out.obj")
-    expect_refused(run_command("{scan} --mend out.obj --replace"), 2, "fossilcheck: ")
+    (scan, message) = each(
+      ("missing.obj", "\"missing.obj\": no such file or folder"),
+      ("bad.obj", "line 9: a corner has to be a point's number"),
+      ("out.obj", "line 1: expected a point (v X Y Z) or a triangle (f A B C)"),
+    )
+    expect run_command("{scan} --mend out.obj --replace") == refusal(2, message)
     expect read_file("out.obj") == not_a_scan
   })
 }
@@ -1044,7 +1044,8 @@ test "a folder isn't replaced" with scenarios {
   with_tool(() => {
     write_file("block.obj", specked_block)
     write_file("copies/label.txt", "Tray 4\n")
-    expect_refused(run_command("block.obj --mend copies --replace"), 3, "folder")
+    expect run_command("block.obj --mend copies --replace")
+      == refusal(3, "{unwritten}: \"copies\": it's a folder")
     expect read_file("copies/label.txt") == "Tray 4\n"
   })
 }
@@ -1053,7 +1054,8 @@ test "the old OUT stays if the disk is full" with scenarios {
   with_tool(() => {
     write_file("out.obj", not_a_scan)
     scenarios.main_host().edit_disk(disk => disk.free_bytes = 10)
-    expect_refused(run_command("sound.obj --mend out.obj --replace"), 3, "wasn't written")
+    expect run_command("sound.obj --mend out.obj --replace")
+      == refusal(3, "{unwritten}: \"out.obj\": the disk is full")
     expect read_file("out.obj") == not_a_scan and file_names() == ["out.obj", "sound.obj"]
   })
 }
@@ -1067,7 +1069,8 @@ test "--replace never replaces the scan, however it's spelled" with scenarios {
       "tray/../tray/block.obj",
       "/here/tray/block.obj",
     )
-    expect_refused(run_command("tray/block.obj --mend {out} --replace"), 3, "scan's own file")
+    expect run_command("tray/block.obj --mend {out} --replace")
+      == refusal(3, "{unwritten}: OUT is the scan's own file, which is never replaced")
     expect read_file("tray/block.obj") == specked_block
   })
 }
@@ -1123,7 +1126,7 @@ test "a tooth above a coarse turntable stays, and a speck beside it goes" with s
     fragment     14  108.844  (102, 102, 15.5)  80
 
     """
-  expect_defects(points, faces, report, options: "--mend out.obj")
+  expect_report(points, faces, report, options: "--mend out.obj")
 }
 
 test "a failed measurement in Windows' spelling is refused as nan is" with scenarios {
@@ -1133,7 +1136,7 @@ test "a failed measurement in Windows' spelling is refused as nan is" with scena
   line = if options == "" { 7 } else { 4 }
   with_tool(() => {
     expect run_command("- {options}", input: scan)
-      == refusal("line {line}: a point needs three numbers, as in: v 1.5 0 -2")
+      == refusal(2, "line {line}: a point needs three numbers, as in: v 1.5 0 -2")
     expect file_names() == ["sound.obj"]
   })
 }
@@ -1149,7 +1152,7 @@ test "such a spelling is no fault in a color, a normal or a comment" with scenar
     bone      12  5400  (15, 15, 15)  27000
 
     """
-  expect_defects(points, block_faces, report, exit_code: 0)
+  expect_report(points, block_faces, report, exit_code: 0)
 }
 
 test "a cavity that breaks through the skin is a crossing, and stays a cavity" with scenarios {
@@ -1173,7 +1176,7 @@ test "a cavity that breaks through the skin is a crossing, and stays a cavity" w
     cavity     12  1400  (29, 11, 14)  3000 (unreliable: faces cross)
 
     """
-  expect_defects(points, faces, report)
+  expect_report(points, faces, report)
 }
 
 test "mending keeps two cavities that overlap" with scenarios {
@@ -1204,7 +1207,7 @@ test "mending keeps two cavities that overlap" with scenarios {
     cavity     12  1.75  (19.25, 18.375, 18.75)  0.125 (unreliable: faces cross)
 
     """
-  expect_defects(points, faces, report, options: "--mend out.obj")
+  expect_report(points, faces, report, options: "--mend out.obj")
 }
 
 test "a stray patch above the bone is one loose fragment, and the cavities beneath it stay"
@@ -1241,7 +1244,7 @@ test "a stray patch above the bone is one loose fragment, and the cavities benea
     cavity       12     6  (20.5, 20.5, 37.5)  1
 
     """
-  expect_defects(points, faces, report, options: "--mend out.obj")
+  expect_report(points, faces, report, options: "--mend out.obj")
 }
 
 // The point that's so many steps around a square of side 125.
@@ -1265,5 +1268,5 @@ test "a rod in 500 strips has no spikes" with scenarios {
     bone   2,000  1.03125e+06  (62.5, 62.5, 1000)  3.125e+07
 
     """
-  expect_defects("60 60 0, 60 60 2000, {rim.join(", ")}", strips.join(", "), report, exit_code: 0)
+  expect_report("60 60 0, 60 60 2000, {rim.join(", ")}", strips.join(", "), report, exit_code: 0)
 }
