@@ -1,8 +1,13 @@
 // These tests run the real main on a simulated machine.
 import random
+import vectors { vec3 }
 import server/scenarios { CommandResult, read_file, run_command, start_command, write_file }
 import ./mesh { Face }
-import ./samples
+import ./command/scans {
+  backward, block, box, chip, cube_with_corner_at, listed, obj_text, text_of,
+}
+import ./samples { flipped, inverted, only, together, without }
+import ./indexes
 
 const tetrahedron = "v 0 0 0\nv 6 0 0\nv 0 6 0\nv 0 0 6\nf 1 3 2\nf 1 2 4\nf 1 4 3\nf 2 3 4\n"
 
@@ -110,23 +115,23 @@ test "a report that can't be written ends with 3" with scenarios {
   })
 }
 
-// `points` and `faces` have the numbers of an OBJ file's lines, with commas between the lines.
-fn obj_text(points: Str, faces: Str) -> Text {
-  "v {points.replace(", ", "\nv ")}\nf {faces.replace(", ", "\nf ")}\n"
-}
-
-fn expect_report(points: Str, faces: Str, report: Str, options: Str = "", exit_code: u8 = 1) {
-  scan = obj_text(points, faces)
+fn expect_report(scan: Str, report: Str, options: Str = "", exit_code: u8 = 1) {
   with_tool(() => {
     expect run_command("- {options}", input: scan) == CommandResult { exit_code, stdout: report }
   })
 }
 
-const blade_points = "0 0 0, 0 30 0, 0 30 3, 0 0 3, 120 0 0, 120 30 0, 120 30 3, 120 0 3"
+fn blade() -> Mesh { box("0 0 0", "120 30 3") }
+fn open_blade() -> Mesh { without(blade(), [10, 11]) }
+
+// A rib that faces inward, with four rings of four points. It lacks the bottom of its middle third.
+const inward_rib_faces = "1 3 4, 1 2 3, 1 6 2, 1 5 6, 2 7 3, 2 6 7, 3 8 4, 3 7 8, 4 5 1, 4 8 5, "
+  + "6 11 7, 6 10 11, 7 12 8, 7 11 12, 8 9 5, 8 12 9, 9 14 10, 9 13 14, 10 15 11, 10 14 15, "
+  + "11 16 12, 11 15 16, 12 13 9, 12 16 13, 13 15 14, 13 16 15"
 
 test "a blade that lacks a side and faces inward is inside-out" with scenarios {
-  faces = "1 3 4, 1 2 3, 1 6 2, 1 5 6, 2 7 3, 2 6 7, 3 8 4, 3 7 8, 5 7 6, 5 8 7"
-  expect_report(blade_points, faces, """
+  scan = text_of([inverted(open_blade())])
+  expect_report(scan, """
     NOT SOUND: 2 defects in 2 places
       1 hole, 1 inside-out patch
       8 points, 10 faces, 4 open edges
@@ -146,8 +151,8 @@ test "a blade that lacks a side and faces inward is inside-out" with scenarios {
 }
 
 test "a blade's two good faces aren't blamed for its eight bad ones" with scenarios {
-  faces = "1 3 4, 1 2 3, 1 6 2, 1 5 6, 2 7 3, 2 6 7, 3 8 4, 3 7 8, 5 6 7, 5 7 8"
-  expect_report(blade_points, faces, """
+  scan = text_of([flipped(open_blade(), indexes.below(8))])
+  expect_report(scan, """
     NOT SOUND: 2 defects in 2 places
       1 hole, 1 inside-out patch
       8 points, 10 faces, 4 open edges
@@ -167,8 +172,8 @@ test "a blade's two good faces aren't blamed for its eight bad ones" with scenar
 }
 
 test "a blade that faces outward has only its hole" with scenarios {
-  faces = "1 4 3, 1 3 2, 1 2 6, 1 6 5, 2 3 7, 2 7 6, 3 4 8, 3 8 7, 5 6 7, 5 7 8"
-  expect_report(blade_points, faces, """
+  scan = text_of([open_blade()])
+  expect_report(scan, """
     NOT SOUND: 1 defect in 1 place
       1 hole
       8 points, 10 faces, 4 open edges
@@ -185,8 +190,8 @@ test "a blade that faces outward has only its hole" with scenarios {
 }
 
 test "a blade's two bad faces are its only inside-out ones" with scenarios {
-  faces = "1 4 3, 1 3 2, 1 2 6, 1 6 5, 2 3 7, 2 7 6, 3 4 8, 3 8 7, 5 7 6, 5 8 7"
-  expect_report(blade_points, faces, """
+  scan = text_of([flipped(open_blade(), [8, 9])])
+  expect_report(scan, """
     NOT SOUND: 2 defects in 2 places
       1 hole, 1 inside-out patch
       8 points, 10 faces, 4 open edges
@@ -208,10 +213,8 @@ test "a blade's two bad faces are its only inside-out ones" with scenarios {
 test "a rib with a small hole that faces inward is inside-out" with scenarios {
   points = "0 0 0, 0 6 0, 0 6 6, 0 0 6, 60 0 0, 60 6 0, 60 6 6, 60 0 6, 90 0 0, 90 6 0, "
     + "90 6 6, 90 0 6, 300 0 0, 300 6 0, 300 6 6, 300 0 6"
-  faces = "1 3 4, 1 2 3, 1 6 2, 1 5 6, 2 7 3, 2 6 7, 3 8 4, 3 7 8, 4 5 1, 4 8 5, 6 11 7, "
-    + "6 10 11, 7 12 8, 7 11 12, 8 9 5, 8 12 9, 9 14 10, 9 13 14, 10 15 11, 10 14 15, "
-    + "11 16 12, 11 15 16, 12 13 9, 12 16 13, 13 15 14, 13 16 15"
-  expect_report(points, faces, """
+  scan = obj_text(points, inward_rib_faces)
+  expect_report(scan, """
     NOT SOUND: 2 defects in 2 places
       1 hole, 1 inside-out patch
       16 points, 26 faces, 4 open edges
@@ -231,15 +234,10 @@ test "a rib with a small hole that faces inward is inside-out" with scenarios {
 }
 
 test "a narrow cavity with a gap in its wall is still a cavity" with scenarios {
-  points = "0 0 0, 0 60 0, 0 60 60, 0 0 60, 360 0 0, 360 60 0, 360 60 60, 360 0 60, 30 12 18, "
-    + "30 18 18, 30 18 24, 30 12 24, 90 12 18, 90 18 18, 90 18 24, 90 12 24, 120 12 18, "
-    + "120 18 18, 120 18 24, 120 12 24, 330 12 18, 330 18 18, 330 18 24, 330 12 24"
-  faces = "1 4 3, 1 3 2, 1 2 6, 1 6 5, 2 3 7, 2 7 6, 3 4 8, 3 8 7, 4 1 5, 4 5 8, 5 6 7, "
-    + "5 7 8, 9 11 12, 9 10 11, 9 14 10, 9 13 14, 10 15 11, 10 14 15, 11 16 12, "
-    + "11 15 16, 12 13 9, 12 16 13, 14 19 15, 14 18 19, 15 20 16, 15 19 20, 16 17 13, "
-    + "16 20 17, 17 22 18, 17 21 22, 18 23 19, 18 22 23, 19 24 20, 19 23 24, 20 21 17, "
-    + "20 24 21, 21 23 22, 21 24 23"
-  expect_report(points, faces, """
+  rings = [30, 90, 120, 330].map(x => "{x} 12 18, {x} 18 18, {x} 18 24, {x} 12 24")
+  bone = only(box("0 0 0", "360 60 60"), [0, 1, 2, 3, 4, 5, 6, 7, 10, 11, 8, 9])
+  scan = text_of([bone, listed(rings.join(", "), inward_rib_faces)])
+  expect_report(scan, """
     NOT SOUND: 1 defect in 1 place
       1 hole
       24 points, 38 faces, 4 open edges
@@ -257,9 +255,8 @@ test "a narrow cavity with a gap in its wall is still a cavity" with scenarios {
 }
 
 test "a block that lacks a sixth of its surface still has an inside" with scenarios {
-  points = "0 0 0, 0 30 0, 0 30 30, 0 0 30, 30 0 0, 30 30 0, 30 30 30, 30 0 30"
-  faces = "1 3 4, 1 2 3, 1 6 2, 1 5 6, 2 7 3, 2 6 7, 3 8 4, 3 7 8, 5 7 6, 5 8 7"
-  expect_report(points, faces, """
+  scan = text_of([inverted(without(block(), [10, 11]))])
+  expect_report(scan, """
     NOT SOUND: 2 defects in 2 places
       1 hole, 1 inside-out patch
       8 points, 10 faces, 4 open edges
@@ -279,9 +276,8 @@ test "a block that lacks a sixth of its surface still has an inside" with scenar
 }
 
 test "a flat sheet has no inside" with scenarios {
-  points = "0 0 0, 30 0 0, 30 30 0, 0 30 0"
-  faces = "1 3 2, 1 4 3"
-  expect_report(points, faces, """
+  scan = obj_text("0 0 0, 30 0 0, 30 30 0, 0 30 0", "1 3 2, 1 4 3")
+  expect_report(scan, """
     NOT SOUND: 1 defect in 1 place
       1 hole
       4 points, 2 faces, 4 open edges
@@ -299,8 +295,8 @@ test "a flat sheet has no inside" with scenarios {
 
 test "a copy that faces outward isn't inside-out, and leaves the hole beside it whole"
     with scenarios {
-  faces = "1 4 3, 1 3 2, 1 2 6, 1 6 5, 2 3 7, 2 7 6, 3 4 8, 3 8 7, 5 6 7, 5 7 8, 1 4 3"
-  expect_report(blade_points, faces, """
+  scan = text_of([open_blade()]) + "f 1 4 3\n"
+  expect_report(scan, """
     NOT SOUND: 4 defects in 2 places
       1 hole, 1 crossing, 2 branching edges
       8 points, 11 faces, 3 open edges
@@ -322,10 +318,9 @@ test "a copy that faces outward isn't inside-out, and leaves the hole beside it 
 }
 
 test "a copy that faces inward is inside-out, and its face isn't" with scenarios {
-  faces = "1 4 3, 1 3 2, 1 2 6, 1 6 5, 2 3 7, 2 7 6, 3 4 8, 3 8 7, 5 6 7, 5 7 8, 3 4 1"
+  scan = text_of([open_blade()]) + "f 3 4 1\n"
   expect_report(
-    blade_points,
-    faces,
+    scan,
     """
       NOT SOUND: 5 defects in 2 places
         1 hole, 1 inside-out patch, 1 crossing, 2 branching edges
@@ -351,9 +346,8 @@ test "a copy that faces inward is inside-out, and its face isn't" with scenarios
 }
 
 test "on an inside-out bone, a face is in the patch even if it has a copy" with scenarios {
-  faces =
-    "3 4 1, 2 3 1, 6 2 1, 5 6 1, 7 3 2, 6 7 2, 8 4 3, 7 8 3, 7 6 5, 8 7 5, 5 1 4, 8 5 4, " + "1 4 3"
-  expect_report(blade_points, faces, """
+  scan = text_of([backward(blade())]) + "f 1 4 3\n"
+  expect_report(scan, """
     NOT SOUND: 5 defects in 3 places
       1 inside-out patch, 1 crossing, 3 branching edges
       8 points, 13 faces, 0 open edges
@@ -378,9 +372,8 @@ test "on an inside-out bone, a face is in the patch even if it has a copy" with 
 }
 
 test "a closed cube with a spike isn't sound, and its volume is unreliable" with scenarios {
-  points = "0 0 0, 0 6 0, 0 6 6, 0 0 6, 6 0 0, 6 6 0, 6 6 9999, 6 0 6"
-  faces = "1 4 3, 1 3 2, 1 2 6, 1 6 5, 2 3 7, 2 7 6, 3 4 8, 3 8 7, 5 6 7, 5 7 8, 4 1 5, 4 5 8"
-  expect_report(points, faces, """
+  scan = text_of([cube_with_corner_at(9999.0)])
+  expect_report(scan, """
     NOT SOUND: 1 defect in 1 place
       1 spike
       8 points, 12 faces, 0 open edges
@@ -397,11 +390,9 @@ test "a closed cube with a spike isn't sound, and its volume is unreliable" with
 }
 
 test "a shorter spike isn't found" with scenarios {
-  points = "0 0 0, 0 6 0, 0 6 6, 0 0 6, 6 0 0, 6 6 0, 6 6 100, 6 0 6"
-  faces = "1 4 3, 1 3 2, 1 2 6, 1 6 5, 2 3 7, 2 7 6, 3 4 8, 3 8 7, 5 6 7, 5 7 8, 4 1 5, 4 5 8"
+  scan = text_of([cube_with_corner_at(100.0)])
   expect_report(
-    points,
-    faces,
+    scan,
     """
       SOUND: no defects
         8 points, 12 faces, 0 open edges
@@ -414,13 +405,12 @@ test "a shorter spike isn't found" with scenarios {
   )
 }
 
-const mirrored_points = "0 0 0, 0 60 0, 0 60 45, 0 0 45, 90 0 0, 90 60 0, 90 60 45, 90 0 45, "
-  + "30 21 15, 36 21 15, 30 30 15, 30 21 27"
+fn mirrored_bone() -> Mesh { backward(box("0 0 0", "90 60 45")) }
+fn pore() -> Mesh { chip("30 21 15", "36 30 27") }
 
 test "a mirrored bone keeps its cavity, whose wall is inside-out" with scenarios {
-  faces = "3 4 1, 2 3 1, 6 2 1, 5 6 1, 7 3 2, 6 7 2, 8 4 3, 7 8 3, 7 6 5, 8 7 5, 5 1 4, 8 5 4, "
-    + "9 11 10, 9 10 12, 10 11 12, 9 12 11"
-  expect_report(mirrored_points, faces, """
+  scan = text_of([mirrored_bone(), pore()])
+  expect_report(scan, """
     NOT SOUND: 2 defects in 2 places
       2 inside-out patches
       12 points, 16 faces, 0 open edges
@@ -441,9 +431,8 @@ test "a mirrored bone keeps its cavity, whose wall is inside-out" with scenarios
 }
 
 test "a speck in a mirrored bone is a fragment that's inside-out" with scenarios {
-  faces = "3 4 1, 2 3 1, 6 2 1, 5 6 1, 7 3 2, 6 7 2, 8 4 3, 7 8 3, 7 6 5, 8 7 5, 5 1 4, 8 5 4, "
-    + "10 11 9, 12 10 9, 12 11 10, 11 12 9"
-  expect_report(mirrored_points, faces, """
+  scan = text_of([mirrored_bone(), backward(pore())])
+  expect_report(scan, """
     NOT SOUND: 3 defects in 2 places
       2 inside-out patches, 1 loose fragment
       12 points, 16 faces, 0 open edges
@@ -465,9 +454,8 @@ test "a speck in a mirrored bone is a fragment that's inside-out" with scenarios
 }
 
 test "a mirrored bone keeps its cavity even if it has a hole" with scenarios {
-  faces = "3 4 1, 2 3 1, 6 2 1, 5 6 1, 7 3 2, 6 7 2, 8 4 3, 7 8 3, 8 7 5, 5 1 4, 8 5 4, "
-    + "9 11 10, 9 10 12, 10 11 12, 9 12 11"
-  expect_report(mirrored_points, faces, """
+  scan = text_of([without(mirrored_bone(), [8]), pore()])
+  expect_report(scan, """
     NOT SOUND: 3 defects in 3 places
       1 hole, 2 inside-out patches
       12 points, 15 faces, 3 open edges
@@ -553,12 +541,10 @@ test "a mended copy gets the report that checking it gives, and a large hole sta
 }
 
 test "mending a mirrored bone keeps its cavity and a large fragment" with scenarios {
-  points = "20 30 70, 21 30 70, 20 31 70, 20 30 71, 0 0 0, 0 50 0, 0 50 60, 0 0 60, 40 0 0, "
-    + "40 50 0, 40 50 60, 40 0 60, 10 10 10, 11 10 10, 10 11 10, 10 10 11, 50 0 0, "
-    + "56 0 0, 50 9 0, 50 0 12"
-  faces = "2 3 1, 4 2 1, 4 3 2, 3 4 1, 7 8 5, 6 7 5, 10 6 5, 9 10 5, 11 7 6, 10 11 6, "
-    + "12 8 7, 11 12 7, 11 10 9, 12 11 9, 9 5 8, 12 9 8, 13 15 14, 13 14 16, 14 15 16, "
-    + "13 16 15, 18 19 17, 20 18 17, 20 19 18, 19 20 17, 5 6 10, 5 5 6"
+  (speck, bone) = (chip("20 30 70", "21 31 71"), box("0 0 0", "40 50 60"))
+  (cavity, fragment) = (chip("10 10 10", "11 11 11"), chip("50 0 0", "56 9 12"))
+  spare_faces = "f 5 6 10\nf 5 5 6\n"
+  scan = text_of([backward(speck), backward(bone), cavity, backward(fragment)]) + spare_faces
   report = """
     Mended up to area 14.8
       2 spare faces dropped, 1 speck dropped, 20 faces turned, 0 holes filled (area 0)
@@ -578,15 +564,12 @@ test "mending a mirrored bone keeps its cavity and a large fragment" with scenar
     cavity        4  2.36603  (10.5, 10.5, 10.5)  0.166667
 
     """
-  expect_report(points, faces, report, options: "--mend out.obj")
+  expect_report(scan, report, options: "--mend out.obj")
 }
 
 test "a spike stays, and doesn't raise the limit for specks" with scenarios {
-  points = "0 0 0, 0 6 0, 0 6 6, 0 0 6, 6 0 0, 6 6 0, 6 6 9999, 6 0 6, -2 0 0, -1.8 0 0, "
-    + "-2 0.2 0, -2 0 0.2, -4 0 0, -3 0 0, -4 1 0, -4 0 1"
-  faces = "1 4 3, 1 3 2, 1 2 6, 1 6 5, 2 3 7, 2 7 6, 3 4 8, 3 8 7, 5 6 7, 5 7 8, 4 1 5, "
-    + "4 5 8, 9 11 10, 9 10 12, 10 11 12, 9 12 11, 13 15 14, 13 14 16, 14 15 16, "
-    + "13 16 15"
+  (speck, fragment) = (chip("-2 0 0", "-1.8 0.2 0.2"), chip("-4 0 0", "-3 1 1"))
+  scan = text_of([cube_with_corner_at(9999.0), speck, fragment])
   report = """
     Mended up to area 0.126
       0 spare faces dropped, 1 speck dropped, 0 faces turned, 0 holes filled (area 0)
@@ -608,7 +591,7 @@ test "a spike stays, and doesn't raise the limit for specks" with scenarios {
     fragment      4  2.36603  (-3.5, 0.5, 0.5)  0.166667
 
     """
-  expect_report(points, faces, report, options: "--mend out.obj")
+  expect_report(scan, report, options: "--mend out.obj")
 }
 
 test "--radius, --all and --json apply to the report on the copy" with scenarios {
@@ -697,11 +680,7 @@ test "two runs that name one copy don't both write it" with scenarios {
 }
 
 test "a hole stays open if something passes through it" with scenarios {
-  points = "0 0 0, 0 30 0, 0 30 10, 0 0 10, 20 0 0, 20 30 0, 20 30 10, 20 0 10, 10 13 3, "
-    + "10 17 3, 10 17 7, 10 13 7, 50 13 3, 50 17 3, 50 17 7, 50 13 7"
-  faces = "1 2 6, 1 6 5, 2 3 7, 2 7 6, 3 4 8, 3 8 7, 4 1 5, 4 5 8, 9 12 11, 9 11 10, "
-    + "9 10 14, 9 14 13, 10 11 15, 10 15 14, 11 12 16, 11 16 15, 13 14 15, 13 15 16, "
-    + "12 9 13, 12 13 16"
+  scan = text_of([without(box("0 0 0", "20 30 10"), [0, 1, 8, 9]), box("10 13 3", "50 17 7")])
   report = """
     Mended up to area 400
       0 spare faces dropped, 0 specks dropped, 0 faces turned, 1 hole filled (area 300)
@@ -723,7 +702,7 @@ test "a hole stays open if something passes through it" with scenarios {
     fragment     12   672  (30, 15, 5)  640
 
     """
-  expect_report(points, faces, report, options: "--mend out.obj --up-to 400")
+  expect_report(scan, report, options: "--mend out.obj --up-to 400")
 }
 
 test "a larger limit gets the block a lid, and makes it sound" with scenarios {
@@ -829,16 +808,15 @@ fn expect_seam_stops_mending(scan: Str, options: Str = "") {
   })
 }
 
-// The tip is the last four faces, which are on their own copies of four points.
-const spine_points = "0 0 0, 0 2 0, 0 2 2, 0 0 2, 3000 0 0, 3000 2 0, 3000 2 2, 3000 0 2, "
-  + "3000 0 0, 3000 2 0, 3000 2 2, 3000 0 2, 3002 1 1"
-
-const spine_faces = "1 4 3, 1 3 2, 1 2 6, 1 6 5, 2 3 7, 2 7 6, 3 4 8, 3 8 7, 4 1 5, 4 5 8, "
-  + "9 10 13, 10 11 13, 11 12 13, 12 9 13"
+// Its tip is four faces, which are on their own copies of four points.
+fn spine() -> Mesh {
+  tip = listed("3000 0 0, 3000 2 0, 3000 2 2, 3000 0 2, 3002 1 1", "1 2 5, 2 3 5, 3 4 5, 4 1 5")
+  together([without(box("0 0 0", "3000 2 2"), [8, 9]), tip])
+}
 
 test "a spine whose tip is on a seam is mended only with --weld, and keeps its tip" with scenarios {
   with_tool(() => {
-    write_file("spine.obj", obj_text(spine_points, spine_faces))
+    write_file("spine.obj", text_of([spine()]))
     expect run_command("spine.obj --mend out.obj") == refusal(2, unjoined_seam)
     expect file_names() == ["sound.obj", "spine.obj"]
 
@@ -868,17 +846,15 @@ test "a scan whose faces each have their own points is refused, with no JSON" wi
 }
 
 test "copies don't hide a seam, and it's refused even at a limit of 0" with scenarios {
-  expect_seam_stops_mending(obj_text(spine_points, "{spine_faces}, {spine_faces}"), "--up-to 0")
+  twice = Mesh { ..spine(), triangles: spine().triangles + spine().triangles }
+  expect_seam_stops_mending(text_of([twice]), "--up-to 0")
 }
 
-const block_points = "0 0 0, 0 30 0, 0 30 30, 0 0 30, 30 0 0, 30 30 0, 30 30 30, 30 0 30"
-
-const block_faces =
-  "1 4 3, 1 3 2, 1 2 6, 1 6 5, 2 3 7, 2 7 6, 3 4 8, 3 8 7, 5 6 7, 5 7 8, " + "4 1 5, 4 5 8"
-
 test "a slit in one piece is a seam, though its sides share their ends" with scenarios {
-  faces = block_faces.replace("5 6 7, 5 7 8", "5 6 9, 5 9 8")
-  expect_seam_stops_mending(obj_text("{block_points}, 30 30 30", faces))
+  scan = text_of([block()])
+    .replace("v 30 0 30\n", "v 30 0 30\nv 30 30 30\n")
+    .replace("f 5 6 7\nf 5 7 8", "f 5 6 9\nf 5 9 8")
+  expect_seam_stops_mending(scan)
 }
 
 test "loose faces that lie on each other have a seam, though the bone has none" with scenarios {
@@ -887,9 +863,9 @@ test "loose faces that lie on each other have a seam, though the bone has none" 
 
 test "a speck whose doubled points make no seam is still dropped" with scenarios {
   // One touches the block's corner, and the other lies on one of its faces.
-  (points, faces, option, limit) = each(
-    ("30 30 30, 31 30 30, 30 31 30, 30 30 31", "9 11 10, 9 10 12, 10 11 12, 9 12 11", "", "5.4"),
-    ("0 0 0, 0 0 30, 0 30 30", "9 10 11", "--up-to 450", "450"),
+  (speck, option, limit) = each(
+    (chip("30 30 30", "31 31 31"), "", "5.4"),
+    (listed("0 0 0, 0 0 30, 0 30 30", "1 2 3"), "--up-to 450", "450"),
   )
   report = """
     Mended up to area {limit}
@@ -902,14 +878,7 @@ test "a speck whose doubled points make no seam is still dropped" with scenarios
     bone      12  5400  (15, 15, 15)  27000
 
     """
-  options = "--mend out.obj {option}"
-  expect_report("{block_points}, {points}", "{block_faces}, {faces}", report, options, exit_code: 0)
-}
-
-fn text_of(mesh: Mesh) -> Text {
-  points = mesh.points.map(point => "{point.x} {point.y} {point.z}")
-  faces = mesh.triangles.map(face => "{face.a + 1} {face.b + 1} {face.c + 1}")
-  obj_text(points.join(", "), faces.join(", "))
+  expect_report(text_of([block(), speck]), report, "--mend out.obj {option}", exit_code: 0)
 }
 
 fn faces_of(mesh: Mesh) -> List<Face> { mesh.triangles.map(triangle => mesh.face_of(triangle)) }
@@ -926,7 +895,7 @@ test "any copy that's made of a sound bone has just its faces, wherever its seam
   if rng.chance(0.25) { scan = samples.with_copies(scan, edit rng) }
   limit = ["", "--up-to 0", "--up-to 10", "--up-to 1e9"][rng.below(4)]
   with_tool(() => {
-    write_file("scan.obj", text_of(scan))
+    write_file("scan.obj", text_of([scan]))
     for out, weld in Map.of_pairs([("apart.obj", ""), ("welded.obj", "--weld")]) {
       result = run_command("scan.obj --mend {out} {weld} {limit}")
       match read_file(out) {
@@ -937,14 +906,9 @@ test "any copy that's made of a sound bone has just its faces, wherever its seam
   })
 }
 
-const specked_points = "0 0 0, 0 20 0, 0 20 10, 0 0 10, 40 0 0, 40 20 0, 40 20 10, 40 0 10, "
-  + "10 10 12, 11 10 12, 10 11 12, 10 10 13"
-
-const specked_faces = "1 4 3, 1 3 2, 1 2 6, 1 6 5, 2 3 7, 2 7 6, 3 4 8, 3 8 7, 5 6 7, 4 1 5, "
-  + "4 5 8, 9 11 10, 9 10 12, 10 11 12, 9 12 11"
-
 // A block with a speck, and a hole that's too large for the default limit.
-const specked_block = obj_text(specked_points, specked_faces)
+const specked_block =
+  text_of([without(box("0 0 0", "40 20 10"), [9]), chip("10 10 12", "11 11 13")])
 
 const specked_report = """
   Mended up to area 2.7
@@ -1099,15 +1063,11 @@ test "two runs that name one copy act as if they took turns, if one may replace 
 }
 
 test "a tooth above a coarse turntable stays, and a speck beside it goes" with scenarios {
-  points = "0 0 0, 0 300 0, 0 300 10, 0 0 10, 300 0 0, 300 300 0, 300 300 10, 300 0 10, "
-    + "100 100 12, 100 104 12, 100 104 16, 100 100 16, 104 100 12, 104 104 12, 104 104 16, "
-    + "104 100 16, 102 102 19, 200 200 12, 200 202 12, 200 202 14, 200 200 14, 202 200 12, "
-    + "202 202 12, 202 202 14, 202 200 14"
-  faces = "1 4 3, 1 3 2, 1 2 6, 1 6 5, 2 3 7, 2 7 6, 3 4 8, 3 8 7, 5 6 7, 5 7 8, 4 1 5, 4 5 8, "
-    + "9 12 11, 9 11 10, 9 10 14, 9 14 13, 10 11 15, 10 15 14, 13 14 15, 13 15 16, 12 9 13, "
-    + "12 13 16, 12 16 17, 16 15 17, 15 11 17, 11 12 17, 18 21 20, 18 20 19, 18 19 23, 18 23 22, "
-    + "19 20 24, 19 24 23, 20 21 25, 20 25 24, 22 23 24, 22 24 25, 21 18 22, 21 22 25, 18 21 20, "
-    + "18 20 19, 18 19 23"
+  var tooth = without(box("100 100 12", "104 104 16"), [6, 7])
+  tooth.points.push(vec3(102.0, 102.0, 19.0))
+  for (a, b) in [(3, 7), (7, 6), (6, 2), (2, 3)] { samples.add(edit tooth, u32(a), u32(b), 8) }
+  copies = "f 18 21 20\nf 18 20 19\nf 18 19 23\n"
+  scan = text_of([box("0 0 0", "300 300 10"), tooth, box("200 200 12", "202 202 14")]) + copies
   report = """
     Mended up to area 192
       3 spare faces dropped, 1 speck dropped, 0 faces turned, 0 holes filled (area 0)
@@ -1126,13 +1086,13 @@ test "a tooth above a coarse turntable stays, and a speck beside it goes" with s
     fragment     14  108.844  (102, 102, 15.5)  80
 
     """
-  expect_report(points, faces, report, options: "--mend out.obj")
+  expect_report(scan, report, options: "--mend out.obj")
 }
 
 test "a failed measurement in Windows' spelling is refused as nan is" with scenarios {
   (corner, failed, options) =
     each(("30 30 30", "30 30 1.#QNAN0", ""), ("0 0 30", "0 0 -1.#IND00", "--mend out.obj"))
-  scan = obj_text(block_points.replace(", {corner},", ", {failed},"), block_faces)
+  scan = text_of([block()]).replace("v {corner}\n", "v {failed}\n")
   line = if options == "" { 7 } else { 4 }
   with_tool(() => {
     expect run_command("- {options}", input: scan)
@@ -1152,15 +1112,13 @@ test "such a spelling is no fault in a color, a normal or a comment" with scenar
     bone      12  5400  (15, 15, 15)  27000
 
     """
-  expect_report(points, block_faces, report, exit_code: 0)
+  expect_report(obj_text(points, scans.box_faces), report, exit_code: 0)
 }
 
 test "a cavity that breaks through the skin is a crossing, and stays a cavity" with scenarios {
-  points = "0 0 0, 0 40 0, 0 40 40, 0 0 40, 40 0 0, 40 40 0, 40 40 40, 40 0 40, 24 6 -1, "
-    + "24 16 -1, 24 16 29, 24 6 29, 34 6 -1, 34 16 -1, 34 16 29, 34 6 29"
-  faces = "1 4 3, 1 3 2, 1 2 6, 1 6 5, 2 3 7, 2 7 6, 3 4 8, 3 8 7, 5 6 7, 5 7 8, 4 1 5, 4 5 8, "
-    + "14 10 9, 13 14 9, 11 12 9, 10 11 9, 15 11 10, 14 15 10, 15 14 13, 16 15 13, 13 9 12, "
-    + "16 13 12, 16 12 11, 15 16 11"
+  // Its first faces are the ones outside the bone.
+  cavity = only(box("24 6 -1", "34 16 29"), [2, 3, 0, 1, 4, 5, 8, 9, 10, 11, 6, 7])
+  scan = text_of([box("0 0 0", "40 40 40"), backward(cavity)])
   report = """
     NOT SOUND: 1 defect in 1 place
       1 crossing
@@ -1176,18 +1134,14 @@ test "a cavity that breaks through the skin is a crossing, and stays a cavity" w
     cavity     12  1400  (29, 11, 14)  3000 (unreliable: faces cross)
 
     """
-  expect_report(points, faces, report)
+  expect_report(scan, report)
 }
 
 test "mending keeps two cavities that overlap" with scenarios {
-  points = "0 0 0, 0 40 0, 0 40 40, 0 0 40, 40 0 0, 40 40 0, 40 40 40, 40 0 40, 18 18 18, "
-    + "18 19 18, 18 19 19, 18 18 19, 19 18 18, 19 19 18, 19 19 19, 19 18 19, "
-    + "18.75 18.125 18.625, 18.75 18.625 18.625, 18.75 18.625 18.875, 18.75 18.125 18.875, "
-    + "19.75 18.125 18.625, 19.75 18.625 18.625, 19.75 18.625 18.875, 19.75 18.125 18.875"
-  faces = "1 4 3, 1 3 2, 1 2 6, 1 6 5, 2 3 7, 2 7 6, 3 4 8, 3 8 7, 5 6 7, 5 7 8, 4 1 5, 4 5 8, "
-    + "11 12 9, 10 11 9, 14 10 9, 13 14 9, 15 11 10, 14 15 10, 16 12 11, 15 16 11, 15 14 13, "
-    + "16 15 13, 13 9 12, 16 13 12, 19 20 17, 18 19 17, 22 18 17, 21 22 17, 23 19 18, 22 23 18, "
-    + "24 20 19, 23 24 19, 21 17 20, 24 21 20, 23 22 21, 24 23 21"
+  first = backward(box("18 18 18", "19 19 19"))
+  second = backward(box("18.75 18.125 18.625", "19.75 18.625 18.875"))
+  scan =
+    text_of([box("0 0 0", "40 40 40"), first, only(second, [0, 1, 2, 3, 4, 5, 6, 7, 10, 11, 8, 9])])
   report = """
     Mended up to area 9.6
       0 spare faces dropped, 0 specks dropped, 0 faces turned, 0 holes filled (area 0)
@@ -1207,20 +1161,14 @@ test "mending keeps two cavities that overlap" with scenarios {
     cavity     12  1.75  (19.25, 18.375, 18.75)  0.125 (unreliable: faces cross)
 
     """
-  expect_report(points, faces, report, options: "--mend out.obj")
+  expect_report(scan, report, options: "--mend out.obj")
 }
 
 test "a stray patch above the bone is one loose fragment, and the cavities beneath it stay"
     with scenarios {
-  points = "0 0 0, 0 40 0, 0 40 40, 0 0 40, 40 0 0, 40 40 0, 40 40 40, 40 0 40, 20 20 37, "
-    + "20 21 37, 20 21 38, 20 20 38, 21 20 37, 21 21 37, 21 21 38, 21 20 38, 10 10 34, 10 14 34, "
-    + "10 14 38, 10 10 38, 14 10 34, 14 14 34, 14 14 38, 14 10 38, -1 -1 29, -1 41 29, -1 41 41, "
-    + "-1 -1 41, 41 -1 29, 41 41 29, 41 41 41, 41 -1 41"
-  faces = "1 4 3, 1 3 2, 1 2 6, 1 6 5, 2 3 7, 2 7 6, 3 4 8, 3 8 7, 5 6 7, 5 7 8, 4 1 5, 4 5 8, "
-    + "11 12 9, 10 11 9, 14 10 9, 13 14 9, 15 11 10, 14 15 10, 16 12 11, 15 16 11, 15 14 13, "
-    + "16 15 13, 13 9 12, 16 13 12, 19 20 17, 18 19 17, 22 18 17, 21 22 17, 23 19 18, 22 23 18, "
-    + "24 20 19, 23 24 19, 23 22 21, 24 23 21, 21 17 20, 24 21 20, 25 28 27, 25 27 26, 26 27 31, "
-    + "26 31 30, 27 28 32, 27 32 31, 29 30 31, 29 31 32, 28 25 29, 28 29 32"
+  (small, large) = (box("20 20 37", "21 21 38"), box("10 10 34", "14 14 38"))
+  patch = without(box("-1 -1 29", "41 41 41"), [2, 3])
+  scan = text_of([box("0 0 0", "40 40 40"), backward(small), backward(large), patch])
   report = """
     Mended up to area 9.6
       0 spare faces dropped, 0 specks dropped, 0 faces turned, 0 holes filled (area 0)
@@ -1244,7 +1192,7 @@ test "a stray patch above the bone is one loose fragment, and the cavities benea
     cavity       12     6  (20.5, 20.5, 37.5)  1
 
     """
-  expect_report(points, faces, report, options: "--mend out.obj")
+  expect_report(scan, report, options: "--mend out.obj")
 }
 
 // The point that's so many steps around a square of side 125.
@@ -1268,5 +1216,6 @@ test "a rod in 500 strips has no spikes" with scenarios {
     bone   2,000  1.03125e+06  (62.5, 62.5, 1000)  3.125e+07
 
     """
-  expect_report("60 60 0, 60 60 2000, {rim.join(", ")}", strips.join(", "), report, exit_code: 0)
+  scan = obj_text("60 60 0, 60 60 2000, {rim.join(", ")}", strips.join(", "))
+  expect_report(scan, report, exit_code: 0)
 }

@@ -200,9 +200,7 @@ pub fn holed(bone: Mesh, holes: Holes, edit rng: random.Rng) -> Mesh {
     rest = without(bone, missing)
     groups = pieces.split(rest, edges.tabulate(rest.triangles)).groups
     largest = groups.max_by(group => rest.area(group)) else panic("most faces remain")
-    if rest.area(largest) >= least_area {
-      return Mesh { ..rest, triangles: largest.map(index => rest.triangles[index]) }
-    }
+    if rest.area(largest) >= least_area { return only(rest, largest) }
 
     _ = missing.pop()
   }
@@ -247,9 +245,16 @@ pub fn flip(edit mesh: Mesh, index: Size) {
   mesh.triangles[index] = Triangle { ..before, b: before.c, c: before.b }
 }
 
-pub fn inverted(take mesh: Mesh) -> Mesh {
-  for index in 0..mesh.triangles.size { flip(edit mesh, index) }
+pub fn flipped(take mesh: Mesh, chosen: [Size]) -> Mesh {
+  for index in chosen { flip(edit mesh, index) }
   mesh
+}
+
+pub fn inverted(mesh: Mesh) -> Mesh { flipped(mesh, indexes.of(mesh.triangles)) }
+
+// Keeps just those triangles, in that order.
+pub fn only(mesh: Mesh, chosen: [Size]) -> Mesh {
+  Mesh { ..mesh, triangles: chosen.map(index => mesh.triangles[index]) }
 }
 
 pub fn without(take mesh: Mesh, chosen: [Int]) -> Mesh {
