@@ -51,9 +51,42 @@ pub fn backward(take mesh: Mesh) -> Mesh {
 
 pub fn block() -> Mesh { box("0 0 0", "30 30 30") }
 
-// A cube of side 6, with one of its top corners at that height.
-pub fn cube_with_corner_at(height: F64) -> Mesh {
-  var cube = box("0 0 0", "6 6 6")
-  cube.points[6].z = height
-  cube
-}
+// A rib that faces inward, with four rings of four points. It lacks the bottom of its middle third.
+pub const inward_rib_faces =
+  "1 3 4, 1 2 3, 1 6 2, 1 5 6, 2 7 3, 2 6 7, 3 8 4, 3 7 8, 4 5 1, 4 8 5, "
+    + "6 11 7, 6 10 11, 7 12 8, 7 11 12, 8 9 5, 8 12 9, 9 14 10, 9 13 14, 10 15 11, 10 14 15, "
+    + "11 16 12, 11 15 16, 12 13 9, 12 16 13, 13 15 14, 13 16 15"
+
+pub const tetrahedron = "v 0 0 0\nv 6 0 0\nv 0 6 0\nv 0 0 6\nf 1 3 2\nf 1 2 4\nf 1 4 3\nf 2 3 4\n"
+
+pub const chipped = """
+  # A block with its top missing, one face flipped, and a speck above the gap.
+  v 0 0 0
+  v 30 0 0
+  v 0 30 0
+  v 30 30 0
+  v 0 0 30
+  v 30 0 30
+  v 0 30 30
+  v 30 30 30
+  f 1 4 3
+  f 1 4 2
+  f 1 2 6
+  f 1 6 5
+  f 3 7 8
+  f 3 8 4
+  f 1 5 7
+  f 1 7 3
+  f 2 4 8
+  f 2 8 6
+
+  v 15 15 31
+  v 15.6 15 31
+  v 15 15.6 31
+  v 15 15 31.6
+  f 9 11 10
+  f 9 10 12
+  f 9 12 11
+  f 10 11 12
+
+  """
