@@ -101,6 +101,64 @@ test "a mirrored bone keeps its cavity even if it has a hole" {
     """)
 }
 
+test "a cavity between the two halves of a cut skin is still a cavity" {
+  lower = without(box("0 0 0", "42 42 18"), [6, 7])
+  upper = without(box("0 0 20", "42 42 44"), [2, 3])
+  scan = text_of([lower, upper, backward(box("20 20 18.5", "21 21 19.5"))])
+  expect_report(scan, """
+    NOT SOUND: 3 defects in 2 places
+      2 holes, 1 loose fragment
+      24 points, 32 faces, 8 open edges
+
+    Places, largest first (radius 3.20312)
+
+    1. At (14, 28, 0), area 4788: 1 loose fragment
+         loose fragment  area 4788  at (14, 28, 0)  faces 1, 2, 3, 4 and 6 more
+
+    2. At (21, 21, 18), area 3528: 2 holes
+         hole  area 1764  at (21, 21, 18)  points 3, 7, 8, 4
+         hole  area 1764  at (21, 21, 20)  points 9, 13, 14, 10
+
+    Piece     Faces  Area  Center            Volume
+    bone         10  5796  (21, 21, 32)      none (not closed)
+    fragment     10  4788  (21, 21, 9)       none (not closed)
+    cavity       12     6  (20.5, 20.5, 19)  1
+
+    """)
+}
+
+test "a shell in a cavity's hollow is a fragment, and a fragment may have a cavity" {
+  scan = text_of([
+    box("0 0 0", "60 60 60"),
+    backward(box("15 15 15", "45 45 45")),
+    backward(chip("27 27 27", "30 30 30")),
+    box("75 0 0", "87 9 6"),
+    backward(box("78 3 2", "80 5 4")),
+  ])
+  expect_report(scan, """
+    NOT SOUND: 3 defects in 2 places
+      1 inside-out patch, 2 loose fragments
+      36 points, 52 faces, 0 open edges
+
+    Places, largest first (radius 5.19615)
+
+    1. At (79, 6, 0), area 468: 1 loose fragment
+         loose fragment  area 468  at (79, 6, 0)  faces 29, 30, 31, 32 and 8 more
+
+    2. At (28, 28, 28), area 42.5885: 1 inside-out patch, 1 loose fragment
+         inside-out patch  area 21.2942  at (28, 28, 28)  faces 25, 26, 27, 28
+         loose fragment    area 21.2942  at (28, 28, 28)  faces 25, 26, 27, 28
+
+    Piece     Faces     Area  Center              Volume
+    bone         12    21600  (30, 30, 30)        216000
+    cavity       12     5400  (30, 30, 30)        27000
+    fragment     12      468  (81, 4.5, 3)        648
+    cavity       12       24  (79, 4, 3)          8
+    fragment      4  21.2942  (28.5, 28.5, 28.5)  4.5
+
+    """)
+}
+
 test "a cavity that breaks through the skin is a crossing, and stays a cavity" {
   // Its first faces are the ones outside the bone.
   cavity = only(box("24 6 -1", "34 16 29"), [2, 3, 0, 1, 4, 5, 8, 9, 10, 11, 6, 7])

@@ -3,7 +3,7 @@ import vectors { vec3 }
 import server/scenarios { CommandResult, read_file, run_command, write_file }
 import ../main { expect_report, with_tool }
 import ../samples { without }
-import ./scans { box, chipped, tetrahedron, text_of }
+import ./scans { box, chip, chipped, tetrahedron, text_of }
 
 with scenarios
 
@@ -51,6 +51,18 @@ test "--radius, --all and --json apply to the report on the copy" {
     report = run_command("b.obj --json {options}").stdout.trim_suffix("}\n")
     expect mended == CommandResult { exit_code: 1, stdout: "{report},\"mended\":\{{summary}}}\n" }
   })
+}
+
+test "the JSON counts what each step of mending did" {
+  bone = without(box("0 0 0", "12 6 3"), [3])
+  spare_faces = "f 2 7 6\nf 2 2 3\n"
+  scan = text_of([bone, chip("20 0 0", "21 1 1")]).replace("f 1 4 3\n", "f 3 4 1\n") + spare_faces
+  json = `{"is_sound":true,"point_count":8,"face_count":12,"open_edge_count":0,"radius":1,`
+    + `"pieces":[{"role":"bone","face_count":12,"center":{"x":6,"y":3,"z":1.5},"size":{"x":12,`
+    + `"y":6,"z":3},"area":252,"volume":216,"is_closed":true,"has_crossings":false,`
+    + `"has_spikes":false}],"places":[],"mended":{"up_to":36,"spare_faces":2,"specks":1,`
+    + `"turned_faces":1,"filled_holes":1,"filled_area":36}}`
+  expect_report(scan, "{json}\n", "--mend out.obj --up-to 36 --json --radius 1", exit_code: 0)
 }
 
 test "the copy is written even if nothing needed mending" {

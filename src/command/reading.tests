@@ -1,7 +1,7 @@
 // Reading a scan and the options, and what is refused.
 import server/scenarios { CommandResult, run_command, write_file }
 import ../main { expect_report, file_names, refusal, with_tool }
-import ./scans { block, box_faces, obj_text, tetrahedron, text_of }
+import ./scans { block, box, box_faces, obj_text, tetrahedron, text_of }
 
 with scenarios
 
@@ -37,6 +37,12 @@ test "input that can't be read gets a message and no report" {
     expect run_command("-", input: "{tetrahedron}f 1 2 x")
       == refusal(2, "line 9: a corner has to be a point's number")
   })
+}
+
+test "a face with four corners is refused with its line's number" {
+  scan = text_of([box("0 0 0", "6 6 6")]).replace("f 4 1 5\nf 4 5 8", "f 4 1 5 8")
+  message = "line 19: a face needs exactly three corners, so export the scan as triangles"
+  with_tool(() => { expect run_command("-", input: scan) == refusal(2, message) })
 }
 
 test "a failed measurement in Windows' spelling is refused as nan is" {
