@@ -3,7 +3,7 @@ import vectors { vec3 }
 import ./contact { Facet }
 import ./doubles
 import ./mesh { Face }
-import ./samples
+import ./samples { numbers_to }
 
 fn defects_of(mesh: Mesh) -> List<Defect> { list(mesh, inspection.inspect(mesh)) }
 fn kinds_in(mesh: Mesh) -> List<Kind> { defects_of(mesh).map(defect => defect.kind) }
@@ -58,8 +58,7 @@ test "the rarer faults are defects too" {
 test "a mesh with no defects is one bone, which has a volume" (
   faces: List<[samples.FewPoints; 3]>,
 ) {
-  tetrahedron: List<[samples.FewPoints; 3]> = [[0, 2, 1], [0, 1, 3], [0, 3, 2], [1, 2, 3]]
-  mesh = samples.tangle(tetrahedron + faces)
+  mesh = samples.tangle(samples.tetrahedron_faces + faces)
   pieces = inspection.inspect(mesh).pieces
   if kinds_in(mesh).is_empty() { expect pieces.size == 1 and pieces[0].volume is not none }
   if faces.is_empty() { expect kinds_in(mesh) == [] }
@@ -104,8 +103,6 @@ fn Scan.directions(self, ends: [Int]) -> List<Bool> {
     some(to == (from + 1) % 3)
   })
 }
-
-fn numbers_to(last: Int) -> List<Int> { List.filled_by(last, index => index + 1) }
 
 fn edges_where(is_chosen: fn([Int]) -> Bool) -> List<List<Int>> {
   pairs: List<List<Int>> =

@@ -34,7 +34,7 @@ test "on a bone that lacks up to a tenth, just the faces that face into it are i
   bone = samples.holed(samples.thin_bone(shape, edit rng), holes, edit rng)
   for share in [0.0, 1.0, rng.float()] {
     var mesh = copy bone
-    turned = turn_some(edit mesh, share, edit rng)
+    turned = samples.turn_some(edit mesh, share, edit rng)
     facing = facing_of(mesh)
     expect facing.flipped.flatten().sorted() == turned
     expect not facing.lines_cavity.has(true)
@@ -59,13 +59,6 @@ test "a wall that lacks up to a tenth lines a cavity if it faces inward" (
   }
 }
 
-// Flips about that share of the triangles, and returns their indexes.
-fn turn_some(edit mesh: Mesh, share: F64, edit rng: random.Rng) -> List<Int> {
-  turned = indexes.of(mesh.triangles).filter(_ => rng.chance(share))
-  for index in turned { samples.flip(edit mesh, index) }
-  turned
-}
-
 test "flipped triangles are one patch if they adjoin" {
   var mesh = samples.cube(1.0)
   for index in [0, 1, 3] { samples.flip(edit mesh, index) }
@@ -82,21 +75,17 @@ test "on a sheet too open to have an inside, the smaller area is the flipped one
   expect facing_of(mesh).flipped == [[index]]
 }
 
-fn spiked_cube(seed: u32) -> Mesh {
-  var rng = random.new(seed)
-  var mesh = samples.posed(samples.without(samples.cube(9.0), [2]), edit rng)
-  center = mesh.points[0].mix(mesh.points[7], 0.5)
-  edit corner = mesh.points[rng.below(8)]
-  corner += (corner - center) * 10.0.powi(rng.below(40))
-  mesh
-}
+type Power = Int where 0 <= it < 40
 
-test "a spike to a wildly distant point doesn't turn a bone with a hole inside-out" (seed: u32) {
-  expect facing_of(spiked_cube(seed)).flipped.is_empty()
+test "a spike to a wildly distant point doesn't turn a bone with a hole inside-out" (
+  power: Power,
+  seed: u32,
+) {
+  expect facing_of(samples.without(samples.spiked_cube(power, seed), [2])).flipped.is_empty()
 }
 
 test "nor does a spike that's too thin for its faces' normals to be worked out" {
-  expect facing_of(spiked_cube(63225381)).flipped.is_empty()
+  expect facing_of(samples.without(samples.spiked_cube(12, 63225381), [2])).flipped.is_empty()
 }
 
 test "a Möbius strip has a clash that no flip resolves" {

@@ -58,9 +58,7 @@ test "a bone with any faces turned and listed again is restored" (shape: samples
   bone = samples.thin_bone(shape, edit rng)
   var scan = bone
   share = rng.float()
-  for index in 0..scan.triangles.size {
-    if rng.chance(share) { samples.flip(edit scan, index) }
-  }
+  _ = samples.turn_some(edit scan, share, edit rng)
 
   mended = mend(samples.with_copies(scan, edit rng))
   expect mended.mesh.points == bone.points and mended.mesh.triangles.size == bone.triangles.size
@@ -84,7 +82,7 @@ test "a hole is filled up to the limit, and faces out once its neighbors are tur
 }
 
 fn tetrahedron(points: [Point]) -> Mesh {
-  Mesh { ..samples.tangle([[0, 2, 1], [0, 1, 3], [0, 3, 2], [1, 2, 3]]), points }
+  Mesh { ..samples.tangle(samples.tetrahedron_faces), points }
 }
 
 test "a speck that was in a lid's way is dropped first" {

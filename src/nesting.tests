@@ -146,11 +146,7 @@ test "a cavity stays one where the bone passes through itself" (seed: u32) {
 
 // The part of a ball that's above a height.
 fn cap(radius: F64, above: F64) -> Mesh {
-  whole = ball(24, 16, radius)
-  Mesh {
-    ..whole,
-    triangles: whole.triangles.filter(each => whole.face_of(each).center().z > above),
-  }
+  samples.part_of(ball(24, 16, radius), at => at.z > above)
 }
 
 test "a patch that floats above a quarter of a ball, facing either way, leaves it its cavities" {

@@ -1,6 +1,6 @@
 import random
 import vectors { vec3 }
-import ./samples
+import ./samples { numbers_to }
 
 test "the bone comes first, and a distant speck doesn't widen the places" {
   report = on(samples.together([samples.cube(1.0, vec3(1e6, 0.0, 0.0)), samples.cube(20.0)]))
@@ -58,16 +58,6 @@ test "the skin of any voxels has no holes, flipped patches or crossings" (seed: 
   }
 }
 
-// A closed cube in any pose, with one corner pulled out to 10^power times its distance.
-fn spiked_cube(power: Int, seed: u32) -> Mesh {
-  var rng = random.new(seed)
-  var mesh = samples.posed(samples.cube(9.0), edit rng)
-  center = mesh.points[0].mix(mesh.points[7], 0.5)
-  edit corner = mesh.points[rng.below(8)]
-  corner += (corner - center) * 10.0.powi(power)
-  mesh
-}
-
 fn listed_of(report: Report, kind: defects.Kind) -> List<Defect> {
   report.places.flat_map(place => place.defects).filter(defect => defect.kind == kind)
 }
@@ -79,9 +69,9 @@ fn flipped_faces(report: Report) -> List<Int> {
 type Power = Int where 0 <= it <= 58
 
 test "a spike on a closed bone doesn't change which side is its inside" (power: Power, seed: u32) {
-  mesh = spiked_cube(power, seed)
+  mesh = samples.spiked_cube(power, seed)
   expect named_defects(on(mesh)) == []
-  expect flipped_faces(on(samples.inverted(mesh))) == List.filled_by(12, index => index + 1)
+  expect flipped_faces(on(samples.inverted(mesh))) == numbers_to(12)
 }
 
 test "a spike adds its own volume, however long it is" {
@@ -150,10 +140,8 @@ test "a spike, however long, leaves the rest of a damaged scan's report as it wa
 ) {
   var rng = random.new(seed)
   var bone = samples.without(samples.torus(24, 8), [100, 200])
-  share = [0.0, 1.0, rng.float()][rng.below(3)]
-  for index in 0..382 {
-    if rng.chance(share) { samples.flip(edit bone, index) }
-  }
+  share = samples.any_share(edit rng)
+  _ = samples.turn_some(edit bone, share, edit rng)
 
   speck = samples.cube(0.1, vec3(-20.0, 0.0, 0.0))
   var mesh = samples.posed(samples.together([bone, speck]), edit rng)
@@ -191,15 +179,9 @@ test "wherever a few points are misplaced, just the faces that were turned over 
     point += vec3(rng.normal(), rng.normal(), rng.normal()) * distance
   }
 
-  var turned = List<Int>()
-  share = [0.0, 1.0, rng.float()][rng.below(3)]
-  for index in 0..mesh.triangles.size {
-    if not rng.chance(share) { continue }
-    samples.flip(edit mesh, index)
-    turned.push(mesh.triangles[index].number)
-  }
-
-  expect flipped_faces(on(mesh)) == turned
+  share = samples.any_share(edit rng)
+  turned = samples.turn_some(edit mesh, share, edit rng)
+  expect flipped_faces(on(mesh)) == turned.map(index => Int(mesh.triangles[index].number))
 }
 
 test "a face and its copies are each inside-out just if they face into the bone" (
@@ -217,11 +199,8 @@ test "a face and its copies are each inside-out just if they face into the bone"
 
   // A cavity's wall is left as it is, since it would be a fragment if most of it were turned.
   var mesh = copy right
-  share = if is_cavity { 0.0 } else { [0.0, 1.0, rng.float()][rng.below(3)] }
-  for index in 0..mesh.triangles.size {
-    if rng.chance(share) { samples.flip(edit mesh, index) }
-  }
-
+  share = if is_cavity { 0.0 } else { samples.any_share(edit rng) }
+  _ = samples.turn_some(edit mesh, share, edit rng)
   mesh = samples.with_copies(mesh, edit rng)
   outward =
     Set.of(right.triangles.flat_map(t => [(t.a, t.b, t.c), (t.b, t.c, t.a), (t.c, t.a, t.b)]))
@@ -267,7 +246,7 @@ test "each missed point on the bone or a cavity's wall is a spike, and none on a
 fn expect_mirrored_alike(mesh: Mesh) {
   (before, after) = (on(mesh), on(samples.inverted(mesh)))
   expect before.is_sound
-  expect flipped_faces(after) == List.filled_by(mesh.triangles.size, index => index + 1)
+  expect flipped_faces(after) == numbers_to(mesh.triangles.size)
   expect inspection.inspect(samples.inverted(mesh)).roles == inspection.inspect(mesh).roles
 }
 
@@ -321,10 +300,10 @@ test "a shell is taken as turned over just if it's within a piece that's mostly 
       if is_inward { shell = samples.inverted(shell) }
       is_cavity = depth % 2 == 1 and is_inward != is_turned
       is_turned = is_turned or is_inward != is_cavity
-      strays = rng.below(24)
+      flip_count = rng.below(24)
       for index in 0..shell.triangles.size {
-        if index < strays { samples.flip(edit shell, index) }
-        inside_out.push((is_inward != is_cavity) != (index < strays))
+        if index < flip_count { samples.flip(edit shell, index) }
+        inside_out.push((is_inward != is_cavity) != (index < flip_count))
       }
 
       shells.push(shell)
@@ -334,6 +313,5 @@ test "a shell is taken as turned over just if it's within a piece that's mostly 
 
   mesh = samples.posed(samples.together(shells), edit rng)
   expect inspection.inspect(mesh).roles.map(role => role == :cavity) == cavities
-  expect flipped_faces(on(mesh))
-    == List.filled_by(inside_out.size, index => index + 1).filter(face => inside_out[face - 1])
+  expect flipped_faces(on(mesh)) == numbers_to(inside_out.size).filter(face => inside_out[face - 1])
 }

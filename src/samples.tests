@@ -12,6 +12,9 @@ pub fn add(edit mesh: Mesh, a: PointId, b: PointId, c: PointId) {
   mesh.add_face([a, b, c], u32(mesh.face_count() + 1))
 }
 
+// Counts from 1, as files and reports do.
+pub fn numbers_to(last: Int) -> List<Int> { List.filled_by(last, index => index + 1) }
+
 // Each row runs counterclockwise, seen from outside: bottom, top, front, back, left and right.
 const cube_sides: [[u32; 4]; 6] = [
   [0, 2, 3, 1],
@@ -215,6 +218,8 @@ pub fn tangle(faces: [[FewPoints; 3]]) -> Mesh {
   mesh
 }
 
+pub const tetrahedron_faces: List<[FewPoints; 3]> = [[0, 2, 1], [0, 1, 3], [0, 3, 2], [1, 2, 3]]
+
 // Lists several surfaces in one mesh, without joining any of their points.
 pub fn together(parts: [Mesh]) -> Mesh {
   var mesh = Mesh {}
@@ -250,6 +255,16 @@ pub fn flipped(take mesh: Mesh, chosen: [Size]) -> Mesh {
   mesh
 }
 
+// Flips about that share of the triangles, and returns their indexes.
+pub fn turn_some(edit mesh: Mesh, share: F64, edit rng: random.Rng) -> List<Size> {
+  turned = indexes.of(mesh.triangles).filter(_ => rng.chance(share))
+  for index in turned { flip(edit mesh, index) }
+  turned
+}
+
+// It's as often 0, or 1, as anything between.
+pub fn any_share(edit rng: random.Rng) -> F64 { [0.0, 1.0, rng.float()][rng.below(3)] }
+
 pub fn inverted(mesh: Mesh) -> Mesh { flipped(mesh, indexes.of(mesh.triangles)) }
 
 // Keeps just those triangles, in that order.
@@ -257,8 +272,23 @@ pub fn only(mesh: Mesh, chosen: [Size]) -> Mesh {
   Mesh { ..mesh, triangles: chosen.map(index => mesh.triangles[index]) }
 }
 
+// Keeps the faces whose centers pass the test.
+pub fn part_of(mesh: Mesh, keeps: fn(Point) -> Bool) -> Mesh {
+  only(mesh, indexes.of(mesh.triangles).filter(index => keeps(mesh.face(index).center())))
+}
+
 pub fn without(take mesh: Mesh, chosen: [Int]) -> Mesh {
   for index in reverse chosen.sorted() { _ = mesh.triangles.remove(index) }
+  mesh
+}
+
+// A closed cube in any pose, with one corner pulled out to 10^power times its distance.
+pub fn spiked_cube(power: Int, seed: u32) -> Mesh {
+  var rng = random.new(seed)
+  var mesh = posed(cube(9.0), edit rng)
+  center = mesh.points[0].mix(mesh.points[7], 0.5)
+  edit corner = mesh.points[rng.below(8)]
+  corner += (corner - center) * 10.0.powi(power)
   mesh
 }
 

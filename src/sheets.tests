@@ -1,20 +1,11 @@
 import vectors { vec3 }
 import ./facing { facing_of }
-import ./mesh { Point }
-import ./samples
+import ./samples { part_of }
 import ./indexes
 
 fn enclosure_of(mesh: Mesh) -> F64 {
   all = indexes.of(mesh.triangles)
   enclosure(Surface(mesh), all, all)
-}
-
-// Keeps the faces whose centers pass the test.
-fn part_of(mesh: Mesh, keeps: fn(Point) -> Bool) -> Mesh {
-  samples.without(
-    mesh,
-    indexes.of(mesh.triangles).filter(index => not keeps(mesh.face(index).center())),
-  )
 }
 
 // The expected shares were found by casting random rays.
