@@ -228,7 +228,7 @@ test "listing faces again never hides, changes or adds a hole in a bone" (
   expect_same_openings(samples.without(bone, missing), edit rng)
 }
 
-test "nor among flaps, or wherever else there's a choice of rims" (
+test "listing faces again changes no hole among flaps, or wherever else there's a choice of rims" (
   faces: List<[samples.FewPoints; 3]>,
   seed: u32,
 ) {

@@ -84,7 +84,7 @@ test "a spike to a wildly distant point doesn't turn a bone with a hole inside-o
   expect facing_of(samples.without(samples.spiked_cube(power, seed), [2])).flipped.is_empty()
 }
 
-test "nor does a spike that's too thin for its faces' normals to be worked out" {
+test "a spike too thin for its faces to have normals doesn't turn a holed bone inside-out" {
   expect facing_of(samples.without(samples.spiked_cube(12, 63225381), [2])).flipped.is_empty()
 }
 
@@ -170,14 +170,14 @@ test "a bone that faces outward has nothing inside-out, even if its holes cut it
   expect facing_of(samples.without(bone, samples.pick_holes(bone, holes, edit rng))).flipped == []
 }
 
-test "nor has a folded plate whose troughs are cut off, and pass for cavities" {
+test "a folded plate has nothing inside-out, though its troughs are cut off and pass for cavities" {
   var rng = random.new(each(65, 66, 155, 268, 1025))
   bone = samples.thin_bone(:folded_plate, edit rng)
   sides = samples.without(bone, samples.pick_holes(bone, :smallest, edit rng))
   expect facing_of(sides).flipped == []
 }
 
-test "nor has a skull cap whose hollow side is cut off, and has more area than the rest" {
+test "a skull cap has nothing inside-out, though its hollow side is cut off and has the most area" {
   var rng = random.new(each(658, 764, 808))
   bone = samples.thin_bone(:skull_cap, edit rng)
   sides = samples.without(bone, samples.pick_holes(bone, :outermost, edit rng))

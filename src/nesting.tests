@@ -14,7 +14,7 @@ test "a cavity that breaks through the top or the bottom of a ball has only that
   expect found.crossings.clusters.size == 1 and found.facing.flipped.is_empty()
 }
 
-test "so have two small cavities that overlap by a quarter" {
+test "two small cavities that overlap by a quarter have only that fault" {
   pores = [0.0, 1.5].map(height => inverted(ball(40, 20, 1.0, height)))
   found = inspection.inspect(together([ball(40, 20, 50.0)] + pores))
   expect found.roles == [:bone, :cavity, :cavity]
@@ -213,14 +213,16 @@ test "loose fragments outside the bone change nothing about what's in it" (
   expect mirrored[parts.size..].any(verdict => verdict.role == :fragment)
 }
 
-test "nor about a cavity that has more area than the bone, or what's in its hollow" (seed: u32) {
+test "a patch outside changes no role in a bone whose cavity has more area than its skin" (
+  seed: u32,
+) {
   var rng = random.new(seed)
   comb = moved(inverted(samples.voxels(samples.comb())), vec3(-6.5, -6.5, -6.5))
   parts = [cube(15.0, vec3(-7.5, -7.5, -7.5)), comb, cube(0.5, vec3(-0.25, 0.0, 5.0))]
   expect_roles(parts[..] + [cap(13.2, -2.5)], [:bone, :cavity, :fragment, :fragment], edit rng)
 }
 
-test "nor does one in a hollow, about a cavity that it reaches in the solid" (seed: u32) {
+test "a cavity in the solid stays one though a fragment in a hollow reaches it" (seed: u32) {
   var rng = random.new(seed)
   parts = [cube(200.0, vec3(-100.0, -100.0, -100.0)), inverted(ball(24, 16, 50.0))]
   strayed = [ball(12, 8, 20.0, 38.0), inverted(ball(8, 6, 1.0, 54.0))]
@@ -301,7 +303,9 @@ test "two patches that face the bone don't make it a cavity, but two halves of a
     == Verdict { role: :cavity }
 }
 
-test "nor do patches that lie over each other, though they add up to most of a skin" (seed: u32) {
+test "patches that lie over each other don't make the bone a cavity, though they add up to a skin" (
+  seed: u32,
+) {
   var rng = random.new(seed)
   patches = [51.0, 52.0].map(radius => inverted(cap(radius, 8.0)))
   expect verdicts([ball(24, 16, 50.0)] + patches, edit rng)[0] == Verdict { role: :bone }

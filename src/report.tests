@@ -269,7 +269,9 @@ test "turning all of a sound scan over gets every face called inside-out, and ch
   expect_mirrored_alike(samples.posed(samples.together(parts), edit rng))
 }
 
-test "so does turning over a bone with a tunnel and many cavities" (seed: u32) {
+test "a mirrored bone with a tunnel and many cavities is all inside-out, and keeps its roles" (
+  seed: u32,
+) {
   var rng = random.new(seed), parts: List<Mesh> = [samples.torus(24, 8)]
   for nth in 0..rng.below(12) {
     at = vec3(F64(nth).cos(), F64(nth).sin(), 0.0) * (9.0 + 2.0 * rng.float())

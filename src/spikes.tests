@@ -58,7 +58,9 @@ test "the tips are just those that the rule gives, in any order of the faces" (
   }
 }
 
-test "so is a single tip that's near the limit, however the other points bunch" (seed: u32) {
+test "a single point near the limit is a tip just as the rule says, however the others bunch" (
+  seed: u32,
+) {
   var rng = random.new(seed), mesh = samples.ball(3 + rng.below(9), 2 + rng.below(4), 1.0)
   stretch = vec3(rng.float(), rng.float(), rng.float())
   for edit point in mesh.points { point = point.times(stretch) * rng.float() }

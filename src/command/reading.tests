@@ -57,7 +57,7 @@ test "a failed measurement in Windows' spelling is refused as nan is" {
   })
 }
 
-test "such a spelling is no fault in a color, a normal or a comment" {
+test "a failed measurement is no fault in a color, a normal or a comment" {
   points = "0 0 0, 0 30 0 0.5 0.5 1.#QNAN0, 0 30 30, 0. 0. 30. # was 1.#INF00, 30 0 0, 30 30 0, "
     + "30 30 30#top\nvn -1.#IND00 -1.#IND00 -1.#IND00, 30 0 30"
   report = """
