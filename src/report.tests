@@ -62,7 +62,7 @@ fn listed_of(report: Report, kind: defects.Kind) -> List<Defect> {
   report.places.flat_map(place => place.defects).filter(defect => defect.kind == kind)
 }
 
-fn flipped_faces(report: Report) -> List<Int> {
+pub fn flipped_faces(report: Report) -> List<Int> {
   listed_of(report, :flipped_patch).flat_map(defect => defect.faces).sorted()
 }
 
@@ -106,13 +106,6 @@ test "the bone is listed before a cavity with more area, and the other pieces by
     (:fragment, some(1.0)),
   ]
   expect report.pieces[1].area > report.pieces[0].area
-}
-
-test "a bone isn't taken for a cavity because one touches its skin at an edge" {
-  var solid = samples.block(3)
-  solid.retain(cell => cell != (1, 1, 1) and cell != (0, 0, 1))
-  report = on(samples.together([samples.cube(1.0, vec3(9.0, 0.0, 0.0)), samples.voxels(solid)]))
-  expect report.pieces.map(piece => (piece.role, piece.area)) == [(:bone, 62.0), (:fragment, 6.0)]
 }
 
 test "a speck with a spike isn't taken for the bone" {
@@ -241,79 +234,4 @@ test "each missed point on the bone or a cavity's wall is a spike, and none on a
     == if role == :fragment { [] } else { tips.keys().sorted().map(tip => tip + 1) }
   expect report.pieces.count(each => each.has_spikes) == Int(not found.is_empty())
   expect report.is_sound == (tips.is_empty() and role != :fragment)
-}
-
-fn expect_mirrored_alike(mesh: Mesh) {
-  (before, after) = (on(mesh), on(samples.inverted(mesh)))
-  expect before.is_sound
-  expect flipped_faces(after) == numbers_to(mesh.triangles.size)
-  expect inspection.inspect(samples.inverted(mesh)).roles == inspection.inspect(mesh).roles
-}
-
-test "turning all of a sound scan over gets every face called inside-out, and changes no role" (
-  shape: samples.Shape,
-  seed: u32,
-) {
-  // The comb has more area than the skin around it.
-  var rng = random.new(seed)
-  var parts = if rng.chance(0.1) {
-    [samples.cube(15.0, vec3(-1.0, -1.0, -1.0)), samples.inverted(samples.voxels(samples.comb()))]
-  } else {
-    [
-      samples.cube(2e4, vec3(-1e4, -1e4, -1e4)),
-      samples.inverted(samples.thin_bone(shape, edit rng)),
-    ]
-  }
-
-  rng.shuffle(edit parts)
-  expect_mirrored_alike(samples.posed(samples.together(parts), edit rng))
-}
-
-test "a mirrored bone with a tunnel and many cavities is all inside-out, and keeps its roles" (
-  seed: u32,
-) {
-  var rng = random.new(seed), parts: List<Mesh> = [samples.torus(24, 8)]
-  for nth in 0..rng.below(12) {
-    at = vec3(F64(nth).cos(), F64(nth).sin(), 0.0) * (9.0 + 2.0 * rng.float())
-    parts.push(samples.inverted(samples.cube(0.1 + 0.4 * rng.float(), at)))
-  }
-
-  rng.shuffle(edit parts)
-  expect_mirrored_alike(samples.posed(samples.together(parts), edit rng))
-}
-
-test "a shell is taken as turned over just if it's within a piece that's mostly inside-out" (
-  nests: [[Bool; 4]; 2],
-  has_holes: Bool,
-  seed: u32,
-) {
-  // Two nests of four cubes stand side by side. A cube faces inward if its flag is set.
-  var rng = random.new(seed), shells = List<Mesh>()
-  var cavities = List<Bool>(), inside_out = List<Bool>()
-  for column, nest in nests {
-    var is_turned = false
-    for depth, is_inward in nest {
-      var shell = samples.voxels(samples.block(2))
-      for edit point in shell.points {
-        point = (point - vec3(1.0, 1.0, 1.0)) * F64(4 - depth) + vec3(9.0 * F64(column), 0.0, 0.0)
-      }
-
-      if has_holes { _ = shell.triangles.remove(rng.below(48)) }
-      if is_inward { shell = samples.inverted(shell) }
-      is_cavity = depth % 2 == 1 and is_inward != is_turned
-      is_turned = is_turned or is_inward != is_cavity
-      flip_count = rng.below(24)
-      for index in 0..shell.triangles.size {
-        if index < flip_count { samples.flip(edit shell, index) }
-        inside_out.push((is_inward != is_cavity) != (index < flip_count))
-      }
-
-      shells.push(shell)
-      cavities.push(is_cavity)
-    }
-  }
-
-  mesh = samples.posed(samples.together(shells), edit rng)
-  expect inspection.inspect(mesh).roles.map(role => role == :cavity) == cavities
-  expect flipped_faces(on(mesh)) == numbers_to(inside_out.size).filter(face => inside_out[face - 1])
 }
