@@ -3,28 +3,26 @@
 import math
 import resource
 
-from large_scan import inspect
+from scans import MISSED, cell_faces, cells, obj_text, run
 
 MOST_RATIO = 4  # Falling back on big integers for every pair of faces makes it 4.5 to 10.
 
 
 def cpu_seconds(points, faces, exit_code):
-    lines = [f"v {x} {y} {z}" for x, y, z in points] + [f"f {a + 1} {b + 1} {c + 1}" for a, b, c in faces]
+    scan = obj_text(points, faces, digits="%r")
     before = resource.getrusage(resource.RUSAGE_CHILDREN).ru_utime
-    inspect("\n".join(lines), exit_code)
+    run(scan, exit_code)
     return resource.getrusage(resource.RUSAGE_CHILDREN).ru_utime - before
 
 
 def ring_with_missed_points(missed_at, around=200, across=100):
     points, faces = [], []
-    for i in range(around):
-        for j in range(across):
-            u, v = math.tau * i / around, math.tau * j / across
-            reach = 10 + 3 * math.cos(v)
-            point = reach * math.cos(u), reach * math.sin(u), 3 * math.sin(v)
-            points.append(missed_at if len(points) % 331 == 0 else point)
-            row, next_row, k = i * across, (i + 1) % around * across, (j + 1) % across
-            faces += [(row + j, next_row + j, next_row + k), (row + j, next_row + k, row + k)]
+    for i, j in cells(around, across):
+        u, v = math.tau * i / around, math.tau * j / across
+        reach = 10 + 3 * math.cos(v)
+        point = reach * math.cos(u), reach * math.sin(u), 3 * math.sin(v)
+        points.append(missed_at if len(points) % 331 == 0 else point)
+        faces += cell_faces(i, j, around, across)
     return cpu_seconds(points, faces, exit_code=1)
 
 
@@ -40,7 +38,7 @@ def compare(name, awkward, easy):
 
 
 results = [
-    compare("missed points", ring_with_missed_points((3.4e38,) * 3), ring_with_missed_points((9999,) * 3)),
+    compare("missed points", ring_with_missed_points((MISSED,) * 3), ring_with_missed_points((9999,) * 3)),
     compare("upright cone", cone((0, 0, 10)), cone((0.01, 0.02, 10))),
 ]
 assert all(results)

@@ -1,24 +1,17 @@
 #!/usr/bin/env python3
 """Gives each face of a ring of a million its own points, as STL does, and mends it."""
-import json
 import os
-import subprocess
 
-from large_scan import ring
+from scans import obj_text, report_on, ring, run
 
-lines = ring({}).splitlines()
-points = [line for line in lines if line[0] == "v"]
-faces = [[points[int(word) - 1] for word in line.split()[1:]] for line in lines if line[0] == "f"]
-scan = "".join("\n".join(corners) + "\nf -3 -2 -1\n" for corners in faces)
-command = [os.environ["PROGRAM"], "--json", "-", "--mend", "seamless.obj", "--up-to", "10"]
+points, faces = ring({})
+scan = "".join(obj_text([points[corner] for corner in face], [(-3, -2, -1)]) for face in faces)
+options = ["--mend", "seamless.obj", "--up-to", "10"]
 
-run = subprocess.run(command, input=scan, text=True, capture_output=True)
-assert (run.returncode, run.stdout) == (2, ""), (run.returncode, run.stderr)
-assert "unjoined seam" in run.stderr and "--weld" in run.stderr, run.stderr
+refused = run(scan, exit_code=2, options=options)
+assert refused.stdout == "" and "unjoined seam" in refused.stderr and "--weld" in refused.stderr, refused.stderr
 assert not os.path.exists("seamless.obj")
 
-run = subprocess.run(command + ["--weld"], input=scan, text=True, capture_output=True)
-assert run.returncode == 0, (run.returncode, run.stderr)
-report = json.loads(run.stdout)
+report = report_on(scan, exit_code=0, options=options + ["--weld"])
 assert (report["point_count"], report["face_count"]) == (len(points), len(faces))
 assert report["mended"]["specks"] == report["mended"]["filled_holes"] == 0, report["mended"]
