@@ -21,7 +21,7 @@
 12. Mending loses no bone. No point moves, and the only faces dropped are spare ones and specks. It never
     drops a loose fragment that has more faces than the bone, once spare faces are gone. Nor does it drop
     or cover over a part that only an unjoined seam cuts off: without `--weld`, it refuses a scan with
-    such a seam, though never for other doubled points.
+    such a seam, though never for other doubled points. README.md says where real bone can pass for a speck.
 13. A lid never makes a defect: it crosses nothing, has no face without area, and leaves none of its
     edges open, branching or twisted.
 14. What's reported after mending is exactly what checking OUT reports.
@@ -30,41 +30,39 @@
 16. OUT is only ever the whole old file or the whole new copy, even if the run fails or is killed.
 
 ## Other rules
-- The only format is Wavefront OBJ.
-- Points with the same coordinates are one point only with `--weld`. An edge is a pair of point
-  numbers, so an unjoined seam is open.
-- A scan holds one bone. Any other piece is a loose fragment, however large, unless it's the wall of a
-  cavity.
-- A sealed cavity is no defect.
-- Faces that touch count as crossing, unless they touch only at a corner or an edge that both have.
+### Reading
+- A line that isn't a point, a triangle, a comment, or about normals, textures, materials or groups is
+  refused. So are a face that comes before its points, a coordinate beyond ±1e60, where areas could
+  overflow, a lone CR within a line, a `vn`, `vt`, `vp` or `s` line with over three values, and a file
+  with no triangles. Otherwise, only the first word of an ignored line is checked.
+- A coordinate with `#` straight after its decimal point, as in `1.#QNAN0`, is refused as `nan` is.
+  Anywhere else, even in a color or a normal, `#` starts a comment.
+- Points that no face uses are counted, and otherwise ignored.
+
+### Edges, holes and copies
+- An edge is a pair of point numbers, so an unjoined seam is open.
 - A face that names a point twice isn't a triangle, so it uses no edges. One with three points on a
   line does use its edges. It crosses nothing itself, but neighbors that touch along it do.
-- A copy is a face with the same three points as an earlier one, in any order, after any welding.
-  Copies count as triangles for open and branching edges, areas and volumes, and cross their face.
-- The holes are those of the same file without its copies, so a rim may run along an edge that only
-  one face and its copies use. Such an edge is never twisted. A flap edge is always open.
-- Which side is the inside, and which edges are twisted, is judged without the copies. A face and its
-  copies are then each inside-out if they face into the bone, and join the patch that they adjoin.
-- A piece is closed when exactly two triangles use each of its edges, so a branching edge rules out a
-  volume.
-- A piece that's wholly inside-out, or has crossings, still gets its volume. With crossings it's
-  marked unreliable for those, and otherwise for a spike if it has one.
-- A piece's volume is all that it encloses. Cavities are listed separately, and aren't subtracted.
-- The bone is the piece with the most area that isn't a cavity. So a turntable that was scanned with
-  the fossil is the bone if it has more area, and the fossil is then a loose fragment.
-- An island that holes have cut off is a piece of its own. A flat one is a loose fragment, and is never
-  called inside-out as a whole. A deeply hollow one that faces the right way is listed as a cavity.
-- A shell at the mouth of a hole is inside the bone if the bone surrounds more than half of it, and
-  outside if less than a tenth. In between, it's inside if most of it is walled in along four of the
-  six directions of the axes.
-- A shell that crosses several walls is weighed against each by itself, without its spikes. So a pore
-  that many others overlap is a cavity unless one of them holds most of it.
-- Where a skin passes through itself, what it encloses twice is solid, unless it has branching edges.
-- A loose fragment may have cavities of its own, which other fragments outside it have no say in. But one
-  that's too open to have an inside holds nothing by itself, even in the bone.
-- A shell that no one piece holds is still in the solid if several open pieces surround it together, as
-  where holes or seams have cut a skin apart. If it has more area than they each have, they have to fill
-  three quarters of its view.
+- A surface that's pinched together at a single point isn't faulted for that.
+- The outline of an open fragment is a hole too.
+- Where open edges could close a rim in two ways, as at a flap beside a hole, the flap edges are those
+  of the part with the fewest faces.
+- A copy has the same three points as an earlier face, in any order, after any welding. It counts as a
+  triangle for open and branching edges, areas and volumes. But holes, twisted edges and which side is the
+  inside are judged without the copies. A face and its copies are then each inside-out if they face into
+  the bone, and join the patch that they adjoin.
+
+### Which side is the inside
+- A piece is as *enclosed* as the share of the view that it fills from the hollow side of its faces, on
+  average over up to 128 spots. That's 100% if it's closed, 80% for a cube with no lid, 64% for a
+  hemisphere, 45% for three sides of a cube around a corner, and 0% if it's flat. It has an inside if it's
+  over 55% enclosed, or over 10% if its holes add up to no more than an eighth of its area. A closed piece
+  has one however tiny it is, and a flat island is never called inside-out as a whole.
+- Parts of a piece that meet only at branching edges are each judged for an inside by themselves.
+- Faces that cross, and those that share a corner with them, have no say in which side is the inside,
+  unless there are no others. So a spike through the bone is a crossing, and isn't called inside-out.
+
+### Cavities
 - A shell inside the bone is a cavity if it faces its own interior, and a fragment if it faces out. One
   that's directly in a cavity's hollow, or in such a fragment, is a fragment whichever way it faces,
   even in a mirrored bone.
@@ -72,68 +70,69 @@
   it. One that faces out is a cavity whose wall is inside-out, and one that faces its own interior is
   a loose fragment that's inside-out. Spikes, copies and cavities that touch the piece's skin don't
   count toward that half. A shell that's too open to have an inside stays as it is.
-- Parts of a piece that meet only at branching edges are each judged for an inside by themselves.
-- A spike's tip is a point over 20 times as far from its piece's middle as two thirds of the piece's
-  corners are, copies included. The middle is the corners' median on each axis, and distances are along
+- A shell that crosses a wall lies where most of its area does, without its spikes. Each wall is weighed by
+  itself, so a pore that many others overlap is a cavity unless one of them holds most of it.
+- A shell at the mouth of a hole is inside the bone if the bone surrounds more than half of it, and
+  outside if less than a tenth. In between, it's inside if most of it is walled in along four of the
+  six directions of the axes.
+- A shell that no one piece holds is still in the solid if several open pieces surround it together, as
+  where holes or seams have cut a skin apart. If it has more area than they each have, they have to fill
+  three quarters of its view.
+- Where a skin passes through itself, what it encloses twice is solid, unless it has branching edges.
+- A loose fragment may have cavities of its own, which other fragments outside it have no say in. But one
+  that's too open to have an inside holds nothing by itself, even in the bone.
+
+### Spikes
+- A piece's middle is the median of its corners on each axis, copies included. Distances from it are along
   the axis on which they're greatest.
-- Each tip on the bone or on a cavity's wall is one defect, even if pieces share it. A loose fragment
-  gets none, and its `has_spikes` is false. The defect names the tip, and has the area of the faces
-  that use it. It's marked at the mean of the points that edges join to the tip, other tips aside, or
-  at the tip if there are none.
-- A spike's faces have no say in which piece is the bone, which side of an open piece is its inside,
-  where a patch or a fragment is marked, the default radius, or how finely coordinates are printed.
-  They do count in the areas, volumes and boxes that are reported.
-- Faces that cross, and those that share a corner with them, have no say in which side is the inside,
-  unless there are no others. So a spike through the bone is a crossing, and isn't called inside-out.
-- Where open edges could close a rim in two ways, as at a flap beside a hole, the flap edges are those
-  of the part with the fewest faces.
-- Holes that touch corner to corner all around a shaft are many small holes or two large ones, as the
-  order of the file's faces decides. They have the same open edges either way.
-- The outline of an open fragment is a hole too.
-- A surface that's pinched together at a single point isn't faulted for that.
+- Each tip is one defect, even if pieces share it. The defect names the tip, and has the area of the faces
+  that use it. It's marked at the mean of the points that edges join to the tip, other tips aside, or at
+  the tip if there are none.
+- A spike's faces have no say in which piece is the bone, which side of an open piece is its inside, where
+  a patch or a fragment is marked, the default radius or limit, or how finely coordinates are printed.
+  They do count in a speck's area, and in the areas, volumes and boxes that are reported.
+
+### Measures and places
+- A piece is closed when exactly two triangles use each of its edges, so a branching edge rules out a
+  volume.
+- A piece's volume is all that it encloses, without subtracting cavities, even if it's wholly inside-out.
+  It's marked unreliable if the piece has crossings, or else if it has a spike. The JSON gives those as
+  `has_crossings` and `has_spikes`, and a loose fragment's `has_spikes` is false.
 - A hole's area is that of the smallest lid that would close it. That's exact for a flat hole, and
   otherwise an estimate, which runs high for a long, narrow crack. Another defect's is the area of its
-  faces, and a place's is the total. Among equal places, more defects come first.
+  faces, and a place's is the total.
 - A defect has one position, however large it is. The largest defect without a place starts one
   there, which takes all the others without one that are within the radius.
-- A line that isn't a point, a triangle, a comment, or about normals, textures, materials or groups is
-  refused. So are a face that comes before its points, a coordinate beyond ±1e60, where areas could
-  overflow, a lone CR within a line, a `vn`, `vt`, `vp` or `s` line with over three values, and a file
-  with no triangles. Otherwise, only the first word of an ignored line is checked.
-- A coordinate with `#` straight after its decimal point, as in `1.#QNAN0`, is refused as `nan` is.
-  Anywhere else, even in a color or a normal, `#` starts a comment.
-- A file that was cut short isn't refused if what's left is valid. One that ends after a sound bone,
-  among a second object's points or in zero bytes after a name or a comment, is called sound. Nor is a
-  face seen that a lost line break has joined to a name or a comment.
-- Tiny coordinates aren't refused. A face under about 1e-80 across gets an area of 0, so its defects
-  aren't ranked, and an open bone under about 1e-100 across has no inside. A closed one still does.
-- A scan with a huge fan of faces or many missed points may take minutes.
-- Points that no face uses are counted, and otherwise ignored.
-- The default limit for mending comes from the piece that's the bone once the spare faces are gone.
-  Areas are compared with the limit in full, as the JSON gives them, and not as the text rounds them.
-- An unjoined seam stops mending wherever it is, even between loose fragments, or between two open
-  sides of a face that has two corners in one place.
-- A speck's area includes any spike that it has.
+
+### Mending
+- `--up-to` and `--replace` need `--mend`.
+- Seams are looked for, and the default limit is taken from the bone, once the spare faces are gone. Areas
+  are compared with the limit in full, as the JSON gives them, and not as the text rounds them.
+- An unjoined seam stops mending at any limit and wherever it is, even between loose fragments, or between
+  two open sides of a face that has two corners in one place.
 - A flat hole with nothing in the way is always filled, and a smooth bone that has lost 2% of its faces
-  at random comes out sound.
+  at random comes out sound. A hole stays open if the faces around it don't all face the same way.
 - A lid has about the least area that it can without slivers. If something is in its way, others are
-  tried, but only a few on a long rim. Where two holes' lids would cross, the first to be traced wins.
-- A piece that's too open to have an inside still gets its lid, even if it then turns out to be
-  inside-out, as a shallow bowl that faces inward does.
-- A hole stays open if the faces around it don't all face the same way, as on a Möbius strip.
-- OUT keeps the scan's line endings and byte-order mark, and a face's spacing and comment. A dropped
-  line takes its comment with it. New lines end as the scan's first line does.
-- A face in OUT counts its points from 1, even if the scan counted back from the latest.
-- If the scan is unreadable or has an unjoined seam, and OUT exists too, the exit code is 2. If only the
-  report can't be written, it's 3, and OUT is the new copy.
-- A scan is never mended in place. OUT is the scan's own file under any name: another spelling, a
-  symbolic or hard link, or the file that standard input is redirected from. Another file with the same
-  contents isn't, and a scan that's piped in has no file of its own.
-- OUT is the report's file under any name too, even a hard link. That's refused with 3, unless the scan
-  is refused first.
-- With `--replace`, a link that leads nowhere gets its file made. A pipe, a device, a descriptor such as
-  /dev/stdout or a file that the user may not write can't be replaced, but /dev/null discards the copy.
-- A replaced OUT keeps its permissions. Any other hard link to it still has the old file.
+  tried. Where two holes' lids would cross, the first to be traced wins.
+- With `--json`, the report gains `mended`, an object of `up_to`, `spare_faces`, `specks`, `turned_faces`,
+  `filled_holes` and `filled_area`.
+- OUT has the scan's lines in their order, less the dropped faces and the points that no face then uses. It
+  keeps the scan's line endings and byte-order mark, and new lines end as the scan's first line does.
+- Only faces' lines change, and they keep their spacing and comments. They get their points' new numbers,
+  counted from 1 even if the scan counted back. A turned face swaps its last two corners, with their
+  textures, and loses its normals. A dropped line takes its comment with it.
+
+### Saving
+- If OUT can't be written or replaced, or exists and there's no `--replace`, the exit code is 3, with a
+  message and no report, and any old OUT stays. A scan that's refused comes first, with 2.
+- The exit code is 3 though OUT is the new copy if only the report can't be written, or if the disk fails
+  just after the copy has taken OUT's place.
+- OUT is the scan's own file, or the ordinary file that the report goes to, under any name: another
+  spelling, a symbolic or hard link, or a redirect. Another file with the same contents isn't.
+- With `--replace`, the copy, the report and the exit code are as if OUT hadn't existed. OUT keeps its
+  permissions, and any other hard link to it still has the old file. A symbolic link stays, and the file
+  that it leads to is replaced or made.
+- A folder, a pipe, a device, a descriptor such as /dev/stdout or a file that the user may not write can't
+  be replaced, but /dev/null discards the copy.
 - If two runs replace one OUT at once, the last to save wins, and each reports on its own copy. But a
   run that meets one without `--replace` in the middle of saving gives way, and exits with 3.
-- If the disk fails just after the copy has taken OUT's place, the exit code is 3 though OUT is new.
